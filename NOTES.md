@@ -1,0 +1,20 @@
+# Notes
+
+## Open questions
+SPEC.md is silent on these, so each has the answer that the package gives today.
+
+- **Does a headline air once, or repeat?** It repeats until it expires or is withdrawn.
+- **What do the priorities below urgent do?** They order the headlines that haven't aired yet. After that, all headlines take equal turns, urgent ones too. New headlines go before repeats, so nothing repeats while editors add them faster than they can air.
+- **Does withdrawing a headline pull it off the screen?** No. Once its first column is on screen it scrolls through, as it does if it expires or is corrected.
+- **Does a correction jump the queue?** Only if it makes the headline urgent, or rewords an urgent one. Otherwise a score that's updated every few seconds would keep everything else off the air. An urgent headline that's reworded that often does just that.
+- **Which pixel format does the video equipment take?** The package gives planes of one byte a pixel: red, green and blue for color, and one for transparency. Frames are progressive.
+
+## Rules that must always hold
+1. The strip moves by exactly the chosen number of pixels each frame, whatever the editors do.
+2. A correction never changes a headline that's already on screen.
+3. An urgent headline enters at the next headline boundary, behind only the urgent ones that were already waiting.
+4. An expired or withdrawn headline never begins.
+5. The color and transparency pictures show the same letters in the same place, exactly as the font has them, at any pixel offset.
+6. The log says exactly what aired, in the wording that viewers saw.
+
+## Other rules
