@@ -1,0 +1,127 @@
+// A font of four bits a pixel, and the file that stores one.
+
+must only panic explicitly
+
+import cursor
+
+// A sprite's rows are padded to a multiple of this many bytes, so they're read as whole vectors.
+pub const vector_size = 16
+
+const magic = "TKF4"
+
+// One character's picture, which is as tall as its font.
+pub data Glyph {
+  char: Char,
+  width: u16,
+  // How far to the right of the pen the picture starts. Glyphs may overlap.
+  bearing: i16 = 0,
+  // How far the pen then moves.
+  advance: u16,
+  // The rows from the top, each starting on a new byte. A byte has its left pixel in the high half.
+  pixels: List<u8>,
+}
+
+// Where a glyph's picture is in the atlas, and how many bytes apart its rows are.
+pub data Sprite { offset: Size, stride: u16 }
+
+// A glyph with no ink, such as a space, has no sprite.
+pub data Metrics { width: u16, bearing: i16, advance: u16, sprite: Sprite? }
+
+pub type Font {
+  pub readonly height: u16,
+  metrics: Map<Char, Metrics> = Map(),
+  // Every row of every sprite has a zero byte on each side, which a shift by one pixel draws on.
+  internal atlas: List<u8> = [0],
+  internal widest_stride: u16 = 0,
+}
+
+pub type FontError =
+  | not_a_font
+  | truncated
+  | trailing_bytes
+  | zero_height
+  | invalid_code_point(u32)
+  | duplicate_glyph(Char)
+  | wrong_pixel_count(Char)
+
+FontError is Shown {
+  fn text(self) -> Text {
+    match self {
+      :not_a_font => "the file doesn't start with {magic}, so it isn't a ticker font"
+      :truncated => "the font file is cut short"
+      :trailing_bytes => "the font file goes on after its last glyph"
+      :zero_height => "the font's height is 0"
+      :invalid_code_point(code) => "the font has a glyph for {code}, which isn't a character"
+      :duplicate_glyph(char) => "the font has two glyphs for '{char}'"
+      :wrong_pixel_count(char) => "the pixels of '{char}' don't match its width and height"
+    }
+  }
+}
+
+pub fn Font.new(height: u16, glyphs: [Glyph]) -> Font fails FontError {
+  if height == 0 { fail :zero_height }
+
+  var font = Font { height }
+  for glyph in glyphs { font.add(glyph) }
+  font
+}
+
+// Reads a font file. README.md gives the format.
+pub fn Font.decode(file: [u8]) -> Font fails FontError {
+  var input = cursor.new(file.strip_prefix(magic) else fail :not_a_font)
+  height = input.le16() catch _ { fail :truncated }
+  count = input.le32() catch _ { fail :truncated }
+
+  var glyphs = List<Glyph>()
+  for _ in 0..count {
+    glyphs.push(read_glyph(edit input, height) catch cursor.Error(_) { fail FontError.truncated })
+  }
+
+  if not input.is_at_end() { fail :trailing_bytes }
+  Font.new(height, glyphs)
+}
+
+internal fn Font.metrics_of(self, char: Char) -> Metrics? { @metrics.get(char) }
+
+fn read_glyph(edit input: cursor.Cursor, height: u16) -> Glyph {
+  code = input.le32()
+  char = Char.of(code) else fail FontError.invalid_code_point(code)
+  width = input.le16()
+  bearing = i16.wrap(input.le16())
+  advance = input.le16()
+  Glyph { char, width, bearing, advance, pixels: input.bytes(row_size(width) * height) }
+}
+
+fn row_size(width: u16) -> Size { (Int(width) + 1) / 2 }
+
+fn Font.add(edit self, glyph: Glyph) fails FontError {
+  Glyph { char, width, bearing, advance, pixels } = glyph
+  if @metrics.has(char) { fail :duplicate_glyph(char) }
+  if pixels.size != row_size(width) * @height { fail :wrong_pixel_count(char) }
+
+  sprite = @add_sprite(width, pixels)
+  @metrics[char] = Metrics { width, bearing, advance, sprite }
+}
+
+// Copies a picture to the atlas, unless it has no ink.
+fn Font.add_sprite(edit self, width: u16, pixels: [u8]) -> Sprite? {
+  if width == 0 { return none }
+
+  size = row_size(width)
+  sprite = Sprite { offset: @atlas.size, stride: u16((size + 1).round_up(vector_size)) }
+  for row in pixels.chunks(size) {
+    @atlas.extend(row)
+
+    // The last half byte of an odd row isn't a pixel, and may hold anything.
+    if width % 2 == 1 { @atlas[@atlas.size - 1] &= 0xf0 }
+    @atlas.grow_by(sprite.stride - size, 0)
+  }
+
+  if @atlas[sprite.offset..].all(byte => byte == 0) {
+    @atlas.truncate(sprite.offset)
+    return none
+  }
+
+  @widest_stride = max(@widest_stride, sprite.stride)
+  sprite
+}
