@@ -18,3 +18,4 @@ SPEC.md is silent on these, so each has the answer that the package gives today.
 6. The log says exactly what aired, in the wording that viewers saw.
 
 ## Other rules
+- A headline starts at its first letter's picture and ends at its last, so spaces around it take no room.
