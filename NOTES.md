@@ -19,3 +19,4 @@ SPEC.md is silent on these, so each has the answer that the package gives today.
 
 ## Other rules
 - A headline starts at its first letter's picture and ends at its last, so spaces around it take no room.
+- Where glyphs overlap, a pixel takes the higher of their levels.

@@ -63,6 +63,7 @@ pub fn Font.new(height: u16, glyphs: [Glyph]) -> Font fails FontError {
 
   var font = Font { height }
   for glyph in glyphs { font.add(glyph) }
+  font.atlas.push(0)  // A vector is loaded together with the byte after it.
   font
 }
 

@@ -1,0 +1,20 @@
+// Glyphs of random pixels, in which any misplaced pixel shows.
+
+import random
+import ./font { Glyph }
+
+pub fn level_at(packed: [u8], pixel: Int) -> u8 {
+  if pixel % 2 == 0 { packed[pixel / 2] / 16 } else { packed[pixel / 2] % 16 }
+}
+
+pub fn glyph_level(glyph: Glyph, x: Int, y: Int) -> u8 {
+  level_at(glyph.pixels, y * Int(glyph.width).round_up(2) + x)
+}
+
+// The top left pixel always has ink.
+pub fn noisy_glyph(char: Char, width: u16, height: u16) -> Glyph {
+  var rng = random.new(Int(char) * 1000 + width)
+  var pixels = List.filled_by(Int(width).ceil_div(2) * height, _ => u8(rng.below(256)))
+  pixels[0] |= 0x10
+  Glyph { char, width, advance: width, pixels }
+}
