@@ -4,9 +4,12 @@ pub module
 
 import ./picture/font
 import ./picture/palette
+import ./picture/strip
 
 pub type Font = font.Font
 pub type FontError = font.FontError
 pub type Glyph = font.Glyph
 pub type Color = palette.Color
 pub type Palette = palette.Palette
+pub type Strip = strip.Strip
+pub type ColorPicture = strip.ColorPicture

@@ -1,7 +1,8 @@
-// Glyphs of random pixels, in which any misplaced pixel shows.
+// Glyphs and palettes in which any misplaced pixel shows.
 
 import random
 import ./font { Glyph }
+import ./palette { Palette }
 
 pub fn level_at(packed: [u8], pixel: Int) -> u8 {
   if pixel % 2 == 0 { packed[pixel / 2] / 16 } else { packed[pixel / 2] % 16 }
@@ -17,4 +18,17 @@ pub fn noisy_glyph(char: Char, width: u16, height: u16) -> Glyph {
   var pixels = List.filled_by(Int(width).ceil_div(2) * height, _ => u8(rng.below(256)))
   pixels[0] |= 0x10
   Glyph { char, width, advance: width, pixels }
+}
+
+// No two entries are alike, in this palette or in one whose base is 64 or more away.
+pub fn telltale_palette(base: u8) -> Palette {
+  var palette = Palette { red: [0; 16], green: [0; 16], blue: [0; 16], alpha: [0; 16] }
+  for level in 0..16 {
+    palette.red[level] = u8(base + level)
+    palette.green[level] = u8(base + level + 16)
+    palette.blue[level] = u8(base + level + 32)
+    palette.alpha[level] = u8(base + level + 48)
+  }
+
+  palette
 }

@@ -8,7 +8,7 @@ import ./font { Font, Sprite, vector_size }
 pub type Tape {
   width: u16,
   height: u16,
-  // A row has room for two windows, and for a letter that hangs over the end of the second.
+  // A row has room for two windows, and for a letter or a load that hangs over the second's end.
   stride: u32,
   pixels: List<u8>,
   // The pixel of each row that's at the window's left edge.
@@ -16,7 +16,7 @@ pub type Tape {
 }
 
 pub fn Tape.new(font: Font, width: u16) -> Tape {
-  stride = u32(width) + font.widest_stride + 1
+  stride = u32(width) + font.widest_stride + vector_size + 1
   Tape { width, height: font.height, stride, pixels: List.filled(Int(stride) * font.height, u8(0)) }
 }
 

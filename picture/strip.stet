@@ -1,0 +1,100 @@
+// Expands packed lettering into a color picture and a transparency picture.
+
+import ./palette { Palette }
+import ./tape { Tape, load_pixels }
+
+const block_width = 32
+
+pub data ColorPicture { red: List<u8>, green: List<u8>, blue: List<u8> }
+
+// Each plane has a byte for each pixel, at y * width + x. Alpha is 0 for clear and 255 for opaque.
+pub type Strip {
+  pub readonly width: Size,
+  pub readonly height: Size,
+  pub readonly color: ColorPicture,
+  pub readonly alpha: List<u8>,
+}
+
+pub fn blank_strip(width: u16, height: u16) -> Strip {
+  plane = List.filled(Int(width) * height, u8(0))
+  Strip {
+    width,
+    height,
+    color: ColorPicture { red: plane, green: plane, blue: plane },
+    alpha: plane,
+  }
+}
+
+// Paints the columns start..end of both pictures from the tape's window.
+pub fn paint(edit strip: Strip, tape: Tape, start: Size, end: Size, palette: Palette) {
+  require start <= end <= strip.width
+
+  for y in 0..strip.height {
+    (from, to) = (y * strip.width + start, y * strip.width + end)
+    expand_row(
+      tape.row(y),
+      tape.origin + start,
+      palette,
+      edit strip.color.red[from..to],
+      edit strip.color.green[from..to],
+      edit strip.color.blue[from..to],
+      edit strip.alpha[from..to],
+    )
+  }
+}
+
+simd fn expand_row(
+  packed: [u8],
+  first_pixel: Size,
+  palette: Palette,
+  edit red: [u8],
+  edit green: [u8],
+  edit blue: [u8],
+  edit alpha: [u8],
+) {
+  require red.size == alpha.size, green.size == alpha.size, blue.size == alpha.size
+
+  width = alpha.size
+  if width < block_width {
+    levels = load_levels(packed, first_pixel)
+    red.copy_from(look_up(palette.red, levels)[..width])
+    green.copy_from(look_up(palette.green, levels)[..width])
+    blue.copy_from(look_up(palette.blue, levels)[..width])
+    alpha.copy_from(look_up(palette.alpha, levels)[..width])
+    return
+  }
+
+  for block in 0..width by block_width {
+    // The last block overlaps the one before it, so that it ends where the row does.
+    x = min(block, width - block_width)
+    levels = load_levels(packed, first_pixel + x)
+    store(edit red, x, look_up(palette.red, levels))
+    store(edit green, x, look_up(palette.green, levels))
+    store(edit blue, x, look_up(palette.blue, levels))
+    store(edit alpha, x, look_up(palette.alpha, levels))
+  }
+}
+
+// Unpacks a block of pixels to a byte each.
+inline fn load_levels(packed: [u8], first_pixel: Size) -> [u8; block_width] {
+  bytes = load_pixels(packed, first_pixel)
+  var levels = [u8(0); block_width]
+  for k in 0..block_width {
+    levels[k] = if k % 2 == 0 { bytes[k / 2] >> 4 } else { bytes[k / 2] & 15 }
+  }
+
+  levels
+}
+
+// This compiles to one shuffle. The mask only tells the compiler that a level is below 16.
+inline fn look_up(values: [u8; 16], levels: [u8; block_width]) -> [u8; block_width] {
+  var pixels = [u8(0); block_width]
+  for k in 0..block_width { pixels[k] = values[levels[k] & 15] }
+  pixels
+}
+
+inline fn store(edit row: [u8], x: Size, pixels: [u8; block_width]) {
+  require x + block_width <= row.size
+
+  for k in 0..block_width { row[x + k] = pixels[k] }
+}
