@@ -1,0 +1,87 @@
+import ../picture/font { Font }
+import ../picture/samples { noisy_glyph }
+
+// The queue never looks at a lettering, so they can all be alike.
+fn any_lettering() -> Lettering { Lettering(Font(1, [noisy_glyph('x', 1, 1)]), "x") }
+
+fn Queue.post(edit self, text: Str, priority: Priority = :normal) -> ignorable HeadlineId {
+  @add(Headline { text, priority }, any_lettering())
+}
+
+fn Queue.amend(edit self, id: HeadlineId, text: Str, priority: Priority = :normal) {
+  @correct(id, Headline { text, priority }, any_lettering())
+}
+
+fn Queue.turns(edit self, count: Size) -> Text {
+  List.filled_by(count, _ => @take_turn()?.headline.text else "-").join(" ")
+}
+
+test "new headlines go by priority and then by age, and repeat in turn" {
+  var queue = Queue()
+  expect queue.turns(1) == "-"
+  queue.post("low", :low)
+  queue.post("a")
+  queue.post("high", :high)
+  queue.post("b")
+  queue.post("urgent", :urgent)
+  expect queue.turns(7) == "urgent high a b low urgent high"
+
+  queue.post("late", :low)
+  expect queue.turns(7) == "late a b low urgent high late"
+}
+
+test "an ordinary correction keeps its headline's place" {
+  var queue = Queue()
+  queue.post("a")
+  score = queue.post("1-0")
+  expect queue.turns(2) == "a 1-0"
+  queue.amend(score, "2-0", :high)
+  expect queue.turns(3) == "a 2-0 a"
+}
+
+test "an urgent correction goes next, behind urgent headlines that were waiting" {
+  var queue = Queue()
+  id = queue.post("fire", each(Priority.high, :urgent))
+  queue.post("a")
+  expect queue.turns(1) == "fire"
+  queue.post("flood", :urgent)
+  queue.amend(id, "fire!", :urgent)
+  expect queue.turns(3) == "flood fire! a"
+}
+
+test "correcting an urgent headline that's waiting doesn't cost it its place" {
+  var queue = Queue()
+  id = queue.post("frie", :urgent)
+  queue.post("flood", :urgent)
+  queue.amend(id, "fire", :urgent)
+  expect queue.turns(2) == "fire flood"
+}
+
+test "an urgent headline that's sent again unchanged doesn't jump the queue" {
+  var queue = Queue()
+  id = queue.post("fire", :urgent)
+  queue.post("a")
+  expect queue.turns(1) == "fire"
+  queue.amend(id, "fire", :urgent)
+  expect queue.turns(2) == "a fire"
+}
+
+test "a withdrawn headline gets no turn, and a correction can't bring it back" {
+  var queue = Queue()
+  id = queue.post("wrong", :urgent)
+  expect queue.withdraw(id)
+  expect not queue.withdraw(id)
+  expect queue.post("a") != id
+  expect queue.amend(id, "right") fails NotQueued { .. }
+  expect queue.turns(2) == "a a"
+}
+
+test "a headline expires at exactly its time" {
+  noon = Moment.epoch() + 12h
+  var queue = Queue()
+  _ = queue.add(Headline { text: "a", expires: noon }, any_lettering())
+  queue.drop_expired(noon - 1us)
+  expect queue.turns(1) == "a"
+  queue.drop_expired(noon)
+  expect queue.turns(1) == "-"
+}
