@@ -118,6 +118,12 @@ pub spec fn Queue.first_breaking(self) -> HeadlineId? {
   @entries.first_where(entry => entry.is_breaking())?.id
 }
 
+pub spec fn Queue.first_breaking_at(self, now: Moment) -> HeadlineId? {
+  @entries
+    .filter(entry => not entry.headline.has_expired(now))
+    .first_where(entry => entry.is_breaking())?.id
+}
+
 // Sending an urgent headline again with the same words, as to extend its time, isn't news.
 fn is_urgent_change(before: Headline, after: Headline) -> Bool {
   after.priority is :urgent and (before.priority is not :urgent or after.text != before.text)
