@@ -1,15 +1,20 @@
 // Renders a scrolling news ticker, as a color picture and a matching transparency picture.
+//
+// Make a Ticker from a Font, and call next_frame once for each frame of video. Between frames, add,
+// correct and withdraw headlines.
 
 pub module
 
-import ./picture/font
+import ./picture/font as fonts
+import ./picture/lettering { Lettering }
 import ./picture/palette
-import ./picture/strip
-import ./schedule/queue
+import ./picture/strip { blank_strip, paint }
+import ./picture/tape { Tape }
+import ./schedule/crawl { Airing, Crawl }
+import ./schedule/queue { Queue }
 
-pub type Font = font.Font
-pub type FontError = font.FontError
-pub type Glyph = font.Glyph
+pub type Font = fonts.Font
+pub type Glyph = fonts.Glyph
 pub type Color = palette.Color
 pub type Palette = palette.Palette
 pub type Strip = strip.Strip
@@ -17,4 +22,133 @@ pub type ColorPicture = strip.ColorPicture
 pub type Headline = queue.Headline
 pub type HeadlineId = queue.HeadlineId
 pub type Priority = queue.Priority
+
+pub type FontError = fonts.FontError
+pub type TextError = lettering.TextError
 pub type NotQueued = queue.NotQueued
+
+const clear = Color { red: 0, green: 0, blue: 0, alpha: 0 }
+const white_letters = Palette.blend(clear, Color { red: 255, green: 255, blue: 255 })
+const yellow_letters = Palette.blend(clear, Color { red: 255, green: 210, blue: 0 })
+
+// The sizes are in pixels. The strip is as tall as the font.
+pub data Settings {
+  width: u16,
+  // How far the strip moves in each frame.
+  speed: u16,
+  // The space between headlines.
+  gap: u16 = 64,
+  // This also colors the gaps, with its level 0.
+  palette: Palette = white_letters,
+  urgent_palette: Palette = yellow_letters,
+} where 1 <= speed <= width  // At a higher speed, some columns would never be on screen.
+
+// A headline has begun in the first frame that shows any of it, and ended in the first that
+// doesn't.
+pub type Event = began | ended
+
+// The headline is as viewers saw it, whatever has been done to it since.
+pub data LogEntry { frame: Size, time: Moment, event: Event, id: HeadlineId, headline: Headline }
+
+pub type Ticker {
+  font: Font,
+  settings: Settings,
+  internal queue: Queue,
+  crawl: Crawl,
+  tape: Tape,
+  // The latest frame's pictures. The next frame is painted over them.
+  pub readonly strip: Strip,
+  pub readonly frame_count: Size = 0,
+}
+
+pub fn Ticker.new(take font: Font, settings: Settings) -> Ticker {
+  Ticker {
+    queue: Queue(),
+    crawl: Crawl(settings.width, settings.speed, settings.gap),
+    tape: Tape(font, settings.width),
+    strip: blank_strip(settings.width, font.height),
+    font,
+    settings,
+  }
+}
+
+// Queues a headline, which repeats until it expires or is withdrawn.
+pub fn Ticker.add(edit self, headline: Headline) -> ignorable HeadlineId fails TextError {
+  claim @only_queue_differs(old self)
+  claim if fails { identical(self, old self) } else { @queue.offers(result, headline) }
+
+  @queue.add(headline, Lettering(@font, headline.text))
+}
+
+// Replaces a headline's text, priority and expiration time, from the next time that it begins.
+pub fn Ticker.correct(edit self, id: HeadlineId, headline: Headline) fails TextError | NotQueued {
+  claim @only_queue_differs(old self)
+  claim if fails { identical(self, old self) } else { @queue.offers(id, headline) }
+
+  @queue.correct(id, headline, Lettering(@font, headline.text))
+}
+
+// Stops a headline from ever beginning again. Returns false if it was already out of the queue.
+pub fn Ticker.withdraw(edit self, id: HeadlineId) -> ignorable Bool {
+  claim @only_queue_differs(old self)
+  claim not @queue.has(id)
+
+  @queue.withdraw(id)
+}
+
+// Paints the next frame in `strip`, and returns that frame's part of the log. The time is when the
+// frame will air. It decides which headlines have expired, and has no effect on the motion.
+pub fn Ticker.next_frame(edit self, now: Moment) -> List<LogEntry> {
+  claim every entry in result {
+    if entry.event is :began {
+      (old @queue).offers(entry.id, entry.headline)
+        and not (entry.headline.expires is some(end) and end <= now)
+    }
+  }
+
+  claim if (old @crawl).reaches_boundary() and (old @queue).first_breaking_at(now) is some(id) {
+    result.first_where(entry => entry.event is :began)?.id == id
+  }
+
+  changes = @crawl.advance(edit @queue, now)
+  log = log_entries(changes.ended, :ended, @frame_count, now)
+    + log_entries(changes.began, :began, @frame_count, now)
+  @frame_count += 1
+
+  advance_tape(edit @tape, @font, @crawl)
+  paint_strip(edit @strip, @tape, @crawl.airings, @settings)
+  log
+}
+
+fn log_entries(airings: [Airing], event: Event, frame: Size, time: Moment) -> List<LogEntry> {
+  airings.map(airing => LogEntry { frame, time, event, id: airing.id, headline: airing.headline })
+}
+
+// Scrolls the tape to match the crawl, and stamps the letters that have just come on screen.
+fn advance_tape(edit tape: Tape, font: Font, crawl: Crawl) {
+  tape.scroll(crawl.speed)
+  for airing in crawl.airings {
+    entered = crawl.width - airing.left
+    for letter in airing.lettering.starting_in(entered - crawl.speed, entered) {
+      tape.stamp(font, letter.sprite, airing.left + letter.x)
+    }
+  }
+}
+
+// Paints each urgent headline in its own palette, and everything between them in the usual one.
+fn paint_strip(edit target: Strip, tape: Tape, airings: [Airing], settings: Settings) {
+  var painted = 0
+  for airing in airings {
+    if airing.headline.priority is not :urgent { continue }
+    (start, end) = (max(airing.left, 0), min(airing.right(), target.width))
+    paint(edit target, tape, painted, start, settings.palette)
+    paint(edit target, tape, start, end, settings.urgent_palette)
+    painted = end
+  }
+
+  paint(edit target, tape, painted, target.width, settings.palette)
+}
+
+spec fn Ticker.only_queue_differs(self, before: Ticker) -> Bool {
+  identical(self, Ticker { ..before, queue: @queue })
+}

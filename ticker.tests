@@ -1,0 +1,71 @@
+const noon = Moment.epoch() + 12h
+
+// Each hex digit is one pixel of that level, so a strip can be read back as text.
+fn digit_ticker(speed: u16 = 3) -> Ticker {
+  glyphs = "123456789abcdef".char_list().map(char => {
+    level = char.to_digit(16) else panic("it's a hex digit")
+    Glyph { char, width: 1, advance: 1, pixels: [u8(level * 16)] }
+  })
+
+  Ticker(Font(1, glyphs), Settings { width: 10, speed, gap: 2 })
+}
+
+fn Ticker.watch(edit self, count: Size, now: Moment = noon) -> List<Text> {
+  List.filled_by(count, _ => {
+    _ = @next_frame(now)
+    @strip.alpha.map(alpha => Int(alpha / 17).hex(1)).join("").replace("0", ".")
+  })
+}
+
+test "a headline scrolls in at the chosen speed, and repeats" {
+  var ticker = digit_ticker()
+  expect ticker.watch(1) == [".........."]
+  ticker.add(Headline { text: "decaf" })
+  expect ticker.watch(4) == [".......dec", "....decaf.", ".decaf..de", "caf..decaf"]
+}
+
+test "a correction spares even the part of a headline that hasn't entered yet" {
+  var ticker = digit_ticker()
+  id = ticker.add(Headline { text: "fade1" })
+  expect ticker.watch(1) == [".......fad"]
+  ticker.correct(id, Headline { text: "bead22" })
+  expect ticker.watch(4) == ["....fade1.", ".fade1..be", "de1..bead2", "..bead22.."]
+}
+
+test "a refused edit leaves the ticker as it was" {
+  var ticker = digit_ticker()
+  id = ticker.add(Headline { text: "abc" })
+  expect ticker.add(Headline { text: "" }) fails TextError.blank
+  expect ticker.correct(id, Headline { text: "abz" }) fails TextError.missing_glyph('z')
+  expect ticker.watch(3) == [".......abc", "....abc..a", ".abc..abc."]
+}
+
+test "an expired headline stays gone if the clock goes back" {
+  var ticker = digit_ticker()
+  id = ticker.add(Headline { text: "abc", priority: :urgent, expires: noon })
+  expect ticker.watch(1, noon) + ticker.watch(1, noon - 1h) == ["..........", ".........."]
+  expect ticker.correct(id, Headline { text: "abc" }) fails NotQueued { .. }
+}
+
+test "an urgent headline is yellow by default" {
+  var ticker = digit_ticker(speed: 10)
+  ticker.add(Headline { text: "fffff" })
+  ticker.add(Headline { text: "fff", priority: :urgent })
+  _ = ticker.next_frame(noon)
+  expect ticker.strip.color.blue == [0, 0, 0, 255, 255, 255, 255, 255, 255, 255]
+  expect ticker.strip.alpha == [255, 255, 255, 0, 0, 255, 255, 255, 255, 255]
+}
+
+test "the log keeps the wording that aired" {
+  var ticker = digit_ticker(speed: 5)
+  headline = Headline { text: "faded" }
+  id = ticker.add(headline)
+  expect ticker.next_frame(noon) == [LogEntry { frame: 0, time: noon, event: :began, id, headline }]
+
+  ticker.correct(id, Headline { text: "faced" })
+  ticker.withdraw(id)
+  expect ticker.next_frame(noon + 1s).is_empty()
+
+  time = noon + 2s
+  expect ticker.next_frame(time) == [LogEntry { frame: 2, time, event: :ended, id, headline }]
+}
