@@ -20,5 +20,5 @@ SPEC.md is silent on these, so each has the answer that the package gives today.
 ## Other rules
 - A headline starts at its first letter's picture and ends at its last, so spaces around it take no room.
 - Where glyphs overlap, a pixel takes the higher of their levels.
-- The next headline is chosen in the frame in which the gap after the last one ends. If the ticker is idle, that's the next frame.
+- The next headline is chosen in the frame that will show its first column. If the ticker is idle, that's the next frame.
 - Once a frame has seen a headline expire, it stays gone, even if a later frame has an earlier time.

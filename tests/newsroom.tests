@@ -1,0 +1,116 @@
+// Puts the ticker and the plain one through the same edits, and compares every pixel and log entry.
+
+import random
+import ticker { Font, Glyph, Headline, HeadlineId, Priority, Settings, Ticker }
+import ../picture/samples { noisy_glyph, telltale_palette }
+import ./plain { PlainTicker }
+
+const height = 2
+
+// These overlap, overhang on both sides, and take from one vector to three.
+const glyphs: List<Glyph> = [
+  noisy_glyph('i', 1, height),
+  Glyph { ..noisy_glyph('a', 6, height), bearing: 1, advance: 9 },
+  Glyph { ..noisy_glyph('f', 11, height), bearing: -2, advance: 4 },
+  Glyph { ..noisy_glyph('~', 32, height), bearing: -13, advance: 0 },
+  noisy_glyph('W', 67, height),
+  Glyph { char: ' ', width: 0, advance: 3, pixels: [] },
+]
+
+const texts = ["i", "a", "fi", " a a ", "ffaif", "a~", "iWi", "~i f"]
+
+type Small = Int where 0 <= it < 8
+type Width = u16 where 1 <= it <= 100
+
+// A draft's lifetime is in frames.
+data Draft { text: Small, priority: Priority, lifetime: u8? }
+
+type Step = add(Draft) | correct(Small, Draft) | withdraw(Small) | wait(Small)
+
+type Newsroom { real: Ticker, plain: PlainTicker, speed: Size, ids: List<HeadlineId> = [] }
+
+fn Newsroom.new(width: Width, speed: Width, gap: u8) -> Newsroom {
+  settings = Settings {
+    width,
+    speed,
+    gap,
+    palette: telltale_palette(0),
+    urgent_palette: telltale_palette(64),
+  }
+
+  Newsroom {
+    real: Ticker(Font(height, glyphs), settings),
+    plain: PlainTicker(height, glyphs, settings),
+    speed,
+  }
+}
+
+fn Newsroom.now(self) -> Moment { Moment.epoch() + 20ms * @real.frame_count }
+
+fn Newsroom.headline(self, draft: Draft) -> Headline {
+  expires = draft.lifetime.map(frames => @now() + 20ms * frames)
+  Headline { text: texts[draft.text], priority: draft.priority, expires }
+}
+
+// A step names a headline by how many have been added since.
+fn Newsroom.apply(edit self, step: Step) {
+  match step {
+    :add(draft) => {
+      id = @real.add(@headline(draft))
+      expect not @ids.has(id)
+      @ids.insert(0, id)
+      @plain.add(id, @headline(draft))
+    }
+    :correct(age, draft) => if @ids.get(age) is some(id) {
+      if @plain.correct(id, @headline(draft)) {
+        @real.correct(id, @headline(draft))
+      } else {
+        expect @real.correct(id, @headline(draft)) fails ticker.NotQueued { .. }
+      }
+    }
+    :withdraw(age) => if @ids.get(age) is some(id) {
+      expect @real.withdraw(id) == @plain.withdraw(id)
+    }
+    :wait(frames) => for _ in 0..=frames { @check_frame() }
+  }
+}
+
+fn Newsroom.check_frame(edit self) {
+  before = @planes()
+  now = @now()
+  expect @real.next_frame(now) == @plain.next_frame(now)
+  after = @planes()
+  expect after == @plain.planes()
+
+  // Whatever the plain ticker says, viewers must see the last frame again, moved by the speed.
+  if @real.frame_count == 1 { return }
+  width = @real.strip.width
+  for i, plane in after {
+    for row in 0..plane.size by width {
+      expect plane[row..row + width - @speed] == before[i][row + @speed..row + width]
+    }
+  }
+}
+
+fn Newsroom.planes(self) -> List<List<u8>> {
+  strip = @real.strip
+  [strip.color.red, strip.color.green, strip.color.blue, strip.alpha]
+}
+
+test "the ticker matches the plain one" (width: Width, speed: Width, gap: u8, steps: List<Step>) {
+  var newsroom = Newsroom(max(width, speed), min(width, speed), gap)
+  for step in steps + [Step.wait(7)] { newsroom.apply(step) }
+}
+
+test "the ticker matches the plain one through a long, busy shift" {
+  set_time_limit(120s)
+  speed = each(1, 2, 3, 7, 32, 33, 75)
+  var newsroom = Newsroom(75, u16(speed), each(0, 5)), rng = random.new(speed)
+  for _ in 0..300 {
+    lifetime = if rng.below(2) == 0 { some(u8(rng.below(60))) } else { none }
+    draft = Draft { text: rng.below(8), priority: Priority.all[rng.below(4)], lifetime }
+    pick = rng.below(8)
+    steps = [Step.add(draft), :correct(pick, draft), :withdraw(pick), :wait(pick), :wait(7)]
+    newsroom.apply(steps[rng.below(steps.size)])
+  }
+}

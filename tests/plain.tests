@@ -1,0 +1,132 @@
+// A slow and obvious ticker, which shares only its data types with the real one. It draws each
+// headline whole on an endless roll, a pixel at a time, and a frame is a window on that roll.
+
+import ticker { Glyph, Headline, HeadlineId, LogEntry, Priority, Settings }
+import ../picture/samples { glyph_level }
+
+data Item { id: HeadlineId, headline: Headline }
+data Column { levels: List<u8>, item: Item? = none, is_last: Bool = false }
+
+pub type PlainTicker {
+  height: Size,
+  glyphs: List<Glyph>,
+  settings: Settings,
+  unaired: List<Item> = [],
+  repeats: List<Item> = [],
+  roll: List<Column> = [],
+  frames: Size = 0,
+}
+
+pub fn PlainTicker.new(height: Size, glyphs: [Glyph], settings: Settings) -> PlainTicker {
+  PlainTicker { height, glyphs, settings }
+}
+
+pub fn PlainTicker.add(edit self, id: HeadlineId, headline: Headline) {
+  @unaired.push(Item { id, headline })
+}
+
+pub fn PlainTicker.withdraw(edit self, id: HeadlineId) -> Bool {
+  was_there = (@unaired + @repeats).any(item => item.id == id)
+  @unaired.retain(item => item.id != id)
+  @repeats.retain(item => item.id != id)
+  was_there
+}
+
+pub fn PlainTicker.correct(edit self, id: HeadlineId, headline: Headline) -> Bool {
+  items = @unaired + @repeats
+  before = items.first_where(item => item.id == id) else return false
+  is_reworded_repeat = @repeats.has(before) and headline.text != before.headline.text
+  if headline.priority == :urgent and (before.headline.priority != :urgent or is_reworded_repeat) {
+    _ = @withdraw(id)
+    @add(id, headline)
+  } else {
+    @unaired = @unaired.map(item => if item.id == id { Item { id, headline } } else { item })
+    @repeats = @repeats.map(item => if item.id == id { Item { id, headline } } else { item })
+  }
+
+  true
+}
+
+pub fn PlainTicker.next_frame(edit self, time: Moment) -> List<LogEntry> {
+  for item in @unaired + @repeats {
+    if item.headline.expires is some(end) and not time < end { _ = @withdraw(item.id) }
+  }
+
+  (frame, left, speed) = (@frames, @frames * @settings.speed, @settings.speed)
+  right = left + @settings.width
+  @roll.grow_to(right, @blank_column())
+
+  var log = List<LogEntry>()
+  for column in @roll[left..left + speed] {
+    if column.is_last and column.item is some(item) {
+      log.push(LogEntry { frame, time, event: :ended, id: item.id, headline: item.headline })
+    }
+  }
+
+  while @roll.size < right + speed {
+    if @choose() is some(item) {
+      log.push(LogEntry { frame, time, event: :began, id: item.id, headline: item.headline })
+      @draw(item)
+    } else {
+      @roll.push(@blank_column())
+    }
+  }
+
+  @frames += 1
+  log
+}
+
+// The red, green, blue and alpha planes of the latest frame.
+pub fn PlainTicker.planes(self) -> List<List<u8>> {
+  left = @frames * @settings.speed
+  var planes = List.filled(4, List<u8>())
+  for y in 0..@height {
+    for column in @roll[left..left + @settings.width] {
+      is_urgent = column.item?.headline.priority == :urgent
+      palette = if is_urgent { @settings.urgent_palette } else { @settings.palette }
+      for i, values in [palette.red, palette.green, palette.blue, palette.alpha] {
+        planes[i].push(values[column.levels[y]])
+      }
+    }
+  }
+
+  planes
+}
+
+fn PlainTicker.choose(edit self) -> Item? {
+  var order = List<Item>()
+  for priority in [Priority.urgent, :high, :normal, :low] {
+    order += @unaired.filter(item => item.headline.priority == priority)
+  }
+
+  order += @repeats
+  chosen = try order.first()
+  _ = @withdraw(chosen.id)
+  @repeats.push(chosen)
+  chosen
+}
+
+fn PlainTicker.draw(edit self, item: Item) {
+  var columns = Map<Int, Column>(), pen = 0
+  for char in item.headline.text.chars {
+    glyph = @glyphs.first_where(each => each.char == char) else panic("the font has every letter")
+    for x in 0..Int(glyph.width) {
+      edit column = columns.get_or_insert(pen + glyph.bearing + x, @blank_column())
+      for y in 0..@height {
+        column.levels[y] = max(column.levels[y], glyph_level(glyph, x, y))
+      }
+    }
+
+    pen += glyph.advance
+  }
+
+  places = columns.keys().sorted()
+  last = places[places.size - 1]
+  for x in places[0]..=last {
+    @roll.push(Column { ..columns.get_or_insert(x, @blank_column()), item, is_last: x == last })
+  }
+
+  @roll.grow_by(@settings.gap, @blank_column())
+}
+
+fn PlainTicker.blank_column(self) -> Column { Column { levels: List.filled(@height, u8(0)) } }
