@@ -10,7 +10,7 @@ import ./picture/lettering { Lettering }
 import ./picture/palette
 import ./picture/strip { blank_strip, paint }
 import ./picture/tape { Tape }
-import ./schedule/crawl { Airing, Crawl }
+import ./schedule/crawl { Airing, Crawl, moved }
 import ./schedule/queue { Queue }
 
 pub type Font = fonts.Font
@@ -60,8 +60,13 @@ pub type Ticker {
   pub readonly strip: Strip,
   pub readonly frame_count: Size = 0,
 }
+  claim @crawl.width == @settings.width
+    and @crawl.speed == @settings.speed
+    and @crawl.gap == @settings.gap
 
 pub fn Ticker.new(take font: Font, settings: Settings) -> Ticker {
+  claim result.settings == settings
+
   Ticker {
     queue: Queue(),
     crawl: Crawl(settings.width, settings.speed, settings.gap),
@@ -99,6 +104,13 @@ pub fn Ticker.withdraw(edit self, id: HeadlineId) -> ignorable Bool {
 // Paints the next frame in `strip`, and returns that frame's part of the log. The time is when the
 // frame will air. It decides which headlines have expired, and has no effect on the motion.
 pub fn Ticker.next_frame(edit self, now: Moment) -> List<LogEntry> {
+  // A headline that's on screen moves by exactly the speed, and is otherwise the same until it's
+  // gone.
+  claim every airing in moved(old @crawl.airings, @settings.speed) {
+    airing.right() <= 0 or any kept in @crawl.airings { identical(kept, airing) }
+  }
+
+  // Only a headline that's in the queue, and hasn't expired, can begin.
   claim every entry in result {
     if entry.event is :began {
       (old @queue).offers(entry.id, entry.headline)
@@ -106,8 +118,11 @@ pub fn Ticker.next_frame(edit self, now: Moment) -> List<LogEntry> {
     }
   }
 
-  claim if (old @crawl).reaches_boundary() and (old @queue).first_breaking_at(now) is some(id) {
-    result.first_where(entry => entry.event is :began)?.id == id
+  // A boundary goes to the urgent headline that has waited longest.
+  claim if (old @crawl).reaches_boundary() and (old @queue).first_breaking_at(now) is some(urgent) {
+    result.first_where(entry => entry.event is :began) is some(first)
+      and first.id == urgent.id
+      and first.headline == urgent.headline
   }
 
   changes = @crawl.advance(edit @queue, now)

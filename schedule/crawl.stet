@@ -39,8 +39,14 @@ pub fn Crawl.advance(edit self, edit queue: Queue, now: Moment) -> Changes {
     (old queue).offers(airing.id, airing.headline) and not airing.headline.has_expired(now)
   }
 
-  claim if (old self).reaches_boundary() and (old queue).first_breaking_at(now) is some(id) {
-    result.began.first()?.id == id
+  claim if (old self).reaches_boundary() and (old queue).first_breaking_at(now) is some(urgent) {
+    result.began.first() is some(first)
+      and first.id == urgent.id
+      and first.headline == urgent.headline
+  }
+
+  claim if not (old self).reaches_boundary() {
+    result.began.is_empty() and identical(queue.entries, (old queue).unexpired(now))
   }
 
   claim every entry in queue.entries { (old queue).has(entry.id) }
@@ -74,10 +80,11 @@ fn Crawl.fill(edit self, edit queue: Queue) -> List<Airing> {
     old @boundary <= airing.left < @width and (old queue).offers(airing.id, airing.headline)
   }
 
-  claim if old @boundary < @width and (old queue).first_breaking() is some(id) {
-    result.first()?.id == id
+  claim if old @boundary < @width and (old queue).first_breaking() is some(urgent) {
+    result.first() is some(first) and first.id == urgent.id and first.headline == urgent.headline
   }
 
+  claim if old @boundary >= @width { result.is_empty() and identical(queue, old queue) }
   claim every entry in queue.entries { (old queue).offers(entry.id, entry.headline) }
 
   var began = List<Airing>()

@@ -90,7 +90,7 @@ pub fn Queue.withdraw(edit self, id: HeadlineId) -> Bool {
 }
 
 pub fn Queue.drop_expired(edit self, now: Moment) {
-  claim identical(@entries, (old @entries).filter(entry => not entry.headline.has_expired(now)))
+  claim identical(@entries, (old self).unexpired(now))
 
   @entries.retain(entry => not entry.headline.has_expired(now))
 }
@@ -99,7 +99,7 @@ pub fn Queue.drop_expired(edit self, now: Moment) {
 pub fn Queue.take_turn(edit self) -> Entry? {
   claim (result is none) == (old @entries).is_empty()
   claim if result is some(chosen) { (old self).offers(chosen.id, chosen.headline) }
-  claim if (old self).first_breaking() is some(id) { result?.id == id }
+  claim if (old self).first_breaking() is some(first) { identical(result, some(first)) }
   claim every entry in @entries { (old self).offers(entry.id, entry.headline) }
 
   chosen = @entries.remove(try @entries.find_max_by(entry => entry.rank()))
@@ -113,15 +113,23 @@ pub spec fn Queue.offers(self, id: HeadlineId, headline: Headline) -> Bool {
   any entry in @entries { entry.id == id and entry.headline == headline }
 }
 
-// The urgent headline that has waited longest, if any is waiting.
-pub spec fn Queue.first_breaking(self) -> HeadlineId? {
-  @entries.first_where(entry => entry.is_breaking())?.id
+pub spec fn Queue.is_waiting(self, id: HeadlineId, headline: Headline) -> Bool {
+  any entry in @entries {
+    entry.id == id and entry.headline == headline and entry.is_new
+  }
 }
 
-pub spec fn Queue.first_breaking_at(self, now: Moment) -> HeadlineId? {
-  @entries
-    .filter(entry => not entry.headline.has_expired(now))
-    .first_where(entry => entry.is_breaking())?.id
+// The urgent headline that has waited longest, if any is waiting.
+pub spec fn Queue.first_breaking(self) -> Entry? {
+  @entries.first_where(entry => entry.is_breaking())
+}
+
+pub spec fn Queue.first_breaking_at(self, now: Moment) -> Entry? {
+  @unexpired(now).first_where(entry => entry.is_breaking())
+}
+
+pub spec fn Queue.unexpired(self, now: Moment) -> [Entry] {
+  @entries.filter(entry => not entry.headline.has_expired(now))
 }
 
 // Sending an urgent headline again with the same words, as to extend its time, isn't news.
