@@ -1,0 +1,86 @@
+// Draws a TrueType or OpenType font at four bits a pixel, and writes a ticker font to standard
+// output. It takes printable ASCII, and any extra characters that are given in the locale's encoding.
+
+#include <locale.h>
+#include <stdio.h>
+#include <stdlib.h>
+#include <string.h>
+#include <wchar.h>
+
+#include <ft2build.h>
+#include FT_FREETYPE_H
+
+#define FAIL(...) (fprintf(stderr, __VA_ARGS__), fputc('\n', stderr), exit(1))
+
+static void put_little_endian(unsigned long value, int size) {
+  for (int i = 0; i < size; i++) putchar((value >> (8 * i)) & 0xff);
+}
+
+static int parse_pixels(const char *text) {
+  char *end;
+  long pixels = strtol(text, &end, 10);
+  if (*end || pixels < 1 || pixels > 0xffff) FAIL("%s isn't a size from 1 to 65535", text);
+  return pixels;
+}
+
+static wchar_t *ascii_and(const char *extra) {
+  size_t room = 128 + strlen(extra), count = 0;
+  wchar_t *chars = calloc(room, sizeof *chars), *wide = calloc(room, sizeof *wide);
+  if (!chars || !wide) FAIL("out of memory");
+  if (mbstowcs(wide, extra, room) == (size_t)-1) FAIL("the extra characters don't fit the locale");
+
+  for (wchar_t c = ' '; c <= '~'; c++) chars[count++] = c;
+  for (wchar_t *c = wide; *c; c++) {
+    if (!wcschr(chars, *c)) chars[count++] = *c;
+  }
+
+  free(wide);
+  return chars;
+}
+
+static int level_at(const FT_Bitmap *bitmap, int x, int y) {
+  if (x >= (int)bitmap->width || y < 0 || y >= (int)bitmap->rows) return 0;
+  return (bitmap->buffer[y * bitmap->pitch + x] + 8) / 17;
+}
+
+static void put_glyph(FT_Face face, unsigned code, int height, int baseline) {
+  int flags = FT_LOAD_RENDER | FT_LOAD_NO_BITMAP | FT_LOAD_TARGET_LIGHT;
+  if (!FT_Get_Char_Index(face, code)) FAIL("the font has no U+%04X", code);
+  if (FT_Load_Char(face, code, flags)) FAIL("can't draw U+%04X", code);
+
+  FT_GlyphSlot glyph = face->glyph;
+  int top = baseline - glyph->bitmap_top, width = glyph->bitmap.width;
+  if (top < 0 || top + (int)glyph->bitmap.rows > height) FAIL("U+%04X needs a taller strip", code);
+
+  put_little_endian(code, 4);
+  put_little_endian(width, 2);
+  put_little_endian(glyph->bitmap_left, 2);
+  put_little_endian((glyph->advance.x + 32) / 64, 2);
+  for (int y = -top; y < height - top; y++) {
+    for (int x = 0; x < width; x += 2) {
+      putchar(level_at(&glyph->bitmap, x, y) << 4 | level_at(&glyph->bitmap, x + 1, y));
+    }
+  }
+}
+
+int main(int argc, char **argv) {
+  setlocale(LC_CTYPE, "");
+  if (argc < 4 || argc > 5) FAIL("usage: pack_font FONT LETTER_SIZE STRIP_HEIGHT [EXTRA_CHARACTERS]");
+  int size = parse_pixels(argv[2]), height = parse_pixels(argv[3]);
+  wchar_t *chars = ascii_and(argc == 5 ? argv[4] : "");
+
+  FT_Library library;
+  FT_Face face;
+  if (FT_Init_FreeType(&library) || FT_New_Face(library, argv[1], 0, &face)) FAIL("can't read %s", argv[1]);
+  if (FT_Set_Pixel_Sizes(face, 0, size)) FAIL("the font can't be drawn at size %d", size);
+
+  // This centers the line in the strip. FreeType measures in 64ths of a pixel.
+  int baseline = (height + (face->size->metrics.ascender + face->size->metrics.descender) / 64) / 2;
+
+  fputs("TKF4", stdout);
+  put_little_endian(height, 2);
+  put_little_endian(wcslen(chars), 4);
+  for (wchar_t *c = chars; *c; c++) put_glyph(face, *c, height, baseline);
+  if (fflush(stdout) || ferror(stdout)) FAIL("can't write the font");
+  return 0;
+}
