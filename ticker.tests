@@ -69,3 +69,23 @@ test "the log keeps the wording that aired" {
   time = noon + 2s
   expect ticker.next_frame(time) == [LogEntry { frame: 2, time, event: :ended, id, headline }]
 }
+
+test "the widest glyph crosses the widest strip" {
+  set_time_limit(120s)
+  most: u16 = 65_535
+  bar = Glyph {
+    char: '_',
+    width: most,
+    bearing: -32_768,
+    advance: most,
+    pixels: List.filled(32_768, u8(255)),
+  }
+
+  var ticker = Ticker(Font(1, [bar]), Settings { width: most, speed: most - 1, gap: most })
+  ticker.add(Headline { text: "_" })
+  for (start, end) in [(1, 65_535), (0, 2), (3, 65_535), (0, 4)] {
+    _ = ticker.next_frame(noon)
+    expect ticker.strip.alpha
+      == List.filled_by(most, x => if start <= x < end { u8(255) } else { 0 })
+  }
+}
