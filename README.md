@@ -1,2 +1,85 @@
 # ticker
-A Stet package that renders a scrolling news ticker, as a color picture and a matching transparency picture.
+A Stet package that renders a scrolling news ticker. You give it a font of four bits a pixel, and add, correct and withdraw headlines as it runs. For each frame, it gives you a color picture, a matching transparency picture and a log of what aired. It reads no clock and no files.
+
+## Using it
+Add this folder to your project with `stet add DIR news/ticker`, and copy fonts/sans-48.tkf beside this program.
+
+```stet
+import news/ticker { Font, Headline, Settings, Ticker }
+
+const font_file: [u8] = embed "sans-48.tkf"
+
+fn main() {
+  start = Clock.now()
+  var ticker = Ticker(Font.decode(font_file), Settings { width: 1920, speed: 4 })
+  ticker.add(Headline { text: "Polls close at 8", expires: start + 2s })
+  ticker.add(Headline { text: "Flooding closes Route 9", priority: :urgent })
+
+  for frame in 0..600 {
+    for entry in ticker.next_frame(start + 1s * frame / 60) {
+      Console.print("frame {entry.frame}: {entry.event} {entry.headline.text}")
+    }
+
+    // Send ticker.strip.color and ticker.strip.alpha to the mixer here.
+  }
+}
+```
+
+| Call | What it does |
+|-|-|
+| `add(headline)` | Queues a headline and returns its id. It fails if the text is blank, or has a character that the font lacks. |
+| `correct(id, headline)` | Replaces the text, priority and expiration time, from the headline's next trip on. It also fails if the headline has expired or been withdrawn. |
+| `withdraw(id)` | Stops a headline from beginning again. It returns false if it was already gone. |
+| `next_frame(now)` | Paints the next frame in `strip`, and returns a log entry for each headline that ended or began in it. `now` is when the frame will air. |
+
+**Order.** Headlines that haven't aired go first, by priority (`:urgent`, `:high`, `:normal`, `:low`) and then by age. After that they repeat in turn, until they expire or are withdrawn. A correction keeps a headline's place, unless it makes the headline urgent or rewords an urgent one. A headline that has begun always scrolls through.
+
+**Pictures.** `strip.color.red`, `.green`, `.blue` and `strip.alpha` each have a byte for each pixel, at `y * strip.width + x`. Alpha is 0 for clear and 255 for opaque. The strip is as tall as the font.
+
+**Settings.** `width`, `speed` and the `gap` between headlines are in pixels, up to 65,535. `palette` and `urgent_palette` give each of the font's 16 levels a color and an alpha, and default to white and yellow letters on a clear strip. Make one with `Palette.blend(background, ink)`, or fill in its tables for an outlined font or for Y′CbCr. If your mixer expects a shaped RGB fill, add `.premultiplied()`.
+
+A Ticker is a plain value with one owner, so have the task that makes the frames apply the editors' changes between them.
+
+## Demo
+    stet build demo/main.stet -o tmp/demo && tmp/demo
+
+This plays 20 seconds with a correction, a withdrawal, an expiry and breaking news. It prints the log, and saves both feeds and their mix as pictures in ticker-demo/.
+
+## Fonts
+fonts/sans-48.tkf is 48 pixels tall, and has ASCII and `áéíñóúü‘’“”–—…•°£€`. To pack a font of your own, with 30-pixel letters in a 48-pixel strip, you need FreeType:
+
+    mkdir -p tmp && cc fonts/pack_font.c $(pkg-config --cflags --libs freetype2) -o tmp/pack_font
+    tmp/pack_font YourFont.ttf 30 48 'é•°' > your-font.tkf
+
+You can also call `Font(height, glyphs)`, or write the file yourself. Its numbers are little-endian.
+
+| Part | Contents |
+|-|-|
+| Header | `TKF4`, the height (u16), and the number of glyphs (u32) |
+| Each glyph | Its code point (u32), width (u16), left bearing (i16) and advance (u16), and then its rows from the top |
+| Each row | `(width + 1) / 2` bytes, with the left pixel in the high half of each |
+
+Text runs from left to right, with one glyph for each code point. There's no kerning or shaping.
+
+## Speed
+Each letter is joined to a packed tape once, as it comes on screen, by vector shifts (picture/tape.stet). Each frame then expands the tape 32 pixels at a time, with one shuffle for each plane (picture/strip.stet). bench/main.stet gave these times on one Xeon core with AVX2, for a strip 48 pixels tall. At 60 frames a second, a frame lasts 16,667 µs.
+
+| Case | A frame takes |
+|-|-:|
+| 1,920 wide, with 100 headlines or with one of 1 MB | 8 µs |
+| 3,840 wide | 16 µs |
+| 1,920 wide, with 100,000 headlines | 250 µs |
+| 65,535 wide, with a whole new screen each frame | 1,450 µs |
+
+## What's proved
+These are proved of the headlines, their positions and the log, for calls that return. Turning them into pixels is only tested.
+- In each frame, every headline on screen moves by exactly the speed, and keeps its wording and layout until it has left.
+- A headline only enters in the columns that have just scrolled on, at least a gap after the one before it.
+- Adding, correcting and withdrawing change nothing but the queue, and an edit that's refused changes nothing.
+- A boundary goes to the first unexpired urgent headline that's waiting in the queue. Once one is added, no number of frames lets an ordinary headline begin first, unless it expires.
+- A headline begins only if it's in the queue and hasn't expired. Once it's withdrawn, no series of calls makes it begin.
+
+## What's only tested
+Every pixel of both pictures, the order of the queue, what a correction does to that order, and the whole log are compared with a plain ticker (tests/plain.tests) under generated edits. That test also checks that each picture is the last one moved by the speed. Reading fonts and blending palettes have their own tests.
+
+Indexes and sums in the scheduling and pixel code are checked at run time where the compiler can't prove them. So is the rule that the speed is from 1 to the width, and making Settings that break it panics.
