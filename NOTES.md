@@ -22,3 +22,4 @@ SPEC.md is silent on these, so each has the answer that the package gives today.
 - Where glyphs overlap, a pixel takes the higher of their levels.
 - The next headline is chosen in the frame that will show its first column. If the ticker is idle, that's the next frame.
 - Once a frame has seen a headline expire, it stays gone, even if a later frame has an earlier time.
+- An urgent headline has the urgent palette on every trip, from its first column to its last. The gaps around it have the usual one.

@@ -74,9 +74,9 @@ Each letter is joined to a packed tape once, as it comes on screen, by vector sh
 ## What's proved
 These are proved of the headlines, their positions and the log, for calls that return. Turning them into pixels is only tested.
 - In each frame, every headline on screen moves by exactly the speed, and keeps its wording and layout until it has left.
-- A headline only enters in the columns that have just scrolled on, at least a gap after the one before it.
+- A headline only enters in the columns that have just scrolled on, and the headlines on screen are always at least a gap apart.
 - Adding, correcting and withdrawing change nothing but the queue, and an edit that's refused changes nothing.
-- A boundary goes to the first unexpired urgent headline that's waiting in the queue. Once one is added, no number of frames lets an ordinary headline begin first, unless it expires.
+- A boundary goes to the first unexpired urgent headline that's waiting in the queue. Once one is added, no number of frames lets an ordinary headline begin first, unless it expires. That it keeps its place through later edits is only tested.
 - A headline begins only if it's in the queue and hasn't expired. Once it's withdrawn, no series of calls makes it begin.
 
 ## What's only tested
