@@ -8,7 +8,7 @@ pub module
 import ./picture/font as fonts
 import ./picture/lettering { Lettering }
 import ./picture/palette
-import ./picture/strip { blank_strip, paint }
+import ./picture/strip { blank_strip, block_width, erase, paint, shift }
 import ./picture/tape { Tape }
 import ./schedule/crawl { Airing, Crawl, moved }
 import ./schedule/queue { Queue }
@@ -56,21 +56,23 @@ pub type Ticker {
   internal queue: Queue,
   crawl: Crawl,
   tape: Tape,
-  // The latest frame's pictures. The next frame is painted over them.
+  // The latest frame's pictures. The next frame replaces them.
   pub readonly strip: Strip,
   pub readonly frame_count: Size = 0,
 }
-  claim @crawl.width == @settings.width
+  tested claim @crawl.width == @settings.width
     and @crawl.speed == @settings.speed
     and @crawl.gap == @settings.gap
 
 pub fn Ticker.new(take font: Font, settings: Settings) -> Ticker {
-  claim result.settings == settings
+  tested claim result.settings == settings
 
+  // Only the columns that have just come on screen need painting, but a whole block is quicker.
+  edge_width = min(max(settings.speed, block_width), settings.width)
   Ticker {
     queue: Queue(),
     crawl: Crawl(settings.width, settings.speed, settings.gap),
-    tape: Tape(font, settings.width),
+    tape: Tape(font, edge_width),
     strip: blank_strip(settings.width, font.height),
     font,
     settings,
@@ -79,24 +81,24 @@ pub fn Ticker.new(take font: Font, settings: Settings) -> Ticker {
 
 // Queues a headline, which repeats until it expires or is withdrawn.
 pub fn Ticker.add(edit self, headline: Headline) -> ignorable HeadlineId fails TextError {
-  claim @only_queue_differs(old self)
-  claim if fails { identical(self, old self) } else { @queue.offers(result, headline) }
+  tested claim @only_queue_differs(old self)
+  tested claim if fails { identical(self, old self) } else { @queue.offers(result, headline) }
 
   @queue.add(headline, Lettering(@font, headline.text))
 }
 
 // Replaces a headline's text, priority and expiration time, from the next time that it begins.
 pub fn Ticker.correct(edit self, id: HeadlineId, headline: Headline) fails TextError | NotQueued {
-  claim @only_queue_differs(old self)
-  claim if fails { identical(self, old self) } else { @queue.offers(id, headline) }
+  tested claim @only_queue_differs(old self)
+  tested claim if fails { identical(self, old self) } else { @queue.offers(id, headline) }
 
   @queue.correct(id, headline, Lettering(@font, headline.text))
 }
 
 // Stops a headline from ever beginning again. Returns false if it was already out of the queue.
 pub fn Ticker.withdraw(edit self, id: HeadlineId) -> ignorable Bool {
-  claim @only_queue_differs(old self)
-  claim not @queue.has(id)
+  tested claim @only_queue_differs(old self)
+  tested claim not @queue.has(id)
 
   @queue.withdraw(id)
 }
@@ -106,12 +108,12 @@ pub fn Ticker.withdraw(edit self, id: HeadlineId) -> ignorable Bool {
 pub fn Ticker.next_frame(edit self, now: Moment) -> List<LogEntry> {
   // A headline that's on screen moves by exactly the speed, and is otherwise the same until it's
   // gone.
-  claim every airing in moved(old @crawl.airings, @settings.speed) {
+  tested claim every airing in moved(old @crawl.airings, @settings.speed) {
     airing.right() <= 0 or any kept in @crawl.airings { identical(kept, airing) }
   }
 
   // Only a headline that's in the queue, and hasn't expired, can begin.
-  claim every entry in result {
+  tested claim every entry in result {
     if entry.event is :began {
       (old @queue).offers(entry.id, entry.headline)
         and not (entry.headline.expires is some(end) and end <= now)
@@ -119,7 +121,8 @@ pub fn Ticker.next_frame(edit self, now: Moment) -> List<LogEntry> {
   }
 
   // A boundary goes to the urgent headline that has waited longest.
-  claim if (old @crawl).reaches_boundary() and (old @queue).first_breaking_at(now) is some(urgent) {
+  tested claim if (old @crawl).reaches_boundary()
+      and (old @queue).first_breaking_at(now) is some(urgent) {
     result.first_where(entry => entry.event is :began) is some(first)
       and first.id == urgent.id
       and first.headline == urgent.headline
@@ -128,10 +131,12 @@ pub fn Ticker.next_frame(edit self, now: Moment) -> List<LogEntry> {
   changes = @crawl.advance(edit @queue, now)
   log = log_entries(changes.ended, :ended, @frame_count, now)
     + log_entries(changes.began, :began, @frame_count, now)
-  @frame_count += 1
 
   advance_tape(edit @tape, @font, @crawl)
-  paint_strip(edit @strip, @tape, @crawl.airings, @settings)
+  if @frame_count == 0 { erase(edit @strip, @settings.palette) }
+  shift(edit @strip, @settings.speed)
+  paint_edge(edit @strip, @tape, @crawl.airings, @settings)
+  @frame_count += 1
   log
 }
 
@@ -145,23 +150,25 @@ fn advance_tape(edit tape: Tape, font: Font, crawl: Crawl) {
   for airing in crawl.airings {
     entered = crawl.width - airing.left
     for letter in airing.lettering.starting_in(entered - crawl.speed, entered) {
-      tape.stamp(font, letter.sprite, airing.left + letter.x)
+      tape.stamp(font, letter.sprite, tape.width - entered + letter.x)
     }
   }
 }
 
-// Paints each urgent headline in its own palette, and everything between them in the usual one.
-fn paint_strip(edit target: Strip, tape: Tape, airings: [Airing], settings: Settings) {
+// Paints the tape's window on the right edge of the strip. Each urgent headline has its own
+// palette, and everything between them has the usual one.
+fn paint_edge(edit target: Strip, tape: Tape, airings: [Airing], settings: Settings) {
+  edge = target.width - tape.width
   var painted = 0
   for airing in airings {
-    if airing.headline.priority is not :urgent { continue }
-    (start, end) = (max(airing.left, 0), min(airing.right(), target.width))
+    if airing.headline.priority is not :urgent or airing.right() <= edge { continue }
+    (start, end) = (max(airing.left - edge, 0), min(airing.right() - edge, tape.width))
     paint(edit target, tape, painted, start, settings.palette)
     paint(edit target, tape, start, end, settings.urgent_palette)
     painted = end
   }
 
-  paint(edit target, tape, painted, target.width, settings.palette)
+  paint(edit target, tape, painted, tape.width, settings.palette)
 }
 
 spec fn Ticker.only_queue_differs(self, before: Ticker) -> Bool {

@@ -3,7 +3,7 @@
 import ./palette { Palette }
 import ./tape { Tape, load_pixels }
 
-const block_width = 32
+pub const block_width = 32
 
 pub data ColorPicture { red: List<u8>, green: List<u8>, blue: List<u8> }
 
@@ -25,12 +25,32 @@ pub fn blank_strip(width: u16, height: u16) -> Strip {
   }
 }
 
-// Paints the columns start..end of both pictures from the tape's window.
-pub fn paint(edit strip: Strip, tape: Tape, start: Size, end: Size, palette: Palette) {
-  require start <= end <= strip.width
+// Fills both pictures with the palette's background.
+pub fn erase(edit strip: Strip, palette: Palette) {
+  strip.color.red.fill(palette.red[0])
+  strip.color.green.fill(palette.green[0])
+  strip.color.blue.fill(palette.blue[0])
+  strip.alpha.fill(palette.alpha[0])
+}
 
+// Moves both pictures to the left. A plane moves as one run of bytes, so each row ends with the
+// start of the next, until that's painted over.
+pub fn shift(edit strip: Strip, distance: Size) {
+  count = strip.alpha.size - distance
+  strip.color.red.copy_items(distance, 0, count)
+  strip.color.green.copy_items(distance, 0, count)
+  strip.color.blue.copy_items(distance, 0, count)
+  strip.alpha.copy_items(distance, 0, count)
+}
+
+// Paints the columns start..end of the tape's window, which lies along the strip's right edge.
+pub simd fn paint(edit strip: Strip, tape: Tape, start: Size, end: Size, palette: Palette) {
+  require start <= end <= tape.width <= strip.width
+
+  if start == end { return }
   for y in 0..strip.height {
-    (from, to) = (y * strip.width + start, y * strip.width + end)
+    edge = (y + 1) * strip.width - tape.width
+    (from, to) = (edge + start, edge + end)
     expand_row(
       tape.row(y),
       tape.origin + start,
@@ -43,7 +63,7 @@ pub fn paint(edit strip: Strip, tape: Tape, start: Size, end: Size, palette: Pal
   }
 }
 
-simd fn expand_row(
+inline fn expand_row(
   packed: [u8],
   first_pixel: Size,
   palette: Palette,

@@ -1,14 +1,19 @@
-// The lettering that's on screen, still packed at four bits a pixel.
+// The lettering that's coming on screen, still packed at four bits a pixel.
 //
-// The screen is a window that moves to the right along the tape. Each letter is stamped once, as
-// its left edge comes into the window, so a frame's work doesn't depend on a headline's length.
+// The screen's last few columns are a window that moves to the right along the tape. Each letter is
+// stamped once, as its left edge comes into the window, so a frame's work doesn't depend on a
+// headline's length.
 
 import ./font { Font, Sprite, vector_size }
 
+// How many pixels the window can move before the tape has to be wound back.
+const travel = 512
+
 pub type Tape {
-  width: u16,
+  // The window's width.
+  pub readonly width: u16,
   height: u16,
-  // A row has room for two windows, and for a letter or a load that hangs over the second's end.
+  // A row has room for the window's travel, and for a letter or a load that hangs over its end.
   stride: u32,
   pixels: List<u8>,
   // The pixel of each row that's at the window's left edge.
@@ -16,7 +21,7 @@ pub type Tape {
 }
 
 pub fn Tape.new(font: Font, width: u16) -> Tape {
-  stride = u32(width) + font.widest_stride + vector_size + 1
+  stride = (travel + u32(width)) / 2 + font.widest_stride + vector_size + 1
   Tape { width, height: font.height, stride, pixels: List.filled(Int(stride) * font.height, u8(0)) }
 }
 
@@ -27,7 +32,7 @@ pub fn Tape.scroll(edit self, distance: u16) {
   require distance <= @width
 
   origin = Int(@origin) + distance
-  if origin <= @width {
+  if origin <= travel {
     @origin = u16(origin)
   } else {
     @discard(origin / 2)

@@ -43,6 +43,8 @@ test "a tape matches plain rows of pixels" (width: Width, glyph_width: Width, st
 
 test "a letter at the far end of the tape scrolls through whole" {
   glyph_width = each(1, 2, 29, 30, 31, 32, 33, 62, 63, 64, 65)
-  steps = [Step.scroll(9), :stamp(each(7, 8))] + List.filled(26, Step.scroll(3))
-  compare_with_plain_rows(9, u16(glyph_width), steps)
+  width = each(8, 9)
+  to_far_end = List.filled(travel / 8, Step.scroll(8))
+  steps = to_far_end + [Step.stamp(u8(width - each(1, 2)))] + List.filled(26, Step.scroll(3))
+  compare_with_plain_rows(u16(width), u16(glyph_width), steps)
 }

@@ -18,8 +18,8 @@ pub type Crawl {
   // The first column at which another headline may start.
   pub readonly boundary: Int = 0,
 }
-  claim every airing in @airings { airing.right() + @gap <= @boundary }
-  claim are_spaced(@airings, @gap)
+  tested claim every airing in @airings { airing.right() + @gap <= @boundary }
+  tested claim are_spaced(@airings, @gap)
 
 // The column after its last.
 pub fn Airing.right(self) -> Int { @left + @lettering.width }
@@ -30,26 +30,27 @@ pub fn Crawl.new(width: u16, speed: u16, gap: u16) -> Crawl { Crawl { width, spe
 pub fn Crawl.advance(edit self, edit queue: Queue, now: Moment) -> Changes {
   // Every airing moves by the speed and is otherwise the same, and each that comes or goes is
   // reported.
-  claim identical(result.ended + @airings, moved(old @airings, @speed) + result.began)
-  claim every airing in result.ended { airing.right() <= 0 }
+  tested claim identical(result.ended + @airings, moved(old @airings, @speed) + result.began)
+  tested claim every airing in result.ended { airing.right() <= 0 }
 
   // A headline only begins in the columns that have just come on screen, so it never pops up.
-  claim every airing in result.began { @width - @speed <= airing.left < @width }
-  claim every airing in result.began {
+  tested claim every airing in result.began { @width - @speed <= airing.left < @width }
+  tested claim every airing in result.began {
     (old queue).offers(airing.id, airing.headline) and not airing.headline.has_expired(now)
   }
 
-  claim if (old self).reaches_boundary() and (old queue).first_breaking_at(now) is some(urgent) {
+  tested claim if (old self).reaches_boundary()
+      and (old queue).first_breaking_at(now) is some(urgent) {
     result.began.first() is some(first)
       and first.id == urgent.id
       and first.headline == urgent.headline
   }
 
-  claim if not (old self).reaches_boundary() {
+  tested claim if not (old self).reaches_boundary() {
     result.began.is_empty() and identical(queue.entries, (old queue).unexpired(now))
   }
 
-  claim every entry in queue.entries { (old queue).has(entry.id) }
+  tested claim every entry in queue.entries { (old queue).has(entry.id) }
 
   queue.drop_expired(now)
   ended = @scroll()
@@ -58,9 +59,9 @@ pub fn Crawl.advance(edit self, edit queue: Queue, now: Moment) -> Changes {
 
 // Moves everything to the left, and returns the airings that have left the screen.
 fn Crawl.scroll(edit self) -> List<Airing> {
-  claim identical(result + @airings, moved(old @airings, @speed))
-  claim every airing in result { airing.right() <= 0 }
-  claim @boundary == max(old @boundary, @width) - @speed
+  tested claim identical(result + @airings, moved(old @airings, @speed))
+  tested claim every airing in result { airing.right() <= 0 }
+  tested claim @boundary == max(old @boundary, @width) - @speed
 
   // While there's nothing to air, the boundary waits at the right edge.
   @boundary = max(@boundary, @width) - @speed
@@ -75,17 +76,17 @@ fn Crawl.scroll(edit self) -> List<Airing> {
 // Begins a headline at each boundary that has come on screen. Choosing this late is what lets an
 // edit take effect right up to the frame in which a headline's first column airs.
 fn Crawl.fill(edit self, edit queue: Queue) -> List<Airing> {
-  claim identical(@airings, old @airings + result)
-  claim every airing in result {
+  tested claim identical(@airings, old @airings + result)
+  tested claim every airing in result {
     old @boundary <= airing.left < @width and (old queue).offers(airing.id, airing.headline)
   }
 
-  claim if old @boundary < @width and (old queue).first_breaking() is some(urgent) {
+  tested claim if old @boundary < @width and (old queue).first_breaking() is some(urgent) {
     result.first() is some(first) and first.id == urgent.id and first.headline == urgent.headline
   }
 
-  claim if old @boundary >= @width { result.is_empty() and identical(queue, old queue) }
-  claim every entry in queue.entries { (old queue).offers(entry.id, entry.headline) }
+  tested claim if old @boundary >= @width { result.is_empty() and identical(queue, old queue) }
+  tested claim every entry in queue.entries { (old queue).offers(entry.id, entry.headline) }
 
   var began = List<Airing>()
   while @boundary < @width {

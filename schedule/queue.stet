@@ -24,7 +24,7 @@ pub data Entry {
 
 // The entries are in the order that they joined the line. One that airs goes to the back.
 pub type Queue { pub readonly entries: List<Entry> = [], pub readonly last_id: Size = 0 }
-  claim every entry in @entries { Int(entry.id) <= @last_id }
+  tested claim every entry in @entries { Int(entry.id) <= @last_id }
 
 pub data NotQueued { id: HeadlineId }
 
@@ -47,10 +47,10 @@ fn Entry.rank(self) -> Int {
 pub fn Queue.new() -> Queue { Queue {} }
 
 pub fn Queue.add(edit self, take headline: Headline, take lettering: Lettering) -> HeadlineId {
-  claim Int(result) == @last_id and @last_id == old @last_id + 1
-  claim @entries.size == old @entries.size + 1
-  claim identical(@entries[..@entries.size - 1], old @entries)
-  claim @entries.last() is some(added)
+  tested claim Int(result) == @last_id and @last_id == old @last_id + 1
+  tested claim @entries.size == old @entries.size + 1
+  tested claim identical(@entries[..@entries.size - 1], old @entries)
+  tested claim @entries.last() is some(added)
     and added.id == result
     and added.is_new
     and added.headline == old headline
@@ -63,10 +63,10 @@ pub fn Queue.add(edit self, take headline: Headline, take lettering: Lettering) 
 
 pub fn Queue.correct(edit self, id: HeadlineId, take headline: Headline, take lettering: Lettering)
     fails NotQueued {
-  claim fails == not (old self).has(id)
-  claim if fails { identical(self, old self) }
-  claim if succeeds { @offers(id, old headline) }
-  claim every entry in @entries { (old self).has(entry.id) }
+  tested claim fails == not (old self).has(id)
+  tested claim if fails { identical(self, old self) }
+  tested claim if succeeds { @offers(id, old headline) }
+  tested claim every entry in @entries { (old self).has(entry.id) }
 
   at = @entries.find_where(entry => entry.id == id) else fail NotQueued { id }
   rejoins = is_urgent_change(@entries[at].headline, headline) and not @entries[at].is_breaking()
@@ -81,8 +81,8 @@ pub fn Queue.correct(edit self, id: HeadlineId, take headline: Headline, take le
 }
 
 pub fn Queue.withdraw(edit self, id: HeadlineId) -> Bool {
-  claim result == (old self).has(id)
-  claim identical(@entries, (old @entries).filter(entry => entry.id != id))
+  tested claim result == (old self).has(id)
+  tested claim identical(@entries, (old @entries).filter(entry => entry.id != id))
 
   was_queued = @has(id)
   @entries.retain(entry => entry.id != id)
@@ -90,17 +90,17 @@ pub fn Queue.withdraw(edit self, id: HeadlineId) -> Bool {
 }
 
 pub fn Queue.drop_expired(edit self, now: Moment) {
-  claim identical(@entries, (old self).unexpired(now))
+  tested claim identical(@entries, (old self).unexpired(now))
 
   @entries.retain(entry => not entry.headline.has_expired(now))
 }
 
 // Returns the first entry of the highest rank, and sends it to the back of the line to repeat.
 pub fn Queue.take_turn(edit self) -> Entry? {
-  claim (result is none) == (old @entries).is_empty()
-  claim if result is some(chosen) { (old self).offers(chosen.id, chosen.headline) }
-  claim if (old self).first_breaking() is some(first) { identical(result, some(first)) }
-  claim every entry in @entries { (old self).offers(entry.id, entry.headline) }
+  tested claim (result is none) == (old @entries).is_empty()
+  tested claim if result is some(chosen) { (old self).offers(chosen.id, chosen.headline) }
+  tested claim if (old self).first_breaking() is some(first) { identical(result, some(first)) }
+  tested claim every entry in @entries { (old self).offers(entry.id, entry.headline) }
 
   chosen = @entries.remove(try @entries.find_max_by(entry => entry.rank()))
   @entries.push(Entry { ..chosen, is_new: false })

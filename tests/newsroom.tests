@@ -29,7 +29,7 @@ type Step = add(Draft) | correct(Small, Draft) | withdraw(Small) | wait(Small)
 
 type Newsroom { real: Ticker, plain: PlainTicker, speed: Size, ids: List<HeadlineId> = [] }
 
-fn Newsroom.new(width: Width, speed: Width, gap: u8) -> Newsroom {
+fn Newsroom.new(width: u16, speed: u16, gap: u8) -> Newsroom {
   settings = Settings {
     width,
     speed,
@@ -113,4 +113,14 @@ test "the ticker matches the plain one through a long, busy shift" {
     steps = [Step.add(draft), :correct(pick, draft), :withdraw(pick), :wait(pick), :wait(7)]
     newsroom.apply(steps[rng.below(steps.size)])
   }
+}
+
+test "the ticker matches the plain one when the tape is wound back in every frame" {
+  set_time_limit(120s)
+  var newsroom = Newsroom(700, each(511, 512, 513, 700), 5)
+  for text in 0..8 {
+    newsroom.apply(:add(Draft { text, priority: Priority.all[text % 4], lifetime: none }))
+  }
+
+  newsroom.apply(:wait(4))
 }
