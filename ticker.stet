@@ -7,8 +7,9 @@ pub module
 
 import ./picture/font as fonts
 import ./picture/lettering { Lettering }
-import ./picture/palette
-import ./picture/strip { blank_strip, block_width, erase, paint, shift }
+import ./picture/palette { background_of }
+import ./picture/rows { Rows, no_rows }
+import ./picture/strip { blank_strip, block_width, fill, paint, shift }
 import ./picture/tape { Tape }
 import ./schedule/crawl { Airing, Crawl, moved }
 import ./schedule/queue { Queue }
@@ -133,11 +134,32 @@ pub fn Ticker.next_frame(edit self, now: Moment) -> List<LogEntry> {
     + log_entries(changes.began, :began, @frame_count, now)
 
   advance_tape(edit @tape, @font, @crawl)
-  if @frame_count == 0 { erase(edit @strip, @settings.palette) }
-  shift(edit @strip, @settings.speed)
-  paint_edge(edit @strip, @tape, @crawl.airings, @settings)
+  if @frame_count == 0 { fill(edit @strip, background_of(@settings.palette)) }
+
+  // The other rows were plain background in the last frame, and still are.
+  rows = @rows_used_by(changes.ended).span(@rows_used_by(@crawl.airings))
+  if not rows.is_empty() {
+    shift(edit @strip, rows, @settings.speed)
+    paint_edge(edit @strip, @tape, rows, @crawl.airings, @settings)
+  }
+
   @frame_count += 1
   log
+}
+
+// Returns the rows in which these airings may differ from the usual background.
+fn Ticker.rows_used_by(self, airings: [Airing]) -> Rows {
+  var rows = no_rows
+  for airing in airings {
+    if airing.headline.priority is :urgent
+        and background_of(@settings.urgent_palette) != background_of(@settings.palette) {
+      return Rows { top: 0, bottom: @font.height }
+    }
+
+    rows = rows.span(airing.lettering.rows)
+  }
+
+  rows
 }
 
 fn log_entries(airings: [Airing], event: Event, frame: Size, time: Moment) -> List<LogEntry> {
@@ -157,18 +179,18 @@ fn advance_tape(edit tape: Tape, font: Font, crawl: Crawl) {
 
 // Paints the tape's window on the right edge of the strip. Each urgent headline has its own
 // palette, and everything between them has the usual one.
-fn paint_edge(edit target: Strip, tape: Tape, airings: [Airing], settings: Settings) {
+fn paint_edge(edit target: Strip, tape: Tape, rows: Rows, airings: [Airing], settings: Settings) {
   edge = target.width - tape.width
   var painted = 0
   for airing in airings {
     if airing.headline.priority is not :urgent or airing.right() <= edge { continue }
     (start, end) = (max(airing.left - edge, 0), min(airing.right() - edge, tape.width))
-    paint(edit target, tape, painted, start, settings.palette)
-    paint(edit target, tape, start, end, settings.urgent_palette)
+    paint(edit target, tape, rows, painted, start, settings.palette)
+    paint(edit target, tape, rows, start, end, settings.urgent_palette)
     painted = end
   }
 
-  paint(edit target, tape, painted, tape.width, settings.palette)
+  paint(edit target, tape, rows, painted, tape.width, settings.palette)
 }
 
 spec fn Ticker.only_queue_differs(self, before: Ticker) -> Bool {

@@ -3,6 +3,7 @@
 must only panic explicitly
 
 import cursor
+import ./rows { Rows, no_rows }
 
 // A sprite's rows are padded to a multiple of this many bytes, so they're read as whole vectors.
 pub const vector_size = 16
@@ -21,8 +22,9 @@ pub data Glyph {
   pixels: List<u8>,
 }
 
-// Where a glyph's picture is in the atlas, and how many bytes apart its rows are.
-pub data Sprite { offset: Size, stride: u16 }
+// Where a glyph's picture is in the atlas, and how many bytes apart its rows are. The atlas leaves
+// out the blank rows above and below the ink.
+pub data Sprite { offset: Size, stride: u16, rows: Rows }
 
 // A glyph with no ink, such as a space, has no sprite.
 pub data Metrics { width: u16, bearing: i16, advance: u16, sprite: Sprite? }
@@ -106,23 +108,46 @@ fn Font.add(edit self, glyph: Glyph) fails FontError {
 
 // Copies a picture to the atlas, unless it has no ink.
 fn Font.add_sprite(edit self, width: u16, pixels: [u8]) -> Sprite? {
+  require pixels.size == row_size(width) * @height
+
   if width == 0 { return none }
 
   size = row_size(width)
-  sprite = Sprite { offset: @atlas.size, stride: u16((size + 1).round_up(vector_size)) }
-  for row in pixels.chunks(size) {
-    @atlas.extend(row)
+  stride = u16((size + 1).round_up(vector_size))
+  inked = inked_rows(width, @height, pixels)
+  if inked.is_empty() { return none }
 
-    // The last half byte of an odd row isn't a pixel, and may hold anything.
-    if width % 2 == 1 { @atlas[@atlas.size - 1] &= 0xf0 }
-    @atlas.grow_by(sprite.stride - size, 0)
-  }
-
-  if @atlas[sprite.offset..].all(byte => byte == 0) {
-    @atlas.truncate(sprite.offset)
-    return none
+  sprite = Sprite { offset: @atlas.size, stride, rows: inked }
+  for row in pixels[inked.top * size..inked.bottom * size].chunks(size) {
+    @atlas.extend(row[..size - 1])
+    @atlas.push(last_pixels(width, row))
+    @atlas.grow_by(stride - size, 0)
   }
 
   @widest_stride = max(@widest_stride, sprite.stride)
   sprite
+}
+
+fn inked_rows(width: u16, height: u16, pixels: [u8]) -> Rows {
+  require width > 0, pixels.size == row_size(width) * height
+  claim result.bottom <= height
+
+  size = row_size(width)
+  var inked = no_rows
+  for y in 0..height {
+    row = pixels.chunk(y, size)
+    if row[..size - 1].any(byte => byte != 0) or last_pixels(width, row) != 0 {
+      inked = inked.span(Rows { top: y, bottom: y + 1 })
+    }
+  }
+
+  inked
+}
+
+// Returns a row's last byte. If the width is odd, its low half isn't a pixel, and may hold
+// anything.
+fn last_pixels(width: u16, row: [u8]) -> u8 {
+  require row.size > 0
+
+  row[row.size - 1] & if width % 2 == 1 { 0xf0 } else { 0xff }
 }

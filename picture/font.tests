@@ -27,7 +27,7 @@ test "a file gives each glyph's measurements and pixels" {
   expect font.metrics_of(' ') == Metrics { width: 0, bearing: 0, advance: 5, sprite: none }
   expect font.metrics_of('e') is none
 
-  sprite = Sprite { offset: 1, stride: 16 }
+  sprite = Sprite { offset: 1, stride: 16, rows: Rows { top: 0, bottom: 2 } }
   expect font.metrics_of('é') == Metrics { width: 3, bearing: -1, advance: 4, sprite }
   expect font.atlas[..4] == [0, 0x12, 0x30, 0] and font.atlas[16..20] == [0, 0x45, 0x60, 0]
 }
@@ -35,6 +35,12 @@ test "a file gives each glyph's measurements and pixels" {
 test "a glyph whose only bits are in its padding has no ink" {
   font = Font(1, [Glyph { char: ' ', width: 1, advance: 1, pixels: [0x0f] }])
   expect (try font.metrics_of(' ')).sprite is none
+}
+
+test "a sprite has only the rows from its first ink to its last" {
+  font = Font(6, [Glyph { char: 'i', width: 1, advance: 1, pixels: [0, 0x0f, 0x10, 0, 0x20, 0] }])
+  expect font.metrics_of('i')?.sprite?.rows == Rows { top: 2, bottom: 5 }
+  expect [font.atlas[1], font.atlas[17], font.atlas[33]] == [0x10, 0, 0x20]
 }
 
 test "a file that's cut anywhere is refused" {

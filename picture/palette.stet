@@ -33,6 +33,15 @@ pub fn Palette.premultiplied(self) -> Palette {
   }
 }
 
+pub fn background_of(palette: Palette) -> Color {
+  Color {
+    red: palette.red[0],
+    green: palette.green[0],
+    blue: palette.blue[0],
+    alpha: palette.alpha[0],
+  }
+}
+
 // Each color counts in proportion to its opacity, so a clear background leaves no fringe.
 fn cover(background: Color, ink: Color, level: Int) -> Color {
   require 0 <= level <= 15

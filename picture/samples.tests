@@ -20,6 +20,12 @@ pub fn noisy_glyph(char: Char, width: u16, height: u16) -> Glyph {
   Glyph { char, width, advance: width, pixels }
 }
 
+// Gives a glyph some blank rows above and below it.
+pub fn padded(glyph: Glyph, above: Size, below: Size) -> Glyph {
+  blank_row = List.filled(Int(glyph.width).ceil_div(2), u8(0))
+  Glyph { ..glyph, pixels: blank_row.repeat(above) + glyph.pixels + blank_row.repeat(below) }
+}
+
 // No two entries are alike, in this palette or in one whose base is 64 or more away.
 pub fn telltale_palette(base: u8) -> Palette {
   var palette = Palette { red: [0; 16], green: [0; 16], blue: [0; 16], alpha: [0; 16] }

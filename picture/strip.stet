@@ -1,6 +1,7 @@
 // Expands packed lettering into a color picture and a transparency picture.
 
-import ./palette { Palette }
+import ./palette { Color, Palette }
+import ./rows { Rows }
 import ./tape { Tape, load_pixels }
 
 pub const block_width = 32
@@ -25,30 +26,39 @@ pub fn blank_strip(width: u16, height: u16) -> Strip {
   }
 }
 
-// Fills both pictures with the palette's background.
-pub fn erase(edit strip: Strip, palette: Palette) {
-  strip.color.red.fill(palette.red[0])
-  strip.color.green.fill(palette.green[0])
-  strip.color.blue.fill(palette.blue[0])
-  strip.alpha.fill(palette.alpha[0])
+pub fn fill(edit strip: Strip, color: Color) {
+  strip.color.red.fill(color.red)
+  strip.color.green.fill(color.green)
+  strip.color.blue.fill(color.blue)
+  strip.alpha.fill(color.alpha)
 }
 
-// Moves both pictures to the left. A plane moves as one run of bytes, so each row ends with the
-// start of the next, until that's painted over.
-pub fn shift(edit strip: Strip, distance: Size) {
-  count = strip.alpha.size - distance
-  strip.color.red.copy_items(distance, 0, count)
-  strip.color.green.copy_items(distance, 0, count)
-  strip.color.blue.copy_items(distance, 0, count)
-  strip.alpha.copy_items(distance, 0, count)
+// Moves some rows of both pictures to the left. They move as one run of bytes, so each row ends
+// with the start of the next, until that's painted over.
+pub fn shift(edit strip: Strip, rows: Rows, distance: Size) {
+  require not rows.is_empty()
+
+  start = rows.top * strip.width
+  count = rows.bottom * strip.width - start - distance
+  strip.color.red.copy_items(start + distance, start, count)
+  strip.color.green.copy_items(start + distance, start, count)
+  strip.color.blue.copy_items(start + distance, start, count)
+  strip.alpha.copy_items(start + distance, start, count)
 }
 
 // Paints the columns start..end of the tape's window, which lies along the strip's right edge.
-pub simd fn paint(edit strip: Strip, tape: Tape, start: Size, end: Size, palette: Palette) {
+pub simd fn paint(
+  edit strip: Strip,
+  tape: Tape,
+  rows: Rows,
+  start: Size,
+  end: Size,
+  palette: Palette,
+) {
   require start <= end <= tape.width <= strip.width
 
   if start == end { return }
-  for y in 0..strip.height {
+  for y in Int(rows.top)..rows.bottom {
     edge = (y + 1) * strip.width - tape.width
     (from, to) = (edge + start, edge + end)
     expand_row(

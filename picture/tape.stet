@@ -58,9 +58,10 @@ pub simd fn Tape.stamp(edit self, font: Font, sprite: Sprite, x: Size) {
 
   // In an odd column, each byte is read from one pixel earlier, starting in the atlas's padding.
   first_pixel = 2 * sprite.offset - column % 2
-  for y in 0..Int(@height) {
+  for y in Int(sprite.rows.top)..sprite.rows.bottom {
     for at in 0..Int(sprite.stride) by vector_size {
-      letter = load_pixels(font.atlas, first_pixel + 2 * (y * sprite.stride + at))
+      letter =
+        load_pixels(font.atlas, first_pixel + 2 * ((y - sprite.rows.top) * sprite.stride + at))
       join(edit @pixels, y * @stride + column / 2 + at, letter)
     }
   }

@@ -2,17 +2,17 @@
 
 import random
 import ticker { Font, Glyph, Headline, HeadlineId, Priority, Settings, Ticker }
-import ../picture/samples { noisy_glyph, telltale_palette }
+import ../picture/samples { noisy_glyph, padded, telltale_palette }
 import ./plain { PlainTicker }
 
-const height = 2
+const height = 4
 
-// These overlap, overhang on both sides, and take from one vector to three.
+// These overlap, overhang on both sides, take from one vector to three, and ink different rows.
 const glyphs: List<Glyph> = [
-  noisy_glyph('i', 1, height),
-  Glyph { ..noisy_glyph('a', 6, height), bearing: 1, advance: 9 },
-  Glyph { ..noisy_glyph('f', 11, height), bearing: -2, advance: 4 },
-  Glyph { ..noisy_glyph('~', 32, height), bearing: -13, advance: 0 },
+  padded(noisy_glyph('i', 1, 1), above: 1, below: 2),
+  Glyph { ..padded(noisy_glyph('a', 6, 1), above: 2, below: 1), bearing: 1, advance: 9 },
+  Glyph { ..padded(noisy_glyph('f', 11, 2), above: 2, below: 0), bearing: -2, advance: 4 },
+  Glyph { ..padded(noisy_glyph('~', 32, 1), above: 0, below: 3), bearing: -13, advance: 0 },
   noisy_glyph('W', 67, height),
   Glyph { char: ' ', width: 0, advance: 3, pixels: [] },
 ]
@@ -29,15 +29,20 @@ type Step = add(Draft) | correct(Small, Draft) | withdraw(Small) | wait(Small)
 
 type Newsroom { real: Ticker, plain: PlainTicker, speed: Size, ids: List<HeadlineId> = [] }
 
-fn Newsroom.new(width: u16, speed: u16, gap: u8) -> Newsroom {
-  settings = Settings {
-    width,
-    speed,
-    gap,
-    palette: telltale_palette(0),
-    urgent_palette: telltale_palette(64),
+// Whether urgent headlines have the usual background, or one of their own.
+type Band = shared | separate
+
+fn Newsroom.new(width: u16, speed: u16, gap: u8, band: Band) -> Newsroom {
+  palette = telltale_palette(0)
+  var urgent_palette = telltale_palette(64)
+  if band is :shared {
+    urgent_palette.red[0] = palette.red[0]
+    urgent_palette.green[0] = palette.green[0]
+    urgent_palette.blue[0] = palette.blue[0]
+    urgent_palette.alpha[0] = palette.alpha[0]
   }
 
+  settings = Settings { width, speed, gap, palette, urgent_palette }
   Newsroom {
     real: Ticker(Font(height, glyphs), settings),
     plain: PlainTicker(height, glyphs, settings),
@@ -97,15 +102,21 @@ fn Newsroom.planes(self) -> List<List<u8>> {
   [strip.color.red, strip.color.green, strip.color.blue, strip.alpha]
 }
 
-test "the ticker matches the plain one" (width: Width, speed: Width, gap: u8, steps: List<Step>) {
-  var newsroom = Newsroom(max(width, speed), min(width, speed), gap)
+test "the ticker matches the plain one" (
+  width: Width,
+  speed: Width,
+  gap: u8,
+  band: Band,
+  steps: List<Step>,
+) {
+  var newsroom = Newsroom(max(width, speed), min(width, speed), gap, band)
   for step in steps + [Step.wait(7)] { newsroom.apply(step) }
 }
 
 test "the ticker matches the plain one through a long, busy shift" {
   set_time_limit(120s)
   speed = each(1, 2, 3, 7, 32, 33, 75)
-  var newsroom = Newsroom(75, u16(speed), each(0, 5)), rng = random.new(speed)
+  var newsroom = Newsroom(75, u16(speed), each(0, 5), each(Band.all)), rng = random.new(speed)
   for _ in 0..300 {
     lifetime = if rng.below(2) == 0 { some(u8(rng.below(60))) } else { none }
     draft = Draft { text: rng.below(8), priority: Priority.all[rng.below(4)], lifetime }
@@ -117,7 +128,7 @@ test "the ticker matches the plain one through a long, busy shift" {
 
 test "the ticker matches the plain one when the tape is wound back in every frame" {
   set_time_limit(120s)
-  var newsroom = Newsroom(700, each(511, 512, 513, 700), 5)
+  var newsroom = Newsroom(700, each(511, 512, 513, 700), 5, :separate)
   for text in 0..8 {
     newsroom.apply(:add(Draft { text, priority: Priority.all[text % 4], lifetime: none }))
   }
