@@ -6,7 +6,7 @@
 pub module
 
 import ./picture/font as fonts
-import ./picture/lettering { Lettering }
+import ./picture/lettering { Pen, check_text }
 import ./picture/palette { background_of }
 import ./picture/rows { Rows, no_rows }
 import ./picture/strip { blank_strip, block_width, fill, paint, shift }
@@ -56,6 +56,8 @@ pub type Ticker {
   settings: Settings,
   internal queue: Queue,
   crawl: Crawl,
+  // Where the newest airing's letters have been stamped up to.
+  pen: Pen,
   tape: Tape,
   // The latest frame's pictures. The next frame replaces them.
   pub readonly strip: Strip,
@@ -73,6 +75,7 @@ pub fn Ticker.new(take font: Font, settings: Settings) -> Ticker {
   Ticker {
     queue: Queue(),
     crawl: Crawl(settings.width, settings.speed, settings.gap),
+    pen: Pen(),
     tape: Tape(font, edge_width),
     strip: blank_strip(settings.width, font.height),
     font,
@@ -85,7 +88,8 @@ pub fn Ticker.add(edit self, headline: Headline) -> ignorable HeadlineId fails T
   tested claim @only_queue_differs(old self)
   tested claim if fails { identical(self, old self) } else { @queue.offers(result, headline) }
 
-  @queue.add(headline, Lettering(@font, headline.text))
+  check_text(@font, headline.text)
+  @queue.add(headline)
 }
 
 // Replaces a headline's text, priority and expiration time, from the next time that it begins.
@@ -93,7 +97,8 @@ pub fn Ticker.correct(edit self, id: HeadlineId, headline: Headline) fails TextE
   tested claim @only_queue_differs(old self)
   tested claim if fails { identical(self, old self) } else { @queue.offers(id, headline) }
 
-  @queue.correct(id, headline, Lettering(@font, headline.text))
+  check_text(@font, headline.text)
+  @queue.correct(id, headline)
 }
 
 // Stops a headline from ever beginning again. Returns false if it was already out of the queue.
@@ -129,11 +134,11 @@ pub fn Ticker.next_frame(edit self, now: Moment) -> List<LogEntry> {
       and first.headline == urgent.headline
   }
 
-  changes = @crawl.advance(edit @queue, now)
+  changes = @crawl.advance(edit @queue, @font, now)
   log = log_entries(changes.ended, :ended, @frame_count, now)
     + log_entries(changes.began, :began, @frame_count, now)
 
-  advance_tape(edit @tape, @font, @crawl)
+  advance_tape(edit @tape, edit @pen, @font, @crawl)
   if @frame_count == 0 { fill(edit @strip, background_of(@settings.palette)) }
 
   // The other rows were plain background in the last frame, and still are.
@@ -166,14 +171,18 @@ fn log_entries(airings: [Airing], event: Event, frame: Size, time: Moment) -> Li
   airings.map(airing => LogEntry { frame, time, event, id: airing.id, headline: airing.headline })
 }
 
-// Scrolls the tape to match the crawl, and stamps the letters that have just come on screen.
-fn advance_tape(edit tape: Tape, font: Font, crawl: Crawl) {
+// Scrolls the tape to match the crawl, and stamps the letters that are coming on screen.
+fn advance_tape(edit tape: Tape, edit pen: Pen, font: Font, crawl: Crawl) {
   tape.scroll(crawl.speed)
+  first_new_column = Int(crawl.width) - crawl.speed
   for airing in crawl.airings {
+    if airing.right() <= first_new_column { continue }
+    if airing.left >= first_new_column { pen = airing.lettering.pen() }
+
     entered = crawl.width - airing.left
-    for letter in airing.lettering.starting_in(entered - crawl.speed, entered) {
-      tape.stamp(font, letter.sprite, tape.width - entered + letter.x)
-    }
+    pen.write(font, airing.headline.text, entered, (sprite, x) => {
+      tape.stamp(font, sprite, tape.width - entered + x)
+    })
   }
 }
 

@@ -9,6 +9,7 @@ import ./rows { Rows, no_rows }
 pub const vector_size = 16
 
 const magic = "TKF4"
+const ascii_count = 128
 
 // One character's picture, which is as tall as its font.
 pub data Glyph {
@@ -31,11 +32,17 @@ pub data Metrics { width: u16, bearing: i16, advance: u16, sprite: Sprite? }
 
 pub type Font {
   pub readonly height: u16,
-  metrics: Map<Char, Metrics> = Map(),
+  // ASCII is looked up by its code, which is quicker than a Map.
+  ascii_metrics: List<Metrics?> = [none; ascii_count],
+  other_metrics: Map<Char, Metrics> = Map(),
+  internal ascii_chars: AsciiSet = ascii_set(""),
   // Every row of every sprite has a zero byte on each side, which a shift by one pixel draws on.
   internal atlas: List<u8> = [0],
   internal widest_stride: u16 = 0,
-}
+  // The bearing of every sprite is between these.
+  internal least_bearing: i16 = 0,
+  internal greatest_bearing: i16 = 0,
+} where ascii_metrics.size == ascii_count
 
 pub type FontError =
   | not_a_font
@@ -66,6 +73,7 @@ pub fn Font.new(height: u16, glyphs: [Glyph]) -> Font fails FontError {
   var font = Font { height }
   for glyph in glyphs { font.add(glyph) }
   font.atlas.push(0)  // A vector is loaded together with the byte after it.
+  font.ascii_chars = ascii_set_where(byte => font.metrics_of(Char(byte)) is not none)
   font
 }
 
@@ -84,7 +92,9 @@ pub fn Font.decode(file: [u8]) -> Font fails FontError {
   Font.new(height, glyphs)
 }
 
-internal fn Font.metrics_of(self, char: Char) -> Metrics? { @metrics.get(char) }
+internal fn Font.metrics_of(self, char: Char) -> Metrics? {
+  if Int(char) < ascii_count { @ascii_metrics[Int(char)] } else { @other_metrics.get(char) }
+}
 
 fn read_glyph(edit input: cursor.Cursor, height: u16) -> Glyph {
   code = input.le32()
@@ -99,11 +109,21 @@ fn row_size(width: u16) -> Size { (Int(width) + 1) / 2 }
 
 fn Font.add(edit self, glyph: Glyph) fails FontError {
   Glyph { char, width, bearing, advance, pixels } = glyph
-  if @metrics.has(char) { fail :duplicate_glyph(char) }
+  if @metrics_of(char) is not none { fail :duplicate_glyph(char) }
   if pixels.size != row_size(width) * @height { fail :wrong_pixel_count(char) }
 
   sprite = @add_sprite(width, pixels)
-  @metrics[char] = Metrics { width, bearing, advance, sprite }
+  if sprite is not none {
+    @least_bearing = min(@least_bearing, bearing)
+    @greatest_bearing = max(@greatest_bearing, bearing)
+  }
+
+  metrics = Metrics { width, bearing, advance, sprite }
+  if Int(char) < ascii_count {
+    @ascii_metrics[Int(char)] = metrics
+  } else {
+    @other_metrics[char] = metrics
+  }
 }
 
 // Copies a picture to the atlas, unless it has no ink.

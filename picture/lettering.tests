@@ -4,18 +4,29 @@ fn sample_font() -> Font {
   Font(1, [
     Glyph { char: 'a', width: 3, bearing: 1, advance: 5, pixels: [0xff, 0xf0] },
     Glyph { char: '~', width: 8, bearing: -6, advance: 0, pixels: [1, 1, 1, 1] },
+    Glyph { char: 'é', width: 2, advance: 3, pixels: [0xff] },
     Glyph { char: ' ', width: 2, advance: 2, pixels: [0] },
   ])
 }
 
+// Writes the next letters, and returns their columns.
+fn Pen.columns(edit self, text: Str, end: Int) -> List<Int> {
+  var columns = List<Int>()
+  @write(sample_font(), text, end, (_, x) => columns.push(x))
+  columns
+}
+
 fn layout_of(text: Str) -> (List<Int>, Int) {
+  check_text(sample_font(), text)
   lettering = Lettering(sample_font(), text)
-  (lettering.letters.map(letter => letter.x), lettering.width)
+  var pen = lettering.pen()
+  (pen.columns(text, lettering.width).sorted(), lettering.width)
 }
 
 test "letters are placed by their advances, and outer spaces take no room" {
   expect layout_of("a") == ([0], 3)
   expect layout_of(each("aa a", "  aa a ")) == ([0, 5, 12], 15)
+  expect layout_of("éaé") == ([0, 4, 8], 10)
 }
 
 test "a letter that overhangs the one before it is kept whole" {
@@ -26,10 +37,19 @@ test "a letter that overhangs the one before it is kept whole" {
 test "text that can't be shown is refused" {
   expect layout_of(each("", "  ")) fails :blank
   expect layout_of("a\na") fails :missing_glyph('\n')
+  expect layout_of(" z") fails :missing_glyph('z')
+
+  lead = each("a", "é").repeat(each(0, 1, 15, 16, 17, 31, 32, 33, 100))
+  expect layout_of("{lead}üz") fails :missing_glyph('ü')
+  expect layout_of("{lead}zü") fails :missing_glyph('z')
 }
 
-test "a range has the letter at its start, and not the one at its end" {
-  lettering = Lettering(sample_font(), "aaaa")
-  expect lettering.starting_in(5, 15).map(letter => letter.x) == [5, 10]
-  expect lettering.starting_in(-9, 0).is_empty() and lettering.starting_in(16, 99).is_empty()
+test "a pen places each letter once, and in time for one that overhangs" {
+  text = "aaaa~"
+  var pen = Lettering(sample_font(), text).pen()
+  expect pen.columns(text, 1) == [0, 5]
+  expect pen.columns(text, 3).is_empty()
+  expect pen.columns(text, 13) == [10, 15]
+  expect pen.columns(text, 14) == [13]
+  expect pen.columns(text, 99).is_empty()
 }

@@ -1,8 +1,8 @@
 // The lettering that's coming on screen, still packed at four bits a pixel.
 //
 // The screen's last few columns are a window that moves to the right along the tape. Each letter is
-// stamped once, as its left edge comes into the window, so a frame's work doesn't depend on a
-// headline's length.
+// stamped once, just before its left edge comes into the window, so a frame's work doesn't depend
+// on a headline's length.
 
 import ./font { Font, Sprite, vector_size }
 
@@ -21,7 +21,9 @@ pub type Tape {
 }
 
 pub fn Tape.new(font: Font, width: u16) -> Tape {
-  stride = (travel + u32(width)) / 2 + font.widest_stride + vector_size + 1
+  // A pen may stamp a letter this far to the right of the window.
+  lead = Int(font.greatest_bearing) - font.least_bearing
+  stride = u32((travel + Int(width) + lead) / 2) + font.widest_stride + vector_size + 1
   Tape { width, height: font.height, stride, pixels: List.filled(Int(stride) * font.height, u8(0)) }
 }
 
@@ -52,8 +54,6 @@ fn Tape.discard(edit self, count: Size) {
 
 // Joins a letter to the tape, with its left edge in column x of the window.
 pub simd fn Tape.stamp(edit self, font: Font, sprite: Sprite, x: Size) {
-  require x < @width
-
   column = @origin + x
 
   // In an odd column, each byte is read from one pixel earlier, starting in the atlas's padding.

@@ -1,11 +1,12 @@
 // Which headlines are on screen, and where. Columns count from the screen's left edge.
 
+import ../picture/font { Font }
 import ../picture/lettering { Lettering }
 import ./queue { Headline, HeadlineId, Queue }
 
 // One trip of a headline across the screen. It has its own copy of the headline, which is why
 // nothing that happens to the queue can change it.
-pub data Airing { id: HeadlineId, headline: Headline, lettering: Frozen<Lettering>, left: Int }
+pub data Airing { id: HeadlineId, headline: Headline, lettering: Lettering, left: Int }
 
 // The airings that left the screen in one frame, and those that entered it.
 pub data Changes { ended: List<Airing>, began: List<Airing> }
@@ -27,7 +28,7 @@ pub fn Airing.right(self) -> Int { @left + @lettering.width }
 pub fn Crawl.new(width: u16, speed: u16, gap: u16) -> Crawl { Crawl { width, speed, gap } }
 
 // Moves on by one frame, which airs at the given time.
-pub fn Crawl.advance(edit self, edit queue: Queue, now: Moment) -> Changes {
+pub fn Crawl.advance(edit self, edit queue: Queue, font: Font, now: Moment) -> Changes {
   // Every airing moves by the speed and is otherwise the same, and each that comes or goes is
   // reported.
   tested claim identical(result.ended + @airings, moved(old @airings, @speed) + result.began)
@@ -54,7 +55,7 @@ pub fn Crawl.advance(edit self, edit queue: Queue, now: Moment) -> Changes {
 
   queue.drop_expired(now)
   ended = @scroll()
-  Changes { ended, began: @fill(edit queue) }
+  Changes { ended, began: @fill(edit queue, font) }
 }
 
 // Moves everything to the left, and returns the airings that have left the screen.
@@ -75,7 +76,7 @@ fn Crawl.scroll(edit self) -> List<Airing> {
 
 // Begins a headline at each boundary that has come on screen. Choosing this late is what lets an
 // edit take effect right up to the frame in which a headline's first column airs.
-fn Crawl.fill(edit self, edit queue: Queue) -> List<Airing> {
+fn Crawl.fill(edit self, edit queue: Queue, font: Font) -> List<Airing> {
   tested claim identical(@airings, old @airings + result)
   tested claim every airing in result {
     old @boundary <= airing.left < @width and (old queue).offers(airing.id, airing.headline)
@@ -94,7 +95,7 @@ fn Crawl.fill(edit self, edit queue: Queue) -> List<Airing> {
     airing = Airing {
       id: entry.id,
       headline: entry.headline,
-      lettering: entry.lettering,
+      lettering: Lettering(font, entry.headline.text),
       left: @boundary,
     }
 

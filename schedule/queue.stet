@@ -1,7 +1,5 @@
 // The headlines that may air, and which of them goes next.
 
-import ../picture/lettering { Lettering }
-
 pub type HeadlineId = distinct Int
 
 // These are in rising order.
@@ -17,7 +15,6 @@ pub data Headline {
 pub data Entry {
   id: HeadlineId,
   headline: Headline,
-  lettering: Frozen<Lettering>,
   // Whether it's waiting for its first airing, or for its first since an urgent correction.
   is_new: Bool,
 }
@@ -46,7 +43,7 @@ fn Entry.rank(self) -> Int {
 
 pub fn Queue.new() -> Queue { Queue {} }
 
-pub fn Queue.add(edit self, take headline: Headline, take lettering: Lettering) -> HeadlineId {
+pub fn Queue.add(edit self, take headline: Headline) -> ignorable HeadlineId {
   tested claim Int(result) == @last_id and @last_id == old @last_id + 1
   tested claim @entries.size == old @entries.size + 1
   tested claim identical(@entries[..@entries.size - 1], old @entries)
@@ -57,12 +54,11 @@ pub fn Queue.add(edit self, take headline: Headline, take lettering: Lettering) 
 
   @last_id += 1
   id = HeadlineId(@last_id)
-  @entries.push(Entry { id, headline, lettering: Frozen.of(lettering), is_new: true })
+  @entries.push(Entry { id, headline, is_new: true })
   id
 }
 
-pub fn Queue.correct(edit self, id: HeadlineId, take headline: Headline, take lettering: Lettering)
-    fails NotQueued {
+pub fn Queue.correct(edit self, id: HeadlineId, take headline: Headline) fails NotQueued {
   tested claim fails == not (old self).has(id)
   tested claim if fails { identical(self, old self) }
   tested claim if succeeds { @offers(id, old headline) }
@@ -71,7 +67,7 @@ pub fn Queue.correct(edit self, id: HeadlineId, take headline: Headline, take le
   at = @entries.find_where(entry => entry.id == id) else fail NotQueued { id }
   rejoins = is_urgent_change(@entries[at].headline, headline) and not @entries[at].is_breaking()
   is_new = rejoins or @entries[at].is_new
-  corrected = Entry { id, headline, lettering: Frozen.of(lettering), is_new }
+  corrected = Entry { id, headline, is_new }
   if rejoins {
     @entries.remove(at)
     @entries.push(corrected)

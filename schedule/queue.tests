@@ -1,15 +1,9 @@
-import ../picture/font { Font }
-import ../picture/samples { noisy_glyph }
-
-// The queue never looks at a lettering, so they can all be alike.
-fn any_lettering() -> Lettering { Lettering(Font(1, [noisy_glyph('x', 1, 1)]), "x") }
-
 fn Queue.post(edit self, text: Str, priority: Priority = :normal) -> ignorable HeadlineId {
-  @add(Headline { text, priority }, any_lettering())
+  @add(Headline { text, priority })
 }
 
 fn Queue.amend(edit self, id: HeadlineId, text: Str, priority: Priority = :normal) {
-  @correct(id, Headline { text, priority }, any_lettering())
+  @correct(id, Headline { text, priority })
 }
 
 fn Queue.turns(edit self, count: Size) -> Text {
@@ -79,7 +73,7 @@ test "a withdrawn headline gets no turn, and a correction can't bring it back" {
 test "a headline expires at exactly its time" {
   noon = Moment.epoch() + 12h
   var queue = Queue()
-  _ = queue.add(Headline { text: "a", expires: noon }, any_lettering())
+  queue.add(Headline { text: "a", expires: noon })
   queue.drop_expired(noon - 1us)
   expect queue.turns(1) == "a"
   queue.drop_expired(noon)

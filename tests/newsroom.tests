@@ -14,16 +14,18 @@ const glyphs: List<Glyph> = [
   Glyph { ..padded(noisy_glyph('f', 11, 2), above: 2, below: 0), bearing: -2, advance: 4 },
   Glyph { ..padded(noisy_glyph('~', 32, 1), above: 0, below: 3), bearing: -13, advance: 0 },
   noisy_glyph('W', 67, height),
+  Glyph { ..padded(noisy_glyph('•', 2, 1), above: 1, below: 2), bearing: 70, advance: 1 },
   Glyph { char: ' ', width: 0, advance: 3, pixels: [] },
 ]
 
-const texts = ["i", "a", "fi", " a a ", "ffaif", "a~", "iWi", "~i f"]
+const texts = ["i", "a", "fi", " a a ", "ffaif", "a~", "iWi", "~i f", "•", "i•a "]
 
 type Small = Int where 0 <= it < 8
+type TextIndex = Int where 0 <= it < 10
 type Width = u16 where 1 <= it <= 100
 
 // A draft's lifetime is in frames.
-data Draft { text: Small, priority: Priority, lifetime: u8? }
+data Draft { text: TextIndex, priority: Priority, lifetime: u8? }
 
 type Step = add(Draft) | correct(Small, Draft) | withdraw(Small) | wait(Small)
 
@@ -119,7 +121,7 @@ test "the ticker matches the plain one through a long, busy shift" {
   var newsroom = Newsroom(75, u16(speed), each(0, 5), each(Band.all)), rng = random.new(speed)
   for _ in 0..300 {
     lifetime = if rng.below(2) == 0 { some(u8(rng.below(60))) } else { none }
-    draft = Draft { text: rng.below(8), priority: Priority.all[rng.below(4)], lifetime }
+    draft = Draft { text: rng.below(texts.size), priority: Priority.all[rng.below(4)], lifetime }
     pick = rng.below(8)
     steps = [Step.add(draft), :correct(pick, draft), :withdraw(pick), :wait(pick), :wait(7)]
     newsroom.apply(steps[rng.below(steps.size)])
@@ -129,7 +131,7 @@ test "the ticker matches the plain one through a long, busy shift" {
 test "the ticker matches the plain one when the tape is wound back in every frame" {
   set_time_limit(120s)
   var newsroom = Newsroom(700, each(511, 512, 513, 700), 5, :separate)
-  for text in 0..8 {
+  for text in 0..texts.size {
     newsroom.apply(:add(Draft { text, priority: Priority.all[text % 4], lifetime: none }))
   }
 
