@@ -127,11 +127,9 @@ pub fn Ticker.next_frame(edit self, now: Moment) -> List<LogEntry> {
   }
 
   // A boundary goes to the urgent headline that has waited longest.
-  tested claim if (old @crawl).reaches_boundary()
-      and (old @queue).first_breaking_at(now) is some(urgent) {
+  tested claim if (old @crawl).reaches_boundary() and (old @queue).has_breaking(now) {
     result.first_where(entry => entry.event is :began) is some(first)
-      and first.id == urgent.id
-      and first.headline == urgent.headline
+      and (old @queue).is_first_breaking(first.id, now)
   }
 
   changes = @crawl.advance(edit @queue, @font, now)

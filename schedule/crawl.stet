@@ -2,7 +2,7 @@
 
 import ../picture/font { Font }
 import ../picture/lettering { Lettering }
-import ./queue { Headline, HeadlineId, Queue }
+import ./queue { Headline, HeadlineId, Queue, Turn }
 
 // One trip of a headline across the screen. It has its own copy of the headline, which is why
 // nothing that happens to the queue can change it.
@@ -40,18 +40,15 @@ pub fn Crawl.advance(edit self, edit queue: Queue, font: Font, now: Moment) -> C
     (old queue).offers(airing.id, airing.headline) and not airing.headline.has_expired(now)
   }
 
-  tested claim if (old self).reaches_boundary()
-      and (old queue).first_breaking_at(now) is some(urgent) {
-    result.began.first() is some(first)
-      and first.id == urgent.id
-      and first.headline == urgent.headline
+  tested claim if (old self).reaches_boundary() and (old queue).has_breaking(now) {
+    result.began.first() is some(first) and (old queue).is_first_breaking(first.id, now)
   }
 
   tested claim if not (old self).reaches_boundary() {
-    result.began.is_empty() and identical(queue.entries, (old queue).unexpired(now))
+    result.began.is_empty() and queue.is_unexpired_part_of(old queue, now)
   }
 
-  tested claim every entry in queue.entries { (old queue).has(entry.id) }
+  tested claim every id, _ in queue.entries { (old queue).has(id) }
 
   queue.drop_expired(now)
   ended = @scroll()
@@ -82,23 +79,17 @@ fn Crawl.fill(edit self, edit queue: Queue, font: Font) -> List<Airing> {
     old @boundary <= airing.left < @width and (old queue).offers(airing.id, airing.headline)
   }
 
-  tested claim if old @boundary < @width and (old queue).first_breaking() is some(urgent) {
-    result.first() is some(first) and first.id == urgent.id and first.headline == urgent.headline
+  tested claim if old @boundary < @width and not (old queue).entries.is_empty() {
+    result.first() is some(first) and (old queue).is_next(first.id)
   }
 
   tested claim if old @boundary >= @width { result.is_empty() and identical(queue, old queue) }
-  tested claim every entry in queue.entries { (old queue).offers(entry.id, entry.headline) }
+  tested claim every id, entry in queue.entries { (old queue).offers(id, entry.headline) }
 
   var began = List<Airing>()
   while @boundary < @width {
-    entry = queue.take_turn() else break
-    airing = Airing {
-      id: entry.id,
-      headline: entry.headline,
-      lettering: Lettering(font, entry.headline.text),
-      left: @boundary,
-    }
-
+    Turn { id, headline } = queue.take_turn() else break
+    airing = Airing { id, lettering: Lettering(font, headline.text), headline, left: @boundary }
     @boundary = airing.right() + @gap
     @airings.push(airing)
     began.push(airing)

@@ -13,15 +13,25 @@ pub data Headline {
 }
 
 pub data Entry {
-  id: HeadlineId,
   headline: Headline,
   // Whether it's waiting for its first airing, or for its first since an urgent correction.
   is_new: Bool,
+  // Its place in line, where lower is further ahead. One that airs goes to the back.
+  place: Size,
 }
 
-// The entries are in the order that they joined the line. One that airs goes to the back.
-pub type Queue { pub readonly entries: List<Entry> = [], pub readonly last_id: Size = 0 }
-  tested claim every entry in @entries { Int(entry.id) <= @last_id }
+// A headline that has been chosen to air.
+pub data Turn { id: HeadlineId, headline: Headline }
+
+pub type Queue {
+  pub readonly entries: Map<HeadlineId, Entry> = Map(),
+  pub readonly last_id: Size = 0,
+  last_place: Size = 0,
+  // Nothing expires before this, so most frames needn't look at the entries.
+  next_expiry: Moment? = none,
+}
+  tested claim every id, entry in @entries { Int(id) <= @last_id and entry.place <= @last_place }
+  tested claim every _, entry in @entries { is_no_later(@next_expiry, entry.headline.expires) }
 
 pub data NotQueued { id: HeadlineId }
 
@@ -41,20 +51,23 @@ fn Entry.rank(self) -> Int {
   if @is_new { 1 + Int(@headline.priority) } else { 0 }
 }
 
+fn Entry.goes_before(self, other: Entry) -> Bool {
+  if @rank() == other.rank() { @place < other.place } else { @rank() > other.rank() }
+}
+
 pub fn Queue.new() -> Queue { Queue {} }
 
 pub fn Queue.add(edit self, take headline: Headline) -> ignorable HeadlineId {
   tested claim Int(result) == @last_id and @last_id == old @last_id + 1
-  tested claim @entries.size == old @entries.size + 1
-  tested claim identical(@entries[..@entries.size - 1], old @entries)
-  tested claim @entries.last() is some(added)
-    and added.id == result
-    and added.is_new
-    and added.headline == old headline
+  tested claim not (old self).has(result) and @is_waiting(result, old headline)
+  tested claim @only_differs_at(result, old self)
+  tested claim every _, entry in old @entries { entry.place < @entries[result].place }
 
   @last_id += 1
+  @last_place += 1
+  @next_expiry = earlier(@next_expiry, headline.expires)
   id = HeadlineId(@last_id)
-  @entries.push(Entry { id, headline, is_new: true })
+  @entries[id] = Entry { headline, is_new: true, place: @last_place }
   id
 }
 
@@ -62,70 +75,112 @@ pub fn Queue.correct(edit self, id: HeadlineId, take headline: Headline) fails N
   tested claim fails == not (old self).has(id)
   tested claim if fails { identical(self, old self) }
   tested claim if succeeds { @offers(id, old headline) }
-  tested claim every entry in @entries { (old self).has(entry.id) }
+  tested claim @only_differs_at(id, old self)
 
-  at = @entries.find_where(entry => entry.id == id) else fail NotQueued { id }
-  rejoins = is_urgent_change(@entries[at].headline, headline) and not @entries[at].is_breaking()
-  is_new = rejoins or @entries[at].is_new
-  corrected = Entry { id, headline, is_new }
-  if rejoins {
-    @entries.remove(at)
-    @entries.push(corrected)
-  } else {
-    @entries[at] = corrected
+  edit entry = @entries.get(id) else fail NotQueued { id }
+  if is_urgent_change(entry.headline, headline) and not entry.is_breaking() {
+    @last_place += 1
+    entry.place = @last_place
+    entry.is_new = true
   }
+
+  @next_expiry = earlier(@next_expiry, headline.expires)
+  entry.headline = headline
 }
 
 pub fn Queue.withdraw(edit self, id: HeadlineId) -> Bool {
   tested claim result == (old self).has(id)
-  tested claim identical(@entries, (old @entries).filter(entry => entry.id != id))
+  tested claim not @has(id) and @only_differs_at(id, old self)
 
-  was_queued = @has(id)
-  @entries.retain(entry => entry.id != id)
-  was_queued
+  @entries.swap_remove(id) is not none
 }
 
 pub fn Queue.drop_expired(edit self, now: Moment) {
-  tested claim identical(@entries, (old self).unexpired(now))
+  tested claim @is_unexpired_part_of(old self, now)
 
-  @entries.retain(entry => not entry.headline.has_expired(now))
+  if not (@next_expiry is some(end) and now >= end) { return }
+
+  // A removal moves the last entry into the gap, and going backward that one has been seen.
+  var next_expiry: Moment? = none
+  for at in reverse 0..@entries.size {
+    if @entries.value_at(at).headline.has_expired(now) {
+      @entries.swap_remove(@entries.key_at(at))
+    } else {
+      next_expiry = earlier(next_expiry, @entries.value_at(at).headline.expires)
+    }
+  }
+
+  @next_expiry = next_expiry
 }
 
-// Returns the first entry of the highest rank, and sends it to the back of the line to repeat.
-pub fn Queue.take_turn(edit self) -> Entry? {
+// Returns the first headline of the highest rank, and sends it to the back of the line to repeat.
+pub fn Queue.take_turn(edit self) -> Turn? {
   tested claim (result is none) == (old @entries).is_empty()
-  tested claim if result is some(chosen) { (old self).offers(chosen.id, chosen.headline) }
-  tested claim if (old self).first_breaking() is some(first) { identical(result, some(first)) }
-  tested claim every entry in @entries { (old self).offers(entry.id, entry.headline) }
+  tested claim if result is some(turn) {
+    (old self).offers(turn.id, turn.headline) and (old self).is_next(turn.id)
+  }
 
-  chosen = @entries.remove(try @entries.find_max_by(entry => entry.rank()))
-  @entries.push(Entry { ..chosen, is_new: false })
-  chosen
+  tested claim every id, entry in @entries { (old self).offers(id, entry.headline) }
+
+  if @entries.is_empty() { return none }
+
+  var first = 0
+  for at in 1..@entries.size {
+    if @entries.value_at(at).goes_before(@entries.value_at(first)) { first = at }
+  }
+
+  id = @entries.key_at(first)
+  @last_place += 1
+  edit chosen = @entries.value_at(first)
+  chosen.is_new = false
+  chosen.place = @last_place
+  Turn { id, headline: chosen.headline }
 }
 
-pub fn Queue.has(self, id: HeadlineId) -> Bool { @entries.any(entry => entry.id == id) }
+pub spec fn Queue.has(self, id: HeadlineId) -> Bool { @entries.has(id) }
 
 pub spec fn Queue.offers(self, id: HeadlineId, headline: Headline) -> Bool {
-  any entry in @entries { entry.id == id and entry.headline == headline }
+  @entries.get(id) is some(entry) and entry.headline == headline
 }
 
 pub spec fn Queue.is_waiting(self, id: HeadlineId, headline: Headline) -> Bool {
-  any entry in @entries {
-    entry.id == id and entry.headline == headline and entry.is_new
+  @entries.get(id) is some(entry) and entry.headline == headline and entry.is_new
+}
+
+pub spec fn Queue.is_next(self, id: HeadlineId) -> Bool {
+  @entries.get(id) is some(next) and every _, entry in @entries { not entry.goes_before(next) }
+}
+
+// Whether an urgent headline that hasn't expired is waiting to air.
+pub spec fn Queue.has_breaking(self, now: Moment) -> Bool {
+  any _, entry in @entries { entry.is_breaking() and not entry.headline.has_expired(now) }
+}
+
+// Whether, of those, this is the one that has waited longest.
+pub spec fn Queue.is_first_breaking(self, id: HeadlineId, now: Moment) -> Bool {
+  @entries.get(id) is some(first) and first.is_breaking() and every _, entry in @entries {
+    if entry.is_breaking() and not entry.headline.has_expired(now) { first.place <= entry.place }
   }
 }
 
-// The urgent headline that has waited longest, if any is waiting.
-pub spec fn Queue.first_breaking(self) -> Entry? {
-  @entries.first_where(entry => entry.is_breaking())
+// Whether it has just the entries of `before` that haven't expired.
+pub spec fn Queue.is_unexpired_part_of(self, before: Queue, now: Moment) -> Bool {
+  (every id, entry in @entries { before.entries.get(id) == entry })
+    and every id, entry in before.entries { @has(id) == not entry.headline.has_expired(now) }
 }
 
-pub spec fn Queue.first_breaking_at(self, now: Moment) -> Entry? {
-  @unexpired(now).first_where(entry => entry.is_breaking())
+spec fn Queue.only_differs_at(self, id: HeadlineId, before: Queue) -> Bool {
+  (every other, entry in @entries { other == id or before.entries.get(other) == entry })
+    and every other, _ in before.entries { other == id or @has(other) }
 }
 
-pub spec fn Queue.unexpired(self, now: Moment) -> [Entry] {
-  @entries.filter(entry => not entry.headline.has_expired(now))
+// Compares expiration times, where none is never.
+spec fn is_no_later(a: Moment?, b: Moment?) -> Bool {
+  if b is some(b_time) { a is some(a_time) and a_time <= b_time } else { true }
+}
+
+fn earlier(a: Moment?, b: Moment?) -> Moment? {
+  if a is some(a_time) and b is some(b_time) { min(a_time, b_time) } else { a else b }
 }
 
 // Sending an urgent headline again with the same words, as to extend its time, isn't news.

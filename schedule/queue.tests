@@ -79,3 +79,16 @@ test "a headline expires at exactly its time" {
   queue.drop_expired(noon)
   expect queue.turns(1) == "-"
 }
+
+test "a correction can bring a headline's expiry forward, or put it off" {
+  noon = Moment.epoch() + 12h
+  var queue = Queue()
+  ids = ["a", "b", "c", "d"].map(text => queue.add(Headline { text, expires: noon }))
+  queue.correct(ids[0], Headline { text: "a", expires: noon + 1h })
+  queue.correct(ids[1], Headline { text: "b", expires: noon - 1h })
+  queue.correct(ids[2], Headline { text: "c" })
+  for (now, turns) in [(noon - 1h, "a c d"), (noon, "a c a"), (noon + 1h, "c c c")] {
+    queue.drop_expired(now)
+    expect queue.turns(3) == turns
+  }
+}
