@@ -8,8 +8,9 @@ pub module
 import ./picture/font as fonts
 import ./picture/lettering { Pen, check_text }
 import ./picture/palette { background_of }
+import ./picture/reel { Reel }
 import ./picture/rows { Rows, no_rows }
-import ./picture/strip { blank_strip, block_width, fill, paint, shift }
+import ./picture/strip { blank_strip, block_width, fill, paint, pictures_at, shift }
 import ./picture/tape { Tape }
 import ./schedule/crawl { Airing, Crawl, moved }
 import ./schedule/queue { Queue }
@@ -20,6 +21,8 @@ pub type Color = palette.Color
 pub type Palette = palette.Palette
 pub type Strip = strip.Strip
 pub type ColorPicture = strip.ColorPicture
+pub type Pictures = strip.Pictures
+pub type ColorSlices = strip.ColorSlices
 pub type Headline = queue.Headline
 pub type HeadlineId = queue.HeadlineId
 pub type Priority = queue.Priority
@@ -59,6 +62,8 @@ pub type Ticker {
   // Where the newest airing's letters have been stamped up to.
   pen: Pen,
   tape: Tape,
+  // A sliding ticker has its frames here, and its strip is empty.
+  reel: Reel?,
   // The latest frame's pictures. The next frame replaces them.
   pub readonly strip: Strip,
   pub readonly frame_count: Size = 0,
@@ -70,6 +75,25 @@ pub type Ticker {
 pub fn Ticker.new(take font: Font, settings: Settings) -> Ticker {
   tested claim result.settings == settings
 
+  strip = blank_strip(settings.width, font.height)
+  Ticker.start(font, settings, strip, none)
+}
+
+// Makes a ticker that's many times faster, since it doesn't copy a frame to move it. Read its
+// frames with `pictures`, as its `strip` is empty.
+pub fn Ticker.sliding(take font: Font, settings: Settings) -> Ticker {
+  tested claim result.settings == settings
+
+  reel = Reel(settings.width, font.height, settings.speed)
+  Ticker.start(font, settings, blank_strip(0, 0), reel)
+}
+
+fn Ticker.start(
+  take font: Font,
+  settings: Settings,
+  take strip: Strip,
+  take reel: Reel?,
+) -> Ticker {
   // Only the columns that have just come on screen need painting, but a whole block is quicker.
   edge_width = min(max(settings.speed, block_width), settings.width)
   Ticker {
@@ -77,10 +101,16 @@ pub fn Ticker.new(take font: Font, settings: Settings) -> Ticker {
     crawl: Crawl(settings.width, settings.speed, settings.gap),
     pen: Pen(),
     tape: Tape(font, edge_width),
-    strip: blank_strip(settings.width, font.height),
+    reel,
+    strip,
     font,
     settings,
   }
+}
+
+// Borrows the latest frame's pictures, from either kind of ticker.
+pub fn Ticker.pictures(self) -> Pictures {
+  if @reel is some(reel) { reel.pictures() } else { pictures_at(@strip, 0) }
 }
 
 // Queues a headline, which repeats until it expires or is withdrawn.
@@ -109,7 +139,7 @@ pub fn Ticker.withdraw(edit self, id: HeadlineId) -> ignorable Bool {
   @queue.withdraw(id)
 }
 
-// Paints the next frame in `strip`, and returns that frame's part of the log. The time is when the
+// Paints the next frame, and returns that frame's part of the log. The time is when the
 // frame will air. It decides which headlines have expired, and has no effect on the motion.
 pub fn Ticker.next_frame(edit self, now: Moment) -> List<LogEntry> {
   // A headline that's on screen moves by exactly the speed, and is otherwise the same until it's
@@ -137,17 +167,28 @@ pub fn Ticker.next_frame(edit self, now: Moment) -> List<LogEntry> {
     + log_entries(changes.began, :began, @frame_count, now)
 
   advance_tape(edit @tape, edit @pen, @font, @crawl)
-  if @frame_count == 0 { fill(edit @strip, background_of(@settings.palette)) }
+  if @frame_count == 0 { @fill_background() }
 
   // The other rows were plain background in the last frame, and still are.
   rows = @rows_used_by(changes.ended).span(@rows_used_by(@crawl.airings))
-  if not rows.is_empty() {
-    shift(edit @strip, rows, @settings.speed)
-    paint_edge(edit @strip, @tape, rows, @crawl.airings, @settings)
-  }
-
+  if not rows.is_empty() { @scroll_pictures(rows) }
   @frame_count += 1
   log
+}
+
+fn Ticker.fill_background(edit self) {
+  edit planes = if edit @reel is some(reel) { reel.planes } else { @strip }
+  fill(edit planes, 0, background_of(@settings.palette))
+}
+
+fn Ticker.scroll_pictures(edit self, rows: Rows) {
+  if edit @reel is some(reel) {
+    stale = reel.slide(rows, @settings.speed, background_of(@settings.palette))
+    paint_edge(edit reel.planes, reel.origin, @tape, stale, @crawl.airings, @settings)
+  } else {
+    shift(edit @strip, rows, @settings.speed)
+    paint_edge(edit @strip, 0, @tape, rows, @crawl.airings, @settings)
+  }
 }
 
 // Returns the rows in which these airings may differ from the usual background.
@@ -186,18 +227,25 @@ fn advance_tape(edit tape: Tape, edit pen: Pen, font: Font, crawl: Crawl) {
 
 // Paints the tape's window on the right edge of the strip. Each urgent headline has its own
 // palette, and everything between them has the usual one.
-fn paint_edge(edit target: Strip, tape: Tape, rows: Rows, airings: [Airing], settings: Settings) {
+fn paint_edge(
+  edit target: Strip,
+  origin: Size,
+  tape: Tape,
+  rows: Rows,
+  airings: [Airing],
+  settings: Settings,
+) {
   edge = target.width - tape.width
   var painted = 0
   for airing in airings {
     if airing.headline.priority is not :urgent or airing.right() <= edge { continue }
     (start, end) = (max(airing.left - edge, 0), min(airing.right() - edge, tape.width))
-    paint(edit target, tape, rows, painted, start, settings.palette)
-    paint(edit target, tape, rows, start, end, settings.urgent_palette)
+    paint(edit target, origin, tape, rows, painted, start, settings.palette)
+    paint(edit target, origin, tape, rows, start, end, settings.urgent_palette)
     painted = end
   }
 
-  paint(edit target, tape, rows, painted, tape.width, settings.palette)
+  paint(edit target, origin, tape, rows, painted, tape.width, settings.palette)
 }
 
 spec fn Ticker.only_queue_differs(self, before: Ticker) -> Bool {

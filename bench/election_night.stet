@@ -2,7 +2,7 @@
 //
 // The mixer takes both pictures after every frame, but reads only a pixel of each plane, so that
 // the time is the ticker's. With the argument `check`, it reads them all. Either way, builds that
-// give the same answers print the same checksums.
+// give the same answers print the same checksums. The argument `sliding` plays a sliding ticker.
 
 import crc
 import ticker { Color, Font, LogEntry, Palette, Settings, Ticker }
@@ -16,6 +16,8 @@ const polls_close = Moment.from_seconds(1_793_754_000)
 const band = Color { red: 8, green: 24, blue: 72, alpha: 200 }
 const palette = Palette.blend(band, Color { red: 255, green: 255, blue: 255 })
 const urgent_palette = Palette.blend(band, Color { red: 255, green: 200, blue: 40 })
+
+data Options { is_sliding: Bool, reads_everything: Bool }
 
 type Mixer { reads_everything: Bool, checksum: u32 = 0, logged: Size = 0 }
 
@@ -35,20 +37,27 @@ fn Mixer.take_log(edit self, log: [LogEntry]) {
   }
 }
 
-fn play(take font: Font, width: u16, speed: u16, reads_everything: Bool) {
+fn play(take font: Font, width: u16, speed: u16, options: Options) {
   start = Clock.monotonic()
-  var ticker = Ticker(font, Settings { width, speed, palette, urgent_palette })
-  var desk = Desk.open(edit ticker, polls_close), mixer = Mixer { reads_everything }
+  settings = Settings { width, speed, palette, urgent_palette }
+  var ticker = if options.is_sliding {
+    Ticker.sliding(font, settings)
+  } else {
+    Ticker(font, settings)
+  }
+
+  var desk = Desk.open(edit ticker, polls_close)
+  var mixer = Mixer { reads_everything: options.reads_everything }
   for frame in 0..frames {
     now = polls_close + 1s * frame / frame_rate
     desk.work(edit ticker, frame, now)
     mixer.take_log(ticker.next_frame(now))
 
-    strip = ticker.strip
-    mixer.take_plane(strip.color.red, frame)
-    mixer.take_plane(strip.color.green, frame)
-    mixer.take_plane(strip.color.blue, frame)
-    mixer.take_plane(strip.alpha, frame)
+    pictures = ticker.pictures()
+    mixer.take_plane(pictures.color.red, frame)
+    mixer.take_plane(pictures.color.green, frame)
+    mixer.take_plane(pictures.color.blue, frame)
+    mixer.take_plane(pictures.alpha, frame)
   }
 
   Log.line("{width} wide took {Clock.monotonic() - start}")
@@ -57,7 +66,12 @@ fn play(take font: Font, width: u16, speed: u16, reads_everything: Bool) {
 }
 
 fn main() {
-  reads_everything = Env.args().any(arg => arg == "check")
-  play(Font.decode(font_file), width: 1920, speed: 3, reads_everything)
-  play(doubled_font(font_file), width: 3840, speed: 8, reads_everything)
+  args = Env.args()
+  options = Options {
+    is_sliding: args.any(arg => arg == "sliding"),
+    reads_everything: args.any(arg => arg == "check"),
+  }
+
+  play(Font.decode(font_file), width: 1920, speed: 3, options)
+  play(doubled_font(font_file), width: 3840, speed: 8, options)
 }

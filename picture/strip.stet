@@ -16,8 +16,14 @@ pub type Strip {
   pub readonly alpha: List<u8>,
 }
 
-pub fn blank_strip(width: u16, height: u16) -> Strip {
-  plane = List.filled(Int(width) * height, u8(0))
+pub data ColorSlices { red: [u8], green: [u8], blue: [u8] }
+
+// A borrowed frame, which is laid out as a Strip is.
+pub data Pictures { width: Size, height: Size, color: ColorSlices, alpha: [u8] }
+
+// Each plane gets `spare` more bytes after its last row.
+pub fn blank_strip(width: u16, height: u16, spare: Size = 0) -> Strip {
+  plane = List.filled(Int(width) * height + spare, u8(0))
   Strip {
     width,
     height,
@@ -26,11 +32,24 @@ pub fn blank_strip(width: u16, height: u16) -> Strip {
   }
 }
 
-pub fn fill(edit strip: Strip, color: Color) {
-  strip.color.red.fill(color.red)
-  strip.color.green.fill(color.green)
-  strip.color.blue.fill(color.blue)
-  strip.alpha.fill(color.alpha)
+// Returns the frame that starts at the byte `origin` of each plane.
+pub fn pictures_at(strip: Strip, origin: Size) -> Pictures {
+  end = origin + strip.width * strip.height
+  color = ColorSlices {
+    red: strip.color.red[origin..end],
+    green: strip.color.green[origin..end],
+    blue: strip.color.blue[origin..end],
+  }
+
+  Pictures { width: strip.width, height: strip.height, color, alpha: strip.alpha[origin..end] }
+}
+
+// Fills each plane from the byte `start` to its end.
+pub fn fill(edit strip: Strip, start: Size, color: Color) {
+  strip.color.red[start..].fill(color.red)
+  strip.color.green[start..].fill(color.green)
+  strip.color.blue[start..].fill(color.blue)
+  strip.alpha[start..].fill(color.alpha)
 }
 
 // Moves some rows of both pictures to the left. They move as one run of bytes, so each row ends
@@ -39,16 +58,21 @@ pub fn shift(edit strip: Strip, rows: Rows, distance: Size) {
   require not rows.is_empty()
 
   start = rows.top * strip.width
-  count = rows.bottom * strip.width - start - distance
-  strip.color.red.copy_items(start + distance, start, count)
-  strip.color.green.copy_items(start + distance, start, count)
-  strip.color.blue.copy_items(start + distance, start, count)
-  strip.alpha.copy_items(start + distance, start, count)
+  move_bytes(edit strip, start + distance, start, rows.bottom * strip.width - start - distance)
 }
 
-// Paints the columns start..end of the tape's window, which lies along the strip's right edge.
+pub fn move_bytes(edit strip: Strip, from: Size, to: Size, count: Size) {
+  strip.color.red.copy_items(from, to, count)
+  strip.color.green.copy_items(from, to, count)
+  strip.color.blue.copy_items(from, to, count)
+  strip.alpha.copy_items(from, to, count)
+}
+
+// Paints the columns start..end of the tape's window, which lies along the right edge of the frame
+// that starts at the byte `origin`.
 pub simd fn paint(
   edit strip: Strip,
+  origin: Size,
   tape: Tape,
   rows: Rows,
   start: Size,
@@ -59,7 +83,7 @@ pub simd fn paint(
 
   if start == end { return }
   for y in Int(rows.top)..rows.bottom {
-    edge = (y + 1) * strip.width - tape.width
+    edge = origin + (y + 1) * strip.width - tape.width
     (from, to) = (edge + start, edge + end)
     expand_row(
       tape.row(y),

@@ -15,7 +15,7 @@ test "painting a range gives each pixel its level's entries, and leaves the rest
   end = min(start + each(0, 1, 31, 32, 33, 64, 65, 100), screen_width)
   palette = telltale_palette(1)
   var strip = blank_strip(screen_width, screen_height)
-  paint(edit strip, tape, Rows { top: 0, bottom: screen_height }, start, end, palette)
+  paint(edit strip, 0, tape, Rows { top: 0, bottom: screen_height }, start, end, palette)
 
   var plain = blank_strip(screen_width, screen_height)
   for y in 0..screen_height {

@@ -1,7 +1,8 @@
-// Puts the ticker and the plain one through the same edits, and compares every pixel and log entry.
+// Puts both kinds of ticker and the plain one through the same edits, and compares every pixel and
+// log entry.
 
 import random
-import ticker { Font, Glyph, Headline, HeadlineId, Priority, Settings, Ticker }
+import ticker { Font, Glyph, Headline, HeadlineId, Pictures, Priority, Settings, Ticker }
 import ../picture/samples { noisy_glyph, padded, telltale_palette }
 import ./plain { PlainTicker }
 
@@ -29,7 +30,13 @@ data Draft { text: TextIndex, priority: Priority, lifetime: u8? }
 
 type Step = add(Draft) | correct(Small, Draft) | withdraw(Small) | wait(Small)
 
-type Newsroom { real: Ticker, plain: PlainTicker, speed: Size, ids: List<HeadlineId> = [] }
+type Newsroom {
+  real: Ticker,
+  sliding: Ticker,
+  plain: PlainTicker,
+  speed: Size,
+  ids: List<HeadlineId> = [],
+}
 
 // Whether urgent headlines have the usual background, or one of their own.
 type Band = shared | separate
@@ -47,6 +54,7 @@ fn Newsroom.new(width: u16, speed: u16, gap: u8, band: Band) -> Newsroom {
   settings = Settings { width, speed, gap, palette, urgent_palette }
   Newsroom {
     real: Ticker(Font(height, glyphs), settings),
+    sliding: Ticker.sliding(Font(height, glyphs), settings),
     plain: PlainTicker(height, glyphs, settings),
     speed,
   }
@@ -64,19 +72,21 @@ fn Newsroom.apply(edit self, step: Step) {
   match step {
     :add(draft) => {
       id = @real.add(@headline(draft))
-      expect not @ids.has(id)
+      expect not @ids.has(id) and @sliding.add(@headline(draft)) == id
       @ids.insert(0, id)
       @plain.add(id, @headline(draft))
     }
     :correct(age, draft) => if @ids.get(age) is some(id) {
       if @plain.correct(id, @headline(draft)) {
         @real.correct(id, @headline(draft))
+        @sliding.correct(id, @headline(draft))
       } else {
         expect @real.correct(id, @headline(draft)) fails ticker.NotQueued { .. }
       }
     }
     :withdraw(age) => if @ids.get(age) is some(id) {
-      expect @real.withdraw(id) == @plain.withdraw(id)
+      was_queued = @plain.withdraw(id)
+      expect @real.withdraw(id) == was_queued and @sliding.withdraw(id) == was_queued
     }
     :wait(frames) => for _ in 0..=frames { @check_frame() }
   }
@@ -85,9 +95,11 @@ fn Newsroom.apply(edit self, step: Step) {
 fn Newsroom.check_frame(edit self) {
   before = @planes()
   now = @now()
-  expect @real.next_frame(now) == @plain.next_frame(now)
+  log = @plain.next_frame(now)
+  expect @real.next_frame(now) == log and @sliding.next_frame(now) == log
   after = @planes()
   expect after == @plain.planes()
+  expect planes_of(@real.pictures()) == after and planes_of(@sliding.pictures()) == after
 
   // Whatever the plain ticker says, viewers must see the last frame again, moved by the speed.
   if @real.frame_count == 1 { return }
@@ -102,6 +114,10 @@ fn Newsroom.check_frame(edit self) {
 fn Newsroom.planes(self) -> List<List<u8>> {
   strip = @real.strip
   [strip.color.red, strip.color.green, strip.color.blue, strip.alpha]
+}
+
+fn planes_of(pictures: Pictures) -> List<List<u8>> {
+  [pictures.color.red, pictures.color.green, pictures.color.blue, pictures.alpha]
 }
 
 test "the ticker matches the plain one" (
