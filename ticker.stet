@@ -10,7 +10,7 @@ import ./picture/lettering { Pen, check_text }
 import ./picture/palette { background_of }
 import ./picture/reel { Reel }
 import ./picture/rows { Rows, no_rows }
-import ./picture/strip { blank_strip, block_width, fill, paint, pictures_at, shift }
+import ./picture/strip { blank_strip, edge_width, fill, paint, pictures_at, shift }
 import ./picture/tape { Tape }
 import ./schedule/crawl { Airing, Crawl, moved }
 import ./schedule/queue { Queue }
@@ -94,13 +94,11 @@ fn Ticker.start(
   take strip: Strip,
   take reel: Reel?,
 ) -> Ticker {
-  // Only the columns that have just come on screen need painting, but a whole block is quicker.
-  edge_width = min(max(settings.speed, block_width), settings.width)
   Ticker {
     queue: Queue(),
     crawl: Crawl(settings.width, settings.speed, settings.gap),
     pen: Pen(),
-    tape: Tape(font, edge_width),
+    tape: Tape(font, edge_width(settings.width, settings.speed)),
     reel,
     strip,
     font,

@@ -1,10 +1,14 @@
 // Expands packed lettering into a color picture and a transparency picture.
 
+import ./font { vector_size }
 import ./palette { Color, Palette }
 import ./rows { Rows }
 import ./tape { Tape, load_pixels }
 
-pub const block_width = 32
+const block_width = 32
+
+// A ticker seldom moves further than this in a frame.
+const narrow_width = 8
 
 pub data ColorPicture { red: List<u8>, green: List<u8>, blue: List<u8> }
 
@@ -68,9 +72,15 @@ pub fn move_bytes(edit strip: Strip, from: Size, to: Size, count: Size) {
   strip.alpha.copy_items(from, to, count)
 }
 
+// Returns how many columns to paint in each frame. Only `speed` of them are new, but it's quicker
+// to paint a whole block.
+pub fn edge_width(width: u16, speed: u16) -> u16 {
+  min(if speed <= narrow_width { narrow_width } else { max(speed, block_width) }, width)
+}
+
 // Paints the columns start..end of the tape's window, which lies along the right edge of the frame
 // that starts at the byte `origin`.
-pub simd fn paint(
+pub fn paint(
   edit strip: Strip,
   origin: Size,
   tape: Tape,
@@ -81,13 +91,71 @@ pub simd fn paint(
 ) {
   require start <= end <= tape.width <= strip.width
 
-  if start == end { return }
+  corner = origin + strip.width - tape.width + start
+  if end - start == narrow_width {
+    paint_narrow(edit strip, corner, tape, tape.origin + start, rows, palette)
+  } else if start < end {
+    paint_any(edit strip, corner, tape, tape.origin + start, rows, end - start, palette)
+  }
+}
+
+// This is all that most frames paint.
+simd fn paint_narrow(
+  edit strip: Strip,
+  corner: Size,
+  tape: Tape,
+  first_pixel: Size,
+  rows: Rows,
+  palette: Palette,
+) {
+  // Which byte of the tape each pixel is in, and which half of it. Only some of these lanes are
+  // stored, but a shuffle needs a whole vector.
+  var byte_of = [u8(0); vector_size], half_of = [u8(0); vector_size]
+  for k in 0..vector_size {
+    pixel = u8(k) + u8(first_pixel % 2)
+    (byte_of[k], half_of[k]) = (pixel / 2, pixel % 2)
+  }
+
+  // With one size, the four planes share a guard.
+  size = strip.alpha.size
+  edit red = strip.color.red[..size]
+  edit green = strip.color.green[..size]
+  edit blue = strip.color.blue[..size]
+  edit alpha = strip.alpha[..size]
+
+  var from = rows.top * Int(tape.stride) + first_pixel / 2, to = corner + rows.top * strip.width
+  for _ in Int(rows.top)..rows.bottom {
+    bytes: [u8; vector_size] = copy tape.pixels[from..from + vector_size]
+    var levels = [u8(0); vector_size]
+    for k in 0..vector_size {
+      byte = bytes[byte_of[k] & 15]
+      levels[k] = if half_of[k] == 0 { byte >> 4 } else { byte & 15 }
+    }
+
+    red[to..to + narrow_width].copy_from(look_up(palette.red, levels)[..narrow_width])
+    green[to..to + narrow_width].copy_from(look_up(palette.green, levels)[..narrow_width])
+    blue[to..to + narrow_width].copy_from(look_up(palette.blue, levels)[..narrow_width])
+    alpha[to..to + narrow_width].copy_from(look_up(palette.alpha, levels)[..narrow_width])
+    from += tape.stride
+    to += strip.width
+  }
+}
+
+simd fn paint_any(
+  edit strip: Strip,
+  corner: Size,
+  tape: Tape,
+  first_pixel: Size,
+  rows: Rows,
+  width: Size,
+  palette: Palette,
+) {
   for y in Int(rows.top)..rows.bottom {
-    edge = origin + (y + 1) * strip.width - tape.width
-    (from, to) = (edge + start, edge + end)
+    from = corner + y * strip.width
+    to = from + width
     expand_row(
       tape.row(y),
-      tape.origin + start,
+      first_pixel,
       palette,
       edit strip.color.red[from..to],
       edit strip.color.green[from..to],
@@ -141,9 +209,9 @@ inline fn load_levels(packed: [u8], first_pixel: Size) -> [u8; block_width] {
 }
 
 // This compiles to one shuffle. The mask only tells the compiler that a level is below 16.
-inline fn look_up(values: [u8; 16], levels: [u8; block_width]) -> [u8; block_width] {
-  var pixels = [u8(0); block_width]
-  for k in 0..block_width { pixels[k] = values[levels[k] & 15] }
+inline fn look_up<n>(values: [u8; 16], levels: [u8; n]) -> [u8; n] {
+  var pixels = [u8(0); n]
+  for k in 0..n { pixels[k] = values[levels[k] & 15] }
   pixels
 }
 

@@ -12,7 +12,7 @@ test "painting a range gives each pixel its level's entries, and leaves the rest
   tape.stamp(font, try font.metrics_of('a')?.sprite, 0)
 
   start = each(0, 1, 35, 68, 99, 100)
-  end = min(start + each(0, 1, 31, 32, 33, 64, 65, 100), screen_width)
+  end = min(start + each(0, 1, 7, 8, 9, 31, 32, 33, 64, 65, 100), screen_width)
   palette = telltale_palette(1)
   var strip = blank_strip(screen_width, screen_height)
   paint(edit strip, 0, tape, Rows { top: 0, bottom: screen_height }, start, end, palette)

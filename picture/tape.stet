@@ -14,8 +14,8 @@ pub type Tape {
   pub readonly width: u16,
   height: u16,
   // A row has room for the window's travel, and for a letter or a load that hangs over its end.
-  stride: u32,
-  pixels: List<u8>,
+  internal stride: u32,
+  internal pixels: List<u8>,
   // The pixel of each row that's at the window's left edge.
   pub readonly origin: u16 = 0,
 }
@@ -58,11 +58,12 @@ pub simd fn Tape.stamp(edit self, font: Font, sprite: Sprite, x: Size) {
 
   // In an odd column, each byte is read from one pixel earlier, starting in the atlas's padding.
   first_pixel = 2 * sprite.offset - column % 2
-  for y in Int(sprite.rows.top)..sprite.rows.bottom {
-    for at in 0..Int(sprite.stride) by vector_size {
-      letter =
-        load_pixels(font.atlas, first_pixel + 2 * ((y - sprite.rows.top) * sprite.stride + at))
-      join(edit @pixels, y * @stride + column / 2 + at, letter)
+  for at in 0..Int(sprite.stride) by vector_size {
+    var from = first_pixel + 2 * at, to = sprite.rows.top * Int(@stride) + column / 2 + at
+    for _ in Int(sprite.rows.top)..sprite.rows.bottom {
+      join(edit @pixels, to, load_pixels(font.atlas, from))
+      from += 2 * Int(sprite.stride)
+      to += @stride
     }
   }
 }

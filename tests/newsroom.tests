@@ -133,7 +133,7 @@ test "the ticker matches the plain one" (
 
 test "the ticker matches the plain one through a long, busy shift" {
   set_time_limit(120s)
-  speed = each(1, 2, 3, 7, 32, 33, 75)
+  speed = each(1, 2, 3, 7, 8, 9, 32, 33, 75)
   var newsroom = Newsroom(75, u16(speed), each(0, 5), each(Band.all)), rng = random.new(speed)
   for _ in 0..300 {
     lifetime = if rng.below(2) == 0 { some(u8(rng.below(60))) } else { none }
