@@ -15,10 +15,13 @@ data Case {
 }
 
 const cases: List<Case> = [
+  Case { name: "a tiny strip", width: 16, speed: 1, headlines: 1, frames: 216_000 },
   Case { name: "an hour of HD", frames: 216_000 },
   Case { name: "an hour of 4K", width: 3840, frames: 216_000 },
+  Case { name: "an hour of HD at speed 20", speed: 20, frames: 216_000 },
   Case { name: "a new screen each frame", speed: 1920 },
   Case { name: "100,000 headlines", headlines: 100_000 },
+  Case { name: "100,000 headlines, one a frame", speed: 1000, headlines: 100_000 },
   Case { name: "a headline of 1 MB", headlines: 1, stories_each: 16_000 },
   Case { name: "the widest and fastest", width: 65_535, speed: 65_535, frames: 600 },
 ]
@@ -42,7 +45,8 @@ fn time_frames(font: Font, case: Case) {
 
   // Reading the picture keeps the compiler from leaving out the work.
   ink = ticker.strip.alpha.count(alpha => alpha > 0)
-  Console.print("{case.name}: {total / case.frames} a frame, slowest {slowest}, {ink} inked pixels")
+  mean = (total.float_seconds() * 1e6 / F64(case.frames)).to_fixed(2)
+  Console.print("{case.name}: {mean} µs a frame, slowest {slowest}, {ink} inked pixels")
 }
 
 fn main() {
