@@ -81,11 +81,42 @@ test "the widest glyph crosses the widest strip" {
     pixels: List.filled(32_768, u8(255)),
   }
 
-  var ticker = Ticker(Font(1, [bar]), Settings { width: most, speed: most - 1, gap: most })
+  (font, settings) = (Font(1, [bar]), Settings { width: most, speed: most - 1, gap: most })
+  var ticker = if each(false, true) {
+    Ticker.sliding(font, settings)
+  } else {
+    Ticker(font, settings)
+  }
+
   ticker.add(Headline { text: "_" })
   for (start, end) in [(1, 65_535), (0, 2), (3, 65_535), (0, 4)] {
     _ = ticker.next_frame(noon)
-    expect ticker.strip.alpha
+    expect ticker.pictures().alpha
       == List.filled_by(most, x => if start <= x < end { u8(255) } else { 0 })
   }
+}
+
+test "the tallest glyph crosses the narrowest strip" {
+  set_time_limit(120s)
+  most: u16 = 65_535
+  dot = Glyph { char: '.', width: 1, advance: 1, pixels: List.filled(most - 1, u8(0)) + [0xf0] }
+  (font, settings) = (Font(most, [dot]), Settings { width: 1, speed: 1, gap: 1 })
+  var ticker = if each(false, true) {
+    Ticker.sliding(font, settings)
+  } else {
+    Ticker(font, settings)
+  }
+
+  ticker.add(Headline { text: "." })
+  for last in [u8(255), 0, 255] {
+    _ = ticker.next_frame(noon)
+    expect ticker.pictures().alpha == List.filled(most - 1, u8(0)) + [last]
+  }
+}
+
+test "the pictures are all zeros until the first frame, and a sliding ticker's strip is empty" {
+  ticker = digit_ticker()
+  sliding = Ticker.sliding(ticker.font, ticker.settings)
+  expect ticker.strip.color.red == [0; 10] and sliding.pictures().color.red == [0; 10]
+  expect sliding.strip.width == 0 and sliding.strip.alpha.is_empty()
 }

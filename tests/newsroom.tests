@@ -9,7 +9,7 @@ import ./plain { PlainTicker }
 const height = 4
 
 // These overlap, overhang on both sides, take from one vector to three, and ink different rows.
-const glyphs: List<Glyph> = [
+const odd_glyphs: List<Glyph> = [
   padded(noisy_glyph('i', 1, 1), above: 1, below: 2),
   Glyph { ..padded(noisy_glyph('a', 6, 1), above: 2, below: 1), bearing: 1, advance: 9 },
   Glyph { ..padded(noisy_glyph('f', 11, 2), above: 2, below: 0), bearing: -2, advance: 4 },
@@ -41,7 +41,13 @@ type Newsroom {
 // Whether urgent headlines have the usual background, or one of their own.
 type Band = shared | separate
 
-fn Newsroom.new(width: u16, speed: u16, gap: u8, band: Band) -> Newsroom {
+fn Newsroom.new(
+  width: u16,
+  speed: u16,
+  gap: u8,
+  band: Band,
+  glyphs: [Glyph] = odd_glyphs,
+) -> Newsroom {
   palette = telltale_palette(0)
   var urgent_palette = telltale_palette(64)
   if band is :shared {
@@ -152,4 +158,39 @@ test "the ticker matches the plain one when the tape is wound back in every fram
   }
 
   newsroom.apply(:wait(4))
+}
+
+// Makes a glyph of any width, bearing, advance and rows for each character of the texts.
+fn any_glyphs(edit rng: random.Rng) -> List<Glyph> {
+  odd_glyphs.map(odd => {
+    width = u16(rng.between(1, 40))
+    above = rng.below(height)
+    inked = rng.between(1, height - above)
+    var glyph = padded(noisy_glyph(odd.char, width, u16(inked)), above, height - above - inked)
+    glyph.bearing = i16(rng.between(-40, 40))
+    glyph.advance = u16(rng.below(30))
+    if odd.char == ' ' { glyph.pixels.fill(0) }
+    glyph
+  })
+}
+
+test "the ticker matches the plain one in any font" (
+  seed: u32,
+  width: Width,
+  speed: Width,
+  band: Band,
+) {
+  var rng = random.new(seed)
+  glyphs = any_glyphs(edit rng)
+  var newsroom = Newsroom(max(width, speed), min(width, speed), u8(rng.below(4)), band, glyphs)
+  for _ in 0..4 {
+    priority = Priority.all[rng.below(4)]
+    newsroom.apply(:add(Draft {
+      text: rng.below(texts.size),
+      priority,
+      lifetime: u8(rng.below(20)),
+    }))
+
+    newsroom.apply(:wait(7))
+  }
 }

@@ -110,7 +110,8 @@ fn PlainTicker.draw(edit self, item: Item) {
   var columns = Map<Int, Column>(), pen = 0
   for char in item.headline.text.chars {
     glyph = @glyphs.first_where(each => each.char == char) else panic("the font has every letter")
-    for x in 0..Int(glyph.width) {
+    width = if @has_ink(glyph) { Int(glyph.width) } else { 0 }
+    for x in 0..width {
       edit column = columns.get_or_insert(pen + glyph.bearing + x, @blank_column())
       for y in 0..@height {
         column.levels[y] = max(column.levels[y], glyph_level(glyph, x, y))
@@ -127,6 +128,16 @@ fn PlainTicker.draw(edit self, item: Item) {
   }
 
   @roll.grow_by(@settings.gap, @blank_column())
+}
+
+fn PlainTicker.has_ink(self, glyph: Glyph) -> Bool {
+  for y in 0..@height {
+    for x in 0..Int(glyph.width) {
+      if glyph_level(glyph, x, y) > 0 { return true }
+    }
+  }
+
+  false
 }
 
 fn PlainTicker.blank_column(self) -> Column { Column { levels: List.filled(@height, u8(0)) } }
