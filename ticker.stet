@@ -68,12 +68,12 @@ pub type Ticker {
   pub readonly strip: Strip,
   pub readonly frame_count: Size = 0,
 }
-  tested claim @crawl.width == @settings.width
+  claim @crawl.width == @settings.width
     and @crawl.speed == @settings.speed
     and @crawl.gap == @settings.gap
 
 pub fn Ticker.new(take font: Font, settings: Settings) -> Ticker {
-  tested claim result.settings == settings
+  claim result.settings == settings
 
   strip = blank_strip(settings.width, font.height)
   Ticker.start(font, settings, strip, none)
@@ -82,7 +82,7 @@ pub fn Ticker.new(take font: Font, settings: Settings) -> Ticker {
 // Makes a ticker that's many times faster, since it doesn't copy a frame to move it. Read its
 // frames with `pictures`, as its `strip` is empty.
 pub fn Ticker.sliding(take font: Font, settings: Settings) -> Ticker {
-  tested claim result.settings == settings
+  claim result.settings == settings
 
   reel = Reel(settings.width, font.height, settings.speed)
   Ticker.start(font, settings, blank_strip(0, 0), reel)
@@ -113,8 +113,8 @@ pub fn Ticker.pictures(self) -> Pictures {
 
 // Queues a headline, which repeats until it expires or is withdrawn.
 pub fn Ticker.add(edit self, headline: Headline) -> ignorable HeadlineId fails TextError {
-  tested claim @only_queue_differs(old self)
-  tested claim if fails { identical(self, old self) } else { @queue.offers(result, headline) }
+  claim @only_queue_differs(old self)
+  claim if fails { identical(self, old self) } else { @queue.offers(result, headline) }
 
   check_text(@font, headline.text)
   @queue.add(headline)
@@ -122,8 +122,8 @@ pub fn Ticker.add(edit self, headline: Headline) -> ignorable HeadlineId fails T
 
 // Replaces a headline's text, priority and expiration time, from the next time that it begins.
 pub fn Ticker.correct(edit self, id: HeadlineId, headline: Headline) fails TextError | NotQueued {
-  tested claim @only_queue_differs(old self)
-  tested claim if fails { identical(self, old self) } else { @queue.offers(id, headline) }
+  claim @only_queue_differs(old self)
+  claim if fails { identical(self, old self) } else { @queue.offers(id, headline) }
 
   check_text(@font, headline.text)
   @queue.correct(id, headline)
@@ -131,8 +131,8 @@ pub fn Ticker.correct(edit self, id: HeadlineId, headline: Headline) fails TextE
 
 // Stops a headline from ever beginning again. Returns false if it was already out of the queue.
 pub fn Ticker.withdraw(edit self, id: HeadlineId) -> ignorable Bool {
-  tested claim @only_queue_differs(old self)
-  tested claim not @queue.has(id)
+  claim @only_queue_differs(old self)
+  claim not @queue.has(id)
 
   @queue.withdraw(id)
 }
@@ -142,12 +142,12 @@ pub fn Ticker.withdraw(edit self, id: HeadlineId) -> ignorable Bool {
 pub fn Ticker.next_frame(edit self, now: Moment) -> List<LogEntry> {
   // A headline that's on screen moves by exactly the speed, and is otherwise the same until it's
   // gone.
-  tested claim every airing in moved(old @crawl.airings, @settings.speed) {
+  claim every airing in moved(old @crawl.airings, @settings.speed) {
     airing.right() <= 0 or any kept in @crawl.airings { identical(kept, airing) }
   }
 
   // Only a headline that's in the queue, and hasn't expired, can begin.
-  tested claim every entry in result {
+  claim every entry in result {
     if entry.event is :began {
       (old @queue).offers(entry.id, entry.headline)
         and not (entry.headline.expires is some(end) and end <= now)
@@ -155,7 +155,7 @@ pub fn Ticker.next_frame(edit self, now: Moment) -> List<LogEntry> {
   }
 
   // A boundary goes to the urgent headline that has waited longest.
-  tested claim if (old @crawl).reaches_boundary() and (old @queue).has_breaking(now) {
+  claim if (old @crawl).reaches_boundary() and (old @queue).has_breaking(now) {
     result.first_where(entry => entry.event is :began) is some(first)
       and (old @queue).is_first_breaking(first.id, now)
   }

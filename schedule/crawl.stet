@@ -19,8 +19,8 @@ pub type Crawl {
   // The first column at which another headline may start.
   pub readonly boundary: Int = 0,
 }
-  tested claim every airing in @airings { airing.right() + @gap <= @boundary }
-  tested claim are_spaced(@airings, @gap)
+  claim every airing in @airings { airing.right() + @gap <= @boundary }
+  claim are_spaced(@airings, @gap)
 
 // The column after its last.
 pub fn Airing.right(self) -> Int { @left + @lettering.width }
@@ -31,24 +31,24 @@ pub fn Crawl.new(width: u16, speed: u16, gap: u16) -> Crawl { Crawl { width, spe
 pub fn Crawl.advance(edit self, edit queue: Queue, font: Font, now: Moment) -> Changes {
   // Every airing moves by the speed and is otherwise the same, and each that comes or goes is
   // reported.
-  tested claim identical(result.ended + @airings, moved(old @airings, @speed) + result.began)
-  tested claim every airing in result.ended { airing.right() <= 0 }
+  claim identical(result.ended + @airings, moved(old @airings, @speed) + result.began)
+  claim every airing in result.ended { airing.right() <= 0 }
 
   // A headline only begins in the columns that have just come on screen, so it never pops up.
-  tested claim every airing in result.began { @width - @speed <= airing.left < @width }
-  tested claim every airing in result.began {
+  claim every airing in result.began { @width - @speed <= airing.left < @width }
+  claim every airing in result.began {
     (old queue).offers(airing.id, airing.headline) and not airing.headline.has_expired(now)
   }
 
-  tested claim if (old self).reaches_boundary() and (old queue).has_breaking(now) {
+  claim if (old self).reaches_boundary() and (old queue).has_breaking(now) {
     result.began.first() is some(first) and (old queue).is_first_breaking(first.id, now)
   }
 
-  tested claim if not (old self).reaches_boundary() {
+  claim if not (old self).reaches_boundary() {
     result.began.is_empty() and queue.is_unexpired_part_of(old queue, now)
   }
 
-  tested claim every id, _ in queue.entries { (old queue).has(id) }
+  claim every id, _ in queue.entries { (old queue).has(id) }
 
   queue.drop_expired(now)
   ended = @scroll()
@@ -57,9 +57,9 @@ pub fn Crawl.advance(edit self, edit queue: Queue, font: Font, now: Moment) -> C
 
 // Moves everything to the left, and returns the airings that have left the screen.
 fn Crawl.scroll(edit self) -> List<Airing> {
-  tested claim identical(result + @airings, moved(old @airings, @speed))
-  tested claim every airing in result { airing.right() <= 0 }
-  tested claim @boundary == max(old @boundary, @width) - @speed
+  claim identical(result + @airings, moved(old @airings, @speed))
+  claim every airing in result { airing.right() <= 0 }
+  claim @boundary == max(old @boundary, @width) - @speed
 
   // While there's nothing to air, the boundary waits at the right edge.
   @boundary = max(@boundary, @width) - @speed
@@ -74,20 +74,26 @@ fn Crawl.scroll(edit self) -> List<Airing> {
 // Begins a headline at each boundary that has come on screen. Choosing this late is what lets an
 // edit take effect right up to the frame in which a headline's first column airs.
 fn Crawl.fill(edit self, edit queue: Queue, font: Font) -> List<Airing> {
-  tested claim identical(@airings, old @airings + result)
-  tested claim every airing in result {
+  claim identical(@airings, old @airings + result)
+  claim every airing in result {
     old @boundary <= airing.left < @width and (old queue).offers(airing.id, airing.headline)
   }
 
-  tested claim if old @boundary < @width and not (old queue).entries.is_empty() {
+  claim if old @boundary < @width and not (old queue).entries.is_empty() {
     result.first() is some(first) and (old queue).is_next(first.id)
   }
 
-  tested claim if old @boundary >= @width { result.is_empty() and identical(queue, old queue) }
-  tested claim every id, entry in queue.entries { (old queue).offers(id, entry.headline) }
+  claim if old @boundary >= @width { result.is_empty() and identical(queue, old queue) }
+  claim every id, entry in queue.entries { (old queue).offers(id, entry.headline) }
 
   var began = List<Airing>()
   while @boundary < @width {
+    invariant if began.first() is some(first) {
+      (old queue).is_next(first.id)
+    } else {
+      identical(queue, old queue)
+    }
+
     Turn { id, headline } = queue.take_turn() else break
     airing = Airing { id, lettering: Lettering(font, headline.text), headline, left: @boundary }
     @boundary = airing.right() + @gap

@@ -30,8 +30,8 @@ pub type Queue {
   // Nothing expires before this, so most frames needn't look at the entries.
   next_expiry: Moment? = none,
 }
-  tested claim every id, entry in @entries { Int(id) <= @last_id and entry.place <= @last_place }
-  tested claim every _, entry in @entries { is_no_later(@next_expiry, entry.headline.expires) }
+  claim every id, entry in @entries { Int(id) <= @last_id and entry.place <= @last_place }
+  claim every _, entry in @entries { is_no_later(@next_expiry, entry.headline.expires) }
 
 pub data NotQueued { id: HeadlineId }
 
@@ -58,10 +58,10 @@ fn Entry.goes_before(self, other: Entry) -> Bool {
 pub fn Queue.new() -> Queue { Queue {} }
 
 pub fn Queue.add(edit self, take headline: Headline) -> ignorable HeadlineId {
-  tested claim Int(result) == @last_id and @last_id == old @last_id + 1
-  tested claim not (old self).has(result) and @is_waiting(result, old headline)
-  tested claim @only_differs_at(result, old self)
-  tested claim every _, entry in old @entries { entry.place < @entries[result].place }
+  claim Int(result) == @last_id and @last_id == old @last_id + 1
+  claim not (old self).has(result) and @is_waiting(result, old headline)
+  claim @only_differs_at(result, old self)
+  claim every _, entry in old @entries { entry.place < @entries[result].place }
 
   @last_id += 1
   @last_place += 1
@@ -72,10 +72,10 @@ pub fn Queue.add(edit self, take headline: Headline) -> ignorable HeadlineId {
 }
 
 pub fn Queue.correct(edit self, id: HeadlineId, take headline: Headline) fails NotQueued {
-  tested claim fails == not (old self).has(id)
-  tested claim if fails { identical(self, old self) }
-  tested claim if succeeds { @offers(id, old headline) }
-  tested claim @only_differs_at(id, old self)
+  claim fails == not (old self).has(id)
+  claim if fails { identical(self, old self) }
+  claim if succeeds { @offers(id, old headline) }
+  claim @only_differs_at(id, old self)
 
   edit entry = @entries.get(id) else fail NotQueued { id }
   if is_urgent_change(entry.headline, headline) and not entry.is_breaking() {
@@ -89,20 +89,28 @@ pub fn Queue.correct(edit self, id: HeadlineId, take headline: Headline) fails N
 }
 
 pub fn Queue.withdraw(edit self, id: HeadlineId) -> Bool {
-  tested claim result == (old self).has(id)
-  tested claim not @has(id) and @only_differs_at(id, old self)
+  claim result == (old self).has(id)
+  claim not @has(id) and @only_differs_at(id, old self)
 
   @entries.swap_remove(id) is not none
 }
 
 pub fn Queue.drop_expired(edit self, now: Moment) {
-  tested claim @is_unexpired_part_of(old self, now)
+  claim @is_unexpired_part_of(old self, now)
 
   if not (@next_expiry is some(end) and now >= end) { return }
 
   // A removal moves the last entry into the gap, and going backward that one has been seen.
   var next_expiry: Moment? = none
   for at in reverse 0..@entries.size {
+    invariant at <= @entries.size
+    invariant every id, entry in @entries { (old @entries).get(id) == entry }
+    invariant every id, entry in old @entries { @has(id) or entry.headline.has_expired(now) }
+    invariant every seen in at..@entries.size {
+      not @entries.value_at(seen).headline.has_expired(now)
+        and is_no_later(next_expiry, @entries.value_at(seen).headline.expires)
+    }
+
     if @entries.value_at(at).headline.has_expired(now) {
       @entries.swap_remove(@entries.key_at(at))
     } else {
@@ -115,12 +123,12 @@ pub fn Queue.drop_expired(edit self, now: Moment) {
 
 // Returns the first headline of the highest rank, and sends it to the back of the line to repeat.
 pub fn Queue.take_turn(edit self) -> Turn? {
-  tested claim (result is none) == (old @entries).is_empty()
-  tested claim if result is some(turn) {
+  claim (result is none) == (old @entries).is_empty()
+  claim if result is some(turn) {
     (old self).offers(turn.id, turn.headline) and (old self).is_next(turn.id)
   }
 
-  tested claim every id, entry in @entries { (old self).offers(id, entry.headline) }
+  claim every id, entry in @entries { (old self).offers(id, entry.headline) }
 
   if @entries.is_empty() { return none }
 
@@ -153,14 +161,18 @@ pub spec fn Queue.is_next(self, id: HeadlineId) -> Bool {
 
 // Whether an urgent headline that hasn't expired is waiting to air.
 pub spec fn Queue.has_breaking(self, now: Moment) -> Bool {
-  any _, entry in @entries { entry.is_breaking() and not entry.headline.has_expired(now) }
+  any _, entry in @entries { entry.is_breaking_at(now) }
 }
 
 // Whether, of those, this is the one that has waited longest.
 pub spec fn Queue.is_first_breaking(self, id: HeadlineId, now: Moment) -> Bool {
-  @entries.get(id) is some(first) and first.is_breaking() and every _, entry in @entries {
-    if entry.is_breaking() and not entry.headline.has_expired(now) { first.place <= entry.place }
+  @entries.get(id) is some(first) and first.is_breaking_at(now) and every _, entry in @entries {
+    if entry.is_breaking_at(now) { first.place <= entry.place }
   }
+}
+
+spec fn Entry.is_breaking_at(self, now: Moment) -> Bool {
+  @is_breaking() and not @headline.has_expired(now)
 }
 
 // Whether it has just the entries of `before` that haven't expired.
