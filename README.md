@@ -11,7 +11,7 @@ const font_file: [u8] = embed "sans-48.tkf"
 
 fn main() {
   start = Clock.now()
-  var ticker = Ticker(Font.decode(font_file), Settings { width: 1920, speed: 4 })
+  var ticker = Ticker.sliding(Font.decode(font_file), Settings { width: 1920, speed: 4 })
   ticker.add(Headline { text: "Polls close at 8", expires: start + 2s })
   ticker.add(Headline { text: "Flooding closes Route 9", priority: :urgent })
 
@@ -20,7 +20,7 @@ fn main() {
       Console.print("frame {entry.frame}: {entry.event} {entry.headline.text}")
     }
 
-    // Send ticker.strip.color and ticker.strip.alpha to the mixer here.
+    // Send ticker.pictures().color and ticker.pictures().alpha to the mixer here.
   }
 }
 ```
@@ -30,11 +30,14 @@ fn main() {
 | `add(headline)` | Queues a headline and returns its id. It fails if the text is blank, or has a character that the font lacks. |
 | `correct(id, headline)` | Replaces the text, priority and expiration time, from the headline's next trip on. It also fails if the headline has expired or been withdrawn. |
 | `withdraw(id)` | Stops a headline from beginning again. It returns false if it was already gone. |
-| `next_frame(now)` | Paints the next frame in `strip`, and returns a log entry for each headline that ended or began in it. `now` is when the frame will air. |
+| `next_frame(now)` | Paints the next frame, and returns a log entry for each headline that ended or began in it. `now` is when the frame will air. |
+| `pictures()` | Borrows the latest frame's pictures, until the ticker next changes. |
 
 **Order.** Headlines that haven't aired go first, by priority (`:urgent`, `:high`, `:normal`, `:low`) and then by age. After that they repeat in turn, until they expire or are withdrawn. A correction keeps a headline's place, unless it makes the headline urgent or rewords an urgent one. A headline that has begun always scrolls through.
 
-**Pictures.** `strip.color.red`, `.green`, `.blue` and `strip.alpha` each have a byte for each pixel, at `y * strip.width + x`. Alpha is 0 for clear and 255 for opaque. The strip is as tall as the font.
+**Pictures.** `color.red`, `color.green`, `color.blue` and `alpha` each have a byte for each pixel, at `y * width + x`. Alpha is 0 for clear and 255 for opaque. The strip is as tall as the font.
+
+**Two kinds of ticker.** `Ticker.sliding(font, settings)` is the faster, and only lends its pictures. `Ticker(font, settings)` gives the same pictures and log, and also has each frame in the field `strip`, whose planes are Lists that you can keep with `saved = ticker.strip`. A sliding ticker's `strip` is empty.
 
 **Settings.** `width`, `speed` and the `gap` between headlines are in pixels, up to 65,535. `palette` and `urgent_palette` give each of the font's 16 levels a color and an alpha, and default to white and yellow letters on a clear strip. Make one with `Palette.blend(background, ink)`, or fill in its tables for an outlined font or for Y′CbCr. If your mixer expects a shaped RGB fill, add `.premultiplied()`.
 
@@ -62,24 +65,38 @@ You can also call `Font(height, glyphs)`, or write the file yourself. Its number
 Text runs from left to right, with one glyph for each code point. There's no kerning or shaping.
 
 ## Speed
-Each letter is joined to a packed tape once, as it comes on screen, by vector shifts (picture/tape.stet). Each frame then expands the tape 32 pixels at a time, with one shuffle for each plane (picture/strip.stet). bench/main.stet gave these times on one Xeon core with AVX2, for a strip 48 pixels tall. At 60 frames a second, a frame lasts 16,667 µs.
+Each letter is joined to a packed tape once, as it comes on screen, by vector shifts (picture/tape.stet). A frame is the last one moved to the left, with its right edge expanded from the tape by one shuffle for each plane (picture/strip.stet). Rows that are all background are left alone. Moving the rest takes nearly all of a plain `Ticker`'s time, and a sliding one just starts its frame a few bytes further on (picture/reel.stet).
+
+These times are for one Xeon core with AVX2. At 60 frames a second, a frame lasts 16,667 µs.
+
+bench/election_night.stet plays four hours (864,000 frames), with 2,000 headlines and 500 corrections every 30 seconds. The whole program peaks at 2.6 MB, of which the larger pictures are 1.5 MB.
+
+| Strip | `Ticker.sliding` | `Ticker` | Reading every byte adds |
+|-|-:|-:|-:|
+| 1,920 by 48, at 3 pixels a frame | 0.13 s | 3.8 s | 4 s |
+| 3,840 by 96, at 8 pixels a frame | 0.30 s | 15 s | 16 s |
+
+bench/main.stet tries other sizes, with a `Ticker` that's 48 pixels tall.
 
 | Case | A frame takes |
 |-|-:|
-| 1,920 wide, with 100 headlines or with one of 1 MB | 8 µs |
-| 3,840 wide | 16 µs |
-| 1,920 wide, with 100,000 headlines | 250 µs |
-| 65,535 wide, with a whole new screen each frame | 1,450 µs |
+| 16 wide | 0.2 µs |
+| 1,920 wide, with 100 headlines | 6 µs |
+| 3,840 wide | 12 µs |
+| 1,920 wide, with a whole new screen each frame | 20 µs |
+| 65,535 wide, with a whole new screen each frame | 1,600 µs |
+
+An edit finds its headline in a hash table. A frame in which a headline begins or is due to expire looks through the whole queue, which takes about 300 µs for 100,000 headlines. A headline is measured as it begins, which takes 2 to 3 ms for one of 1 MB.
 
 ## What's proved
-These are proved of the headlines, their positions and the log, for calls that return. Turning them into pixels is only tested.
-- In each frame, every headline on screen moves by exactly the speed, and keeps its wording and layout until it has left.
+These are proved of the headlines, their positions and the log, for calls that return. Measuring a headline, placing its letters and turning them into pixels are only tested.
+- In each frame, every headline on screen moves by exactly the speed, and keeps its wording and width until it has left.
 - A headline only enters in the columns that have just scrolled on, and the headlines on screen are always at least a gap apart.
 - Adding, correcting and withdrawing change nothing but the queue, and an edit that's refused changes nothing.
 - A boundary goes to the first unexpired urgent headline that's waiting in the queue. Once one is added, no number of frames lets an ordinary headline begin first, unless it expires. That it keeps its place through later edits is only tested.
 - A headline begins only if it's in the queue and hasn't expired. Once it's withdrawn, no series of calls makes it begin.
 
 ## What's only tested
-Every pixel of both pictures, the order of the queue, what a correction does to that order, and the whole log are compared with a plain ticker (tests/plain.tests) under generated edits. That test also checks that each picture is the last one moved by the speed. Reading fonts and blending palettes have their own tests.
+Every pixel of both pictures from both kinds of ticker, the order of the queue, what a correction does to that order, and the whole log are compared with a plain ticker (tests/plain.tests) under generated edits and fonts. The pixels and the log are also compared in the sample font. The generated tests also check that each picture is the last one moved by the speed. Reading fonts and blending palettes have their own tests.
 
-Indexes and sums in the scheduling and pixel code are checked at run time where the compiler can't prove them. So is the rule that the speed is from 1 to the width, and making Settings that break it panics.
+Indexes and sums in the scheduling and pixel code are checked at run time where the compiler can't prove them, as is that the font has every character of a headline that begins. So is the rule that the speed is from 1 to the width, and making Settings that break it panics.

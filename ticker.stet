@@ -137,8 +137,8 @@ pub fn Ticker.withdraw(edit self, id: HeadlineId) -> ignorable Bool {
   @queue.withdraw(id)
 }
 
-// Paints the next frame, and returns that frame's part of the log. The time is when the
-// frame will air. It decides which headlines have expired, and has no effect on the motion.
+// Paints the next frame, and returns that frame's part of the log. The time is when the frame will
+// air. It decides which headlines have expired, and has no effect on the motion.
 pub fn Ticker.next_frame(edit self, now: Moment) -> List<LogEntry> {
   // A headline that's on screen moves by exactly the speed, and is otherwise the same until it's
   // gone.
