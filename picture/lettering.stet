@@ -40,11 +40,11 @@ pub fn check_text(font: Font, text: Str) fails TextError {
   fail :blank
 }
 
-// The text must have passed check_text.
-pub fn Lettering.new(font: Font, text: Str) -> Lettering {
+// Fails as check_text does.
+pub fn Lettering.new(font: Font, text: Str) -> Lettering fails TextError {
   var pen = 0, left = Int.max_value(), right = Int.min_value(), rows = no_rows
   for char in text.chars {
-    metrics = font.metrics_of(char) else panic("the text was checked")
+    metrics = font.metrics_of(char) else fail :missing_glyph(char)
     if metrics.sprite is some(sprite) {
       // A bearing can put a letter, such as an accent, to the left of the one before it.
       left = min(left, pen + metrics.bearing)
@@ -55,6 +55,7 @@ pub fn Lettering.new(font: Font, text: Str) -> Lettering {
     pen += metrics.advance
   }
 
+  if rows.is_empty() { fail :blank }
   Lettering { first_pen: -left, width: right - left, rows }
 }
 
@@ -65,10 +66,10 @@ pub fn Lettering.pen(self) -> Pen { Pen { x: @first_pen } }
 
 // Goes on with a text until no letter that's still to come can start before the column `end`, and
 // passes each letter that has ink to `place`, with its column. Some may start after `end`, but by
-// less than the spread of the font's bearings.
+// less than the spread of the font's bearings. The text must be the one that was measured.
 pub fn Pen.write(edit self, font: Font, text: Str, end: Int, place: fn(Sprite, Int)) {
   while @x + font.least_bearing < end and text.decode_char(@at) is some((char, size)) {
-    metrics = font.metrics_of(char) else panic("the text was checked")
+    metrics = font.metrics_of(char) else panic("the text was measured")
     if metrics.sprite is some(sprite) { place(sprite, @x + metrics.bearing) }
     @at += size
     @x += metrics.advance

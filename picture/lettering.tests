@@ -53,3 +53,16 @@ test "a pen places each letter once, and in time for one that overhangs" {
   expect pen.columns(text, 14) == [13]
   expect pen.columns(text, 99).is_empty()
 }
+
+fn refusal_of(attempt: fn() fails TextError) -> TextError? {
+  attempt() catch refusal { return refusal }
+  none
+}
+
+test "the quick check refuses just what can't be measured" (picks: List<u8>) {
+  chars = ["a", "a", " ", " ", "é", "~", "z", "ü"]
+  (font, text) = (sample_font(), picks.map(pick => chars[pick % 8]).join(""))
+  expect refusal_of(() => check_text(font, text)) == refusal_of(() => { _ = Lettering(font, text) })
+}
+
+test "an empty text can't be measured" { expect Lettering(sample_font(), "") fails :blank }

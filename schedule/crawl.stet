@@ -95,7 +95,8 @@ fn Crawl.fill(edit self, edit queue: Queue, font: Font) -> List<Airing> {
     }
 
     Turn { id, headline } = queue.take_turn() else break
-    airing = Airing { id, lettering: Lettering(font, headline.text), headline, left: @boundary }
+    lettering = Lettering(font, headline.text) catch _ { panic("the text was checked when queued") }
+    airing = Airing { id, headline, lettering, left: @boundary }
     @boundary = airing.right() + @gap
     @airings.push(airing)
     began.push(airing)
