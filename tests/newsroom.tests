@@ -38,8 +38,10 @@ type Newsroom {
   ids: List<HeadlineId> = [],
 }
 
-// Whether urgent headlines have the usual background, or one of their own.
-type Band = shared | separate
+// Which planes of an urgent headline's background differ from the usual one.
+type Band = shared | separate | red | green | blue | alpha
+
+fn Band.differs_in(self, plane: Band) -> Bool { self is :separate or self == plane }
 
 fn Newsroom.new(
   width: u16,
@@ -47,21 +49,20 @@ fn Newsroom.new(
   gap: u8,
   band: Band,
   glyphs: [Glyph] = odd_glyphs,
+  font_height: u16 = height,
 ) -> Newsroom {
   palette = telltale_palette(0)
   var urgent_palette = telltale_palette(64)
-  if band is :shared {
-    urgent_palette.red[0] = palette.red[0]
-    urgent_palette.green[0] = palette.green[0]
-    urgent_palette.blue[0] = palette.blue[0]
-    urgent_palette.alpha[0] = palette.alpha[0]
-  }
+  if not band.differs_in(:red) { urgent_palette.red[0] = palette.red[0] }
+  if not band.differs_in(:green) { urgent_palette.green[0] = palette.green[0] }
+  if not band.differs_in(:blue) { urgent_palette.blue[0] = palette.blue[0] }
+  if not band.differs_in(:alpha) { urgent_palette.alpha[0] = palette.alpha[0] }
 
   settings = Settings { width, speed, gap, palette, urgent_palette }
   Newsroom {
-    real: Ticker(Font(height, glyphs), settings),
-    sliding: Ticker.sliding(Font(height, glyphs), settings),
-    plain: PlainTicker(height, glyphs, settings),
+    real: Ticker(Font(font_height, glyphs), settings),
+    sliding: Ticker.sliding(Font(font_height, glyphs), settings),
+    plain: PlainTicker(font_height, glyphs, settings),
     speed,
   }
 }
@@ -76,12 +77,7 @@ fn Newsroom.headline(self, draft: Draft) -> Headline {
 // A step names a headline by how many have been added since.
 fn Newsroom.apply(edit self, step: Step) {
   match step {
-    :add(draft) => {
-      id = @real.add(@headline(draft))
-      expect not @ids.has(id) and @sliding.add(@headline(draft)) == id
-      @ids.insert(0, id)
-      @plain.add(id, @headline(draft))
-    }
+    :add(draft) => @add(@headline(draft))
     :correct(age, draft) => if @ids.get(age) is some(id) {
       if @plain.correct(id, @headline(draft)) {
         @real.correct(id, @headline(draft))
@@ -96,6 +92,13 @@ fn Newsroom.apply(edit self, step: Step) {
     }
     :wait(frames) => for _ in 0..=frames { @check_frame() }
   }
+}
+
+fn Newsroom.add(edit self, headline: Headline) {
+  id = @real.add(headline)
+  expect not @ids.has(id) and @sliding.add(headline) == id
+  @ids.insert(0, id)
+  @plain.add(id, headline)
 }
 
 fn Newsroom.check_frame(edit self) {
@@ -140,7 +143,8 @@ test "the ticker matches the plain one" (
 test "the ticker matches the plain one through a long, busy shift" {
   set_time_limit(120s)
   speed = each(1, 2, 3, 7, 8, 9, 32, 33, 75)
-  var newsroom = Newsroom(75, u16(speed), each(0, 5), each(Band.all)), rng = random.new(speed)
+  band = each(Band.shared, :separate)
+  var newsroom = Newsroom(75, u16(speed), each(0, 5), band), rng = random.new(speed)
   for _ in 0..300 {
     lifetime = if rng.below(2) == 0 { some(u8(rng.below(60))) } else { none }
     draft = Draft { text: rng.below(texts.size), priority: Priority.all[rng.below(4)], lifetime }
@@ -158,6 +162,37 @@ test "the ticker matches the plain one when the tape is wound back in every fram
   }
 
   newsroom.apply(:wait(4))
+}
+
+test "an urgent background that differs in any one plane is as tall as the strip" {
+  var newsroom = Newsroom(12, 3, 2, each(Band.all))
+  newsroom.apply(:add(Draft { text: 1, priority: :urgent, lifetime: 1 }))
+  newsroom.apply(:wait(7))
+}
+
+// Only in a tall strip can ink cross the whole screen between two rewinds of the reel.
+test "ink that has left a tall strip doesn't come back once the reel is rewound" {
+  glyphs = [
+    padded(noisy_glyph('i', 3, 1), above: 0, below: 47),
+    padded(noisy_glyph('a', 3, 1), above: 47, below: 0),
+  ]
+
+  var newsroom = Newsroom(8, each(1, 3), 1, :shared, glyphs, font_height: 48)
+  newsroom.add(Headline { text: "i" })
+  for _ in 0..each(0..7) { newsroom.apply(:wait(3)) }
+  newsroom.add(Headline { text: "a", expires: newsroom.now() + 100ms })
+  for _ in 0..6 { newsroom.apply(:wait(7)) }
+}
+
+test "a letter that's stamped far ahead of the screen fits on the tape" {
+  glyphs = [
+    Glyph { ..noisy_glyph('i', 5, height), bearing: each(0, 300) },
+    Glyph { ..noisy_glyph('a', 5, height), bearing: each(0, -300) },
+  ]
+
+  var newsroom = Newsroom(8, 8, 1, :shared, glyphs)
+  newsroom.add(Headline { text: "i".repeat(200) + "a" })
+  for _ in 0..20 { newsroom.apply(:wait(7)) }
 }
 
 // Makes a glyph of any width, bearing, advance and rows for each character of the texts.
