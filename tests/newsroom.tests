@@ -19,16 +19,31 @@ const odd_glyphs: List<Glyph> = [
   Glyph { char: ' ', width: 0, advance: 3, pixels: [] },
 ]
 
-const texts = ["i", "a", "fi", " a a ", "ffaif", "a~", "iWi", "~i f", "•", "i•a "]
+// The last four have to be refused.
+const texts = [
+  "i", "a", "fi", " a a ", "ffaif", "a~", "iWi", "~i f", "•", "i•a ", "", "  ", "i•z", " éz",
+]
 
 type Small = Int where 0 <= it < 8
-type TextIndex = Int where 0 <= it < 10
+type TextIndex = Int where 0 <= it < 14
 type Width = u16 where 1 <= it <= 100
 
-// A draft's lifetime is in frames.
-data Draft { text: TextIndex, priority: Priority, lifetime: u8? }
+// The clock is in ticks, of which it usually makes one in each frame.
+const tick = 20ms
 
-type Step = add(Draft) | correct(Small, Draft) | withdraw(Small) | wait(Small)
+// A draft's lifetime is in ticks, and it may be over already.
+type Lifetime = Int where -8 <= it < 256
+data Draft { text: TextIndex, priority: Priority, lifetime: Lifetime? }
+
+type Step =
+  | add(Draft)
+  | correct(Small, Draft)
+  | withdraw(Small)
+  | wait(Small)
+  // Some frames air while the clock stands still.
+  | stall(Small)
+  // The clock goes forward or back by some ticks.
+  | jump(i8)
 
 type Newsroom {
   real: Ticker,
@@ -36,6 +51,7 @@ type Newsroom {
   plain: PlainTicker,
   speed: Size,
   ids: List<HeadlineId> = [],
+  now: Moment = Moment.epoch(),
 }
 
 // Which planes of an urgent headline's background differ from the usual one.
@@ -67,10 +83,8 @@ fn Newsroom.new(
   }
 }
 
-fn Newsroom.now(self) -> Moment { Moment.epoch() + 20ms * @real.frame_count }
-
 fn Newsroom.headline(self, draft: Draft) -> Headline {
-  expires = draft.lifetime.map(frames => @now() + 20ms * frames)
+  expires = draft.lifetime.map(ticks => @now + tick * ticks)
   Headline { text: texts[draft.text], priority: draft.priority, expires }
 }
 
@@ -78,34 +92,50 @@ fn Newsroom.headline(self, draft: Draft) -> Headline {
 fn Newsroom.apply(edit self, step: Step) {
   match step {
     :add(draft) => @add(@headline(draft))
-    :correct(age, draft) => if @ids.get(age) is some(id) {
-      if @plain.correct(id, @headline(draft)) {
-        @real.correct(id, @headline(draft))
-        @sliding.correct(id, @headline(draft))
-      } else {
-        expect @real.correct(id, @headline(draft)) fails ticker.NotQueued { .. }
-      }
-    }
+    :correct(age, draft) => if @ids.get(age) is some(id) { @correct(id, @headline(draft)) }
     :withdraw(age) => if @ids.get(age) is some(id) {
       was_queued = @plain.withdraw(id)
       expect @real.withdraw(id) == was_queued and @sliding.withdraw(id) == was_queued
     }
-    :wait(frames) => for _ in 0..=frames { @check_frame() }
+    :wait(frames) => for _ in 0..=frames {
+      @check_frame()
+      @now += tick
+    }
+    :stall(frames) => for _ in 0..=frames { @check_frame() }
+    :jump(ticks) => @now += tick * ticks
   }
 }
 
 fn Newsroom.add(edit self, headline: Headline) {
+  if @plain.refusal_of(headline.text) is some(refusal) {
+    expect @real.add(headline) fails refusal
+    expect @sliding.add(headline) fails refusal
+    return
+  }
+
   id = @real.add(headline)
   expect not @ids.has(id) and @sliding.add(headline) == id
   @ids.insert(0, id)
   @plain.add(id, headline)
 }
 
+fn Newsroom.correct(edit self, id: HeadlineId, headline: Headline) {
+  if @plain.refusal_of(headline.text) is some(refusal) {
+    expect @real.correct(id, headline) fails ticker.TextError(refusal)
+    expect @sliding.correct(id, headline) fails ticker.TextError(refusal)
+  } else if @plain.correct(id, headline) {
+    @real.correct(id, headline)
+    @sliding.correct(id, headline)
+  } else {
+    expect @real.correct(id, headline) fails ticker.NotQueued { .. }
+    expect @sliding.correct(id, headline) fails ticker.NotQueued { .. }
+  }
+}
+
 fn Newsroom.check_frame(edit self) {
   before = @planes()
-  now = @now()
-  log = @plain.next_frame(now)
-  expect @real.next_frame(now) == log and @sliding.next_frame(now) == log
+  log = @plain.next_frame(@now)
+  expect @real.next_frame(@now) == log and @sliding.next_frame(@now) == log
   after = @planes()
   expect after == @plain.planes()
   expect planes_of(@real.pictures()) == after and planes_of(@sliding.pictures()) == after
@@ -146,11 +176,13 @@ test "the ticker matches the plain one through a long, busy shift" {
   band = each(Band.shared, :separate)
   var newsroom = Newsroom(75, u16(speed), each(0, 5), band), rng = random.new(speed)
   for _ in 0..300 {
-    lifetime = if rng.below(2) == 0 { some(u8(rng.below(60))) } else { none }
+    lifetime = if rng.below(2) == 0 { some(Lifetime(rng.between(-2, 60))) } else { none }
     draft = Draft { text: rng.below(texts.size), priority: Priority.all[rng.below(4)], lifetime }
     pick = rng.below(8)
     steps = [Step.add(draft), :correct(pick, draft), :withdraw(pick), :wait(pick), :wait(7)]
     newsroom.apply(steps[rng.below(steps.size)])
+    if rng.below(16) == 0 { newsroom.apply(:jump(i8(rng.between(-40, 40)))) }
+    if rng.below(16) == 0 { newsroom.apply(:stall(pick)) }
   }
 }
 
@@ -180,7 +212,7 @@ test "ink that has left a tall strip doesn't come back once the reel is rewound"
   var newsroom = Newsroom(8, each(1, 3), 1, :shared, glyphs, font_height: 48)
   newsroom.add(Headline { text: "i" })
   for _ in 0..each(0..7) { newsroom.apply(:wait(3)) }
-  newsroom.add(Headline { text: "a", expires: newsroom.now() + 100ms })
+  newsroom.add(Headline { text: "a", expires: newsroom.now + tick * 5 })
   for _ in 0..6 { newsroom.apply(:wait(7)) }
 }
 
@@ -220,11 +252,7 @@ test "the ticker matches the plain one in any font" (
   var newsroom = Newsroom(max(width, speed), min(width, speed), u8(rng.below(4)), band, glyphs)
   for _ in 0..4 {
     priority = Priority.all[rng.below(4)]
-    newsroom.apply(:add(Draft {
-      text: rng.below(texts.size),
-      priority,
-      lifetime: u8(rng.below(20)),
-    }))
+    newsroom.apply(:add(Draft { text: rng.below(texts.size), priority, lifetime: rng.below(20) }))
 
     newsroom.apply(:wait(7))
   }

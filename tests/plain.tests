@@ -1,7 +1,7 @@
 // A slow and obvious ticker, which shares only its data types with the real one. It draws each
 // headline whole on an endless roll, a pixel at a time, and a frame is a window on that roll.
 
-import ticker { Glyph, Headline, HeadlineId, LogEntry, Priority, Settings }
+import ticker { Glyph, Headline, HeadlineId, LogEntry, Priority, Settings, TextError }
 import ../picture/samples { glyph_level }
 
 data Item { id: HeadlineId, headline: Headline }
@@ -19,6 +19,17 @@ pub type PlainTicker {
 
 pub fn PlainTicker.new(height: Size, glyphs: [Glyph], settings: Settings) -> PlainTicker {
   PlainTicker { height, glyphs, settings }
+}
+
+// Says why a text can't be queued, if it can't.
+pub fn PlainTicker.refusal_of(self, text: Str) -> TextError? {
+  var has_ink = false
+  for char in text.chars {
+    glyph = @glyphs.first_where(each => each.char == char) else return :missing_glyph(char)
+    if @has_ink(glyph) { has_ink = true }
+  }
+
+  if has_ink { none } else { :blank }
 }
 
 pub fn PlainTicker.add(edit self, id: HeadlineId, headline: Headline) {
