@@ -49,6 +49,26 @@ pub fn first_after_adding(edit ticker: Ticker, headline: Headline, times: [Momen
   none
 }
 
+// Once a headline of any priority is added, something begins as soon as the strip has moved as far
+// as the next boundary, unless the new one has expired by then.
+pub fn begins_after_adding(edit ticker: Ticker, headline: Headline, times: [Moment]) -> Bool {
+  require times.all(now => not headline.has_expired(now))
+
+  spec speed = (old ticker).crawl.speed
+  spec distance = max((old ticker).crawl.boundary - (old ticker).crawl.width, 0)
+  claim if succeeds { result == (times.size * speed > distance) }
+
+  id = ticker.add(headline)
+  for frames, now in times {
+    invariant ticker.queue.offers(id, headline) and frames * speed <= distance
+    invariant max(ticker.crawl.boundary - ticker.crawl.width, 0) == distance - frames * speed
+
+    if ticker.next_frame(now).any(entry => entry.event is :began) { return true }
+  }
+
+  false
+}
+
 spec fn never_begins(log: [LogEntry], id: HeadlineId) -> Bool {
   every entry in log { entry.id != id or entry.event is not :began }
 }

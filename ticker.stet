@@ -12,7 +12,7 @@ import ./picture/reel { Reel }
 import ./picture/rows { Rows, no_rows }
 import ./picture/strip { blank_strip, edge_width, fill, paint, pictures_at, shift }
 import ./picture/tape { Tape }
-import ./schedule/crawl { Airing, Crawl, moved }
+import ./schedule/crawl { Airing, Crawl, are_end_to_end, moved }
 import ./schedule/queue { Queue }
 
 pub type Font = fonts.Font
@@ -58,7 +58,7 @@ pub type Ticker {
   font: Font,
   settings: Settings,
   internal queue: Queue,
-  crawl: Crawl,
+  internal readonly crawl: Crawl,
   // Where the newest airing's letters have been stamped up to.
   pen: Pen,
   tape: Tape,
@@ -140,11 +140,19 @@ pub fn Ticker.withdraw(edit self, id: HeadlineId) -> ignorable Bool {
 // Paints the next frame, and returns that frame's part of the log. The time is when the frame will
 // air. It decides which headlines have expired, and has no effect on the motion.
 pub fn Ticker.next_frame(edit self, now: Moment) -> List<LogEntry> {
+  spec scrolled = moved(old @crawl.airings, old @settings.speed)
+  spec gone = (old @crawl).leaving()
+
   // A headline that's on screen moves by exactly the speed, and is otherwise the same until it's
   // gone.
-  claim every airing in moved(old @crawl.airings, @settings.speed) {
-    airing.right() <= 0 or any kept in @crawl.airings { identical(kept, airing) }
-  }
+  claim identical(moved(gone, @settings.speed) + @crawl.airings, scrolled + @crawl.entering())
+
+  // The log has one entry for each headline that left the screen, one for each that entered it, and
+  // no others.
+  claim result.size == gone.size + @crawl.entering().size and @frame_count == old @frame_count + 1
+  claim every entry in result { entry.frame == old @frame_count and entry.time == now }
+  claim every i, airing in gone { result[i].reports(:ended, airing) }
+  claim every i, airing in @crawl.entering() { result[gone.size + i].reports(:began, airing) }
 
   // Only a headline that's in the queue, and hasn't expired, can begin.
   claim every entry in result {
@@ -159,6 +167,23 @@ pub fn Ticker.next_frame(edit self, now: Moment) -> List<LogEntry> {
     result.first_where(entry => entry.event is :began) is some(first)
       and (old @queue).is_first_breaking(first.id, now)
   }
+
+  // While any headline is unexpired, the first in line begins at the boundary, and more follow it
+  // until the screen is full. The next boundary is one gap after the last of them.
+  claim if (old @crawl).reaches_boundary() and (old @queue).has_unexpired(now) {
+    @crawl.entering().first() is some(first) and (old @queue).is_next_at(first.id, now)
+  }
+
+  claim if (old @queue).has_unexpired(now) { @crawl.boundary >= @settings.width }
+  claim are_end_to_end(
+    @crawl.entering(),
+    (old @crawl).next_boundary(),
+    @crawl.boundary,
+    @settings.gap,
+  )
+
+  // The queue loses the headlines that have expired, and keeps the rest.
+  claim @queue.offers_unexpired_part_of(old @queue, now)
 
   changes = @crawl.advance(edit @queue, @font, now)
   log = log_entries(changes.ended, :ended, @frame_count, now)
@@ -248,4 +273,8 @@ fn paint_edge(
 
 spec fn Ticker.only_queue_differs(self, before: Ticker) -> Bool {
   identical(self, Ticker { ..before, queue: @queue })
+}
+
+spec fn LogEntry.reports(self, event: Event, airing: Airing) -> Bool {
+  @event == event and @id == airing.id and @headline == airing.headline
 }

@@ -2,11 +2,14 @@
 
 import ../picture/font { Font }
 import ../picture/lettering { Lettering }
-import ./queue { Headline, HeadlineId, Queue, Turn }
+import ./queue { Headline, HeadlineId, Queue, Turn, next_of_unexpired }
+
+// This has room for the widest lettering on either side of the screen.
+pub type Column = Int where -(1 << 57) <= it <= 1 << 57
 
 // One trip of a headline across the screen. It has its own copy of the headline, which is why
 // nothing that happens to the queue can change it.
-pub data Airing { id: HeadlineId, headline: Headline, lettering: Lettering, left: Int }
+pub data Airing { id: HeadlineId, headline: Headline, lettering: Lettering, left: Column }
 
 // The airings that left the screen in one frame, and those that entered it.
 pub data Changes { ended: List<Airing>, began: List<Airing> }
@@ -18,21 +21,27 @@ pub type Crawl {
   pub readonly airings: List<Airing> = [],
   // The first column at which another headline may start.
   pub readonly boundary: Int = 0,
-}
+} where 1 <= speed <= width
+  claim every airing in @airings { airing.right() > 0 and airing.left < @width }
   claim every airing in @airings { airing.right() + @gap <= @boundary }
   claim are_spaced(@airings, @gap)
 
 // The column after its last.
 pub fn Airing.right(self) -> Int { @left + @lettering.width }
 
-pub fn Crawl.new(width: u16, speed: u16, gap: u16) -> Crawl { Crawl { width, speed, gap } }
+pub fn Crawl.new(width: u16, speed: u16, gap: u16) -> Crawl {
+  require 1 <= speed <= width
+
+  Crawl { width, speed, gap }
+}
 
 // Moves on by one frame, which airs at the given time.
 pub fn Crawl.advance(edit self, edit queue: Queue, font: Font, now: Moment) -> Changes {
   // Every airing moves by the speed and is otherwise the same, and each that comes or goes is
   // reported.
   claim identical(result.ended + @airings, moved(old @airings, @speed) + result.began)
-  claim every airing in result.ended { airing.right() <= 0 }
+  claim identical(result.ended, moved((old self).leaving(), @speed))
+  claim identical(result.began, @entering())
 
   // A headline only begins in the columns that have just come on screen, so it never pops up.
   claim every airing in result.began { @width - @speed <= airing.left < @width }
@@ -44,21 +53,35 @@ pub fn Crawl.advance(edit self, edit queue: Queue, font: Font, now: Moment) -> C
     result.began.first() is some(first) and (old queue).is_first_breaking(first.id, now)
   }
 
+  // No boundary goes unused while there's anything to air.
+  claim if (old self).reaches_boundary() and (old queue).has_unexpired(now) {
+    result.began.first() is some(first) and (old queue).is_next_at(first.id, now)
+  }
+
+  claim if (old queue).has_unexpired(now) { @boundary >= @width }
+  claim are_end_to_end(result.began, (old self).next_boundary(), @boundary, @gap)
+
   claim if not (old self).reaches_boundary() {
     result.began.is_empty() and queue.is_unexpired_part_of(old queue, now)
   }
 
-  claim every id, _ in queue.entries { (old queue).has(id) }
+  claim queue.offers_unexpired_part_of(old queue, now)
 
   queue.drop_expired(now)
+  spec unexpired = queue
   ended = @scroll()
-  Changes { ended, began: @fill(edit queue, font) }
+  spec kept = @airings
+  began = @fill(edit queue, font)
+  proof entering_is_suffix(self, kept, began)
+  proof if began.first() is some(first) { next_of_unexpired(old queue, unexpired, first.id, now) }
+  Changes { ended, began }
 }
 
 // Moves everything to the left, and returns the airings that have left the screen.
 fn Crawl.scroll(edit self) -> List<Airing> {
   claim identical(result + @airings, moved(old @airings, @speed))
-  claim every airing in result { airing.right() <= 0 }
+  claim identical(result, moved((old self).leaving(), @speed))
+  claim every airing in @airings { airing.left < @width - @speed }
   claim @boundary == max(old @boundary, @width) - @speed
 
   // While there's nothing to air, the boundary waits at the right edge.
@@ -66,6 +89,7 @@ fn Crawl.scroll(edit self) -> List<Airing> {
   for edit airing in @airings { airing.left -= @speed }
 
   count = @airings.find_where(airing => airing.right() > 0) else @airings.size
+  proof leaving_is_prefix(old self, count)
   ended = copy @airings[..count]
   @airings.remove_range(0, count)
   ended
@@ -74,6 +98,7 @@ fn Crawl.scroll(edit self) -> List<Airing> {
 // Begins a headline at each boundary that has come on screen. Choosing this late is what lets an
 // edit take effect right up to the frame in which a headline's first column airs.
 fn Crawl.fill(edit self, edit queue: Queue, font: Font) -> List<Airing> {
+  proved require @boundary >= @width - @speed
   claim identical(@airings, old @airings + result)
   claim every airing in result {
     old @boundary <= airing.left < @width and (old queue).offers(airing.id, airing.headline)
@@ -83,8 +108,10 @@ fn Crawl.fill(edit self, edit queue: Queue, font: Font) -> List<Airing> {
     result.first() is some(first) and (old queue).is_next(first.id)
   }
 
+  claim (old queue).entries.is_empty() or @boundary >= @width
+  claim are_end_to_end(result, old @boundary, @boundary, @gap)
   claim if old @boundary >= @width { result.is_empty() and identical(queue, old queue) }
-  claim every id, entry in queue.entries { (old queue).offers(id, entry.headline) }
+  claim queue.offers_same_as(old queue)
 
   var began = List<Airing>()
   while @boundary < @width {
@@ -93,6 +120,9 @@ fn Crawl.fill(edit self, edit queue: Queue, font: Font) -> List<Airing> {
     } else {
       identical(queue, old queue)
     }
+
+    invariant are_end_to_end(began, old @boundary, @boundary, @gap)
+    invariant queue.offers_same_as(old queue)
 
     Turn { id, headline } = queue.take_turn() else break
     lettering = Lettering(font, headline.text) catch _ { panic("the text was checked when queued") }
@@ -106,12 +136,58 @@ fn Crawl.fill(edit self, edit queue: Queue, font: Font) -> List<Airing> {
 }
 
 // Whether the next frame has a headline boundary. Every frame does while the ticker is idle.
-pub spec fn Crawl.reaches_boundary(self) -> Bool { @speed > 0 and @boundary - @speed < @width }
+pub spec fn Crawl.reaches_boundary(self) -> Bool { @next_boundary() < @width }
+
+// Where the boundary will be in the next frame, before anything begins.
+pub spec fn Crawl.next_boundary(self) -> Int { max(@boundary, @width) - @speed }
+
+// The airings that the next frame will move off the screen.
+pub spec fn Crawl.leaving(self) -> [Airing] {
+  opaque
+  @airings.filter(airing => airing.right() <= @speed)
+}
+
+// The airings whose first columns have just come on screen.
+pub spec fn Crawl.entering(self) -> [Airing] {
+  opaque
+  @airings.filter(airing => airing.left >= @width - @speed)
+}
 
 pub spec fn moved(airings: [Airing], distance: Int) -> [Airing] {
   airings.map(airing => Airing { ..airing, left: airing.left - distance })
 }
 
+// Whether they just fill the columns start..end, with a gap after each.
+pub spec fn are_end_to_end(airings: [Airing], start: Int, end: Int, gap: Int) -> Bool {
+  if airings.is_empty() { return start == end }
+
+  airings[0].left == start
+    and airings[airings.size - 1].right() + gap == end
+    and every i in 1..airings.size { airings[i - 1].right() + gap == airings[i].left }
+}
+
 spec fn are_spaced(airings: [Airing], gap: Int) -> Bool {
-  every i in 1..airings.size { airings[i - 1].right() + gap <= airings[i].left }
+  every j in 0..airings.size {
+    every i in 0..j { airings[i].right() + gap <= airings[j].left }
+  }
+}
+
+proof fn leaving_is_prefix(crawl: Crawl, count: Int) {
+  require 0 <= count <= crawl.airings.size
+  require every i, airing in crawl.airings { (airing.right() <= crawl.speed) == (i < count) }
+  claim identical(crawl.leaving(), crawl.airings[..count])
+
+  prove identical(crawl.airings, crawl.airings[..count] + crawl.airings[count..])
+  prove crawl.airings[count..].filter(airing => airing.right() <= crawl.speed).is_empty()
+  prove identical(
+    crawl.airings[..count].filter(airing => airing.right() <= crawl.speed),
+    crawl.airings[..count],
+  )
+}
+
+proof fn entering_is_suffix(crawl: Crawl, kept: [Airing], began: [Airing]) {
+  require identical(crawl.airings, kept + began)
+  require every airing in kept { airing.left < crawl.width - crawl.speed }
+  require every airing in began { airing.left >= crawl.width - crawl.speed }
+  claim identical(crawl.entering(), began)
 }

@@ -128,7 +128,7 @@ pub fn Queue.take_turn(edit self) -> Turn? {
     (old self).offers(turn.id, turn.headline) and (old self).is_next(turn.id)
   }
 
-  claim every id, entry in @entries { (old self).offers(id, entry.headline) }
+  claim @offers_same_as(old self)
 
   if @entries.is_empty() { return none }
 
@@ -159,6 +159,17 @@ pub spec fn Queue.is_next(self, id: HeadlineId) -> Bool {
   @entries.get(id) is some(next) and every _, entry in @entries { not entry.goes_before(next) }
 }
 
+pub spec fn Queue.has_unexpired(self, now: Moment) -> Bool {
+  any _, entry in @entries { not entry.headline.has_expired(now) }
+}
+
+// Whether, of the headlines that haven't expired, this is the first in line.
+pub spec fn Queue.is_next_at(self, id: HeadlineId, now: Moment) -> Bool {
+  @entries.get(id) is some(next) and every _, entry in @entries {
+    entry.headline.has_expired(now) or not entry.goes_before(next)
+  }
+}
+
 // Whether an urgent headline that hasn't expired is waiting to air.
 pub spec fn Queue.has_breaking(self, now: Moment) -> Bool {
   any _, entry in @entries { entry.is_breaking_at(now) }
@@ -181,6 +192,18 @@ pub spec fn Queue.is_unexpired_part_of(self, before: Queue, now: Moment) -> Bool
     and every id, entry in before.entries { @has(id) == not entry.headline.has_expired(now) }
 }
 
+// Whether it has the same headlines as `before`, in any order.
+pub spec fn Queue.offers_same_as(self, before: Queue) -> Bool {
+  (every id, entry in @entries { before.offers(id, entry.headline) })
+    and every id, _ in before.entries { @has(id) }
+}
+
+// Whether it has just the headlines of `before` that haven't expired, in any order.
+pub spec fn Queue.offers_unexpired_part_of(self, before: Queue, now: Moment) -> Bool {
+  (every id, entry in @entries { before.offers(id, entry.headline) })
+    and every id, entry in before.entries { @has(id) == not entry.headline.has_expired(now) }
+}
+
 spec fn Queue.only_differs_at(self, id: HeadlineId, before: Queue) -> Bool {
   (every other, entry in @entries { other == id or before.entries.get(other) == entry })
     and every other, _ in before.entries { other == id or @has(other) }
@@ -198,4 +221,11 @@ fn earlier(a: Moment?, b: Moment?) -> Moment? {
 // Sending an urgent headline again with the same words, as to extend its time, isn't news.
 fn is_urgent_change(before: Headline, after: Headline) -> Bool {
   after.priority is :urgent and (before.priority is not :urgent or after.text != before.text)
+}
+
+// Choosing among the unexpired headlines is the same as passing over the expired ones.
+pub proof fn next_of_unexpired(queue: Queue, unexpired: Queue, id: HeadlineId, now: Moment) {
+  require unexpired.is_unexpired_part_of(queue, now), unexpired.is_next(id)
+  claim queue.is_next_at(id, now)
+  claim if queue.has_breaking(now) { queue.is_first_breaking(id, now) }
 }
