@@ -1,6 +1,8 @@
 // Rules that span several calls. This file is only here for its proofs.
 
 import ./ticker { Headline, HeadlineId, LogEntry, Ticker }
+import ./schedule/crawl { ids_of }
+import ./schedule/queue { Queue, keeps_its_place }
 
 pub type Call =
   | add(Headline)
@@ -49,6 +51,28 @@ pub fn first_after_adding(edit ticker: Ticker, headline: Headline, times: [Momen
   none
 }
 
+// Returns the headlines that begin before an urgent one that's waiting. Whatever the editors do,
+// short of withdrawing it, demoting it or letting it expire, they're all urgent ones that were
+// already ahead of it.
+pub fn begun_before(edit ticker: Ticker, id: HeadlineId, calls: [Call]) -> List<HeadlineId> {
+  proved require ticker.queue.is_breaking(id)
+  claim every other in result { (old ticker).queue.is_ahead(other, id) }
+
+  var begun = List<HeadlineId>()
+  for call in calls {
+    invariant ticker.queue.is_breaking(id) and only_moves_up(id, old ticker.queue, ticker.queue)
+    invariant every other in begun { (old ticker).queue.is_ahead(other, id) }
+
+    if calls_off(ticker.queue, id, call) { break }
+    began = begun_by(edit ticker, call, id)
+    turn = began.find(id) else began.size
+    begun.extend(began[..turn])
+    if turn < began.size { break }
+  }
+
+  begun
+}
+
 // Once a headline of any priority is added, something begins as soon as the strip has moved as far
 // as the next boundary, unless the new one has expired by then.
 pub fn begins_after_adding(edit ticker: Ticker, headline: Headline, times: [Moment]) -> Bool {
@@ -69,6 +93,48 @@ pub fn begins_after_adding(edit ticker: Ticker, headline: Headline, times: [Mome
   false
 }
 
+// Whether the call withdraws the headline, demotes it or finds that it has expired.
+fn calls_off(queue: Queue, id: HeadlineId, call: Call) -> Bool {
+  match call {
+    :add(_) => false
+    :correct(other, headline) => other == id and headline.priority is not :urgent
+    :withdraw(other) => other == id
+    :next_frame(now) => queue.entries.get(id) is some(entry) and entry.headline.has_expired(now)
+  }
+}
+
+// Makes a call while an urgent headline is waiting, and returns the headlines that began.
+fn begun_by(edit ticker: Ticker, call: Call, _waiting: HeadlineId) -> List<HeadlineId> {
+  proved require ticker.queue.is_breaking(_waiting) and not calls_off(ticker.queue, _waiting, call)
+  claim keeps_its_place(_waiting, result, old ticker.queue, ticker.queue)
+  claim only_moves_up(_waiting, old ticker.queue, ticker.queue)
+
+  match call {
+    :add(headline) => _ = ticker.add(headline) catch _ { return [] }
+    :correct(id, headline) => ticker.correct(id, headline) catch _ {}
+    :withdraw(id) => _ = ticker.withdraw(id)
+    :next_frame(now) => {
+      log = ticker.next_frame(now)
+      spec entering = ticker.crawl.entering()
+      spec ended = log.size - entering.size
+      prove log == log[..ended] + log[ended..]
+      prove log[..ended].filter(entry => entry.event is :began).is_empty()
+      prove log[ended..].filter(entry => entry.event is :began) == log[ended..]
+      began = log.filter(entry => entry.event is :began).map(entry => entry.id)
+      prove began == ids_of(entering)
+      return began
+    }
+  }
+
+  []
+}
+
 spec fn never_begins(log: [LogEntry], id: HeadlineId) -> Bool {
   every entry in log { entry.id != id or entry.event is not :began }
+}
+
+spec fn only_moves_up(id: HeadlineId, before: Queue, after: Queue) -> Bool {
+  every other, _ in after.entries {
+    if after.is_ahead(other, id) { before.is_ahead(other, id) }
+  }
 }

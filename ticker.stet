@@ -12,8 +12,8 @@ import ./picture/reel { Reel }
 import ./picture/rows { Rows, no_rows }
 import ./picture/strip { blank_strip, edge_width, fill, paint, pictures_at, shift }
 import ./picture/tape { Tape }
-import ./schedule/crawl { Airing, Crawl, are_end_to_end, moved }
-import ./schedule/queue { Queue }
+import ./schedule/crawl { Airing, Crawl, are_end_to_end, ids_of, moved }
+import ./schedule/queue { Queue, keeps_its_place }
 
 pub type Font = fonts.Font
 pub type Glyph = fonts.Glyph
@@ -166,6 +166,14 @@ pub fn Ticker.next_frame(edit self, now: Moment) -> List<LogEntry> {
   claim if (old @crawl).reaches_boundary() and (old @queue).has_breaking(now) {
     result.first_where(entry => entry.event is :began) is some(first)
       and (old @queue).is_first_breaking(first.id, now)
+  }
+
+  // If several begin in one frame, no urgent headline is passed over for any of them.
+  claim @queue.has_no_news_since(old @queue)
+  claim every id, entry in (old @queue).entries {
+    if entry.is_breaking() and not entry.headline.has_expired(now) {
+      keeps_its_place(id, ids_of(@crawl.entering()), old @queue, @queue)
+    }
   }
 
   // While any headline is unexpired, the first in line begins at the boundary, and more follow it

@@ -2,7 +2,7 @@
 
 import ../picture/font { Font }
 import ../picture/lettering { Lettering }
-import ./queue { Headline, HeadlineId, Queue, Turn, next_of_unexpired }
+import ./queue { Headline, HeadlineId, Queue, Turn, keeps_its_place, next_of_unexpired }
 
 // This has room for the widest lettering on either side of the screen.
 pub type Column = Int where -(1 << 57) <= it <= 1 << 57
@@ -65,7 +65,12 @@ pub fn Crawl.advance(edit self, edit queue: Queue, font: Font, now: Moment) -> C
     result.began.is_empty() and queue.is_unexpired_part_of(old queue, now)
   }
 
-  claim queue.offers_unexpired_part_of(old queue, now)
+  claim queue.offers_unexpired_part_of(old queue, now) and queue.has_no_news_since(old queue)
+  claim every id, entry in (old queue).entries {
+    if entry.is_breaking() and not entry.headline.has_expired(now) {
+      keeps_its_place(id, ids_of(result.began), old queue, queue)
+    }
+  }
 
   queue.drop_expired(now)
   spec unexpired = queue
@@ -111,7 +116,10 @@ fn Crawl.fill(edit self, edit queue: Queue, font: Font) -> List<Airing> {
   claim (old queue).entries.is_empty() or @boundary >= @width
   claim are_end_to_end(result, old @boundary, @boundary, @gap)
   claim if old @boundary >= @width { result.is_empty() and identical(queue, old queue) }
-  claim queue.offers_same_as(old queue)
+  claim queue.offers_same_as(old queue) and queue.has_no_news_since(old queue)
+  claim every id, entry in (old queue).entries {
+    if entry.is_breaking() { keeps_its_place(id, ids_of(result), old queue, queue) }
+  }
 
   var began = List<Airing>()
   while @boundary < @width {
@@ -122,7 +130,10 @@ fn Crawl.fill(edit self, edit queue: Queue, font: Font) -> List<Airing> {
     }
 
     invariant are_end_to_end(began, old @boundary, @boundary, @gap)
-    invariant queue.offers_same_as(old queue)
+    invariant queue.offers_same_as(old queue) and queue.has_no_news_since(old queue)
+    invariant every id, entry in (old queue).entries {
+      if entry.is_breaking() { keeps_its_place(id, ids_of(began), old queue, queue) }
+    }
 
     Turn { id, headline } = queue.take_turn() else break
     lettering = Lettering(font, headline.text) catch _ { panic("the text was checked when queued") }
@@ -165,6 +176,8 @@ pub spec fn are_end_to_end(airings: [Airing], start: Int, end: Int, gap: Int) ->
     and airings[airings.size - 1].right() + gap == end
     and every i in 1..airings.size { airings[i - 1].right() + gap == airings[i].left }
 }
+
+pub spec fn ids_of(airings: [Airing]) -> [HeadlineId] { airings.map(airing => airing.id) }
 
 spec fn are_spaced(airings: [Airing], gap: Int) -> Bool {
   every j in 0..airings.size {

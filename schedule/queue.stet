@@ -77,6 +77,15 @@ pub fn Queue.correct(edit self, id: HeadlineId, take headline: Headline) fails N
   claim if succeeds { @offers(id, old headline) }
   claim @only_differs_at(id, old self)
 
+  // An urgent headline that's waiting keeps its place, and one that joins them goes to the back.
+  claim if succeeds and (old headline).priority is :urgent and (old self).is_breaking(id) {
+    @is_breaking(id) and @entries[id].place == (old @entries)[id].place
+  }
+
+  claim if @is_breaking(id) and not (old self).is_breaking(id) {
+    every _, entry in old @entries { entry.place < @entries[id].place }
+  }
+
   edit entry = @entries.get(id) else fail NotQueued { id }
   if is_urgent_change(entry.headline, headline) and not entry.is_breaking() {
     @last_place += 1
@@ -129,6 +138,9 @@ pub fn Queue.take_turn(edit self) -> Turn? {
   }
 
   claim @offers_same_as(old self)
+  claim if result is some(turn) {
+    @only_differs_at(turn.id, old self) and not @entries[turn.id].is_new
+  }
 
   if @entries.is_empty() { return none }
 
@@ -157,6 +169,35 @@ pub spec fn Queue.is_waiting(self, id: HeadlineId, headline: Headline) -> Bool {
 
 pub spec fn Queue.is_next(self, id: HeadlineId) -> Bool {
   @entries.get(id) is some(next) and every _, entry in @entries { not entry.goes_before(next) }
+}
+
+pub spec fn Queue.is_breaking(self, id: HeadlineId) -> Bool {
+  @entries.get(id) is some(entry) and entry.is_breaking()
+}
+
+// Whether both are urgent headlines that are waiting, and `id` has waited at least as long.
+pub spec fn Queue.is_ahead(self, id: HeadlineId, other: HeadlineId) -> Bool {
+  @is_breaking(id) and @is_breaking(other) and @entries[id].place <= @entries[other].place
+}
+
+// Whether every urgent headline that's waiting is just as it was before.
+pub spec fn Queue.has_no_news_since(self, before: Queue) -> Bool {
+  every id, entry in @entries {
+    if entry.is_breaking() { before.entries.get(id) == entry }
+  }
+}
+
+// Whether only urgent headlines that had waited longer began before this one, and it's still
+// waiting if it didn't begin.
+pub spec fn keeps_its_place(
+  id: HeadlineId,
+  began: [HeadlineId],
+  before: Queue,
+  after: Queue,
+) -> Bool {
+  turn = began.find(id) else began.size
+  (every i in 0..turn { before.is_ahead(began[i], id) })
+    and (turn < began.size or after.is_breaking(id))
 }
 
 pub spec fn Queue.has_unexpired(self, now: Moment) -> Bool {
