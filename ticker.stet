@@ -6,13 +6,13 @@
 pub module
 
 import ./picture/font as fonts
-import ./picture/lettering { Pen, check_text }
+import ./picture/lettering { Pen, can_show, check_text }
 import ./picture/palette { background_of }
 import ./picture/reel { Reel }
 import ./picture/rows { Rows, no_rows }
 import ./picture/strip { blank_strip, edge_width, fill, paint, pictures_at, shift }
 import ./picture/tape { Tape }
-import ./schedule/crawl { Airing, Crawl, are_end_to_end, ids_of, moved }
+import ./schedule/crawl { Airing, Crawl, are_end_to_end, can_show_all, ids_of, moved }
 import ./schedule/queue { Queue, keeps_its_place }
 
 pub type Font = fonts.Font
@@ -57,7 +57,7 @@ pub data LogEntry { frame: Size, time: Moment, event: Event, id: HeadlineId, hea
 pub type Ticker {
   font: Font,
   settings: Settings,
-  internal queue: Queue,
+  internal readonly queue: Queue,
   internal readonly crawl: Crawl,
   // Where the newest airing's letters have been stamped up to.
   pen: Pen,
@@ -71,6 +71,9 @@ pub type Ticker {
   claim @crawl.width == @settings.width
     and @crawl.speed == @settings.speed
     and @crawl.gap == @settings.gap
+  // Every text in the queue has been checked, and every one on screen has its own lettering.
+  claim can_show_all(@font, @queue)
+  claim every airing in @crawl.airings { airing.is_lettered_in(@font) }
 
 pub fn Ticker.new(take font: Font, settings: Settings) -> Ticker {
   claim result.settings == settings
@@ -114,6 +117,7 @@ pub fn Ticker.pictures(self) -> Pictures {
 // Queues a headline, which repeats until it expires or is withdrawn.
 pub fn Ticker.add(edit self, headline: Headline) -> ignorable HeadlineId fails TextError {
   claim @only_queue_differs(old self)
+  claim succeeds == can_show(@font, headline.text)
   claim if fails { identical(self, old self) } else { @queue.offers(result, headline) }
 
   check_text(@font, headline.text)
@@ -123,6 +127,7 @@ pub fn Ticker.add(edit self, headline: Headline) -> ignorable HeadlineId fails T
 // Replaces a headline's text, priority and expiration time, from the next time that it begins.
 pub fn Ticker.correct(edit self, id: HeadlineId, headline: Headline) fails TextError | NotQueued {
   claim @only_queue_differs(old self)
+  claim succeeds == (can_show(@font, headline.text) and (old @queue).has(id))
   claim if fails { identical(self, old self) } else { @queue.offers(id, headline) }
 
   check_text(@font, headline.text)

@@ -35,14 +35,20 @@ pub type Font {
   // ASCII is looked up by its code, which is quicker than a Map.
   ascii_metrics: List<Metrics?> = [none; ascii_count],
   other_metrics: Map<Char, Metrics> = Map(),
-  internal ascii_chars: AsciiSet = ascii_set(""),
+  internal readonly ascii_chars: AsciiSet = ascii_set(""),
   // Every row of every sprite has a zero byte on each side, which a shift by one pixel draws on.
-  internal atlas: List<u8> = [0],
-  internal widest_stride: u16 = 0,
+  internal readonly atlas: List<u8> = [0],
+  internal readonly widest_stride: u16 = 0,
   // The bearing of every sprite is between these.
-  internal least_bearing: i16 = 0,
-  internal greatest_bearing: i16 = 0,
+  internal readonly least_bearing: i16 = 0,
+  internal readonly greatest_bearing: i16 = 0,
 } where ascii_metrics.size == ascii_count
+  claim every byte: u8 {
+    if @ascii_chars.has(byte) { byte < 128 and @ascii_metrics[byte] is not none }
+  }
+  claim every char: Char {
+    if @metrics_of(char) is some(metrics) { @is_sound(metrics) }
+  }
 
 pub type FontError =
   | not_a_font
@@ -129,6 +135,9 @@ fn Font.add(edit self, glyph: Glyph) fails FontError {
 // Copies a picture to the atlas, unless it has no ink.
 fn Font.add_sprite(edit self, width: u16, pixels: [u8]) -> Sprite? {
   require pixels.size == row_size(width) * @height
+  claim if result is some(sprite) {
+    width > 0 and sprite.rows.top < sprite.rows.bottom <= @height
+  }
 
   if width == 0 { return none }
 
@@ -170,4 +179,11 @@ fn last_pixels(width: u16, row: [u8]) -> u8 {
   require row.size > 0
 
   row[row.size - 1] & if width % 2 == 1 { 0xf0 } else { 0xff }
+}
+
+internal spec fn Font.is_sound(self, metrics: Metrics) -> Bool {
+  sprite = metrics.sprite else return true
+  metrics.width > 0
+    and @least_bearing <= metrics.bearing <= @greatest_bearing
+    and sprite.rows.top < sprite.rows.bottom <= @height
 }

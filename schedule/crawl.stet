@@ -1,7 +1,7 @@
 // Which headlines are on screen, and where. Columns count from the screen's left edge.
 
 import ../picture/font { Font }
-import ../picture/lettering { Lettering }
+import ../picture/lettering { Lettering, can_show }
 import ./queue { Headline, HeadlineId, Queue, Turn, keeps_its_place, next_of_unexpired }
 
 // This has room for the widest lettering on either side of the screen.
@@ -37,6 +37,10 @@ pub fn Crawl.new(width: u16, speed: u16, gap: u16) -> Crawl {
 
 // Moves on by one frame, which airs at the given time.
 pub fn Crawl.advance(edit self, edit queue: Queue, font: Font, now: Moment) -> Changes {
+  proved require can_show_all(font, queue)
+
+  claim every airing in result.began { airing.is_lettered_in(font) }
+
   // Every airing moves by the speed and is otherwise the same, and each that comes or goes is
   // reported.
   claim identical(result.ended + @airings, moved(old @airings, @speed) + result.began)
@@ -103,7 +107,8 @@ fn Crawl.scroll(edit self) -> List<Airing> {
 // Begins a headline at each boundary that has come on screen. Choosing this late is what lets an
 // edit take effect right up to the frame in which a headline's first column airs.
 fn Crawl.fill(edit self, edit queue: Queue, font: Font) -> List<Airing> {
-  proved require @boundary >= @width - @speed
+  proved require @boundary >= @width - @speed and can_show_all(font, queue)
+  claim every airing in result { airing.is_lettered_in(font) }
   claim identical(@airings, old @airings + result)
   claim every airing in result {
     old @boundary <= airing.left < @width and (old queue).offers(airing.id, airing.headline)
@@ -136,7 +141,7 @@ fn Crawl.fill(edit self, edit queue: Queue, font: Font) -> List<Airing> {
     }
 
     Turn { id, headline } = queue.take_turn() else break
-    lettering = Lettering(font, headline.text) catch _ { panic("the text was checked when queued") }
+    lettering = Lettering(font, headline.text) catch _ { never }
     airing = Airing { id, headline, lettering, left: @boundary }
     @boundary = airing.right() + @gap
     @airings.push(airing)
@@ -144,6 +149,14 @@ fn Crawl.fill(edit self, edit queue: Queue, font: Font) -> List<Airing> {
   }
 
   began
+}
+
+pub spec fn can_show_all(font: Font, queue: Queue) -> Bool {
+  every _, entry in queue.entries { can_show(font, entry.headline.text) }
+}
+
+pub spec fn Airing.is_lettered_in(self, font: Font) -> Bool {
+  @lettering.is_of(font, @headline.text)
 }
 
 // Whether the next frame has a headline boundary. Every frame does while the ticker is idle.
