@@ -3,6 +3,7 @@
 must only panic explicitly
 
 import cursor
+import ./pixels { Point, packed_level, rows_are_apart }
 import ./rows { Rows, no_rows }
 
 // A sprite's rows are padded to a multiple of this many bytes, so they're read as whole vectors.
@@ -37,6 +38,7 @@ pub type Font {
   other_metrics: Map<Char, Metrics> = Map(),
   internal readonly ascii_chars: AsciiSet = ascii_set(""),
   // Every row of every sprite has a zero byte on each side, which a shift by one pixel draws on.
+  // The one after a sprite's last row is there because a vector is loaded with the byte after it.
   internal readonly atlas: List<u8> = [0],
   internal readonly widest_stride: u16 = 0,
   // The bearing of every sprite is between these.
@@ -46,8 +48,15 @@ pub type Font {
   claim every byte: u8 {
     if @ascii_chars.has(byte) { byte < 128 and @ascii_metrics[byte] is not none }
   }
+  claim @atlas.last() == 0 and @least_bearing <= 0 <= @greatest_bearing
   claim every char: Char {
-    if @metrics_of(char) is some(metrics) { @is_sound(metrics) }
+    if look_up(@ascii_metrics, @other_metrics, char) is some(metrics)
+        and metrics.sprite is some(sprite) {
+      sprite.fits(@atlas, metrics.width)
+        and sprite.stride <= @widest_stride
+        and sprite.rows.bottom <= @height
+        and @least_bearing <= metrics.bearing <= @greatest_bearing
+    }
   }
 
 pub type FontError =
@@ -74,11 +83,30 @@ FontError is Shown {
 }
 
 pub fn Font.new(height: u16, glyphs: [Glyph]) -> Font fails FontError {
+  claim if succeeds {
+    result.height == height and every glyph in glyphs { result.has(glyph) }
+  }
+
+  claim if succeeds {
+    every char: Char {
+      result.metrics_of(char) is none or any glyph in glyphs { glyph.char == char }
+    }
+  }
+
   if height == 0 { fail :zero_height }
 
   var font = Font { height }
-  for glyph in glyphs { font.add(glyph) }
-  font.atlas.push(0)  // A vector is loaded together with the byte after it.
+  for count, glyph in glyphs {
+    invariant font.height == height and every i in 0..count { font.has(glyphs[i]) }
+    invariant every char: Char {
+      font.metrics_of(char) is none or any i in 0..count { glyphs[i].char == char }
+    }
+
+    spec before = font
+    font.add(glyph)
+    prove every i in 0..count { font.has(glyphs[i]) } by { keeps_glyph(before, font, glyphs[i]) }
+  }
+
   font.ascii_chars = ascii_set_where(byte => font.metrics_of(Char(byte)) is not none)
   font
 }
@@ -114,6 +142,11 @@ fn read_glyph(edit input: cursor.Cursor, height: u16) -> Glyph {
 fn row_size(width: u16) -> Size { (Int(width) + 1) / 2 }
 
 fn Font.add(edit self, glyph: Glyph) fails FontError {
+  claim if succeeds { @has(glyph) and @extends(old self) }
+  claim every other: Char {
+    other == glyph.char or @metrics_of(other) == (old self).metrics_of(other)
+  }
+
   Glyph { char, width, bearing, advance, pixels } = glyph
   if @metrics_of(char) is not none { fail :duplicate_glyph(char) }
   if pixels.size != row_size(width) * @height { fail :wrong_pixel_count(char) }
@@ -135,35 +168,102 @@ fn Font.add(edit self, glyph: Glyph) fails FontError {
 // Copies a picture to the atlas, unless it has no ink.
 fn Font.add_sprite(edit self, width: u16, pixels: [u8]) -> Sprite? {
   require pixels.size == row_size(width) * @height
+  claim (old @atlas).is_prefix_of(@atlas) and @widest_stride >= old @widest_stride
   claim if result is some(sprite) {
-    width > 0 and sprite.rows.top < sprite.rows.bottom <= @height
+    sprite.fits(@atlas, width) and sprite.stride <= @widest_stride and sprite.rows.bottom <= @height
+  }
+
+  claim every p: Point {
+    level_of(result, @atlas, p) == picture_level(pixels, width, @height, p)
   }
 
   if width == 0 { return none }
 
-  size = row_size(width)
-  stride = u16((size + 1).round_up(vector_size))
+  stride = u16((row_size(width) + 1).round_up(vector_size))
   inked = inked_rows(width, @height, pixels)
   if inked.is_empty() { return none }
 
   sprite = Sprite { offset: @atlas.size, stride, rows: inked }
-  for row in pixels[inked.top * size..inked.bottom * size].chunks(size) {
-    @atlas.extend(row[..size - 1])
-    @atlas.push(last_pixels(width, row))
-    @atlas.grow_by(stride - size, 0)
+  append_rows(edit @atlas, sprite, width, pixels)
+  @widest_stride = max(@widest_stride, sprite.stride)
+  prove every char: Char {
+    if (old self).metrics_of(char) is some(metrics) and metrics.sprite is some(other) {
+      other.fits(@atlas, metrics.width)
+    }
+  } by {
+    if (old self).metrics_of(char) is some(metrics) and metrics.sprite is some(other) {
+      keeps_sprite(other, metrics.width, old @atlas, @atlas)
+    }
   }
 
-  @widest_stride = max(@widest_stride, sprite.stride)
   sprite
+}
+
+fn append_rows(edit atlas: List<u8>, sprite: Sprite, width: u16, pixels: [u8]) {
+  require width > 0, sprite.offset == atlas.size, sprite.stride > row_size(width)
+  require sprite.rows.top < sprite.rows.bottom, sprite.rows.bottom * row_size(width) <= pixels.size
+  claim (old atlas).is_prefix_of(atlas) and atlas.last() == 0
+  claim atlas.size == sprite.start_of(sprite.rows.bottom) + 1
+  claim every p: Point {
+    if sprite.rows.has(p.y) {
+      sprite.level(atlas, p) == picture_level(pixels, width, sprite.rows.bottom, p)
+    }
+  }
+
+  size = row_size(width)
+  for y in Int(sprite.rows.top)..sprite.rows.bottom {
+    invariant (old atlas).is_prefix_of(atlas) and atlas.size == sprite.start_of(y)
+    invariant every p: Point {
+      if sprite.rows.top <= p.y < y {
+        sprite.level(atlas, p) == picture_level(pixels, width, sprite.rows.bottom, p)
+      }
+    }
+
+    spec before = atlas
+    append_row(edit atlas, width, pixels.chunk(y, size), sprite.stride)
+    prove every p: Point {
+      if sprite.rows.top <= p.y <= y {
+        sprite.level(atlas, p) == picture_level(pixels, width, sprite.rows.bottom, p)
+      }
+    } by {
+      rows_are_apart(p.y - sprite.rows.top, y - sprite.rows.top, sprite.stride)
+      prove if p.y < y { sprite.level(atlas, p) == sprite.level(before, p) }
+    }
+  }
+
+  spec rows = atlas
+  atlas.push(0)
+  prove every p: Point { sprite.level(atlas, p) == sprite.level(rows, p) }
+}
+
+fn append_row(edit atlas: List<u8>, width: u16, row: [u8], stride: u16) {
+  require width > 0, row.size == row_size(width), stride > row.size
+  claim (old atlas).is_prefix_of(atlas) and atlas.size == old atlas.size + stride
+  claim every i in 2 * old atlas.size..2 * atlas.size {
+    x = i - 2 * old atlas.size
+    packed_level(atlas, i) == if x < width { packed_level(row, x) } else { 0 }
+  }
+
+  atlas.extend(row[..row.size - 1])
+  atlas.push(last_pixels(width, row))
+  atlas.grow_by(stride - row.size, 0)
 }
 
 fn inked_rows(width: u16, height: u16, pixels: [u8]) -> Rows {
   require width > 0, pixels.size == row_size(width) * height
   claim result.bottom <= height
+  claim every p: Point {
+    result.has(p.y) or picture_level(pixels, width, height, p) == 0
+  }
 
   size = row_size(width)
   var inked = no_rows
   for y in 0..height {
+    invariant inked.bottom <= y
+    invariant every p: Point {
+      p.y >= y or inked.has(p.y) or picture_level(pixels, width, height, p) == 0
+    }
+
     row = pixels.chunk(y, size)
     if row[..size - 1].any(byte => byte != 0) or last_pixels(width, row) != 0 {
       inked = inked.span(Rows { top: y, bottom: y + 1 })
@@ -181,9 +281,81 @@ fn last_pixels(width: u16, row: [u8]) -> u8 {
   row[row.size - 1] & if width % 2 == 1 { 0xf0 } else { 0xff }
 }
 
-internal spec fn Font.is_sound(self, metrics: Metrics) -> Bool {
-  sprite = metrics.sprite else return true
-  metrics.width > 0
-    and @least_bearing <= metrics.bearing <= @greatest_bearing
-    and sprite.rows.top < sprite.rows.bottom <= @height
+// Whether the font has just this glyph's measurements and pixels for its character.
+internal spec fn Font.has(self, glyph: Glyph) -> Bool {
+  metrics = @metrics_of(glyph.char) else return false
+  metrics.width == glyph.width
+    and metrics.bearing == glyph.bearing
+    and metrics.advance == glyph.advance
+    and every p: Point {
+      level_of(metrics.sprite, @atlas, p) == picture_level(glyph.pixels, glyph.width, @height, p)
+    }
+}
+
+// This is metrics_of for the claims on Font, which can't be passed a whole one.
+spec fn look_up(ascii: [Metrics?], others: Map<Char, Metrics>, char: Char) -> Metrics? {
+  if Int(char) < ascii.size { ascii[Int(char)] } else { others.get(char) }
+}
+
+// The level of a glyph's pixel, which is 0 outside its picture.
+spec fn picture_level(pixels: [u8], width: u16, height: u16, p: Point) -> Int {
+  if 0 <= p.x < width and 0 <= p.y < height {
+    packed_level(pixels, 2 * (p.y * row_size(width)) + p.x)
+  } else {
+    0
+  }
+}
+
+pub spec fn level_of(sprite: Sprite?, atlas: [u8], p: Point) -> Int {
+  if sprite is some(inked) { inked.level(atlas, p) } else { 0 }
+}
+
+pub spec fn Sprite.level(self, atlas: [u8], p: Point) -> Int {
+  if 0 <= p.x < 2 * @stride and @rows.has(p.y) {
+    packed_level(atlas, 2 * @start_of(p.y) + p.x)
+  } else {
+    0
+  }
+}
+
+// Where a row is in the atlas.
+pub spec fn Sprite.start_of(self, y: Int) -> Int { @offset + (y - @rows.top) * @stride }
+
+// Whether it's in the atlas as whole vectors, with a blank pixel on each side of every row.
+pub spec fn Sprite.fits(self, atlas: [u8], width: Int) -> Bool {
+  0 < width < 2 * @stride
+    and @stride % vector_size == 0
+    and @rows.top < @rows.bottom
+    and 0 < @offset < atlas.size
+    and @start_of(@rows.bottom) < atlas.size
+    and atlas[@offset - 1] == 0
+    and every p: Point { p.x < width or @level(atlas, p) == 0 }
+}
+
+spec fn Sprite.is_same_in(self, a: [u8], b: [u8]) -> Bool {
+  every p: Point { @level(b, p) == @level(a, p) }
+}
+
+spec fn Font.extends(self, before: Font) -> Bool {
+  @height == before.height and before.atlas.is_prefix_of(@atlas) and every char: Char {
+    before.metrics_of(char) is none or @metrics_of(char) == before.metrics_of(char)
+  }
+}
+
+proof fn keeps_sprite(sprite: Sprite, width: Int, before: [u8], after: [u8]) {
+  require sprite.fits(before, width), before.is_prefix_of(after)
+  claim sprite.is_same_in(before, after) and sprite.fits(after, width)
+
+  prove every p: Point { sprite.level(after, p) == sprite.level(before, p) } by {
+    rows_are_apart(p.y - sprite.rows.top, sprite.rows.bottom - sprite.rows.top, sprite.stride)
+  }
+}
+
+proof fn keeps_glyph(before: Font, after: Font, glyph: Glyph) {
+  require before.has(glyph), after.extends(before)
+  claim after.has(glyph)
+
+  if before.metrics_of(glyph.char) is some(metrics) and metrics.sprite is some(sprite) {
+    keeps_sprite(sprite, metrics.width, before.atlas, after.atlas)
+  }
 }

@@ -12,3 +12,5 @@ pub fn Rows.is_empty(self) -> Bool { @top >= @bottom }
 pub fn Rows.span(self, other: Rows) -> Rows {
   Rows { top: min(@top, other.top), bottom: max(@bottom, other.bottom) }
 }
+
+pub spec fn Rows.has(self, y: Int) -> Bool { @top <= y < @bottom }
