@@ -292,6 +292,13 @@ internal spec fn Font.has(self, glyph: Glyph) -> Bool {
     }
 }
 
+// Whether the sprite can be read from the atlas.
+internal spec fn Font.holds(self, sprite: Sprite) -> Bool {
+  sprite.fits(@atlas, 2 * sprite.stride - 1)
+    and sprite.stride <= @widest_stride
+    and sprite.rows.bottom <= @height
+}
+
 // This is metrics_of for the claims on Font, which can't be passed a whole one.
 spec fn look_up(ascii: [Metrics?], others: Map<Char, Metrics>, char: Char) -> Metrics? {
   if Int(char) < ascii.size { ascii[Int(char)] } else { others.get(char) }
