@@ -14,6 +14,8 @@ import ./picture/strip { blank_strip, edge_width, fill, paint, pictures_at, shif
 import ./picture/tape { Tape }
 import ./schedule/crawl { Airing, Crawl, are_end_to_end, can_show_all, ids_of, moved }
 import ./schedule/queue { Queue, keeps_its_place }
+import ./screen/feed { advance_tape, is_fed }
+import ./screen/view { are_lettered }
 
 pub type Font = fonts.Font
 pub type Glyph = fonts.Glyph
@@ -73,7 +75,10 @@ pub type Ticker {
     and @crawl.gap == @settings.gap
   // Every text in the queue has been checked, and every one on screen has its own lettering.
   claim can_show_all(@font, @queue)
-  claim every airing in @crawl.airings { airing.is_lettered_in(@font) }
+  claim are_lettered(@font, @crawl.airings)
+  // The tape and the pen between them have just the letters of those texts.
+  claim @tape.suits(@font) and @settings.speed <= @tape.width <= @settings.width
+  claim is_fed(@tape, @pen, @font, @crawl.airings, @settings.width, @settings.width)
 
 pub fn Ticker.new(take font: Font, settings: Settings) -> Ticker {
   claim result.settings == settings
@@ -202,7 +207,8 @@ pub fn Ticker.next_frame(edit self, now: Moment) -> List<LogEntry> {
   log = log_entries(changes.ended, :ended, @frame_count, now)
     + log_entries(changes.began, :began, @frame_count, now)
 
-  advance_tape(edit @tape, edit @pen, @font, @crawl)
+  kept = @crawl.airings.size - changes.began.size
+  advance_tape(edit @tape, edit @pen, @font, @crawl, kept, proof_only(old @crawl.airings))
   if @frame_count == 0 { @fill_background() }
 
   // The other rows were plain background in the last frame, and still are.
@@ -244,21 +250,6 @@ fn Ticker.rows_used_by(self, airings: [Airing]) -> Rows {
 
 fn log_entries(airings: [Airing], event: Event, frame: Size, time: Moment) -> List<LogEntry> {
   airings.map(airing => LogEntry { frame, time, event, id: airing.id, headline: airing.headline })
-}
-
-// Scrolls the tape to match the crawl, and stamps the letters that are coming on screen.
-fn advance_tape(edit tape: Tape, edit pen: Pen, font: Font, crawl: Crawl) {
-  tape.scroll(crawl.speed)
-  first_new_column = Int(crawl.width) - crawl.speed
-  for airing in crawl.airings {
-    if airing.right() <= first_new_column { continue }
-    if airing.left >= first_new_column { pen = airing.lettering.pen() }
-
-    entered = crawl.width - airing.left
-    pen.write(font, airing.headline.text, entered, (sprite, x) => {
-      tape.stamp(font, sprite, tape.width - entered + x)
-    })
-  }
 }
 
 // Paints the tape's window on the right edge of the strip. Each urgent headline has its own

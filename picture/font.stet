@@ -292,6 +292,8 @@ internal spec fn Font.has(self, glyph: Glyph) -> Bool {
     }
 }
 
+internal spec fn Font.bearing_spread(self) -> Int { @greatest_bearing - @least_bearing }
+
 // Whether the sprite can be read from the atlas.
 internal spec fn Font.holds(self, sprite: Sprite) -> Bool {
   sprite.fits(@atlas, 2 * sprite.stride - 1)

@@ -3,7 +3,10 @@
 // Most wordings are corrected before they ever air. So a text is only checked as it's queued, and
 // measured as it begins, and each letter is placed as it comes on screen.
 
-import ./font { Font, Metrics, Sprite }
+must only panic explicitly
+
+import ./font { Font, Metrics, Sprite, level_of }
+import ./pixels { Point }
 import ./rows { Rows, no_rows }
 
 // The most bytes whose width is sure to be a Size, which is 512 GiB.
@@ -12,10 +15,11 @@ const longest_text = 1 << 39
 // A line of text, measured from the left edge of its first picture to the right edge of its last.
 // Glyphs with no ink don't count.
 pub type Lettering { first_pen: Int, pub readonly width: Size, pub readonly rows: Rows }
-  where width > 0
+  where width > 0 and -(1 << 56) <= first_pen <= 1 << 15
 
 // How far a text has been written: the next byte, and the column in its lettering.
 pub type Pen { at: Size = 0, x: Int = 0 }
+  claim -(1 << 56) <= @x <= (1 << 15) + 65_535 * @at
 
 pub type TextError = blank | missing_glyph(Char)
 
@@ -81,7 +85,7 @@ pub fn Lettering.new(font: Font, text: Str) -> Lettering fails TextError {
     invariant if rows.is_empty() {
       rows == no_rows and left == Int.max_value() and right == Int.min_value()
     } else {
-      -32_768 <= left < right <= pen + (1 << 17)
+      -(1 << 15) <= left < right <= pen + (1 << 17)
     }
 
     metrics = font.metrics_of(char) else fail :missing_glyph(char)
@@ -105,16 +109,39 @@ pub fn Pen.new() -> Pen { Pen {} }
 // Returns a pen that's at the start of the text.
 pub fn Lettering.pen(self) -> Pen { Pen { x: @first_pen } }
 
-// Goes on with a text until no letter that's still to come can start before the column `end`, and
-// passes each letter that has ink to `place`, with its column. Some may start after `end`, but by
-// less than the spread of the font's bearings. The text must be the one that was measured.
-pub fn Pen.write(edit self, font: Font, text: Str, end: Int, place: fn(Sprite, Int)) {
+// Returns the next letter that has ink, with its column, or none once no letter that's still to
+// come can start before the column `end`. It may start after `end`, but by less than the spread of
+// the font's bearings.
+pub fn Pen.next_letter(edit self, font: Font, text: Str, end: Int) -> (Sprite, Int)? {
+  proved require @can_write(font, text)
+  claim @can_write(font, text) and @next_column(font, text) >= (old self).next_column(font, text)
+  claim if result is some((sprite, x)) {
+    font.holds(sprite) and (old self).next_column(font, text) <= x < end + font.bearing_spread()
+  } else {
+    @is_past(font, text, end)
+  }
+
+  // The letter is all the ink that the pen has passed.
+  claim every p: Point {
+    letter = if result is some((sprite, x)) { sprite.level(font.atlas, p.right_by(-x)) } else { 0 }
+    (old self).level_to_come(font, text, p) == max(letter, @level_to_come(font, text, p))
+  }
+
   while @x + font.least_bearing < end and text.decode_char(@at) is some((char, size)) {
-    metrics = font.metrics_of(char) else panic("the text was measured")
-    if metrics.sprite is some(sprite) { place(sprite, @x + metrics.bearing) }
+    invariant @can_write(font, text)
+      and @next_column(font, text) == (old self).next_column(font, text)
+    invariant every p: Point {
+      @level_to_come(font, text, p) == (old self).level_to_come(font, text, p)
+    }
+
+    metrics = font.metrics_of(char) else never
+    x = @x + metrics.bearing
     @at += size
     @x += metrics.advance
+    if metrics.sprite is some(sprite) { return (sprite, x) }
   }
+
+  none
 }
 
 // Whether the text may be queued.
@@ -127,6 +154,45 @@ pub spec fn Lettering.is_of(self, font: Font, text: Str) -> Bool {
   can_show(font, text)
     and ink_bounds(font, text, 0)
       == Bounds { left: -@first_pen, right: @width - @first_pen, rows: @rows }
+}
+
+// The level at a point, whose column counts from the lettering's left edge.
+pub spec fn Lettering.level(self, font: Font, text: Str, p: Point) -> Int {
+  ink(font, text, 0, p.right_by(-@first_pen))
+}
+
+// The same, of just the letters that the pen has yet to write.
+pub spec fn Pen.level_to_come(self, font: Font, text: Str, p: Point) -> Int {
+  ink(font, text, @at, p.right_by(-@x))
+}
+
+// Whether it can go on with the text, and has written every letter that starts before `column`.
+pub spec fn Pen.is_past(self, font: Font, text: Str, column: Int) -> Bool {
+  @can_write(font, text) and column <= @next_column(font, text)
+}
+
+spec fn Pen.can_write(self, font: Font, text: Str) -> Bool {
+  @at <= text.size <= longest_text and has_glyphs(font, text, @at)
+}
+
+// Where the ink that's still to come starts, or a column past all others if there's none.
+spec fn Pen.next_column(self, font: Font, text: Str) -> Int {
+  if ink_bounds(font, text, @at) is some(box) { min(@x + box.left, 1 << 64) } else { 1 << 64 }
+}
+
+// The level that the letters from the byte `at` on give a point, whose column counts from the pen.
+// Each letter's picture starts at its bearing, and where they overlap the higher level shows.
+spec fn ink(font: Font, text: Str, at: Int, p: Point) -> Int {
+  decreases text.size - at
+  claim 0 <= result < 16
+
+  if not 0 <= at < text.size { return 0 }
+  (char, size) = text.decode_char(at) else return 0
+  metrics = font.metrics_of(char) else return 0
+  max(
+    level_of(metrics.sprite, font.atlas, p.right_by(-metrics.bearing)),
+    ink(font, text, at + size, p.right_by(-metrics.advance)),
+  )
 }
 
 // Whether the font has every character from the byte `at` on.
@@ -168,4 +234,33 @@ spec fn union(first: Bounds?, second: Bounds?, distance: Int) -> Bounds? {
     right: max(a.right, b.right + distance),
     rows: Rows { top: min(a.rows.top, b.rows.top), bottom: max(a.rows.bottom, b.rows.bottom) },
   }
+}
+
+proof fn ink_is_bounded(font: Font, text: Str, at: Int, p: Point) {
+  decreases text.size - at
+  claim ink(font, text, at, p) == 0
+    or (ink_bounds(font, text, at) is some(box)
+      and box.left <= p.x < box.right
+      and box.rows.has(p.y))
+
+  if 0 <= at < text.size
+      and text.decode_char(at) is some((char, size))
+      and font.metrics_of(char) is some(metrics) {
+    ink_is_bounded(font, text, at + size, p.right_by(-metrics.advance))
+  }
+}
+
+pub proof fn ink_is_inside(font: Font, text: Str, lettering: Lettering, p: Point) {
+  require lettering.is_of(font, text)
+  claim lettering.level(font, text, p) == 0
+    or (0 <= p.x < lettering.width and lettering.rows.has(p.y))
+
+  ink_is_bounded(font, text, 0, p.right_by(-lettering.first_pen))
+}
+
+pub proof fn nothing_is_behind(pen: Pen, font: Font, text: Str, column: Int, p: Point) {
+  require pen.is_past(font, text, column), p.x < column
+  claim pen.level_to_come(font, text, p) == 0
+
+  ink_is_bounded(font, text, pen.at, p.right_by(-pen.x))
 }

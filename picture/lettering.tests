@@ -12,7 +12,7 @@ fn sample_font() -> Font {
 // Writes the next letters, and returns their columns.
 fn Pen.columns(edit self, text: Str, end: Int) -> List<Int> {
   var columns = List<Int>()
-  @write(sample_font(), text, end, (_, x) => columns.push(x))
+  while @next_letter(sample_font(), text, end) is some((_, x)) { columns.push(x) }
   columns
 }
 

@@ -104,7 +104,7 @@ fn Tape.discard(edit self, count: Size) {
 
 // Joins a letter to the tape, with its left edge in column x of the window.
 pub simd fn Tape.stamp(edit self, font: Font, sprite: Sprite, x: Size) {
-  proved require @suits(font) and font.holds(sprite) and x < @width + lead_of(font)
+  proved require @suits(font) and font.holds(sprite) and x < @width + font.bearing_spread()
   claim every p: Point {
     @level(p) == max((old self).level(p), sprite.level(font.atlas, p.right_by(-x)))
   }
@@ -199,10 +199,9 @@ pub spec fn Tape.level(self, p: Point) -> Int {
 
 // Whether it has room for any letter that a pen may stamp.
 pub spec fn Tape.suits(self, font: Font) -> Bool {
-  @height == font.height and @stride >= (travel + @width + lead_of(font)) / 2 + font.widest_stride
+  @height == font.height
+    and @stride >= (travel + @width + font.bearing_spread()) / 2 + font.widest_stride
 }
-
-pub spec fn lead_of(font: Font) -> Int { font.greatest_bearing - font.least_bearing }
 
 spec fn level_in(pixels: [u8], stride: Int, height: Int, p: Point) -> Int {
   if 0 <= p.x < 2 * stride and 0 <= p.y < height {
