@@ -34,6 +34,8 @@ pub fn Palette.premultiplied(self) -> Palette {
 }
 
 pub fn background_of(palette: Palette) -> Color {
+  claim result == color_of(palette, 0)
+
   Color {
     red: palette.red[0],
     green: palette.green[0],
@@ -72,4 +74,15 @@ fn weighted_mean(a: u8, a_weight: u16, b: u8, b_weight: u16) -> u8 {
 
   total = Int(a_weight) + b_weight
   u8((Int(a) * a_weight + Int(b) * b_weight + total / 2) / total)
+}
+
+// The color of a level. Levels run from 0 to 15.
+pub spec fn color_of(palette: Palette, level: Int) -> Color {
+  at = level.floor_mod(16)
+  Color {
+    red: palette.red[at],
+    green: palette.green[at],
+    blue: palette.blue[at],
+    alpha: palette.alpha[at],
+  }
 }
