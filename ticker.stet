@@ -8,14 +8,17 @@ pub module
 import ./picture/font as fonts
 import ./picture/lettering { Pen, can_show, check_text }
 import ./picture/palette { background_of }
+import ./picture/pixels { Point }
 import ./picture/reel { Reel }
-import ./picture/rows { Rows, no_rows }
-import ./picture/strip { blank_strip, edge_width, fill, paint, pictures_at, shift }
+import ./picture/strip { blank_strip, edge_width, fill, is_whole, pictures_at, pixel_in }
 import ./picture/tape { Tape }
 import ./schedule/crawl { Airing, Crawl, are_end_to_end, can_show_all, ids_of, moved }
 import ./schedule/queue { Queue, keeps_its_place }
-import ./screen/feed { advance_tape, is_fed }
-import ./screen/view { are_lettered }
+import ./screen/feed { advance_tape, is_fed, window_is_complete }
+import ./screen/repaint {
+  Past, holds_all, other_rows_are_plain, repaint_reel, repaint_strip, rows_used_by, shows,
+}
+import ./screen/view { are_lettered, color_on, colors_scroll, is_moved }
 
 pub type Font = fonts.Font
 pub type Glyph = fonts.Glyph
@@ -79,6 +82,13 @@ pub type Ticker {
   // The tape and the pen between them have just the letters of those texts.
   claim @tape.suits(@font) and @settings.speed <= @tape.width <= @settings.width
   claim is_fed(@tape, @pen, @font, @crawl.airings, @settings.width, @settings.width)
+  // From the first frame on, every pixel is what viewers should see.
+  claim has_planes(@reel, @strip, @font, @settings)
+  claim if @frame_count == 0 {
+    @crawl.airings.is_empty()
+  } else {
+    is_shown(@reel, @strip, @font, @crawl.airings, @settings)
+  }
 
 pub fn Ticker.new(take font: Font, settings: Settings) -> Ticker {
   claim result.settings == settings
@@ -102,6 +112,8 @@ fn Ticker.start(
   take strip: Strip,
   take reel: Reel?,
 ) -> Ticker {
+  proved require has_planes(reel, strip, font, settings)
+
   Ticker {
     queue: Queue(),
     crawl: Crawl(settings.width, settings.speed, settings.gap),
@@ -116,7 +128,14 @@ fn Ticker.start(
 
 // Borrows the latest frame's pictures, from either kind of ticker.
 pub fn Ticker.pictures(self) -> Pictures {
-  if @reel is some(reel) { reel.pictures() } else { pictures_at(@strip, 0) }
+  claim result.width == @settings.width and result.height == @font.height and is_whole(result)
+  claim every p: Point {
+    if @frame_count > 0 and 0 <= p.x < result.width and 0 <= p.y < result.height {
+      pixel_in(result, p) == color_on(@font, @crawl.airings, @settings, p)
+    }
+  }
+
+  if @reel is some(reel) { pictures_at(reel.planes, reel.origin) } else { pictures_at(@strip, 0) }
 }
 
 // Queues a headline, which repeats until it expires or is withdrawn.
@@ -156,6 +175,9 @@ pub fn Ticker.next_frame(edit self, now: Moment) -> List<LogEntry> {
   // A headline that's on screen moves by exactly the speed, and is otherwise the same until it's
   // gone.
   claim identical(moved(gone, @settings.speed) + @crawl.airings, scrolled + @crawl.entering())
+
+  // So does the whole picture, which `pictures` is proved to give.
+  claim is_moved(@font, old @crawl.airings, @crawl.airings, @settings)
 
   // The log has one entry for each headline that left the screen, one for each that entered it, and
   // no others.
@@ -203,76 +225,60 @@ pub fn Ticker.next_frame(edit self, now: Moment) -> List<LogEntry> {
   // The queue loses the headlines that have expired, and keeps the rest.
   claim @queue.offers_unexpired_part_of(old @queue, now)
 
+  if @frame_count == 0 { @fill_background() }
   changes = @crawl.advance(edit @queue, @font, now)
   log = log_entries(changes.ended, :ended, @frame_count, now)
     + log_entries(changes.began, :began, @frame_count, now)
 
   kept = @crawl.airings.size - changes.began.size
   advance_tape(edit @tape, edit @pen, @font, @crawl, kept, proof_only(old @crawl.airings))
-  if @frame_count == 0 { @fill_background() }
 
   // The other rows were plain background in the last frame, and still are.
-  rows = @rows_used_by(changes.ended).span(@rows_used_by(@crawl.airings))
-  if not rows.is_empty() { @scroll_pictures(rows) }
+  rows = rows_used_by(changes.ended, @font, @settings)
+    .span(rows_used_by(@crawl.airings, @font, @settings))
+  spec before = old @crawl.airings
+  prove holds_all(rows, before, @font, @settings)
+  proof {
+    other_rows_are_plain(rows, @font, before, @settings)
+    other_rows_are_plain(rows, @font, @crawl.airings, @settings)
+    colors_scroll(@font, before, @crawl.airings, kept, @settings)
+    window_is_complete(@tape, @pen, @font, @crawl.airings, @settings.width)
+  }
+
+  if edit @reel is some(reel) {
+    repaint_reel(
+      edit reel,
+      @tape,
+      rows,
+      @crawl.airings,
+      @settings,
+      proof_only(Past { font: @font, airings: before }),
+    )
+  } else {
+    repaint_strip(
+      edit @strip,
+      @tape,
+      rows,
+      @crawl.airings,
+      @settings,
+      proof_only(Past { font: @font, airings: before }),
+    )
+  }
+
   @frame_count += 1
   log
 }
 
 fn Ticker.fill_background(edit self) {
+  proved require @frame_count == 0
+  claim is_shown(@reel, @strip, @font, @crawl.airings, @settings)
+
   edit planes = if edit @reel is some(reel) { reel.planes } else { @strip }
   fill(edit planes, 0, background_of(@settings.palette))
 }
 
-fn Ticker.scroll_pictures(edit self, rows: Rows) {
-  if edit @reel is some(reel) {
-    stale = reel.slide(rows, @settings.speed, background_of(@settings.palette))
-    paint_edge(edit reel.planes, reel.origin, @tape, stale, @crawl.airings, @settings)
-  } else {
-    shift(edit @strip, rows, @settings.speed)
-    paint_edge(edit @strip, 0, @tape, rows, @crawl.airings, @settings)
-  }
-}
-
-// Returns the rows in which these airings may differ from the usual background.
-fn Ticker.rows_used_by(self, airings: [Airing]) -> Rows {
-  var rows = no_rows
-  for airing in airings {
-    if airing.headline.priority is :urgent
-        and background_of(@settings.urgent_palette) != background_of(@settings.palette) {
-      return Rows { top: 0, bottom: @font.height }
-    }
-
-    rows = rows.span(airing.lettering.rows)
-  }
-
-  rows
-}
-
 fn log_entries(airings: [Airing], event: Event, frame: Size, time: Moment) -> List<LogEntry> {
   airings.map(airing => LogEntry { frame, time, event, id: airing.id, headline: airing.headline })
-}
-
-// Paints the tape's window on the right edge of the strip. Each urgent headline has its own
-// palette, and everything between them has the usual one.
-fn paint_edge(
-  edit target: Strip,
-  origin: Size,
-  tape: Tape,
-  rows: Rows,
-  airings: [Airing],
-  settings: Settings,
-) {
-  edge = target.width - tape.width
-  var painted = 0
-  for airing in airings {
-    if airing.headline.priority is not :urgent or airing.right() <= edge { continue }
-    (start, end) = (max(airing.left - edge, 0), min(airing.right() - edge, tape.width))
-    paint(edit target, origin, tape, rows, painted, start, settings.palette)
-    paint(edit target, origin, tape, rows, start, end, settings.urgent_palette)
-    painted = end
-  }
-
-  paint(edit target, origin, tape, rows, painted, tape.width, settings.palette)
 }
 
 spec fn Ticker.only_queue_differs(self, before: Ticker) -> Bool {
@@ -281,4 +287,31 @@ spec fn Ticker.only_queue_differs(self, before: Ticker) -> Bool {
 
 spec fn LogEntry.reports(self, event: Event, airing: Airing) -> Bool {
   @event == event and @id == airing.id and @headline == airing.headline
+}
+
+spec fn has_planes(reel: Reel?, strip: Strip, font: Font, settings: Settings) -> Bool {
+  if reel is some(sliding) {
+    sliding.planes.width == settings.width
+      and sliding.planes.height == font.height
+      and sliding.has_room(settings.speed)
+  } else {
+    strip.width == settings.width
+      and strip.height == font.height
+      and strip.alpha.size == strip.width * strip.height
+  }
+}
+
+spec fn is_shown(
+  reel: Reel?,
+  strip: Strip,
+  font: Font,
+  airings: [Airing],
+  settings: Settings,
+) -> Bool {
+  if reel is some(sliding) {
+    shows(sliding.planes, sliding.origin, font, airings, settings)
+      and sliding.is_clear_after_frame(background_of(settings.palette))
+  } else {
+    shows(strip, 0, font, airings, settings)
+  }
 }

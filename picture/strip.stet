@@ -51,9 +51,9 @@ pub fn blank_strip(width: u16, height: u16, spare: Size = 0) -> Strip {
 // Returns the frame that starts at the byte `origin` of each plane.
 pub fn pictures_at(strip: Strip, origin: Size) -> Pictures {
   proved require has_frame(strip, origin)
-  claim result.width == strip.width and result.height == strip.height and result.is_whole()
+  claim result.width == strip.width and result.height == strip.height and is_whole(result)
   claim every p: Point {
-    if is_on(strip, p) { result.pixel(p) == pixel_of(strip, origin, p) }
+    if is_on(strip, p) { pixel_in(result, p) == pixel_of(strip, origin, p) }
   } by {
     rows_are_apart(p.y, strip.height, strip.width)
   }
@@ -372,17 +372,18 @@ pub spec fn color_at(strip: Strip, at: Int) -> Color? {
   color_in(strip.color.red, strip.color.green, strip.color.blue, strip.alpha, at)
 }
 
-internal spec fn Pictures.pixel(self, p: Point) -> Color? {
-  color_in(@color.red, @color.green, @color.blue, @alpha, p.y * @width + p.x)
+pub spec fn pixel_in(pictures: Pictures, p: Point) -> Color? {
+  color = pictures.color
+  color_in(color.red, color.green, color.blue, pictures.alpha, p.y * pictures.width + p.x)
 }
 
 // Whether each plane has a byte for each pixel.
-internal spec fn Pictures.is_whole(self) -> Bool {
-  size = @width * @height
-  @color.red.size == size
-    and @color.green.size == size
-    and @color.blue.size == size
-    and @alpha.size == size
+pub spec fn is_whole(pictures: Pictures) -> Bool {
+  (color, size) = (pictures.color, pictures.width * pictures.height)
+  color.red.size == size
+    and color.green.size == size
+    and color.blue.size == size
+    and pictures.alpha.size == size
 }
 
 spec fn color_in(red: [u8], green: [u8], blue: [u8], alpha: [u8], at: Int) -> Color? {
@@ -391,6 +392,29 @@ spec fn color_in(red: [u8], green: [u8], blue: [u8], alpha: [u8], at: Int) -> Co
   }
 
   Color { red: red[at], green: green[at], blue: blue[at], alpha: alpha[at] }
+}
+
+pub spec fn is_blank_outside(strip: Strip, origin: Int, rows: Rows, background: Color) -> Bool {
+  every p: Point {
+    if is_on(strip, p) and not rows.has(p.y) { pixel_of(strip, origin, p) == background }
+  }
+}
+
+// Whether these rows have moved left, but for their right edges, and the others are background.
+pub spec fn is_shifted(
+  before: Strip,
+  was_at: Int,
+  after: Strip,
+  origin: Int,
+  rows: Rows,
+  distance: Int,
+  background: Color,
+) -> Bool {
+  is_blank_outside(after, origin, rows, background) and every p: Point {
+    if is_on(after, p) and rows.has(p.y) and p.x < after.width - distance {
+      pixel_of(after, origin, p) == pixel_of(before, was_at, p.right_by(distance))
+    }
+  }
 }
 
 pub spec fn can_paint(strip: Strip, origin: Int, tape: Tape, rows: Rows) -> Bool {

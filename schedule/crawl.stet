@@ -192,7 +192,7 @@ pub spec fn are_end_to_end(airings: [Airing], start: Int, end: Int, gap: Int) ->
 
 pub spec fn ids_of(airings: [Airing]) -> [HeadlineId] { airings.map(airing => airing.id) }
 
-spec fn are_spaced(airings: [Airing], gap: Int) -> Bool {
+pub spec fn are_spaced(airings: [Airing], gap: Int) -> Bool {
   every j in 0..airings.size {
     every i in 0..j { airings[i].right() + gap <= airings[j].left }
   }

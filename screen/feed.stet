@@ -7,7 +7,9 @@ import ../picture/lettering { Pen, nothing_is_behind }
 import ../picture/pixels { Point }
 import ../picture/tape { Tape }
 import ../schedule/crawl { Airing, Crawl }
-import ./view { airing_level, are_lettered, ink_has_owner, is_scrolled, level_on, levels_scroll }
+import ./view {
+  airing_level, are_lettered, ink_has_owner, is_next_frame, is_scrolled, level_on, levels_scroll,
+}
 
 // Scrolls the tape to match the crawl, and stamps the letters that are coming on screen. The first
 // `kept` airings were on screen in the last frame, when the airings were `before`.
@@ -21,12 +23,7 @@ pub fn advance_tape(
 ) {
   proved require tape.suits(font) and crawl.speed <= tape.width <= crawl.width
   proved require are_lettered(font, before) and are_lettered(font, crawl.airings)
-  proved require kept <= crawl.airings.size
-    and is_scrolled(before, crawl.airings[..kept], crawl.speed)
-  proved require every i in kept..crawl.airings.size {
-    crawl.airings[i].left >= crawl.width - crawl.speed
-  }
-
+  proved require is_next_frame(before, crawl.airings, kept, crawl.width, crawl.speed)
   proved require is_fed(tape, pen, font, before, crawl.width, crawl.width)
   claim is_fed(tape, pen, font, crawl.airings, crawl.width, crawl.width)
 
@@ -113,24 +110,28 @@ spec fn unwritten(pen: Pen, font: Font, airings: [Airing], p: Point) -> Int {
   pen.level_to_come(font, last.headline.text, p.right_by(-last.left))
 }
 
-// On screen, the tape lacks nothing.
-pub proof fn window_is_complete(
-  tape: Tape,
-  pen: Pen,
-  font: Font,
-  airings: [Airing],
-  width: Int,
-  p: Point,
-) {
-  require is_fed(tape, pen, font, airings, width, width), width - tape.width <= p.x < width
-  claim tape.level(p.right_by(tape.width - width)) == level_on(font, airings, p)
-
-  if airings.last() is some(last) {
-    nothing_is_behind(pen, font, last.headline.text, width - last.left, p.right_by(-last.left))
+// Whether the tape's window has all the ink that's in the screen's last columns.
+pub spec fn has_window(tape: Tape, font: Font, airings: [Airing], width: Int) -> Bool {
+  edge = width - tape.width
+  every p: Point {
+    if edge <= p.x < width { tape.level(p.right_by(-edge)) == level_on(font, airings, p) }
   }
 }
 
-// Nor does it lack anything beyond the screen, if no airing reaches there.
+pub proof fn window_is_complete(tape: Tape, pen: Pen, font: Font, airings: [Airing], width: Int) {
+  require is_fed(tape, pen, font, airings, width, width)
+  claim has_window(tape, font, airings, width)
+
+  prove every p: Point {
+    if p.x < width { unwritten(pen, font, airings, p) == 0 }
+  } by {
+    if p.x < width and airings.last() is some(last) {
+      nothing_is_behind(pen, font, last.headline.text, width - last.left, p.right_by(-last.left))
+    }
+  }
+}
+
+// The tape lacks nothing beyond the screen either, if no airing reaches there.
 proof fn tape_is_complete(
   tape: Tape,
   pen: Pen,
@@ -144,7 +145,7 @@ proof fn tape_is_complete(
   claim tape.level(p.right_by(tape.width - width)) == level_on(font, airings, p)
 
   if p.x < width {
-    window_is_complete(tape, pen, font, airings, width, p)
+    window_is_complete(tape, pen, font, airings, width)
   } else {
     ink_has_owner(font, airings, p)
   }
