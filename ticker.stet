@@ -5,13 +5,17 @@
 
 pub module
 
+// A panic takes the ticker off the air, so every index and sum in the package has to be proved.
+must only panic explicitly
+
 import ./picture/font as fonts
-import ./picture/lettering { Pen, can_show, check_text }
+import ./picture/lettering { Pen, can_show, check_text, too_long_to_measure }
 import ./picture/palette { background_of }
 import ./picture/pixels { Point }
 import ./picture/reel { Reel }
 import ./picture/strip { blank_strip, edge_width, fill, is_whole, pictures_at, pixel_in }
 import ./picture/tape { Tape }
+import ./schedule/count { one_more }
 import ./schedule/crawl { Airing, Crawl, are_end_to_end, can_show_all, ids_of, moved }
 import ./schedule/queue { Queue, keeps_its_place }
 import ./screen/feed { advance_tape, is_fed, window_is_complete }
@@ -91,6 +95,7 @@ pub type Ticker {
   }
 
 pub fn Ticker.new(take font: Font, settings: Settings) -> Ticker {
+  claim never panics
   claim result.settings == settings
 
   strip = blank_strip(settings.width, font.height)
@@ -100,6 +105,7 @@ pub fn Ticker.new(take font: Font, settings: Settings) -> Ticker {
 // Makes a ticker that's many times faster, since it doesn't copy a frame to move it. Read its
 // frames with `pictures`, as its `strip` is empty.
 pub fn Ticker.sliding(take font: Font, settings: Settings) -> Ticker {
+  claim never panics
   claim result.settings == settings
 
   reel = Reel(settings.width, font.height, settings.speed)
@@ -128,6 +134,7 @@ fn Ticker.start(
 
 // Borrows the latest frame's pictures, from either kind of ticker.
 pub fn Ticker.pictures(self) -> Pictures {
+  claim never panics
   claim result.width == @settings.width and result.height == @font.height and is_whole(result)
   claim every p: Point {
     if @frame_count > 0 and 0 <= p.x < result.width and 0 <= p.y < result.height {
@@ -140,6 +147,7 @@ pub fn Ticker.pictures(self) -> Pictures {
 
 // Queues a headline, which repeats until it expires or is withdrawn.
 pub fn Ticker.add(edit self, headline: Headline) -> ignorable HeadlineId fails TextError {
+  claim never panics except [one_more, too_long_to_measure]
   claim @only_queue_differs(old self)
   claim succeeds == can_show(@font, headline.text)
   claim if fails { identical(self, old self) } else { @queue.offers(result, headline) }
@@ -150,6 +158,7 @@ pub fn Ticker.add(edit self, headline: Headline) -> ignorable HeadlineId fails T
 
 // Replaces a headline's text, priority and expiration time, from the next time that it begins.
 pub fn Ticker.correct(edit self, id: HeadlineId, headline: Headline) fails TextError | NotQueued {
+  claim never panics except [one_more, too_long_to_measure]
   claim @only_queue_differs(old self)
   claim succeeds == (can_show(@font, headline.text) and (old @queue).has(id))
   claim if fails { identical(self, old self) } else { @queue.offers(id, headline) }
@@ -160,6 +169,7 @@ pub fn Ticker.correct(edit self, id: HeadlineId, headline: Headline) fails TextE
 
 // Stops a headline from ever beginning again. Returns false if it was already out of the queue.
 pub fn Ticker.withdraw(edit self, id: HeadlineId) -> ignorable Bool {
+  claim never panics
   claim @only_queue_differs(old self)
   claim not @queue.has(id)
 
@@ -171,6 +181,9 @@ pub fn Ticker.withdraw(edit self, id: HeadlineId) -> ignorable Bool {
 pub fn Ticker.next_frame(edit self, now: Moment) -> List<LogEntry> {
   spec scrolled = moved(old @crawl.airings, old @settings.speed)
   spec gone = (old @crawl).leaving()
+
+  claim never panics except [one_more]
+  claim terminates
 
   // A headline that's on screen moves by exactly the speed, and is otherwise the same until it's
   // gone.
@@ -265,7 +278,7 @@ pub fn Ticker.next_frame(edit self, now: Moment) -> List<LogEntry> {
     )
   }
 
-  @frame_count += 1
+  @frame_count = one_more(@frame_count)
   log
 }
 

@@ -18,7 +18,7 @@ pub type Lettering { first_pen: Int, pub readonly width: Size, pub readonly rows
   where width > 0 and -(1 << 56) <= first_pen <= 1 << 15
 
 // How far a text has been written: the next byte, and the column in its lettering.
-pub type Pen { at: Size = 0, x: Int = 0 }
+pub type Pen { pub readonly at: Size = 0, x: Int = 0 }
   claim -(1 << 56) <= @x <= (1 << 15) + 65_535 * @at
 
 pub type TextError = blank | missing_glyph(Char)
@@ -36,7 +36,7 @@ TextError is Shown {
 pub fn check_text(font: Font, text: Str) fails TextError {
   claim succeeds == can_show(font, text)
 
-  if text.size > longest_text { panic("the headline is too long to measure") }
+  if text.size > longest_text { too_long_to_measure() }
 
   var at = skip_ascii(font, text, 0)
   while text.decode_char(at) is some((char, size)) {
@@ -57,6 +57,9 @@ pub fn check_text(font: Font, text: Str) fails TextError {
 
   fail :blank
 }
+
+// It's better for the edit to panic than for a frame to.
+pub fn too_long_to_measure() -> never { panic("the headline is longer than 512 GiB") }
 
 // Passes over a run of ASCII characters that the font has.
 inline fn skip_ascii(font: Font, text: Str, from: Int) -> Int {
@@ -114,6 +117,7 @@ pub fn Lettering.pen(self) -> Pen { Pen { x: @first_pen } }
 // the font's bearings.
 pub fn Pen.next_letter(edit self, font: Font, text: Str, end: Int) -> (Sprite, Int)? {
   proved require @can_write(font, text)
+  claim if result is not none { old @at < @at <= text.size }
   claim @can_write(font, text) and @next_column(font, text) >= (old self).next_column(font, text)
   claim if result is some((sprite, x)) {
     font.holds(sprite) and (old self).next_column(font, text) <= x < end + font.bearing_spread()

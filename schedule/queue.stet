@@ -1,5 +1,7 @@
 // The headlines that may air, and which of them goes next.
 
+import ./count { one_more }
+
 pub type HeadlineId = distinct Int
 
 // These are in rising order.
@@ -63,8 +65,8 @@ pub fn Queue.add(edit self, take headline: Headline) -> ignorable HeadlineId {
   claim @only_differs_at(result, old self)
   claim every _, entry in old @entries { entry.place < @entries[result].place }
 
-  @last_id += 1
-  @last_place += 1
+  @last_id = one_more(@last_id)
+  @last_place = one_more(@last_place)
   @next_expiry = earlier(@next_expiry, headline.expires)
   id = HeadlineId(@last_id)
   @entries[id] = Entry { headline, is_new: true, place: @last_place }
@@ -88,7 +90,7 @@ pub fn Queue.correct(edit self, id: HeadlineId, take headline: Headline) fails N
 
   edit entry = @entries.get(id) else fail NotQueued { id }
   if is_urgent_change(entry.headline, headline) and not entry.is_breaking() {
-    @last_place += 1
+    @last_place = one_more(@last_place)
     entry.place = @last_place
     entry.is_new = true
   }
@@ -150,7 +152,7 @@ pub fn Queue.take_turn(edit self) -> Turn? {
   }
 
   id = @entries.key_at(first)
-  @last_place += 1
+  @last_place = one_more(@last_place)
   edit chosen = @entries.value_at(first)
   chosen.is_new = false
   chosen.place = @last_place

@@ -75,6 +75,7 @@ fn write_last(
   entered = width - airing.left
   while pen.next_letter(font, airing.headline.text, entered) is some((sprite, x)) {
     invariant is_fed(tape, pen, font, airings, width, done)
+    decreases airing.headline.text.size - pen.at
 
     tape.stamp(font, sprite, tape.width - entered + x)
   }
