@@ -14,23 +14,56 @@ pub type Call =
 pub fn log_after_withdrawing(edit ticker: Ticker, id: HeadlineId, calls: [Call]) -> List<LogEntry> {
   claim if Int(id) <= (old ticker).queue.last_id { never_begins(result, id) }
 
-  spec was_issued = Int(id) <= ticker.queue.last_id
   ticker.withdraw(id)
+  log_without(edit ticker, id, calls)
+}
+
+// The same goes for one that a frame has seen expire, even if the clock then goes back.
+pub fn log_after_expiring(
+  edit ticker: Ticker,
+  id: HeadlineId,
+  now: Moment,
+  calls: [Call],
+) -> List<LogEntry> {
+  claim if (old ticker).queue.entries.get(id)?.headline.expires is some(end) and end <= now {
+    never_begins(result, id)
+  }
+
+  var log = ticker.next_frame(now)
+  log.append(log_without(edit ticker, id, calls))
+  log
+}
+
+fn log_without(edit ticker: Ticker, _id: HeadlineId, calls: [Call]) -> List<LogEntry> {
+  spec is_gone = Int(_id) <= (old ticker).queue.last_id and not (old ticker).queue.has(_id)
+  claim if is_gone { never_begins(result, _id) }
+
   var log = List<LogEntry>()
   for call in calls {
-    invariant if was_issued {
-      Int(id) <= ticker.queue.last_id and not ticker.queue.has(id) and never_begins(log, id)
+    invariant if is_gone {
+      Int(_id) <= ticker.queue.last_id and not ticker.queue.has(_id) and never_begins(log, _id)
     }
 
-    match call {
-      :add(headline) => _ = ticker.add(headline) catch _ { continue }
-      :correct(other, headline) => ticker.correct(other, headline) catch _ { continue }
-      :withdraw(other) => _ = ticker.withdraw(other)
-      :next_frame(now) => log.append(ticker.next_frame(now))
-    }
+    log.append(log_of(edit ticker, call))
   }
 
   log
+}
+
+fn log_of(edit ticker: Ticker, call: Call) -> List<LogEntry> {
+  spec before = (old ticker).queue
+  claim ticker.queue.last_id >= before.last_id
+  claim every id, _ in ticker.queue.entries { before.has(id) or Int(id) > before.last_id }
+  claim every entry in result { entry.event is not :began or before.has(entry.id) }
+
+  match call {
+    :add(headline) => _ = ticker.add(headline) catch _ { return [] }
+    :correct(id, headline) => ticker.correct(id, headline) catch _ {}
+    :withdraw(id) => _ = ticker.withdraw(id)
+    :next_frame(now) => return ticker.next_frame(now)
+  }
+
+  []
 }
 
 // However many frames it takes to reach a boundary after an urgent headline is added, the first

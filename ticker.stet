@@ -93,10 +93,17 @@ pub type Ticker {
   } else {
     is_shown(@reel, @strip, @font, @crawl.airings, @settings)
   }
+  // It keeps its font and settings, and stays the same kind of ticker.
+  claim every pub method {
+    identical(@font, old @font)
+      and @settings == old @settings
+      and (@reel is none) == (old @reel is none)
+  }
+  claim every pub method { @queue.last_id >= old @queue.last_id }
 
 pub fn Ticker.new(take font: Font, settings: Settings) -> Ticker {
   claim never panics
-  claim result.settings == settings
+  claim result.is_fresh(old font, settings) and result.reel is none
 
   strip = blank_strip(settings.width, font.height)
   Ticker.start(font, settings, strip, none)
@@ -106,7 +113,7 @@ pub fn Ticker.new(take font: Font, settings: Settings) -> Ticker {
 // frames with `pictures`, as its `strip` is empty.
 pub fn Ticker.sliding(take font: Font, settings: Settings) -> Ticker {
   claim never panics
-  claim result.settings == settings
+  claim result.is_fresh(old font, settings)
 
   reel = Reel(settings.width, font.height, settings.speed)
   Ticker.start(font, settings, blank_strip(0, 0), reel)
@@ -150,7 +157,10 @@ pub fn Ticker.add(edit self, headline: Headline) -> ignorable HeadlineId fails T
   claim never panics except [one_more, too_long_to_measure]
   claim @only_queue_differs(old self)
   claim succeeds == can_show(@font, headline.text)
-  claim if fails { identical(self, old self) } else { @queue.offers(result, headline) }
+  claim if fails { identical(self, old self) } else { @queue.is_waiting(result, headline) }
+  claim if succeeds {
+    not (old @queue).has(result) and @queue.only_differs_at(result, old @queue)
+  }
 
   check_text(@font, headline.text)
   @queue.add(headline)
@@ -162,6 +172,13 @@ pub fn Ticker.correct(edit self, id: HeadlineId, headline: Headline) fails TextE
   claim @only_queue_differs(old self)
   claim succeeds == (can_show(@font, headline.text) and (old @queue).has(id))
   claim if fails { identical(self, old self) } else { @queue.offers(id, headline) }
+  claim @queue.only_differs_at(id, old @queue)
+
+  // One that's made urgent, or is urgent and reworded, waits for a boundary as a new one does.
+  claim if succeeds and headline.priority is :urgent {
+    was = (old @queue).entries[id].headline
+    (was.priority is :urgent and was.text == headline.text) or @queue.is_waiting(id, headline)
+  }
 
   check_text(@font, headline.text)
   @queue.correct(id, headline)
@@ -171,7 +188,8 @@ pub fn Ticker.correct(edit self, id: HeadlineId, headline: Headline) fails TextE
 pub fn Ticker.withdraw(edit self, id: HeadlineId) -> ignorable Bool {
   claim never panics
   claim @only_queue_differs(old self)
-  claim not @queue.has(id)
+  claim result == (old @queue).has(id)
+  claim not @queue.has(id) and @queue.only_differs_at(id, old @queue)
 
   @queue.withdraw(id)
 }
@@ -292,6 +310,14 @@ fn Ticker.fill_background(edit self) {
 
 fn log_entries(airings: [Airing], event: Event, frame: Size, time: Moment) -> List<LogEntry> {
   airings.map(airing => LogEntry { frame, time, event, id: airing.id, headline: airing.headline })
+}
+
+spec fn Ticker.is_fresh(self, font: Font, settings: Settings) -> Bool {
+  identical(@font, font)
+    and @settings == settings
+    and @frame_count == 0
+    and @queue.entries.is_empty()
+    and @crawl.boundary <= settings.width
 }
 
 spec fn Ticker.only_queue_differs(self, before: Ticker) -> Bool {

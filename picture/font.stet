@@ -309,7 +309,7 @@ spec fn look_up(ascii: [Metrics?], others: Map<Char, Metrics>, char: Char) -> Me
 // The level of a glyph's pixel, which is 0 outside its picture.
 spec fn picture_level(pixels: [u8], width: u16, height: u16, p: Point) -> Int {
   if 0 <= p.x < width and 0 <= p.y < height {
-    packed_level(pixels, 2 * (p.y * row_size(width)) + p.x)
+    packed_level(pixels, 2 * (p.y * ((width + 1) / 2)) + p.x)
   } else {
     0
   }

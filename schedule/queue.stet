@@ -43,7 +43,11 @@ NotQueued is Shown {
   }
 }
 
-pub fn Headline.has_expired(self, now: Moment) -> Bool { @expires is some(end) and now >= end }
+pub fn Headline.has_expired(self, now: Moment) -> Bool {
+  claim (not result) == if @expires is some(end) { now < end } else { true }
+
+  @expires is some(end) and now >= end
+}
 
 // Whether it's an urgent headline that's waiting to air.
 pub fn Entry.is_breaking(self) -> Bool { @is_new and @headline.priority is :urgent }
@@ -247,7 +251,7 @@ pub spec fn Queue.offers_unexpired_part_of(self, before: Queue, now: Moment) -> 
     and every id, entry in before.entries { @has(id) == not entry.headline.has_expired(now) }
 }
 
-spec fn Queue.only_differs_at(self, id: HeadlineId, before: Queue) -> Bool {
+pub spec fn Queue.only_differs_at(self, id: HeadlineId, before: Queue) -> Bool {
   (every other, entry in @entries { other == id or before.entries.get(other) == entry })
     and every other, _ in before.entries { other == id or @has(other) }
 }
