@@ -1,3 +1,5 @@
+import ./samples { noisy_glyph }
+
 fn file_of(height: u16, glyphs: [Glyph]) -> List<u8> {
   var file = copy "TKF4".bytes
   file.put_le16(height)
@@ -30,6 +32,22 @@ test "a file gives each glyph's measurements and pixels" {
   sprite = Sprite { offset: 1, stride: 16, rows: Rows { top: 0, bottom: 2 } }
   expect font.metrics_of('é') == Metrics { width: 3, bearing: -1, advance: 4, sprite }
   expect font.atlas[..4] == [0, 0x12, 0x30, 0] and font.atlas[16..20] == [0, 0x45, 0x60, 0]
+}
+
+type Extent = u16 where 1 <= it <= 40
+data Shape { width: Extent, bearing: i16, advance: u16 }
+
+// What a font draws is proved from its glyphs on, so this covers the step before.
+test "a file makes the same font as its glyphs do" (height: Extent, shapes: Map<Char, Shape>) {
+  glyphs = shapes.map((char, shape) => {
+    Glyph {
+      ..noisy_glyph(char, shape.width, height),
+      bearing: shape.bearing,
+      advance: shape.advance,
+    }
+  })
+
+  expect Font.decode(file_of(height, glyphs)) == Font(height, glyphs)
 }
 
 test "a glyph whose only bits are in its padding has no ink" {
