@@ -94,6 +94,8 @@ pub fn begun_before(edit ticker: Ticker, id: HeadlineId, calls: [Call]) -> List<
   var begun = List<HeadlineId>()
   for call in calls {
     invariant ticker.queue.is_breaking(id) and only_moves_up(id, old ticker.queue, ticker.queue)
+
+    // Since nothing has got ahead of it, whatever began was ahead of it from the start.
     invariant every other in begun { (old ticker).queue.is_ahead(other, id) }
 
     if calls_off(ticker.queue, id, call) { break }
@@ -150,7 +152,6 @@ fn begun_by(edit ticker: Ticker, call: Call, _waiting: HeadlineId) -> List<Headl
       log = ticker.next_frame(now)
       spec entering = ticker.crawl.entering()
       spec ended = log.size - entering.size
-      prove log == log[..ended] + log[ended..]
       prove log[..ended].filter(entry => entry.event is :began).is_empty()
       prove log[ended..].filter(entry => entry.event is :began) == log[ended..]
       began = log.filter(entry => entry.event is :began).map(entry => entry.id)

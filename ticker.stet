@@ -276,24 +276,11 @@ pub fn Ticker.next_frame(edit self, now: Moment) -> List<LogEntry> {
     window_is_complete(@tape, @pen, @font, @crawl.airings, @settings.width)
   }
 
+  spec past = Past { font: @font, airings: before }
   if edit @reel is some(reel) {
-    repaint_reel(
-      edit reel,
-      @tape,
-      rows,
-      @crawl.airings,
-      @settings,
-      proof_only(Past { font: @font, airings: before }),
-    )
+    repaint_reel(edit reel, @tape, rows, @crawl.airings, @settings, proof_only(past))
   } else {
-    repaint_strip(
-      edit @strip,
-      @tape,
-      rows,
-      @crawl.airings,
-      @settings,
-      proof_only(Past { font: @font, airings: before }),
-    )
+    repaint_strip(edit @strip, @tape, rows, @crawl.airings, @settings, proof_only(past))
   }
 
   @frame_count = one_more(@frame_count)

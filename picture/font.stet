@@ -97,11 +97,6 @@ pub fn Font.new(height: u16, glyphs: [Glyph]) -> Font fails FontError {
 
   var font = Font { height }
   for count, glyph in glyphs {
-    invariant font.height == height and every i in 0..count { font.has(glyphs[i]) }
-    invariant every char: Char {
-      font.metrics_of(char) is none or any i in 0..count { glyphs[i].char == char }
-    }
-
     spec before = font
     font.add(glyph)
     prove every i in 0..count { font.has(glyphs[i]) } by { keeps_glyph(before, font, glyphs[i]) }
@@ -186,15 +181,6 @@ fn Font.add_sprite(edit self, width: u16, pixels: [u8]) -> Sprite? {
   sprite = Sprite { offset: @atlas.size, stride, rows: inked }
   append_rows(edit @atlas, sprite, width, pixels)
   @widest_stride = max(@widest_stride, sprite.stride)
-  prove every char: Char {
-    if (old self).metrics_of(char) is some(metrics) and metrics.sprite is some(other) {
-      other.fits(@atlas, metrics.width)
-    }
-  } by {
-    if (old self).metrics_of(char) is some(metrics) and metrics.sprite is some(other) {
-      keeps_sprite(other, metrics.width, old @atlas, @atlas)
-    }
-  }
 
   sprite
 }
@@ -219,21 +205,10 @@ fn append_rows(edit atlas: List<u8>, sprite: Sprite, width: u16, pixels: [u8]) {
       }
     }
 
-    spec before = atlas
     append_row(edit atlas, width, pixels.chunk(y, size), sprite.stride)
-    prove every p: Point {
-      if sprite.rows.top <= p.y <= y {
-        sprite.level(atlas, p) == picture_level(pixels, width, sprite.rows.bottom, p)
-      }
-    } by {
-      rows_are_apart(p.y - sprite.rows.top, y - sprite.rows.top, sprite.stride)
-      prove if p.y < y { sprite.level(atlas, p) == sprite.level(before, p) }
-    }
   }
 
-  spec rows = atlas
   atlas.push(0)
-  prove every p: Point { sprite.level(atlas, p) == sprite.level(rows, p) }
 }
 
 fn append_row(edit atlas: List<u8>, width: u16, row: [u8], stride: u16) {
@@ -259,11 +234,6 @@ fn inked_rows(width: u16, height: u16, pixels: [u8]) -> Rows {
   size = row_size(width)
   var inked = no_rows
   for y in 0..height {
-    invariant inked.bottom <= y
-    invariant every p: Point {
-      p.y >= y or inked.has(p.y) or picture_level(pixels, width, height, p) == 0
-    }
-
     row = pixels.chunk(y, size)
     if row[..size - 1].any(byte => byte != 0) or last_pixels(width, row) != 0 {
       inked = inked.span(Rows { top: y, bottom: y + 1 })
@@ -354,10 +324,6 @@ spec fn Font.extends(self, before: Font) -> Bool {
 proof fn keeps_sprite(sprite: Sprite, width: Int, before: [u8], after: [u8]) {
   require sprite.fits(before, width), before.is_prefix_of(after)
   claim sprite.is_same_in(before, after) and sprite.fits(after, width)
-
-  prove every p: Point { sprite.level(after, p) == sprite.level(before, p) } by {
-    rows_are_apart(p.y - sprite.rows.top, sprite.rows.bottom - sprite.rows.top, sprite.stride)
-  }
 }
 
 proof fn keeps_glyph(before: Font, after: Font, glyph: Glyph) {

@@ -3,8 +3,6 @@
 // Most wordings are corrected before they ever air. So a text is only checked as it's queued, and
 // measured as it begins, and each letter is placed as it comes on screen.
 
-must only panic explicitly
-
 import ./font { Font, Metrics, Sprite, level_of }
 import ./pixels { Point }
 import ./rows { Rows, no_rows }

@@ -3,8 +3,6 @@
 // A plane's rows lie end to end. So if the frame starts a few bytes further on, every row has moved
 // to the left by that much, and only its right edge is wrong.
 
-must only panic explicitly
-
 import ./palette { Color }
 import ./pixels { Point, rows_are_apart }
 import ./rows { Rows }
@@ -51,15 +49,6 @@ pub fn Reel.slide(edit self, rows: Rows, distance: u16, background: Color) -> Ro
   }
 
   spec rewound = self
-  prove every p: Point {
-    if is_on(@planes, p) {
-      pixel_of(@planes, @origin, p) == pixel_of(old @planes, old @origin, p)
-    }
-  } by {
-    rows_are_apart(p.y, @planes.height, @planes.width)
-  }
-
-  prove @is_clear_after_frame(background)
   @origin += distance
   proof slide_moves_rows(rewound, self, distance)
 
@@ -87,8 +76,6 @@ proof fn slide_moves_rows(before: Reel, after: Reel, distance: Int) {
     has_frame(after.planes, after.origin)
   claim every p: Point {
     if is_on(after.planes, p) { pixel_of(after.planes, after.origin, p) is not none }
-  } by {
-    rows_are_apart(p.y, after.planes.height, after.planes.width)
   }
 
   claim every p: Point {

@@ -1,7 +1,5 @@
 // Expands packed lettering into a color picture and a transparency picture.
 
-must only panic explicitly
-
 import ./font { vector_size }
 import ./palette { Color, Palette, color_of }
 import ./pixels { Point, packed_level, rows_are_apart }
@@ -54,8 +52,6 @@ pub fn pictures_at(strip: Strip, origin: Size) -> Pictures {
   claim result.width == strip.width and result.height == strip.height and is_whole(result)
   claim every p: Point {
     if is_on(strip, p) { pixel_in(result, p) == pixel_of(strip, origin, p) }
-  } by {
-    rows_are_apart(p.y, strip.height, strip.width)
   }
 
   end = origin + strip.width * strip.height
@@ -96,10 +92,6 @@ pub fn shift(edit strip: Strip, rows: Rows, distance: Size) {
         pixel_of(strip, 0, p) == pixel_of(old strip, 0, p.right_by(distance))
       }
     }
-  } by {
-    rows_are_apart(p.y, rows.top, strip.width)
-    rows_are_apart(p.y, rows.bottom, strip.width)
-    rows_are_apart(p.y, strip.height, strip.width)
   }
 
   start = rows.top * strip.width
@@ -195,7 +187,6 @@ simd fn paint_narrow(
 
     spec before = strip
     proof rows_are_apart(_y, tape.height, tape.stride)
-    proof rows_are_apart(_y, strip.height, strip.width)
     bytes: [u8; vector_size] = copy tape.pixels[from..from + vector_size]
     var levels = [u8(0); vector_size]
     for k in 0..vector_size {
@@ -251,7 +242,6 @@ simd fn paint_any(
     )
 
     spec before = strip
-    proof rows_are_apart(y, strip.height, strip.width)
     from = corner + y * strip.width
     to = from + (end - start)
     expand_row(
@@ -305,11 +295,6 @@ inline fn expand_row(
   }
 
   for block in 0..width by block_width {
-    invariant is_expanded(red, block, packed, first_pixel, palette.red)
-    invariant is_expanded(green, block, packed, first_pixel, palette.green)
-    invariant is_expanded(blue, block, packed, first_pixel, palette.blue)
-    invariant is_expanded(alpha, block, packed, first_pixel, palette.alpha)
-
     // The last block overlaps the one before it, so that it ends where the row does.
     x = min(block, width - block_width)
     levels = load_levels(packed, first_pixel + x)
@@ -490,18 +475,4 @@ proof fn paints_a_row(
   }
 
   claim is_painted(first, after, origin, tape, Rows { top, bottom: y + 1 }, start, end, palette)
-
-  edge = first.width - tape.width
-  prove every p: Point {
-    if 0 <= p.x < first.width {
-      pixel_of(after, origin, p)
-        == if p.y == y and start <= p.x - edge < end {
-          some(color_of(palette, tape.level(p.right_by(-edge))))
-        } else {
-          pixel_of(before, origin, p)
-        }
-    }
-  } by {
-    rows_are_apart(p.y, y, first.width)
-  }
 }

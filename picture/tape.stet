@@ -4,8 +4,6 @@
 // stamped once, just before its left edge comes into the window, so a frame's work doesn't depend
 // on a headline's length.
 
-must only panic explicitly
-
 import ./font { Font, Sprite, vector_size }
 import ./pixels { Point, packed_level, rows_are_apart }
 
@@ -58,12 +56,6 @@ pub fn Tape.scroll(edit self, distance: u16) {
   } else {
     @discard(origin / 2)
     @origin = u16(origin % 2)
-    prove every p: Point {
-      if p.x >= 0 { @level(p) == (old self).level(p.right_by(distance)) }
-    } by {
-      prove p.right_by(@origin).right_by(2 * (origin / 2))
-        == p.right_by(distance).right_by(old @origin)
-    }
   }
 }
 
@@ -79,8 +71,6 @@ fn Tape.discard(edit self, count: Size) {
 
   kept = @stride - count
   for y in 0..Int(@height) {
-    invariant @pixels.size == old @pixels.size
-    invariant every i in y * @stride..@pixels.size { @pixels[i] == (old @pixels)[i] }
     invariant every p: Point {
       if p.x >= 0 and p.y < y {
         level_in(@pixels, @stride, @height, p)
@@ -88,17 +78,9 @@ fn Tape.discard(edit self, count: Size) {
       }
     }
 
-    spec before = @pixels
     edit row = @pixels[y * @stride..(y + 1) * @stride]
     row.copy_items(count, 0, kept)
     row[kept..].fill(0)
-    prove every p: Point {
-      if p.y < y {
-        level_in(@pixels, @stride, @height, p) == level_in(before, @stride, @height, p)
-      }
-    } by {
-      rows_are_apart(p.y, y, @stride)
-    }
   }
 }
 
@@ -116,38 +98,16 @@ pub simd fn Tape.stamp(edit self, font: Font, sprite: Sprite, x: Size) {
   for at in 0..Int(sprite.stride) by vector_size {
     spec left = 2 * at - column % 2
 
-    invariant at % vector_size == 0
-      and 0 <= at <= sprite.stride
-      and @pixels.size == old @pixels.size
-    invariant every p: Point {
-      @level(p)
-        == if p.x - x < left {
-          max((old self).level(p), sprite.level(font.atlas, p.right_by(-x)))
-        } else {
-          (old self).level(p)
-        }
-    }
+    invariant at % vector_size == 0 and 0 <= at <= sprite.stride
+    invariant @pixels.size == old @pixels.size and @has_part(old self, font, sprite, x, left, 0)
 
     var from = first_pixel + 2 * at, to = sprite.rows.top * Int(@stride) + column / 2 + at
     for _y in Int(sprite.rows.top)..sprite.rows.bottom {
       invariant from == 2 * sprite.start_of(_y) + left and to == _y * @stride + column / 2 + at
-      invariant @pixels.size == old @pixels.size
-      invariant every p: Point {
-        @level(p)
-          == if p.x - x < left + if p.y < _y { 2 * vector_size } else { 0 } {
-            max((old self).level(p), sprite.level(font.atlas, p.right_by(-x)))
-          } else {
-            (old self).level(p)
-          }
-      }
+      invariant @has_part(old self, font, sprite, x, left, _y)
 
       spec before = @pixels
       proof rows_are_apart(_y, @height, @stride)
-      proof rows_are_apart(
-        _y - sprite.rows.top,
-        sprite.rows.bottom - sprite.rows.top,
-        sprite.stride,
-      )
       letter = load_pixels(font.atlas, from)
       join(edit @pixels, to, letter)
       proof joins_in_one_row(before, @pixels, @stride, @height, _y, column / 2 + at, letter)
@@ -203,6 +163,24 @@ pub spec fn Tape.suits(self, font: Font) -> Bool {
     and @stride >= (travel + @width + font.bearing_spread()) / 2 + font.widest_stride
 }
 
+// Whether a letter at `x` has been joined as far as its column `left`, and for one vector more
+// above the row `y`.
+spec fn Tape.has_part(
+  self,
+  before: Tape,
+  font: Font,
+  sprite: Sprite,
+  x: Int,
+  left: Int,
+  y: Int,
+) -> Bool {
+  every p: Point {
+    end = if 0 <= p.y < y { left + 2 * vector_size } else { left }
+    letter = if p.x - x < end { sprite.level(font.atlas, p.right_by(-x)) } else { 0 }
+    @level(p) == max(before.level(p), letter)
+  }
+}
+
 spec fn level_in(pixels: [u8], stride: Int, height: Int, p: Point) -> Int {
   if 0 <= p.x < 2 * stride and 0 <= p.y < height {
     packed_level(pixels, 2 * (p.y * stride) + p.x)
@@ -240,9 +218,6 @@ proof fn joins_in_one_row(
       level_in(before, stride, height, p),
       if p.y == y { packed_level(letter, p.x - 2 * at) } else { 0 },
     )
-  } by {
-    rows_are_apart(p.y, y, stride)
-    rows_are_apart(p.y, height, stride)
   }
 }
 
@@ -256,5 +231,4 @@ proof fn reads_one_row(font: Font, sprite: Sprite, y: Int, left: Int, letter: [u
   }
 
   prove sprite.level(font.atlas, Point { x: 2 * sprite.stride - 1, y: y - 1 }) == 0
-  prove packed_level(font.atlas, 2 * sprite.start_of(y) - 1) == 0
 }

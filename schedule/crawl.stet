@@ -2,7 +2,9 @@
 
 import ../picture/font { Font }
 import ../picture/lettering { Lettering, can_show }
-import ./queue { Headline, HeadlineId, Queue, Turn, keeps_its_place, next_of_unexpired }
+import ./queue {
+  Headline, HeadlineId, Queue, Turn, keeps_its_place, next_of_unexpired, place_among_unexpired,
+}
 
 // This has room for the widest lettering on either side of the screen.
 pub type Column = Int where -(1 << 57) <= it <= 1 << 57
@@ -83,6 +85,7 @@ pub fn Crawl.advance(edit self, edit queue: Queue, font: Font, now: Moment) -> C
   began = @fill(edit queue, font)
   proof entering_is_suffix(self, kept, began)
   proof if began.first() is some(first) { next_of_unexpired(old queue, unexpired, first.id, now) }
+  proof place_among_unexpired(old queue, unexpired, queue, ids_of(began), now)
   Changes { ended, began }
 }
 
@@ -204,11 +207,6 @@ proof fn leaving_is_prefix(crawl: Crawl, count: Int) {
   claim identical(crawl.leaving(), crawl.airings[..count])
 
   prove identical(crawl.airings, crawl.airings[..count] + crawl.airings[count..])
-  prove crawl.airings[count..].filter(airing => airing.right() <= crawl.speed).is_empty()
-  prove identical(
-    crawl.airings[..count].filter(airing => airing.right() <= crawl.speed),
-    crawl.airings[..count],
-  )
 }
 
 proof fn entering_is_suffix(crawl: Crawl, kept: [Airing], began: [Airing]) {

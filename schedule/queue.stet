@@ -276,3 +276,23 @@ pub proof fn next_of_unexpired(queue: Queue, unexpired: Queue, id: HeadlineId, n
   claim queue.is_next_at(id, now)
   claim if queue.has_breaking(now) { queue.is_first_breaking(id, now) }
 }
+
+// So an urgent headline that keeps its place among those has kept it in the whole queue.
+pub proof fn place_among_unexpired(
+  queue: Queue,
+  unexpired: Queue,
+  after: Queue,
+  began: [HeadlineId],
+  now: Moment,
+) {
+  require unexpired.is_unexpired_part_of(queue, now)
+  require every id, entry in unexpired.entries {
+    if entry.is_breaking() { keeps_its_place(id, began, unexpired, after) }
+  }
+
+  claim every id, entry in queue.entries {
+    if entry.is_breaking() and not entry.headline.has_expired(now) {
+      keeps_its_place(id, began, queue, after)
+    }
+  }
+}

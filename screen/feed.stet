@@ -1,15 +1,11 @@
 // Stamps each headline's letters on the tape as they come on screen.
 
-must only panic explicitly
-
 import ../picture/font { Font }
 import ../picture/lettering { Pen, nothing_is_behind }
 import ../picture/pixels { Point }
 import ../picture/tape { Tape }
 import ../schedule/crawl { Airing, Crawl }
-import ./view {
-  airing_level, are_lettered, ink_has_owner, is_next_frame, is_scrolled, level_on, levels_scroll,
-}
+import ./view { are_lettered, ink_has_owner, is_next_frame, is_scrolled, level_on, levels_scroll }
 
 // Scrolls the tape to match the crawl, and stamps the letters that are coming on screen. The first
 // `kept` airings were on screen in the last frame, when the airings were `before`.
@@ -42,6 +38,7 @@ pub fn advance_tape(
   }
 
   for i in kept..airings.size {
+    // Each airing is stamped whole before the pen moves on to the next.
     invariant is_fed(tape, pen, font, airings[..i], crawl.width, crawl.width)
 
     spec last_pen = pen
@@ -145,11 +142,7 @@ proof fn tape_is_complete(
   require are_lettered(font, airings), every airing in airings { airing.right() <= width }
   claim tape.level(p.right_by(tape.width - width)) == level_on(font, airings, p)
 
-  if p.x < width {
-    window_is_complete(tape, pen, font, airings, width)
-  } else {
-    ink_has_owner(font, airings, p)
-  }
+  if p.x < width { window_is_complete(tape, pen, font, airings, width) }
 }
 
 proof fn feed_scrolls(

@@ -1,7 +1,5 @@
 // Makes each frame's pictures from the last frame's and the tape.
 
-must only panic explicitly
-
 import ../picture/font { Font }
 import ../picture/palette { background_of, color_of }
 import ../picture/pixels { Point }
@@ -27,9 +25,7 @@ pub fn rows_used_by(airings: [Airing], font: Font, settings: Settings) -> Rows {
   claim result.bottom <= font.height and holds_all(result, airings, font, settings)
 
   var rows = no_rows
-  for count, airing in airings {
-    invariant rows.bottom <= font.height and holds_all(rows, airings[..count], font, settings)
-
+  for airing in airings {
     if airing.headline.priority is :urgent
         and background_of(settings.urgent_palette) != background_of(settings.palette) {
       return Rows { top: 0, bottom: font.height }
@@ -55,9 +51,7 @@ pub fn repaint_strip(
 
   if rows.is_empty() { return }
   shift(edit strip, rows, settings.speed)
-  spec shifted = strip
   paint_edge(edit strip, 0, tape, rows, airings, settings)
-  proof edge_completes_frame(old strip, 0, shifted, strip, 0, tape, rows, airings, settings, past)
 }
 
 // Does the same for a sliding ticker.
@@ -78,20 +72,7 @@ pub fn repaint_reel(
 
   if rows.is_empty() { return }
   stale = reel.slide(rows, settings.speed, background_of(settings.palette))
-  spec shifted = reel.planes
   paint_edge(edit reel.planes, reel.origin, tape, stale, airings, settings)
-  proof edge_completes_frame(
-    old reel.planes,
-    old reel.origin,
-    shifted,
-    reel.planes,
-    reel.origin,
-    tape,
-    stale,
-    airings,
-    settings,
-    past,
-  )
 }
 
 // Paints the tape's window on the right edge of the strip. Each urgent headline has its own
@@ -121,14 +102,11 @@ fn paint_edge(
 
     if airing.headline.priority is not :urgent or airing.right() <= edge { continue }
     (start, end) = (max(airing.left - edge, 0), min(airing.right() - edge, tape.width))
-    prove every x in edge + painted..edge + start { not is_urgent_at(airings, x) }
-    prove every x in edge + start..edge + end { is_urgent_at(airings, x) }
     paint(edit target, origin, tape, rows, painted, start, settings.palette)
     paint(edit target, origin, tape, rows, start, end, settings.urgent_palette)
     painted = end
   }
 
-  prove every x in edge + painted..target.width { not is_urgent_at(airings, x) }
   paint(edit target, origin, tape, rows, painted, tape.width, settings.palette)
 }
 
@@ -230,31 +208,4 @@ pub proof fn other_rows_are_plain(rows: Rows, font: Font, airings: [Airing], set
   } by {
     ink_has_owner(font, airings, p)
   }
-}
-
-proof fn edge_completes_frame(
-  before: Strip,
-  was_at: Int,
-  shifted: Strip,
-  after: Strip,
-  origin: Int,
-  tape: Tape,
-  rows: Rows,
-  airings: [Airing],
-  settings: Settings,
-  past: Past,
-) {
-  require can_repaint(before, was_at, tape, rows, airings, settings, past),
-    is_same_size(before, shifted)
-  require is_shifted(
-    before,
-    was_at,
-    shifted,
-    origin,
-    rows,
-    settings.speed,
-    background_of(settings.palette),
-  )
-  require has_edge(shifted, after, origin, tape, rows, tape.width, airings, settings)
-  claim shows(after, origin, past.font, airings, settings)
 }

@@ -109,7 +109,6 @@ pub proof fn colors_scroll(
     if 0 <= p.x < settings.width - settings.speed {
       levels_scroll(font, before, after[..kept], settings.speed, p)
       later_ones_add_nothing(font, after, kept, p)
-      urgency_scrolls(before, after, kept, settings.width, settings.speed, p.x)
     }
   }
 }
@@ -134,19 +133,4 @@ proof fn later_ones_add_nothing(font: Font, airings: [Airing], count: Int, p: Po
     ink_is_inside(font, last.headline.text, last.lettering, p.right_by(-last.left))
     later_ones_add_nothing(font, airings[..airings.size - 1], count, p)
   }
-}
-
-proof fn urgency_scrolls(
-  before: [Airing],
-  after: [Airing],
-  kept: Int,
-  width: Int,
-  speed: Int,
-  x: Int,
-) {
-  require is_next_frame(before, after, kept, width, speed), 0 <= x < width - speed
-  claim is_urgent_at(after, x) == is_urgent_at(before, x + speed)
-
-  gone = before.size - kept
-  prove every i in gone..before.size { after[..kept][i - gone].left == before[i].left - speed }
 }
