@@ -1,6 +1,8 @@
 // Rules that span several calls. This file is only here for its proofs.
 
 import ./ticker { Headline, HeadlineId, LogEntry, Ticker }
+import ./picture/pixels { Point }
+import ./picture/strip { pixel_in }
 import ./schedule/crawl { ids_of }
 import ./schedule/queue { Queue, keeps_its_place }
 
@@ -9,6 +11,30 @@ pub type Call =
   | correct(HeadlineId, Headline)
   | withdraw(HeadlineId)
   | next_frame(Moment)
+
+// Whatever the editors do between two frames, viewers see the first again, moved by the speed.
+// Only the columns that have just come on screen are new.
+pub fn moves_by_speed(edit ticker: Ticker, edits: [Call], now: Moment) -> ProofOnly<Bool> {
+  require ticker.frame_count > 0
+  claim result
+
+  before = copy ticker
+  for call in edits {
+    invariant ticker.only_queue_differs(before)
+
+    if call is not :next_frame(_) { _ = log_of(edit ticker, call) }
+  }
+
+  _ = ticker.next_frame(now)
+  (first, second, speed) = (before.pictures(), ticker.pictures(), ticker.crawl.speed)
+  proof_only(
+    every p: Point {
+      if 0 <= p.x < first.width - speed and 0 <= p.y < first.height {
+        pixel_in(second, p) == pixel_in(first, p.right_by(speed))
+      }
+    }
+  )
+}
 
 // Once a headline is withdrawn, no series of calls can make it begin.
 pub fn log_after_withdrawing(edit ticker: Ticker, id: HeadlineId, calls: [Call]) -> List<LogEntry> {
@@ -52,6 +78,7 @@ fn log_without(edit ticker: Ticker, _id: HeadlineId, calls: [Call]) -> List<LogE
 
 fn log_of(edit ticker: Ticker, call: Call) -> List<LogEntry> {
   spec before = (old ticker).queue
+  claim call is :next_frame(_) or ticker.only_queue_differs(old ticker)
   claim ticker.queue.last_id >= before.last_id
   claim every id, _ in ticker.queue.entries { before.has(id) or Int(id) > before.last_id }
   claim every entry in result { entry.event is not :began or before.has(entry.id) }

@@ -307,7 +307,7 @@ spec fn Ticker.is_fresh(self, font: Font, settings: Settings) -> Bool {
     and @crawl.boundary <= settings.width
 }
 
-spec fn Ticker.only_queue_differs(self, before: Ticker) -> Bool {
+internal spec fn Ticker.only_queue_differs(self, before: Ticker) -> Bool {
   identical(self, Ticker { ..before, queue: @queue })
 }
 
