@@ -16,6 +16,7 @@ SPEC.md is silent on these, so each has the answer that the package gives today.
 4. An expired or withdrawn headline never begins.
 5. The color and transparency pictures show the same letters in the same place, exactly as the font has them, at any pixel offset.
 6. The log says exactly what aired, in the wording that viewers saw.
+7. No edit that the ticker has accepted can make a later frame panic.
 
 ## Other rules
 - A headline starts at its first letter's picture and ends at its last, so spaces around it take no room.

@@ -89,14 +89,38 @@ bench/main.stet tries other sizes, with a `Ticker` that's 48 pixels tall.
 An edit finds its headline in a hash table. A frame in which a headline begins or is due to expire looks through the whole queue, which takes about 300 µs for 100,000 headlines. A headline is measured as it begins, which takes 2 to 3 ms for one of 1 MB.
 
 ## What's proved
-These are proved of the headlines, their positions and the log, for calls that return. Measuring a headline, placing its letters and turning them into pixels are only tested.
-- In each frame, every headline on screen moves by exactly the speed, and keeps its wording and width until it has left.
-- A headline only enters in the columns that have just scrolled on, and the headlines on screen are always at least a gap apart.
-- Adding, correcting and withdrawing change nothing but the queue, and an edit that's refused changes nothing.
-- A boundary goes to the first unexpired urgent headline that's waiting in the queue. Once one is added, no number of frames lets an ordinary headline begin first, unless it expires. That it keeps its place through later edits is only tested.
-- A headline begins only if it's in the queue and hasn't expired. Once it's withdrawn, no series of calls makes it begin.
+These hold for both kinds of ticker, with any font, settings, edits and times. The claims are in ticker.stet, and those that span several calls are in proved.stet.
+
+**Pictures**
+- From the first frame on, every pixel of both pictures is right. Its level is the highest that any letter on screen has there, with each letter placed by its text's advances and bearings. Its color and its alpha are that level's entries in one palette, which is the urgent one from an urgent headline's first column to its last. screen/view.stet has the definition. The proof covers the vector shifts, joins and lookups.
+- Whatever the editors do between two frames, the second is the first moved left by exactly the speed, apart from the columns that have just come on.
+- A font that's made from glyphs has just their measurements and pixels. Reading those glyphs from a file is only tested.
+
+**Headlines**
+- Every headline on screen moves by exactly the speed, and keeps its wording and lettering until it has left. That lettering is its own text's, from its first picture to its last.
+- A headline only enters in the columns that have just come on, and the headlines on screen are always at least a gap apart.
+- While the queue has an unexpired headline of any priority, something begins at every boundary, and the next boundary is exactly one gap after it.
+- A boundary goes to the unexpired urgent headline that has waited longest. Until one begins, is withdrawn, is demoted or expires, no series of calls lets anything begin but the urgent ones that were already ahead of it. A correction that makes a headline urgent, or rewords an urgent one, makes it wait as a new one does.
+- A headline begins only if it's in the queue and hasn't expired. Once it's withdrawn, or a frame has seen it expire, no series of calls makes it begin. A frame drops no other headline from the queue.
+- A frame's log has one entry for each headline that left the screen, then one for each that entered it, and no others. Each has that frame's number and time, and the wording that was drawn.
+
+**Edits**
+- An edit changes nothing but its own headline in the queue, and one that's refused changes nothing.
+- A text is accepted exactly when the font has all of its characters and one of them has ink. A correction also needs its headline to be in the queue.
+
+**Staying on the air**
+- `next_frame` always ends. It can't panic, and nor can an edit, `pictures` or making a ticker, apart from the first two cases under "What's checked at run time".
+- Every index and sum in the package is proved to be in range. Running out of memory isn't covered.
 
 ## What's only tested
-Every pixel of both pictures from both kinds of ticker, the order of the queue, what a correction does to that order, and the whole log are compared with a plain ticker (tests/plain.tests) under generated edits and fonts. The pixels and the log are also compared in the sample font. The generated tests also check that each picture is the last one moved by the speed. Reading fonts and blending palettes have their own tests.
+- The order of the headlines that aren't urgent, the order of repeats, and what a correction does to those.
+- Which error a refused text or font gives, that a valid font is accepted, and reading a font file.
+- The colors that `Palette.blend` and `premultiplied` work out.
 
-Indexes and sums in the scheduling and pixel code are checked at run time where the compiler can't prove them, as is that the font has every character of a headline that begins. So is the rule that the speed is from 1 to the width, and making Settings that break it panics.
+Apart from the proofs, every pixel and log entry from both kinds of ticker is compared with a plain ticker (tests/plain.tests). That's done in the sample font, and under generated edits and fonts, with texts that are refused and a clock that stands still, jumps and goes back.
+
+## What's checked at run time
+Each of these panics.
+- A ticker's count of frames, headlines or turns passes 2^56.
+- A headline of more than 512 GiB is added or given as a correction.
+- Settings are made whose speed isn't from 1 to the width.
