@@ -136,7 +136,8 @@ pub fn Pen.next_letter(edit self, font: Font, text: Str, end: Int) -> (Sprite, I
       @level_to_come(font, text, p) == (old self).level_to_come(font, text, p)
     }
 
-    metrics = font.metrics_of(char) else never
+    // Ticker.next_frame is proved not to get here. Only a test can pass another text.
+    metrics = font.metrics_of(char) else panic("the text was measured")
     x = @x + metrics.bearing
     @at += size
     @x += metrics.advance
