@@ -60,6 +60,27 @@ test "an urgent headline that's sent again unchanged doesn't jump the queue" {
   expect queue.turns(2) == "a fire"
 }
 
+test "a repeat that's made urgent and then demoted doesn't go ahead of the others" {
+  var queue = Queue()
+  queue.post("a", :high)
+  id = queue.post("b", :high)
+  expect queue.turns(2) == "a b"
+  queue.post("new")
+  queue.amend(id, "b", :urgent)
+  queue.amend(id, "b", :high)
+  expect queue.turns(3) == "new a b"
+}
+
+test "a new headline that's made urgent and then demoted is as old as it was" {
+  var queue = Queue()
+  id = queue.post("a")
+  queue.post("b")
+  queue.post("c")
+  queue.amend(id, "a", :urgent)
+  queue.amend(id, "a")
+  expect queue.turns(3) == "a b c"
+}
+
 test "a withdrawn headline gets no turn, and a correction can't bring it back" {
   var queue = Queue()
   id = queue.post("wrong", :urgent)
