@@ -174,6 +174,9 @@ pub fn Ticker.correct(edit self, id: HeadlineId, headline: Headline) fails TextE
   claim if fails { identical(self, old self) } else { @queue.offers(id, headline) }
   claim @queue.only_differs_at(id, old @queue)
 
+  // No correction makes a headline that has aired count as new, or changes its age.
+  claim @queue.has_same_history_as(old @queue)
+
   // One that's made urgent, or is urgent and reworded, waits for a boundary as a new one does.
   claim if succeeds and headline.priority is :urgent {
     was = (old @queue).entries[id].headline

@@ -81,7 +81,7 @@ pub fn Queue.correct(edit self, id: HeadlineId, take headline: Headline) fails N
   claim fails == not (old self).has(id)
   claim if fails { identical(self, old self) }
   claim if succeeds { @offers(id, old headline) }
-  claim @only_differs_at(id, old self)
+  claim @only_differs_at(id, old self) and @has_same_history_as(old self)
 
   // An urgent headline that's waiting keeps its place, and one that joins them goes to the back.
   claim if succeeds and (old headline).priority is :urgent and (old self).is_breaking(id) {
@@ -249,6 +249,13 @@ pub spec fn Queue.offers_same_as(self, before: Queue) -> Bool {
 pub spec fn Queue.offers_unexpired_part_of(self, before: Queue, now: Moment) -> Bool {
   (every id, entry in @entries { before.offers(id, entry.headline) })
     and every id, entry in before.entries { @has(id) == not entry.headline.has_expired(now) }
+}
+
+// Whether the same headlines have yet to air, and each has waited as long for its ordinary turn.
+pub spec fn Queue.has_same_history_as(self, before: Queue) -> Bool {
+  every id, entry in @entries {
+    before.entries.get(id) is some(was) and entry.is_new == was.is_new and entry.place == was.place
+  }
 }
 
 pub spec fn Queue.only_differs_at(self, id: HeadlineId, before: Queue) -> Bool {

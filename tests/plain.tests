@@ -13,6 +13,8 @@ pub type PlainTicker {
   settings: Settings,
   unaired: List<Item> = [],
   repeats: List<Item> = [],
+  // The urgent headlines that are owed a boundary. Each is in one of those lists too.
+  owed: List<HeadlineId> = [],
   roll: List<Column> = [],
   frames: Size = 0,
 }
@@ -34,27 +36,28 @@ pub fn PlainTicker.refusal_of(self, text: Str) -> TextError? {
 
 pub fn PlainTicker.add(edit self, id: HeadlineId, headline: Headline) {
   @unaired.push(Item { id, headline })
+  if headline.priority == :urgent { @owed.push(id) }
 }
 
 pub fn PlainTicker.withdraw(edit self, id: HeadlineId) -> Bool {
   was_there = (@unaired + @repeats).any(item => item.id == id)
   @unaired.retain(item => item.id != id)
   @repeats.retain(item => item.id != id)
+  @owed.retain(other => other != id)
   was_there
 }
 
 pub fn PlainTicker.correct(edit self, id: HeadlineId, headline: Headline) -> Bool {
   items = @unaired + @repeats
   before = items.first_where(item => item.id == id) else return false
-  is_reworded_repeat = @repeats.has(before) and headline.text != before.headline.text
-  if headline.priority == :urgent and (before.headline.priority != :urgent or is_reworded_repeat) {
-    _ = @withdraw(id)
-    @add(id, headline)
-  } else {
-    @unaired = @unaired.map(item => if item.id == id { Item { id, headline } } else { item })
-    @repeats = @repeats.map(item => if item.id == id { Item { id, headline } } else { item })
+  if headline.priority != :urgent {
+    @owed.retain(other => other != id)
+  } else if before.headline.priority != :urgent or headline.text != before.headline.text {
+    @owed.push_unique(id)
   }
 
+  @unaired = @unaired.map(item => if item.id == id { Item { id, headline } } else { item })
+  @repeats = @repeats.map(item => if item.id == id { Item { id, headline } } else { item })
   true
 }
 
@@ -106,7 +109,8 @@ pub fn PlainTicker.planes(self) -> List<List<u8>> {
 
 fn PlainTicker.choose(edit self) -> Item? {
   var order = List<Item>()
-  for priority in [Priority.urgent, :high, :normal, :low] {
+  for id in @owed { order += (@unaired + @repeats).filter(item => item.id == id) }
+  for priority in [Priority.high, :normal, :low] {
     order += @unaired.filter(item => item.headline.priority == priority)
   }
 
