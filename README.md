@@ -33,7 +33,7 @@ fn main() {
 | `next_frame(now)` | Paints the next frame, and returns a log entry for each headline that ended or began in it. `now` is when the frame will air. |
 | `pictures()` | Borrows the latest frame's pictures, until the ticker next changes. |
 
-**Order.** Headlines that haven't aired go first, by priority (`:urgent`, `:high`, `:normal`, `:low`) and then by age. After that they repeat in turn, until they expire or are withdrawn. A correction keeps a headline's place, unless it makes the headline urgent or rewords an urgent one. A headline that has begun always scrolls through.
+**Order.** Headlines that haven't aired go first, by priority (`:urgent`, `:high`, `:normal`, `:low`) and then by age. After that they repeat in turn, until they expire or are withdrawn. A correction keeps a headline's place, unless it makes the headline urgent or rewords an urgent one that has aired. Then it joins the urgent headlines that are waiting, and if it's demoted before it begins, it has its old place back. A headline that has begun always scrolls through.
 
 **Pictures.** `color.red`, `color.green`, `color.blue` and `alpha` each have a byte for each pixel, at `y * width + x`. Alpha is 0 for clear and 255 for opaque. The strip is as tall as the font.
 
@@ -100,12 +100,13 @@ These hold for both kinds of ticker, with any font, settings, edits and times. T
 - Every headline on screen moves by exactly the speed, and keeps its wording and lettering until it has left. That lettering is its own text's, from its first picture to its last.
 - A headline only enters in the columns that have just come on, and the headlines on screen are always at least a gap apart.
 - While the queue has an unexpired headline of any priority, something begins at every boundary, and the next boundary is exactly one gap after it.
-- A boundary goes to the unexpired urgent headline that has waited longest. Until one begins, is withdrawn, is demoted or expires, no series of calls lets anything begin but the urgent ones that were already ahead of it. A correction that makes a headline urgent, or rewords an urgent one, makes it wait as a new one does.
+- A boundary goes to the unexpired urgent headline that has waited longest. Until one begins, is withdrawn, is demoted or expires, no series of calls lets anything begin but the urgent ones that were already ahead of it. A correction that makes a headline urgent, or rewords an urgent one, puts it at the back of those that are waiting, unless it's already one of them.
 - A headline begins only if it's in the queue and hasn't expired. Once it's withdrawn, or a frame has seen it expire, no series of calls makes it begin. A frame drops no other headline from the queue.
 - A frame's log has one entry for each headline that left the screen, then one for each that entered it, and no others. Each has that frame's number and time, and the wording that was drawn.
 
 **Edits**
 - An edit changes nothing but its own headline in the queue, and one that's refused changes nothing.
+- No correction makes a headline that has aired count as new, or changes how long it has waited for its ordinary turn.
 - A text is accepted exactly when the font has all of its characters and one of them has ink. A correction also needs its headline to be in the queue.
 
 **Staying on the air**
@@ -113,7 +114,7 @@ These hold for both kinds of ticker, with any font, settings, edits and times. T
 - Every index and sum in the package is proved to be in range. Running out of memory isn't covered.
 
 ## What's only tested
-- The order of the headlines that aren't urgent, the order of repeats, and what a correction does to those.
+- The order of the headlines that aren't urgent, the order of repeats, and that no other correction jumps the queue.
 - Which error a refused text or font gives, that a valid font is accepted, and reading a font file.
 - The colors that `Palette.blend` and `premultiplied` work out.
 

@@ -177,10 +177,10 @@ pub fn Ticker.correct(edit self, id: HeadlineId, headline: Headline) fails TextE
   // No correction makes a headline that has aired count as new, or changes its age.
   claim @queue.has_same_history_as(old @queue)
 
-  // One that's made urgent, or is urgent and reworded, waits for a boundary as a new one does.
+  // One that's made urgent, or is urgent and reworded, is then waiting for a boundary.
   claim if succeeds and headline.priority is :urgent {
     was = (old @queue).entries[id].headline
-    (was.priority is :urgent and was.text == headline.text) or @queue.is_waiting(id, headline)
+    (was.priority is :urgent and was.text == headline.text) or @queue.is_breaking(id)
   }
 
   check_text(@font, headline.text)

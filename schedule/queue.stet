@@ -16,10 +16,12 @@ pub data Headline {
 
 pub data Entry {
   headline: Headline,
-  // Whether it's waiting for its first airing, or for its first since an urgent correction.
+  // Whether it has yet to air, in any wording.
   is_new: Bool,
   // Its place in line, where lower is further ahead. One that airs goes to the back.
   place: Size,
+  // Its place among the urgent headlines that are waiting for a boundary, if it's one of them.
+  urgent_place: Size?,
 }
 
 // A headline that has been chosen to air.
@@ -33,6 +35,13 @@ pub type Queue {
   next_expiry: Moment? = none,
 }
   claim every id, entry in @entries { Int(id) <= @last_id and entry.place <= @last_place }
+  claim every _, entry in @entries {
+    if entry.is_breaking() {
+      entry.headline.priority is :urgent and entry.place_in_rank() <= @last_place
+    } else {
+      not (entry.is_new and entry.headline.priority is :urgent)
+    }
+  }
   claim every _, entry in @entries { is_no_later(@next_expiry, entry.headline.expires) }
 
 pub data NotQueued { id: HeadlineId }
@@ -50,15 +59,21 @@ pub fn Headline.has_expired(self, now: Moment) -> Bool {
 }
 
 // Whether it's an urgent headline that's waiting to air.
-pub fn Entry.is_breaking(self) -> Bool { @is_new and @headline.priority is :urgent }
+pub fn Entry.is_breaking(self) -> Bool { @urgent_place is not none }
 
-// New headlines go by priority, and repeats come after all of them.
+// New and breaking headlines go by priority, and repeats come after all of them.
 fn Entry.rank(self) -> Int {
-  if @is_new { 1 + Int(@headline.priority) } else { 0 }
+  if @is_new or @is_breaking() { 1 + Int(@headline.priority) } else { 0 }
 }
 
+fn Entry.place_in_rank(self) -> Size { @urgent_place else @place }
+
 fn Entry.goes_before(self, other: Entry) -> Bool {
-  if @rank() == other.rank() { @place < other.place } else { @rank() > other.rank() }
+  if @rank() == other.rank() {
+    @place_in_rank() < other.place_in_rank()
+  } else {
+    @rank() > other.rank()
+  }
 }
 
 pub fn Queue.new() -> Queue { Queue {} }
@@ -67,13 +82,17 @@ pub fn Queue.add(edit self, take headline: Headline) -> ignorable HeadlineId {
   claim Int(result) == @last_id and @last_id == old @last_id + 1
   claim not (old self).has(result) and @is_waiting(result, old headline)
   claim @only_differs_at(result, old self)
-  claim every _, entry in old @entries { entry.place < @entries[result].place }
+  claim every _, entry in old @entries {
+    entry.place < @entries[result].place
+      and entry.place_in_rank() < @entries[result].place_in_rank()
+  }
 
   @last_id = one_more(@last_id)
   @last_place = one_more(@last_place)
   @next_expiry = earlier(@next_expiry, headline.expires)
   id = HeadlineId(@last_id)
-  @entries[id] = Entry { headline, is_new: true, place: @last_place }
+  urgent_place = if headline.priority is :urgent { some(@last_place) } else { none }
+  @entries[id] = Entry { headline, is_new: true, place: @last_place, urgent_place }
   id
 }
 
@@ -85,18 +104,19 @@ pub fn Queue.correct(edit self, id: HeadlineId, take headline: Headline) fails N
 
   // An urgent headline that's waiting keeps its place, and one that joins them goes to the back.
   claim if succeeds and (old headline).priority is :urgent and (old self).is_breaking(id) {
-    @is_breaking(id) and @entries[id].place == (old @entries)[id].place
+    @is_breaking(id) and @entries[id].urgent_place == (old @entries)[id].urgent_place
   }
 
   claim if @is_breaking(id) and not (old self).is_breaking(id) {
-    every _, entry in old @entries { entry.place < @entries[id].place }
+    every _, entry in old @entries { entry.place_in_rank() < @entries[id].place_in_rank() }
   }
 
   edit entry = @entries.get(id) else fail NotQueued { id }
-  if is_urgent_change(entry.headline, headline) and not entry.is_breaking() {
+  if headline.priority is not :urgent {
+    entry.urgent_place = none
+  } else if is_urgent_change(entry.headline, headline) and not entry.is_breaking() {
     @last_place = one_more(@last_place)
-    entry.place = @last_place
-    entry.is_new = true
+    entry.urgent_place = @last_place
   }
 
   @next_expiry = earlier(@next_expiry, headline.expires)
@@ -145,7 +165,9 @@ pub fn Queue.take_turn(edit self) -> Turn? {
 
   claim @offers_same_as(old self)
   claim if result is some(turn) {
-    @only_differs_at(turn.id, old self) and not @entries[turn.id].is_new
+    @only_differs_at(turn.id, old self)
+      and not @entries[turn.id].is_new
+      and not @is_breaking(turn.id)
   }
 
   if @entries.is_empty() { return none }
@@ -160,6 +182,7 @@ pub fn Queue.take_turn(edit self) -> Turn? {
   edit chosen = @entries.value_at(first)
   chosen.is_new = false
   chosen.place = @last_place
+  chosen.urgent_place = none
   Turn { id, headline: chosen.headline }
 }
 
@@ -183,7 +206,9 @@ pub spec fn Queue.is_breaking(self, id: HeadlineId) -> Bool {
 
 // Whether both are urgent headlines that are waiting, and `id` has waited at least as long.
 pub spec fn Queue.is_ahead(self, id: HeadlineId, other: HeadlineId) -> Bool {
-  @is_breaking(id) and @is_breaking(other) and @entries[id].place <= @entries[other].place
+  @is_breaking(id)
+    and @is_breaking(other)
+    and @entries[id].place_in_rank() <= @entries[other].place_in_rank()
 }
 
 // Whether every urgent headline that's waiting is just as it was before.
@@ -225,7 +250,7 @@ pub spec fn Queue.has_breaking(self, now: Moment) -> Bool {
 // Whether, of those, this is the one that has waited longest.
 pub spec fn Queue.is_first_breaking(self, id: HeadlineId, now: Moment) -> Bool {
   @entries.get(id) is some(first) and first.is_breaking_at(now) and every _, entry in @entries {
-    if entry.is_breaking_at(now) { first.place <= entry.place }
+    if entry.is_breaking_at(now) { first.place_in_rank() <= entry.place_in_rank() }
   }
 }
 
