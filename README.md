@@ -117,6 +117,7 @@ These hold for both kinds of ticker, with any font, settings, edits and times. T
 - The order of the headlines that aren't urgent, the order of repeats, and that no other correction jumps the queue.
 - Which error a refused text or font gives, that a valid font is accepted, and reading a font file.
 - The colors that `Palette.blend` and `premultiplied` work out.
+- fonts/pack_font.c, and just on bitmap fonts. test/pack_font.py is skipped where FreeType isn't installed.
 
 Apart from the proofs, every pixel and log entry from both kinds of ticker is compared with a plain ticker (tests/plain.tests). That's done in the sample font, and under generated edits and fonts, with texts that are refused and a clock that stands still, jumps and goes back.
 

@@ -1,4 +1,4 @@
-// Draws a TrueType or OpenType font at four bits a pixel, and writes a ticker font to standard
+// Draws an outline or bitmap font at four bits a pixel, and writes a ticker font to standard
 // output. It takes printable ASCII, and any extra characters that are given in the locale's encoding.
 
 #include <locale.h>
@@ -9,6 +9,7 @@
 
 #include <ft2build.h>
 #include FT_FREETYPE_H
+#include FT_BITMAP_H
 
 #define FAIL(...) (fprintf(stderr, __VA_ARGS__), fputc('\n', stderr), exit(1))
 
@@ -40,7 +41,8 @@ static wchar_t *ascii_and(const char *extra) {
 
 static int level_at(const FT_Bitmap *bitmap, int x, int y) {
   if (x >= (int)bitmap->width || y < 0 || y >= (int)bitmap->rows) return 0;
-  return (bitmap->buffer[y * bitmap->pitch + x] + 8) / 17;
+  int full_ink = bitmap->num_grays - 1;
+  return (15 * bitmap->buffer[y * bitmap->pitch + x] + full_ink / 2) / full_ink;
 }
 
 static void put_glyph(FT_Face face, unsigned code, int height, int baseline) {
@@ -52,15 +54,22 @@ static void put_glyph(FT_Face face, unsigned code, int height, int baseline) {
   int top = baseline - glyph->bitmap_top, width = glyph->bitmap.width;
   if (top < 0 || top + (int)glyph->bitmap.rows > height) FAIL("U+%04X needs a taller strip", code);
 
+  // A bitmap font may have several pixels in a byte, and this gives each its own.
+  FT_Bitmap bitmap;
+  FT_Bitmap_Init(&bitmap);
+  if (FT_Bitmap_Convert(glyph->library, &glyph->bitmap, &bitmap, 1)) FAIL("can't draw U+%04X", code);
+
   put_little_endian(code, 4);
   put_little_endian(width, 2);
   put_little_endian(glyph->bitmap_left, 2);
   put_little_endian((glyph->advance.x + 32) / 64, 2);
   for (int y = -top; y < height - top; y++) {
     for (int x = 0; x < width; x += 2) {
-      putchar(level_at(&glyph->bitmap, x, y) << 4 | level_at(&glyph->bitmap, x + 1, y));
+      putchar(level_at(&bitmap, x, y) << 4 | level_at(&bitmap, x + 1, y));
     }
   }
+
+  FT_Bitmap_Done(glyph->library, &bitmap);
 }
 
 int main(int argc, char **argv) {
