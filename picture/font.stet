@@ -164,6 +164,7 @@ fn Font.add(edit self, glyph: Glyph) fails FontError {
 fn Font.add_sprite(edit self, width: u16, pixels: [u8]) -> Sprite? {
   require pixels.size == row_size(width) * @height
   claim (old @atlas).is_prefix_of(@atlas) and @widest_stride >= old @widest_stride
+  claim result is none or has_ink(pixels, width, @height)
   claim if result is some(sprite) {
     sprite.fits(@atlas, width) and sprite.stride <= @widest_stride and sprite.rows.bottom <= @height
   }
@@ -227,6 +228,7 @@ fn append_row(edit atlas: List<u8>, width: u16, row: [u8], stride: u16) {
 fn inked_rows(width: u16, height: u16, pixels: [u8]) -> Rows {
   require width > 0, pixels.size == row_size(width) * height
   claim result.bottom <= height
+  claim result.is_empty() or has_ink(pixels, width, height)
   claim every p: Point {
     result.has(p.y) or picture_level(pixels, width, height, p) == 0
   }
@@ -234,8 +236,13 @@ fn inked_rows(width: u16, height: u16, pixels: [u8]) -> Rows {
   size = row_size(width)
   var inked = no_rows
   for y in 0..height {
+    invariant inked.is_empty() or has_ink(pixels, width, height)
+
     row = pixels.chunk(y, size)
     if row[..size - 1].any(byte => byte != 0) or last_pixels(width, row) != 0 {
+      spec x = 2 * (row[..size - 1].find_where(byte => byte != 0) else (size - 1))
+      prove picture_level(pixels, width, height, Point { x, y }) > 0
+        or picture_level(pixels, width, height, Point { x: x + 1, y }) > 0
       inked = inked.span(Rows { top: y, bottom: y + 1 })
     }
   }
@@ -257,6 +264,7 @@ internal spec fn Font.has(self, glyph: Glyph) -> Bool {
   metrics.width == glyph.width
     and metrics.bearing == glyph.bearing
     and metrics.advance == glyph.advance
+    and (metrics.sprite is not none) == has_ink(glyph.pixels, glyph.width, @height)
     and every p: Point {
       level_of(metrics.sprite, @atlas, p) == picture_level(glyph.pixels, glyph.width, @height, p)
     }
@@ -283,6 +291,10 @@ spec fn picture_level(pixels: [u8], width: u16, height: u16, p: Point) -> Int {
   } else {
     0
   }
+}
+
+spec fn has_ink(pixels: [u8], width: u16, height: u16) -> Bool {
+  any p: Point { picture_level(pixels, width, height, p) > 0 }
 }
 
 pub spec fn level_of(sprite: Sprite?, atlas: [u8], p: Point) -> Int {
