@@ -94,7 +94,7 @@ These hold for both kinds of ticker, with any font, settings, edits and times. T
 **Pictures**
 - From the first frame on, every pixel of both pictures is right. Its level is the highest that any letter on screen has there, with each letter placed by its text's advances and bearings. Its color and its alpha are that level's entries in one palette, which is the urgent one from an urgent headline's first column to its last. screen/view.stet has the definition. The proof covers the vector shifts, joins and lookups.
 - Whatever the editors do between two frames, the second is the first moved left by exactly the speed, apart from the columns that have just come on.
-- A font that's made from glyphs has just their measurements and pixels. Reading those glyphs from a file is only tested.
+- A font is accepted exactly when its height isn't 0, and each glyph has the right number of pixels and a character of its own. It then has just their measurements and pixels. Reading those glyphs from a file is only tested.
 
 **Headlines**
 - Every headline on screen moves by exactly the speed, and keeps its wording and lettering until it has left. That lettering is its own text's, from its first picture to its last.
@@ -115,7 +115,7 @@ These hold for both kinds of ticker, with any font, settings, edits and times. T
 
 ## What's only tested
 - The order of the headlines that aren't urgent, the order of repeats, and that no other correction jumps the queue.
-- Which error a refused text or font gives, that a valid font is accepted, and reading a font file.
+- Which error a refused text or font gives, and reading a font file.
 - The colors that `Palette.blend` and `premultiplied` work out.
 - fonts/pack_font.c, and just on bitmap fonts. test/pack_font.py is skipped where FreeType isn't installed.
 

@@ -83,6 +83,7 @@ FontError is Shown {
 }
 
 pub fn Font.new(height: u16, glyphs: [Glyph]) -> Font fails FontError {
+  claim succeeds == (height > 0 and are_valid(glyphs, height))
   claim if succeeds {
     result.height == height and every glyph in glyphs { result.has(glyph) }
   }
@@ -97,6 +98,11 @@ pub fn Font.new(height: u16, glyphs: [Glyph]) -> Font fails FontError {
 
   var font = Font { height }
   for count, glyph in glyphs {
+    invariant are_valid(glyphs[..count], height) and font.height == height
+    invariant every char: Char {
+      font.metrics_of(char) is none or any i in 0..count { glyphs[i].char == char }
+    }
+
     spec before = font
     font.add(glyph)
     prove every i in 0..count { font.has(glyphs[i]) } by { keeps_glyph(before, font, glyphs[i]) }
@@ -137,6 +143,7 @@ fn read_glyph(edit input: cursor.Cursor, height: u16) -> Glyph {
 fn row_size(width: u16) -> Size { (Int(width) + 1) / 2 }
 
 fn Font.add(edit self, glyph: Glyph) fails FontError {
+  claim succeeds == ((old self).metrics_of(glyph.char) is none and glyph.has_height(@height))
   claim if succeeds { @has(glyph) and @extends(old self) }
   claim every other: Char {
     other == glyph.char or @metrics_of(other) == (old self).metrics_of(other)
@@ -257,6 +264,15 @@ fn last_pixels(width: u16, row: [u8]) -> u8 {
 
   row[row.size - 1] & if width % 2 == 1 { 0xf0 } else { 0xff }
 }
+
+// Whether each glyph has all of its pixels, and a character of its own.
+spec fn are_valid(glyphs: [Glyph], height: u16) -> Bool {
+  every j, glyph in glyphs {
+    glyph.has_height(height) and every i in 0..j { glyphs[i].char != glyph.char }
+  }
+}
+
+spec fn Glyph.has_height(self, height: u16) -> Bool { @pixels.size == (@width + 1) / 2 * height }
 
 // Whether the font has just this glyph's measurements and pixels for its character.
 internal spec fn Font.has(self, glyph: Glyph) -> Bool {
