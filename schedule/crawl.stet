@@ -29,7 +29,12 @@ pub type Crawl {
   claim are_spaced(@airings, @gap)
 
 // The column after its last.
-pub fn Airing.right(self) -> Int { @left + @lettering.width }
+pub fn Airing.right(self) -> Int {
+  // The claims about gaps, the urgent palette and the log all measure by this.
+  claim result - @left == @lettering.width
+
+  @left + @lettering.width
+}
 
 pub fn Crawl.new(width: u16, speed: u16, gap: u16) -> Crawl {
   require 1 <= speed <= width
