@@ -177,10 +177,13 @@ pub fn Ticker.correct(edit self, id: HeadlineId, headline: Headline) fails TextE
   // No correction makes a headline that has aired count as new, or changes its age.
   claim @queue.has_same_history_as(old @queue)
 
-  // One that's made urgent, or is urgent and reworded, is then waiting for a boundary.
-  claim if succeeds and headline.priority is :urgent {
+  // One that's made urgent, or is urgent and reworded, is then waiting for a boundary. No other
+  // correction jumps the queue.
+  claim if succeeds {
     was = (old @queue).entries[id].headline
-    (was.priority is :urgent and was.text == headline.text) or @queue.is_breaking(id)
+    is_news = was.priority is not :urgent or was.text != headline.text
+    @queue.is_breaking(id)
+      == (headline.priority is :urgent and (is_news or (old @queue).is_breaking(id)))
   }
 
   check_text(@font, headline.text)

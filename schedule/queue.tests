@@ -56,7 +56,8 @@ test "an urgent headline that's sent again unchanged doesn't jump the queue" {
   id = queue.post("fire", :urgent)
   queue.post("a")
   expect queue.turns(1) == "fire"
-  queue.amend(id, "fire", :urgent)
+  expires = each(none, some(Moment.epoch() + 12h))
+  queue.correct(id, Headline { text: "fire", priority: :urgent, expires })
   expect queue.turns(2) == "a fire"
 }
 
