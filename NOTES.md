@@ -4,9 +4,10 @@
 SPEC.md is silent on these, so each has the answer that the package gives today.
 
 - **Does a headline air once, or repeat?** It repeats until it expires or is withdrawn.
-- **What do the priorities below urgent do?** They order the headlines that haven't aired yet. After that, all headlines take equal turns, urgent ones too. New headlines go before repeats, so nothing repeats while editors add them faster than they can air.
+- **What do the priorities below urgent do?** They order the headlines that haven't aired yet. After that, all headlines take equal turns, urgent ones too. New headlines go before repeats, so nothing repeats while editors add them faster than they can air. Nor does a headline move up as it waits: in bench/election_night.stet's four hours, none repeats and no `:low` one airs. The alternative is to keep a share of the turns for those.
 - **Does withdrawing a headline pull it off the screen?** No. Once its first column is on screen it scrolls through, as it does if it expires or is corrected.
-- **Does a correction jump the queue?** Only if it makes the headline urgent, or rewords an urgent one. Otherwise a score that's updated every few seconds would keep everything else off the air. An urgent headline that's reworded that often does just that.
+- **Does a correction jump the queue?** Only if it makes the headline urgent, or rewords an urgent one. Otherwise a score that's updated every few seconds would keep everything else off the air. An urgent headline that's reworded that often does just that, and even the other urgent ones air only once. The alternative is to air something else between two trips of one headline, which would hold up an urgent correction.
+- **Should a character that the font lacks stop a headline?** It does, even an urgent one. The sample font has no `É`, `Ñ`, `è` or no-break space. The alternative is to draw a stand-in.
 - **Which pixel format does the video equipment take?** The package gives planes of one byte a pixel: red, green and blue for color, and one for transparency. Frames are progressive.
 
 ## Rules that must always hold
@@ -23,4 +24,5 @@ SPEC.md is silent on these, so each has the answer that the package gives today.
 - Where glyphs overlap, a pixel takes the higher of their levels.
 - The next headline is chosen in the frame that will show its first column. If the ticker is idle, that's the next frame.
 - Once a frame has seen a headline expire, it stays gone, even if a later frame has an earlier time.
+- Until the first frame, both pictures are all zeros.
 - An urgent headline has the urgent palette on every trip, from its first column to its last. The gaps around it have the usual one.

@@ -28,7 +28,7 @@ fn main() {
 | Call | What it does |
 |-|-|
 | `add(headline)` | Queues a headline and returns its id. It fails if the text is blank, or has a character that the font lacks. |
-| `correct(id, headline)` | Replaces the text, priority and expiration time, from the headline's next trip on. It also fails if the headline has expired or been withdrawn. |
+| `correct(id, headline)` | Replaces the text, priority and expiration time, from the headline's next trip on. It also fails if the headline has been withdrawn, or a frame has seen it expire. |
 | `withdraw(id)` | Stops a headline from beginning again. It returns false if it was already gone. |
 | `next_frame(now)` | Paints the next frame, and returns a log entry for each headline that ended or began in it. `now` is when the frame will air. |
 | `pictures()` | Borrows the latest frame's pictures, until the ticker next changes. |
@@ -39,7 +39,7 @@ fn main() {
 
 **Two kinds of ticker.** `Ticker.sliding(font, settings)` is the faster, and only lends its pictures. `Ticker(font, settings)` gives the same pictures and log, and also has each frame in the field `strip`, whose planes are Lists that you can keep with `saved = ticker.strip`. A sliding ticker's `strip` is empty.
 
-**Settings.** `width`, `speed` and the `gap` between headlines are in pixels, up to 65,535. `palette` and `urgent_palette` give each of the font's 16 levels a color and an alpha, and default to white and yellow letters on a clear strip. Make one with `Palette.blend(background, ink)`, or fill in its tables for an outlined font or for Y′CbCr. If your mixer expects a shaped RGB fill, add `.premultiplied()`.
+**Settings.** `width`, `speed` and the `gap` between headlines are in pixels, up to 65,535. `palette` and `urgent_palette` give each of the font's 16 levels a color and an alpha, and default to white and yellow letters on a clear strip. Make one with `Palette.blend(background, ink)`, or fill in its tables for an outlined font or for Y′CbCr. If your mixer expects a shaped RGB fill, give both palettes, each with `.premultiplied()`. There a default one would show as a solid bar.
 
 A Ticker is a plain value with one owner, so have the task that makes the frames apply the editors' changes between them.
 
@@ -63,6 +63,8 @@ You can also call `Font(height, glyphs)`, or write the file yourself. Its number
 | Each row | `(width + 1) / 2` bytes, with the left pixel in the high half of each |
 
 Text runs from left to right, with one glyph for each code point. There's no kerning or shaping.
+
+Use only fonts that you trust. A ticker's memory grows with the font's height times the spread of its bearings, so two extreme glyphs in a file of 131 KB can take 2 GB.
 
 ## Speed
 Each letter is joined to a packed tape once, as it comes on screen, by vector shifts (picture/tape.stet). A frame is the last one moved to the left, with its right edge expanded from the tape by one shuffle for each plane (picture/strip.stet). Rows that are all background are left alone. Moving the rest takes nearly all of a plain `Ticker`'s time, and a sliding one just starts its frame a few bytes further on (picture/reel.stet).
@@ -100,7 +102,7 @@ These hold for both kinds of ticker, with any font, settings, edits and times. T
 - Every headline on screen moves by exactly the speed, and keeps its wording and lettering until it has left. That lettering is its own text's, from its first picture to its last.
 - A headline only enters in the columns that have just come on, and the headlines on screen are always at least a gap apart.
 - While the queue has an unexpired headline of any priority, something begins at every boundary, and the next boundary is exactly one gap after it.
-- A boundary goes to the unexpired urgent headline that has waited longest. Until one begins, is withdrawn, is demoted or expires, no series of calls lets anything begin but the urgent ones that were already ahead of it. A correction that makes a headline urgent, or rewords an urgent one, puts it at the back of those that are waiting, unless it's already one of them. No other correction adds to them.
+- An urgent headline waits for a boundary from when it's added until it begins, but not for its repeats. A boundary goes to the unexpired one that has waited longest. Until one begins, is withdrawn, is demoted or expires, no series of calls lets anything begin but the urgent ones that were already ahead of it. A correction that makes a headline urgent, or rewords an urgent one, puts it at the back of those that are waiting, unless it's already one of them. No other correction adds to them.
 - A headline begins only if it's in the queue and hasn't expired. Once it's withdrawn, or a frame has seen it expire, no series of calls makes it begin. A frame drops no other headline from the queue.
 - A frame's log has one entry for each headline that left the screen, then one for each that entered it, and no others. Each has that frame's number and time, and the wording that was drawn.
 
