@@ -243,10 +243,9 @@ fn inked_rows(width: u16, height: u16, pixels: [u8]) -> Rows {
   size = row_size(width)
   var inked = no_rows
   for y in 0..height {
-    invariant inked.is_empty() or has_ink(pixels, width, height)
-
     row = pixels.chunk(y, size)
     if row[..size - 1].any(byte => byte != 0) or last_pixels(width, row) != 0 {
+      // One of the two pixels in that byte has ink.
       spec x = 2 * (row[..size - 1].find_where(byte => byte != 0) else (size - 1))
       prove picture_level(pixels, width, height, Point { x, y }) > 0
         or picture_level(pixels, width, height, Point { x: x + 1, y }) > 0

@@ -230,6 +230,7 @@ simd fn paint_any(
 
   corner = origin + strip.width - tape.width + start
   for y in Int(rows.top)..rows.bottom {
+    // The rows above this one are done.
     invariant is_painted(
       old strip,
       strip,

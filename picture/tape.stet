@@ -107,7 +107,7 @@ pub simd fn Tape.stamp(edit self, font: Font, sprite: Sprite, x: Size) {
       invariant @has_part(old self, font, sprite, x, left, _y)
 
       spec before = @pixels
-      proof rows_are_apart(_y, @height, @stride)
+      proof rows_are_apart(_y, @height, @stride)  // So this row ends inside the tape.
       letter = load_pixels(font.atlas, from)
       join(edit @pixels, to, letter)
       proof joins_in_one_row(before, @pixels, @stride, @height, _y, column / 2 + at, letter)
