@@ -88,7 +88,7 @@ bench/main.stet tries other sizes, with a `Ticker` that's 48 pixels tall.
 | 1,920 wide, with a whole new screen each frame | 20 µs |
 | 65,535 wide, with a whole new screen each frame | 1,600 µs |
 
-An edit finds its headline in a hash table. A frame in which a headline begins or is due to expire looks through the whole queue, which takes about 300 µs for 100,000 headlines. A headline is measured as it begins, which takes 2 to 3 ms for one of 1 MB.
+An edit finds its headline in a hash table. A frame in which a headline begins or is due to expire looks through the whole queue, which takes about 500 µs for 100,000 headlines. A headline is measured as it begins, which takes 2 to 3 ms for one of 1 MB.
 
 ## What's proved
 These hold for both kinds of ticker, with any font, settings, edits and times. The claims are in ticker.stet, and those that span several calls are in proved.stet.
