@@ -176,3 +176,33 @@ test "withdrawing a follow-up that has begun doesn't let another follow it" {
   studio.ticker.withdraw(studio.ids['U'])
   expect studio.play(2) == "AV"
 }
+
+type Six = Int where 0 <= it < 6
+data Correction { target: Six, priority: Priority, is_reworded: Bool }
+
+// The editors make a round of corrections after each beginning, and go through the rounds again and
+// again. While a headline waits, each of the others can have an ordinary trip and one on being made
+// urgent, and there can be a follow-up before, between and after those.
+test "no corrections to other headlines keep one off the air" (
+  last: Six,
+  rounds: List<List<Correction>>,
+) {
+  names = "UAVBTC".char_list()[..last + 1]
+  var studio = Studio("UAVBTC"[..last + 1]), waits = List.filled(names.size, 0)
+  for turn in 0..60 {
+    begun = studio.play(1)
+    for i, name in names {
+      waits[i] = if begun == "{name}" { 0 } else { waits[i] + 1 }
+    }
+
+    expect waits.all(wait => wait <= 4 * (names.size - 1) + 1)
+
+    if rounds.is_empty() { continue }
+    for correction in rounds[turn % rounds.size] {
+      i = correction.target % names.size
+      if correction.is_reworded { studio.wordings.increment(names[i]) }
+      studio.mark(names[i], correction.priority)
+      waits[i] = 0
+    }
+  }
+}

@@ -186,6 +186,23 @@ test "the ticker matches the plain one through a long, busy shift" {
   }
 }
 
+// The headlines are few and short, so follow-ups often meet, and several may begin in one frame.
+test "the ticker matches the plain one while urgent news keeps being corrected" {
+  set_time_limit(120s)
+  speed = each(2, 5, 16)
+  var newsroom = Newsroom(16, u16(speed), 1, :shared), rng = random.new(100 * speed + each(0..4))
+  for _ in 0..400 {
+    priority = if rng.below(4) == 0 { Priority.all[rng.below(3)] } else { :urgent }
+    draft = Draft { text: rng.below(2), priority, lifetime: Lifetime(rng.between(1, 20)) }
+    newsroom.apply(match rng.below(16) {
+      0 => Step.add(draft)
+      1 => :withdraw(rng.below(8))
+      2..=5 => :wait(0)
+      else => :correct(rng.below(4), draft)
+    })
+  }
+}
+
 test "the ticker matches the plain one when the tape is wound back in every frame" {
   set_time_limit(120s)
   var newsroom = Newsroom(700, each(511, 512, 513, 700), 5, :separate)

@@ -15,6 +15,9 @@ pub type PlainTicker {
   repeats: List<Item> = [],
   // The urgent headlines that are owed a boundary. Each is in one of those lists too.
   owed: List<HeadlineId> = [],
+  // Everything that has begun, as it aired.
+  trips: List<Item> = [],
+  last_was_follow_up: Bool = false,
   roll: List<Column> = [],
   frames: Size = 0,
 }
@@ -115,10 +118,19 @@ fn PlainTicker.choose(edit self) -> Item? {
   }
 
   order += @repeats
+  others = order.filter(item => not @is_follow_up(item.id))
+  if @last_was_follow_up and not others.is_empty() { order = others }
+
   chosen = try order.first()
+  @last_was_follow_up = @is_follow_up(chosen.id)
   _ = @withdraw(chosen.id)
   @repeats.push(chosen)
+  @trips.push(chosen)
   chosen
+}
+
+fn PlainTicker.is_follow_up(self, id: HeadlineId) -> Bool {
+  @owed.has(id) and @trips.last_where(trip => trip.id == id)?.headline.priority == :urgent
 }
 
 fn PlainTicker.draw(edit self, item: Item) {
