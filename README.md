@@ -35,6 +35,10 @@ fn main() {
 
 **Order.** Headlines that haven't aired go first, by priority (`:urgent`, `:high`, `:normal`, `:low`) and then by age. After that they repeat in turn, until they expire or are withdrawn. A correction keeps a headline's place, unless it makes the headline urgent or rewords an urgent one that has aired. Then it joins the urgent headlines that are waiting, and if it's demoted before it begins, it has its old place back. A headline that has begun always scrolls through.
 
+**Follow-ups.** A headline is a *follow-up* while it waits among the urgent ones, if its latest trip was urgent too, even as a repeat and even if it has been demoted since. After a follow-up begins, the next headline is chosen as if there were no follow-ups in the queue, unless there's nothing else. Those that are passed over keep their places, and air in their latest wording. So one correction to breaking news goes straight on, but a vote count that keeps changing gets every other turn. A headline that's withdrawn and added again is a new one, and isn't held back.
+
+**How long a follow-up can wait.** Only the urgent headlines that were already waiting can go before it, and one other headline straight after each follow-up. So with n urgent headlines ahead of it, it waits for the one that's entering the screen and at most 2n + 1 more, which is just one if none is ahead. Each takes its width and a gap, divided by the speed, in frames: about 4 seconds for 900 pixels, at speed 4 and 60 frames a second.
+
 **Pictures.** `color.red`, `color.green`, `color.blue` and `alpha` each have a byte for each pixel, at `y * width + x`. Alpha is 0 for clear and 255 for opaque. The strip is as tall as the font.
 
 **Two kinds of ticker.** `Ticker.sliding(font, settings)` is the faster, and only lends its pictures. `Ticker(font, settings)` gives the same pictures and log, and also has each frame in the field `strip`, whose planes are Lists that you can keep with `saved = ticker.strip`. A sliding ticker's `strip` is empty.
@@ -102,7 +106,7 @@ These hold for both kinds of ticker, with any font, settings, edits and times. T
 - Every headline on screen moves by exactly the speed, and keeps its wording and lettering until it has left. That lettering is its own text's, from its first picture to its last.
 - A headline only enters in the columns that have just come on, and the headlines on screen are always at least a gap apart.
 - While the queue has an unexpired headline of any priority, something begins at every boundary, and the next boundary is exactly one gap after it.
-- An urgent headline waits for a boundary from when it's added until it begins, but not for its repeats. A boundary goes to the unexpired one that has waited longest. Until one begins, is withdrawn, is demoted or expires, no series of calls lets anything begin but the urgent ones that were already ahead of it. A correction that makes a headline urgent, or rewords an urgent one, puts it at the back of those that are waiting, unless it's already one of them. No other correction adds to them.
+- An urgent headline waits for a boundary from when it's added until it begins, but not for its repeats. A boundary goes to the unexpired one that has waited longest, leaving out the follow-ups if one has just begun. Until one that's no follow-up begins, is withdrawn, is demoted or expires, no series of calls lets anything begin but the urgent ones that were already ahead of it. A correction that makes a headline urgent, or rewords an urgent one, puts it at the back of those that are waiting, unless it's already one of them. No other correction adds to them.
 - A headline begins only if it's in the queue and hasn't expired. Once it's withdrawn, or a frame has seen it expire, no series of calls makes it begin. A frame drops no other headline from the queue.
 - A frame's log has one entry for each headline that left the screen, then one for each that entered it, and no others. Each has that frame's number and time, and the wording that was drawn.
 
@@ -116,6 +120,7 @@ These hold for both kinds of ticker, with any font, settings, edits and times. T
 - Every index and sum in the package is proved to be in range. Running out of memory isn't covered.
 
 ## What's only tested
+- That follow-ups are kept apart, and how long one can wait.
 - The order of the headlines that aren't urgent, and the order of repeats, including that each gets its turn.
 - Which error a refused text or font gives, and reading a font file.
 - The colors that `Palette.blend` and `premultiplied` work out.

@@ -111,15 +111,16 @@ pub fn first_after_adding(edit ticker: Ticker, headline: Headline, times: [Momen
   none
 }
 
-// Returns the headlines that begin before an urgent one that's waiting. Whatever the editors do,
-// short of withdrawing it, demoting it or letting it expire, they're all urgent ones that were
-// already ahead of it.
+// Returns the headlines that begin before an urgent one that's waiting, and is no follow-up.
+// Whatever the editors do, short of withdrawing it, demoting it or letting it expire, they're all
+// urgent ones that were already ahead of it.
 pub fn begun_before(edit ticker: Ticker, id: HeadlineId, calls: [Call]) -> List<HeadlineId> {
-  proved require ticker.queue.is_breaking(id)
+  proved require ticker.queue.is_breaking(id) and not ticker.queue.is_follow_up(id)
   claim every other in result { (old ticker).queue.is_ahead(other, id) }
 
   var begun = List<HeadlineId>()
   for call in calls {
+    invariant not ticker.queue.is_follow_up(id)
     invariant ticker.queue.is_breaking(id) and only_moves_up(id, old ticker.queue, ticker.queue)
 
     // Since nothing has got ahead of it, whatever began was ahead of it from the start.
@@ -170,6 +171,7 @@ fn begun_by(edit ticker: Ticker, call: Call, _waiting: HeadlineId) -> List<Headl
   proved require ticker.queue.is_breaking(_waiting) and not calls_off(ticker.queue, _waiting, call)
   claim keeps_its_place(_waiting, result, old ticker.queue, ticker.queue)
   claim only_moves_up(_waiting, old ticker.queue, ticker.queue)
+  claim if ticker.queue.is_follow_up(_waiting) { (old ticker.queue).is_follow_up(_waiting) }
 
   match call {
     :add(headline) => _ = ticker.add(headline) catch _ { return [] }

@@ -174,7 +174,8 @@ pub fn Ticker.correct(edit self, id: HeadlineId, headline: Headline) fails TextE
   claim if fails { identical(self, old self) } else { @queue.offers(id, headline) }
   claim @queue.only_differs_at(id, old @queue)
 
-  // No correction makes a headline that has aired count as new, or changes its age.
+  // No correction makes a headline that has aired count as new, or changes its age or whether its
+  // latest trip was urgent.
   claim @queue.has_same_history_as(old @queue)
 
   // One that's made urgent, or is urgent and reworded, is then waiting for a boundary. No other
@@ -231,13 +232,15 @@ pub fn Ticker.next_frame(edit self, now: Moment) -> List<LogEntry> {
     }
   }
 
-  // A boundary goes to the urgent headline that has waited longest.
-  claim if (old @crawl).reaches_boundary() and (old @queue).has_breaking(now) {
+  // A boundary goes to the urgent headline that has waited longest, but not to one follow-up
+  // straight after another.
+  claim if (old @crawl).reaches_boundary() and (old @queue).owes_boundary(now) {
     result.first_where(entry => entry.event is :began) is some(first)
-      and (old @queue).is_first_breaking(first.id, now)
+      and (old @queue).is_first_owed(first.id, now)
   }
 
-  // If several begin in one frame, no urgent headline is passed over for any of them.
+  // If several begin in one frame, no urgent headline but a follow-up is passed over for any of
+  // them.
   claim @queue.has_no_news_since(old @queue)
   claim every id, entry in (old @queue).entries {
     if entry.is_breaking() and not entry.headline.has_expired(now) {

@@ -60,8 +60,8 @@ pub fn Crawl.advance(edit self, edit queue: Queue, font: Font, now: Moment) -> C
     (old queue).offers(airing.id, airing.headline) and not airing.headline.has_expired(now)
   }
 
-  claim if (old self).reaches_boundary() and (old queue).has_breaking(now) {
-    result.began.first() is some(first) and (old queue).is_first_breaking(first.id, now)
+  claim if (old self).reaches_boundary() and (old queue).owes_boundary(now) {
+    result.began.first() is some(first) and (old queue).is_first_owed(first.id, now)
   }
 
   // No boundary goes unused while there's anything to air.

@@ -18,6 +18,8 @@ pub data Entry {
   headline: Headline,
   // Whether it has yet to air, in any wording.
   is_new: Bool,
+  // Whether it was urgent on its latest trip, whatever it is now.
+  aired_urgent: Bool = false,
   // Its place in line, where lower is further ahead. One that airs goes to the back.
   place: Size,
   // Its place among the urgent headlines that are waiting for a boundary, if it's one of them.
@@ -31,6 +33,8 @@ pub type Queue {
   pub readonly entries: Map<HeadlineId, Entry> = Map(),
   pub readonly last_id: Size = 0,
   last_place: Size = 0,
+  // Whether the last headline to begin was a follow-up.
+  pub readonly is_after_follow_up: Bool = false,
   // Nothing expires before this, so most frames needn't look at the entries.
   next_expiry: Moment? = none,
 }
@@ -42,6 +46,7 @@ pub type Queue {
       not (entry.is_new and entry.headline.priority is :urgent)
     }
   }
+  claim every _, entry in @entries { not (entry.is_new and entry.aired_urgent) }
   claim every _, entry in @entries { is_no_later(@next_expiry, entry.headline.expires) }
 
 pub data NotQueued { id: HeadlineId }
@@ -61,19 +66,21 @@ pub fn Headline.has_expired(self, now: Moment) -> Bool {
 // Whether it's an urgent headline that's waiting to air.
 pub fn Entry.is_breaking(self) -> Bool { @urgent_place is not none }
 
-// New and breaking headlines go by priority, and repeats come after all of them.
-fn Entry.rank(self) -> Int {
+// Whether it's waiting among the urgent headlines, and its latest trip was urgent too.
+pub fn Entry.is_follow_up(self) -> Bool { @is_breaking() and @aired_urgent }
+
+// New and breaking headlines go by priority, and repeats come after all of them. Straight after one
+// follow-up the others come last of all, so that rewording can't keep the rest off the air.
+fn Entry.rank(self, is_after_follow_up: Bool) -> Int {
+  if is_after_follow_up and @is_follow_up() { return -1 }
   if @is_new or @is_breaking() { 1 + Int(@headline.priority) } else { 0 }
 }
 
 fn Entry.place_in_rank(self) -> Size { @urgent_place else @place }
 
-fn Entry.goes_before(self, other: Entry) -> Bool {
-  if @rank() == other.rank() {
-    @place_in_rank() < other.place_in_rank()
-  } else {
-    @rank() > other.rank()
-  }
+fn Entry.goes_before(self, other: Entry, is_after_follow_up: Bool) -> Bool {
+  (rank, other_rank) = (@rank(is_after_follow_up), other.rank(is_after_follow_up))
+  if rank == other_rank { @place_in_rank() < other.place_in_rank() } else { rank > other_rank }
 }
 
 pub fn Queue.new() -> Queue { Queue {} }
@@ -174,13 +181,17 @@ pub fn Queue.take_turn(edit self) -> Turn? {
 
   var first = 0
   for at in 1..@entries.size {
-    if @entries.value_at(at).goes_before(@entries.value_at(first)) { first = at }
+    if @entries.value_at(at).goes_before(@entries.value_at(first), @is_after_follow_up) {
+      first = at
+    }
   }
 
   id = @entries.key_at(first)
   @last_place = one_more(@last_place)
   edit chosen = @entries.value_at(first)
+  @is_after_follow_up = chosen.is_follow_up()
   chosen.is_new = false
+  chosen.aired_urgent = chosen.headline.priority is :urgent
   chosen.place = @last_place
   chosen.urgent_place = none
   Turn { id, headline: chosen.headline }
@@ -197,11 +208,16 @@ pub spec fn Queue.is_waiting(self, id: HeadlineId, headline: Headline) -> Bool {
 }
 
 pub spec fn Queue.is_next(self, id: HeadlineId) -> Bool {
-  @entries.get(id) is some(next) and every _, entry in @entries { not entry.goes_before(next) }
+  @entries.get(id) is some(next)
+    and every _, entry in @entries { not entry.goes_before(next, @is_after_follow_up) }
 }
 
 pub spec fn Queue.is_breaking(self, id: HeadlineId) -> Bool {
   @entries.get(id) is some(entry) and entry.is_breaking()
+}
+
+pub spec fn Queue.is_follow_up(self, id: HeadlineId) -> Bool {
+  @entries.get(id) is some(entry) and entry.is_follow_up()
 }
 
 // Whether both are urgent headlines that are waiting, and `id` has waited at least as long.
@@ -218,8 +234,8 @@ pub spec fn Queue.has_no_news_since(self, before: Queue) -> Bool {
   }
 }
 
-// Whether only urgent headlines that had waited longer began before this one, and it's still
-// waiting if it didn't begin.
+// Whether only urgent headlines that had waited longer began before this one, unless it's a
+// follow-up, and it's still waiting if it didn't begin.
 pub spec fn keeps_its_place(
   id: HeadlineId,
   began: [HeadlineId],
@@ -227,7 +243,7 @@ pub spec fn keeps_its_place(
   after: Queue,
 ) -> Bool {
   turn = began.find(id) else began.size
-  (every i in 0..turn { before.is_ahead(began[i], id) })
+  (every i in 0..turn { before.is_ahead(began[i], id) or before.is_follow_up(id) })
     and (turn < began.size or after.is_breaking(id))
 }
 
@@ -238,29 +254,33 @@ pub spec fn Queue.has_unexpired(self, now: Moment) -> Bool {
 // Whether, of the headlines that haven't expired, this is the first in line.
 pub spec fn Queue.is_next_at(self, id: HeadlineId, now: Moment) -> Bool {
   @entries.get(id) is some(next) and every _, entry in @entries {
-    entry.headline.has_expired(now) or not entry.goes_before(next)
+    entry.headline.has_expired(now) or not entry.goes_before(next, @is_after_follow_up)
   }
 }
 
-// Whether an urgent headline that hasn't expired is waiting to air.
-pub spec fn Queue.has_breaking(self, now: Moment) -> Bool {
-  any _, entry in @entries { entry.is_breaking_at(now) }
+// Whether an urgent headline that hasn't expired is waiting to air. Straight after a follow-up, the
+// other follow-ups don't count.
+pub spec fn Queue.owes_boundary(self, now: Moment) -> Bool {
+  any _, entry in @entries { @owes(entry, now) }
 }
 
 // Whether, of those, this is the one that has waited longest.
-pub spec fn Queue.is_first_breaking(self, id: HeadlineId, now: Moment) -> Bool {
-  @entries.get(id) is some(first) and first.is_breaking_at(now) and every _, entry in @entries {
-    if entry.is_breaking_at(now) { first.place_in_rank() <= entry.place_in_rank() }
+pub spec fn Queue.is_first_owed(self, id: HeadlineId, now: Moment) -> Bool {
+  @entries.get(id) is some(first) and @owes(first, now) and every _, entry in @entries {
+    if @owes(entry, now) { first.place_in_rank() <= entry.place_in_rank() }
   }
 }
 
-spec fn Entry.is_breaking_at(self, now: Moment) -> Bool {
-  @is_breaking() and not @headline.has_expired(now)
+spec fn Queue.owes(self, entry: Entry, now: Moment) -> Bool {
+  entry.is_breaking()
+    and not entry.headline.has_expired(now)
+    and not (@is_after_follow_up and entry.is_follow_up())
 }
 
-// Whether it has just the entries of `before` that haven't expired.
+// Whether it's `before` with just the entries that haven't expired.
 pub spec fn Queue.is_unexpired_part_of(self, before: Queue, now: Moment) -> Bool {
-  (every id, entry in @entries { before.entries.get(id) == entry })
+  @is_after_follow_up == before.is_after_follow_up
+    and (every id, entry in @entries { before.entries.get(id) == entry })
     and every id, entry in before.entries { @has(id) == not entry.headline.has_expired(now) }
 }
 
@@ -276,10 +296,14 @@ pub spec fn Queue.offers_unexpired_part_of(self, before: Queue, now: Moment) -> 
     and every id, entry in before.entries { @has(id) == not entry.headline.has_expired(now) }
 }
 
-// Whether the same headlines have yet to air, and each has waited as long for its ordinary turn.
+// Whether the same headlines have yet to air or last aired as urgent, and each has waited as long
+// for its ordinary turn.
 pub spec fn Queue.has_same_history_as(self, before: Queue) -> Bool {
   every id, entry in @entries {
-    before.entries.get(id) is some(was) and entry.is_new == was.is_new and entry.place == was.place
+    before.entries.get(id) is some(was)
+      and entry.is_new == was.is_new
+      and entry.aired_urgent == was.aired_urgent
+      and entry.place == was.place
   }
 }
 
@@ -306,7 +330,7 @@ fn is_urgent_change(before: Headline, after: Headline) -> Bool {
 pub proof fn next_of_unexpired(queue: Queue, unexpired: Queue, id: HeadlineId, now: Moment) {
   require unexpired.is_unexpired_part_of(queue, now), unexpired.is_next(id)
   claim queue.is_next_at(id, now)
-  claim if queue.has_breaking(now) { queue.is_first_breaking(id, now) }
+  claim if queue.owes_boundary(now) { queue.is_first_owed(id, now) }
 }
 
 // So an urgent headline that keeps its place among those has kept it in the whole queue.
