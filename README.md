@@ -107,12 +107,13 @@ These hold for both kinds of ticker, with any font, settings, edits and times. T
 - A headline only enters in the columns that have just come on, and the headlines on screen are always at least a gap apart.
 - While the queue has an unexpired headline of any priority, something begins at every boundary, and the next boundary is exactly one gap after it.
 - An urgent headline waits for a boundary from when it's added until it begins, but not for its repeats. A boundary goes to the unexpired one that has waited longest, leaving out the follow-ups if one has just begun. Until one that's no follow-up begins, is withdrawn, is demoted or expires, no series of calls lets anything begin but the urgent ones that were already ahead of it. A correction that makes a headline urgent, or rewords an urgent one, puts it at the back of those that are waiting, unless it's already one of them. No other correction adds to them.
+- Whatever the editors do, two follow-ups never begin in a row, in one frame or in two, while the queue has an unexpired headline that isn't one.
 - A headline begins only if it's in the queue and hasn't expired. Once it's withdrawn, or a frame has seen it expire, no series of calls makes it begin. A frame drops no other headline from the queue.
 - A frame's log has one entry for each headline that left the screen, then one for each that entered it, and no others. Each has that frame's number and time, and the wording that was drawn.
 
 **Edits**
 - An edit changes nothing but its own headline in the queue, and one that's refused changes nothing.
-- No correction makes a headline that has aired count as new, or changes how long it has waited for its ordinary turn.
+- No correction makes a headline that has aired count as new, or changes whether its latest trip was urgent, or how long it has waited for its ordinary turn.
 - A text is accepted exactly when the font has all of its characters and one of them has ink. A correction also needs its headline to be in the queue.
 
 **Staying on the air**
@@ -120,7 +121,7 @@ These hold for both kinds of ticker, with any font, settings, edits and times. T
 - Every index and sum in the package is proved to be in range. Running out of memory isn't covered.
 
 ## What's only tested
-- That follow-ups are kept apart, and how long one can wait.
+- How long a follow-up can wait.
 - The order of the headlines that aren't urgent, and the order of repeats, including that each gets its turn.
 - Which error a refused text or font gives, and reading a font file.
 - The colors that `Palette.blend` and `premultiplied` work out.

@@ -4,6 +4,7 @@ import ./ticker { Headline, HeadlineId, LogEntry, Ticker }
 import ./picture/pixels { Point }
 import ./picture/strip { pixel_in }
 import ./schedule/crawl { ids_of }
+import ./schedule/follow_ups { has_only_follow_ups }
 import ./schedule/queue { Queue, keeps_its_place }
 
 pub type Call =
@@ -79,6 +80,7 @@ fn log_without(edit ticker: Ticker, _id: HeadlineId, calls: [Call]) -> List<LogE
 fn log_of(edit ticker: Ticker, call: Call) -> List<LogEntry> {
   spec before = (old ticker).queue
   claim call is :next_frame(_) or ticker.only_queue_differs(old ticker)
+  claim call is :next_frame(_) or ticker.queue.is_after_follow_up == before.is_after_follow_up
   claim ticker.queue.last_id >= before.last_id
   claim every id, _ in ticker.queue.entries { before.has(id) or Int(id) > before.last_id }
   claim every entry in result { entry.event is not :began or before.has(entry.id) }
@@ -134,6 +136,28 @@ pub fn begun_before(edit ticker: Ticker, id: HeadlineId, calls: [Call]) -> List<
   }
 
   begun
+}
+
+// Whatever the editors do after a follow-up has begun, the next headline to begin isn't one, unless
+// the queue then has nothing else.
+pub fn separates_follow_ups(edit ticker: Ticker, calls: [Call]) -> ProofOnly<Bool> {
+  proved require ticker.queue.is_after_follow_up
+  claim result
+
+  for call in calls {
+    invariant ticker.queue.is_after_follow_up
+
+    before = copy ticker.queue
+    if call is :next_frame(now) {
+      if ticker.next_frame(now).first_where(entry => entry.event is :began) is some(next) {
+        return proof_only(not before.is_follow_up(next.id) or has_only_follow_ups(before, now))
+      }
+    } else {
+      _ = log_of(edit ticker, call)
+    }
+  }
+
+  proof_only(true)
 }
 
 // Once a headline of any priority is added, something begins as soon as the strip has moved as far

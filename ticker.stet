@@ -17,6 +17,7 @@ import ./picture/strip { blank_strip, edge_width, fill, is_whole, pictures_at, p
 import ./picture/tape { Tape }
 import ./schedule/count { one_more }
 import ./schedule/crawl { Airing, Crawl, are_end_to_end, can_show_all, ids_of, moved }
+import ./schedule/follow_ups { has_only_follow_ups, keeps_follow_ups_apart, remembers_trips }
 import ./schedule/queue { Queue, keeps_its_place }
 import ./screen/feed { advance_tape, is_fed, window_is_complete }
 import ./screen/repaint {
@@ -100,6 +101,10 @@ pub type Ticker {
       and (@reel is none) == (old @reel is none)
   }
   claim every pub method { @queue.last_id >= old @queue.last_id }
+  // No edit makes it forget that a follow-up has just begun.
+  claim every pub method except [next_frame] {
+    @queue.is_after_follow_up == old @queue.is_after_follow_up
+  }
 
 pub fn Ticker.new(take font: Font, settings: Settings) -> Ticker {
   claim never panics
@@ -246,6 +251,14 @@ pub fn Ticker.next_frame(edit self, now: Moment) -> List<LogEntry> {
     if entry.is_breaking() and not entry.headline.has_expired(now) {
       keeps_its_place(id, ids_of(@crawl.entering()), old @queue, @queue)
     }
+  }
+
+  // Two follow-ups never begin in a row, unless they're in different frames and there's nothing
+  // else to air.
+  claim remembers_trips(old @queue, ids_of(@crawl.entering()), @queue)
+  claim keeps_follow_ups_apart(old @queue, ids_of(@crawl.entering()))
+  claim if (old @queue).is_after_follow_up and @crawl.entering().first() is some(first) {
+    not (old @queue).is_follow_up(first.id) or has_only_follow_ups(old @queue, now)
   }
 
   // While any headline is unexpired, the first in line begins at the boundary, and more follow it

@@ -2,6 +2,7 @@
 
 import ../picture/font { Font }
 import ../picture/lettering { Lettering, can_show }
+import ./follow_ups { keeps_follow_ups_apart, next_turn_is_apart, remembers_trips }
 import ./queue {
   Headline, HeadlineId, Queue, Turn, keeps_its_place, next_of_unexpired, place_among_unexpired,
 }
@@ -83,6 +84,9 @@ pub fn Crawl.advance(edit self, edit queue: Queue, font: Font, now: Moment) -> C
     }
   }
 
+  claim remembers_trips(old queue, ids_of(result.began), queue)
+  claim keeps_follow_ups_apart(old queue, ids_of(result.began))
+
   queue.drop_expired(now)
   spec unexpired = queue
   ended = @scroll()
@@ -134,6 +138,9 @@ fn Crawl.fill(edit self, edit queue: Queue, font: Font) -> List<Airing> {
     if entry.is_breaking() { keeps_its_place(id, ids_of(result), old queue, queue) }
   }
 
+  claim remembers_trips(old queue, ids_of(result), queue)
+  claim keeps_follow_ups_apart(old queue, ids_of(result))
+
   var began = List<Airing>()
   while @boundary < @width {
     invariant if began.first() is some(first) {
@@ -148,12 +155,18 @@ fn Crawl.fill(edit self, edit queue: Queue, font: Font) -> List<Airing> {
       if entry.is_breaking() { keeps_its_place(id, ids_of(began), old queue, queue) }
     }
 
+    invariant remembers_trips(old queue, ids_of(began), queue)
+    invariant keeps_follow_ups_apart(old queue, ids_of(began))
+
+    spec (before, ids) = (queue, ids_of(began))
     Turn { id, headline } = queue.take_turn() else break
+    proof next_turn_is_apart(old queue, ids, before, id, queue)
     lettering = Lettering(font, headline.text) catch _ { never }
     airing = Airing { id, headline, lettering, left: @boundary }
     @boundary = airing.right() + @gap
     @airings.push(airing)
     began.push(airing)
+    prove ids_of(began) == ids + [id]
   }
 
   began

@@ -67,7 +67,12 @@ pub fn Headline.has_expired(self, now: Moment) -> Bool {
 pub fn Entry.is_breaking(self) -> Bool { @urgent_place is not none }
 
 // Whether it's waiting among the urgent headlines, and its latest trip was urgent too.
-pub fn Entry.is_follow_up(self) -> Bool { @is_breaking() and @aired_urgent }
+pub fn Entry.is_follow_up(self) -> Bool {
+  // The claims about follow-ups all go by this.
+  claim result == (@urgent_place is not none and @aired_urgent)
+
+  @is_breaking() and @aired_urgent
+}
 
 // New and breaking headlines go by priority, and repeats come after all of them. Straight after one
 // follow-up the others come last of all, so that rewording can't keep the rest off the air.
@@ -171,11 +176,7 @@ pub fn Queue.take_turn(edit self) -> Turn? {
   }
 
   claim @offers_same_as(old self)
-  claim if result is some(turn) {
-    @only_differs_at(turn.id, old self)
-      and not @entries[turn.id].is_new
-      and not @is_breaking(turn.id)
-  }
+  claim if result is some(turn) { @has_aired(turn.id, old self) } else { identical(self, old self) }
 
   if @entries.is_empty() { return none }
 
@@ -210,6 +211,16 @@ pub spec fn Queue.is_waiting(self, id: HeadlineId, headline: Headline) -> Bool {
 pub spec fn Queue.is_next(self, id: HeadlineId) -> Bool {
   @entries.get(id) is some(next)
     and every _, entry in @entries { not entry.goes_before(next, @is_after_follow_up) }
+}
+
+// Whether it's `before`, once this headline has had a turn.
+pub spec fn Queue.has_aired(self, id: HeadlineId, before: Queue) -> Bool {
+  @only_differs_at(id, before)
+    and @is_after_follow_up == before.is_follow_up(id)
+    and @entries.get(id) is some(entry)
+    and not entry.is_new
+    and not entry.is_breaking()
+    and entry.aired_urgent == (entry.headline.priority is :urgent)
 }
 
 pub spec fn Queue.is_breaking(self, id: HeadlineId) -> Bool {

@@ -1,0 +1,62 @@
+// The terms that claims use for follow-ups. In each, `began` lists the headlines that have begun
+// since the queue was `before`, in order.
+
+import ./queue { HeadlineId, Queue }
+
+// A headline's second trip doesn't count, since it stopped waiting when it first began.
+pub spec fn begins_as_follow_up(before: Queue, began: [HeadlineId], i: Int) -> Bool {
+  0 <= i < began.size and before.is_follow_up(began[i]) and every j in 0..i { began[j] != began[i] }
+}
+
+// Whether the turn with this index comes straight after a follow-up's.
+pub spec fn follows_follow_up(before: Queue, began: [HeadlineId], i: Int) -> Bool {
+  if i == 0 { before.is_after_follow_up } else { begins_as_follow_up(before, began, i - 1) }
+}
+
+// Whether the queue has noted each trip, and is otherwise as it was.
+pub spec fn remembers_trips(before: Queue, began: [HeadlineId], after: Queue) -> Bool {
+  after.is_after_follow_up == follows_follow_up(before, began, began.size)
+    and every id, entry in after.entries {
+      if began.has(id) {
+        entry.aired_urgent == (entry.headline.priority is :urgent) and not entry.is_breaking()
+      } else {
+        before.entries.get(id) == entry
+      }
+    }
+}
+
+// Whether no two of them in a row began as follow-ups.
+pub spec fn keeps_follow_ups_apart(before: Queue, began: [HeadlineId]) -> Bool {
+  every i in 1..began.size {
+    not (begins_as_follow_up(before, began, i - 1) and begins_as_follow_up(before, began, i))
+  }
+}
+
+pub spec fn has_only_follow_ups(queue: Queue, now: Moment) -> Bool {
+  every _, entry in queue.entries { entry.is_follow_up() or entry.headline.has_expired(now) }
+}
+
+// The follow-up that has just begun could repeat, so no other has to come next.
+pub proof fn next_turn_is_apart(
+  start: Queue,
+  began: [HeadlineId],
+  before: Queue,
+  id: HeadlineId,
+  after: Queue,
+) {
+  require remembers_trips(start, began, before), keeps_follow_ups_apart(start, began)
+  require before.offers_same_as(start), before.is_next(id), after.has_aired(id, before)
+  claim remembers_trips(start, began + [id], after)
+  claim keeps_follow_ups_apart(start, began + [id])
+
+  prove begins_as_follow_up(start, began + [id], began.size) == before.is_follow_up(id)
+  prove every i in 0..began.size {
+    begins_as_follow_up(start, began + [id], i) == begins_as_follow_up(start, began, i)
+  }
+
+  prove if begins_as_follow_up(start, began, began.size - 1) {
+    before.has(began[began.size - 1])
+      and not before.is_follow_up(began[began.size - 1])
+      and not before.is_follow_up(id)
+  }
+}
