@@ -5,7 +5,8 @@ import ./picture/pixels { Point }
 import ./picture/strip { pixel_in }
 import ./schedule/crawl { ids_of }
 import ./schedule/follow_ups { has_only_follow_ups }
-import ./schedule/queue { Queue, keeps_its_place }
+import ./schedule/queue { Queue }
+import ./schedule/waiting { keeps_its_place, may_go_before, place_is_kept_on }
 
 pub type Call =
   | add(Headline)
@@ -113,26 +114,30 @@ pub fn first_after_adding(edit ticker: Ticker, headline: Headline, times: [Momen
   none
 }
 
-// Returns the headlines that begin before an urgent one that's waiting, and is no follow-up.
-// Whatever the editors do, short of withdrawing it, demoting it or letting it expire, they're all
-// urgent ones that were already ahead of it.
+// Returns the headlines that begin before an urgent one that's waiting. Whatever the editors do,
+// short of withdrawing it, demoting it or letting it expire, they're urgent ones that were already
+// ahead of it. If it's a follow-up, there can also be one other straight after each follow-up.
 pub fn begun_before(edit ticker: Ticker, id: HeadlineId, calls: [Call]) -> List<HeadlineId> {
-  proved require ticker.queue.is_breaking(id) and not ticker.queue.is_follow_up(id)
-  claim every other in result { (old ticker).queue.is_ahead(other, id) }
+  proved require ticker.queue.is_breaking(id)
+  spec start = (old ticker).queue
+  claim may_go_before(id, result, start)
+  claim start.is_follow_up(id) or every other in result { start.is_ahead(other, id) }
 
   var begun = List<HeadlineId>()
   for call in calls {
-    invariant not ticker.queue.is_follow_up(id)
-    invariant ticker.queue.is_breaking(id) and only_moves_up(id, old ticker.queue, ticker.queue)
-
-    // Since nothing has got ahead of it, whatever began was ahead of it from the start.
-    invariant every other in begun { (old ticker).queue.is_ahead(other, id) }
+    invariant not begun.has(id) and keeps_its_place(id, begun, start, ticker.queue)
 
     if calls_off(ticker.queue, id, call) { break }
+    spec before = ticker.queue
     began = begun_by(edit ticker, call, id)
-    turn = began.find(id) else began.size
-    begun.extend(began[..turn])
-    if turn < began.size { break }
+    proof place_is_kept_on(id, begun, began, start, before, ticker.queue)
+    if began.find(id) is some(turn) {
+      prove (begun + began).find(id) == begun.size + turn
+      prove (begun + began)[..begun.size + turn] == begun + began[..turn]
+      return begun + began[..turn]
+    }
+
+    begun.append(began)
   }
 
   begun
@@ -194,8 +199,6 @@ fn calls_off(queue: Queue, id: HeadlineId, call: Call) -> Bool {
 fn begun_by(edit ticker: Ticker, call: Call, _waiting: HeadlineId) -> List<HeadlineId> {
   proved require ticker.queue.is_breaking(_waiting) and not calls_off(ticker.queue, _waiting, call)
   claim keeps_its_place(_waiting, result, old ticker.queue, ticker.queue)
-  claim only_moves_up(_waiting, old ticker.queue, ticker.queue)
-  claim if ticker.queue.is_follow_up(_waiting) { (old ticker.queue).is_follow_up(_waiting) }
 
   match call {
     :add(headline) => _ = ticker.add(headline) catch _ { return [] }
@@ -218,10 +221,4 @@ fn begun_by(edit ticker: Ticker, call: Call, _waiting: HeadlineId) -> List<Headl
 
 spec fn never_begins(log: [LogEntry], id: HeadlineId) -> Bool {
   every entry in log { entry.id != id or entry.event is not :began }
-}
-
-spec fn only_moves_up(id: HeadlineId, before: Queue, after: Queue) -> Bool {
-  every other, _ in after.entries {
-    if after.is_ahead(other, id) { before.is_ahead(other, id) }
-  }
 }

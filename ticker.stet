@@ -18,7 +18,8 @@ import ./picture/tape { Tape }
 import ./schedule/count { one_more }
 import ./schedule/crawl { Airing, Crawl, are_end_to_end, can_show_all, ids_of, moved }
 import ./schedule/follow_ups { has_only_follow_ups, keeps_follow_ups_apart, remembers_trips }
-import ./schedule/queue { Queue, keeps_its_place }
+import ./schedule/queue { Queue }
+import ./schedule/waiting { keeps_its_place }
 import ./screen/feed { advance_tape, is_fed, window_is_complete }
 import ./screen/repaint {
   Past, holds_all, other_rows_are_plain, repaint_reel, repaint_strip, rows_used_by, shows,
@@ -244,8 +245,8 @@ pub fn Ticker.next_frame(edit self, now: Moment) -> List<LogEntry> {
       and (old @queue).is_first_owed(first.id, now)
   }
 
-  // If several begin in one frame, no urgent headline but a follow-up is passed over for any of
-  // them.
+  // If several begin in one frame, no urgent headline is passed over for any of them, except that a
+  // follow-up is once after each follow-up.
   claim @queue.has_no_news_since(old @queue)
   claim every id, entry in (old @queue).entries {
     if entry.is_breaking() and not entry.headline.has_expired(now) {

@@ -3,9 +3,8 @@
 import ../picture/font { Font }
 import ../picture/lettering { Lettering, can_show }
 import ./follow_ups { keeps_follow_ups_apart, next_turn_is_apart, remembers_trips }
-import ./queue {
-  Headline, HeadlineId, Queue, Turn, keeps_its_place, next_of_unexpired, place_among_unexpired,
-}
+import ./queue { Headline, HeadlineId, Queue, Turn, next_of_unexpired }
+import ./waiting { keeps_its_place, place_among_unexpired, places_after_turn }
 
 // This has room for the widest lettering on either side of the screen.
 pub type Column = Int where -(1 << 57) <= it <= 1 << 57
@@ -161,6 +160,7 @@ fn Crawl.fill(edit self, edit queue: Queue, font: Font) -> List<Airing> {
     spec (before, ids) = (queue, ids_of(began))
     Turn { id, headline } = queue.take_turn() else break
     proof next_turn_is_apart(old queue, ids, before, id, queue)
+    proof places_after_turn(old queue, ids, before, id, queue)
     lettering = Lettering(font, headline.text) catch _ { never }
     airing = Airing { id, headline, lettering, left: @boundary }
     @boundary = airing.right() + @gap

@@ -5,7 +5,11 @@ import ./queue { HeadlineId, Queue }
 
 // A headline's second trip doesn't count, since it stopped waiting when it first began.
 pub spec fn begins_as_follow_up(before: Queue, began: [HeadlineId], i: Int) -> Bool {
-  0 <= i < began.size and before.is_follow_up(began[i]) and every j in 0..i { began[j] != began[i] }
+  is_first_trip(began, i) and before.is_follow_up(began[i])
+}
+
+pub spec fn is_first_trip(began: [HeadlineId], i: Int) -> Bool {
+  0 <= i < began.size and every j in 0..i { began[j] != began[i] }
 }
 
 // Whether the turn with this index comes straight after a follow-up's.

@@ -245,19 +245,6 @@ pub spec fn Queue.has_no_news_since(self, before: Queue) -> Bool {
   }
 }
 
-// Whether only urgent headlines that had waited longer began before this one, unless it's a
-// follow-up, and it's still waiting if it didn't begin.
-pub spec fn keeps_its_place(
-  id: HeadlineId,
-  began: [HeadlineId],
-  before: Queue,
-  after: Queue,
-) -> Bool {
-  turn = began.find(id) else began.size
-  (every i in 0..turn { before.is_ahead(began[i], id) or before.is_follow_up(id) })
-    and (turn < began.size or after.is_breaking(id))
-}
-
 pub spec fn Queue.has_unexpired(self, now: Moment) -> Bool {
   any _, entry in @entries { not entry.headline.has_expired(now) }
 }
@@ -342,24 +329,4 @@ pub proof fn next_of_unexpired(queue: Queue, unexpired: Queue, id: HeadlineId, n
   require unexpired.is_unexpired_part_of(queue, now), unexpired.is_next(id)
   claim queue.is_next_at(id, now)
   claim if queue.owes_boundary(now) { queue.is_first_owed(id, now) }
-}
-
-// So an urgent headline that keeps its place among those has kept it in the whole queue.
-pub proof fn place_among_unexpired(
-  queue: Queue,
-  unexpired: Queue,
-  after: Queue,
-  began: [HeadlineId],
-  now: Moment,
-) {
-  require unexpired.is_unexpired_part_of(queue, now)
-  require every id, entry in unexpired.entries {
-    if entry.is_breaking() { keeps_its_place(id, began, unexpired, after) }
-  }
-
-  claim every id, entry in queue.entries {
-    if entry.is_breaking() and not entry.headline.has_expired(now) {
-      keeps_its_place(id, began, queue, after)
-    }
-  }
 }

@@ -1,0 +1,150 @@
+// What may begin while the urgent headline `id` waits. This file is only for claims. In each term,
+// `began` lists the headlines that have begun since the queue was `before`, in order.
+
+import ./follow_ups { is_first_trip }
+import ./queue { HeadlineId, Queue }
+
+// Whether all that began before this headline was allowed to, and it has lost no ground if it
+// didn't begin.
+pub spec fn keeps_its_place(
+  id: HeadlineId,
+  began: [HeadlineId],
+  before: Queue,
+  after: Queue,
+) -> Bool {
+  if began.find(id) is some(turn) {
+    may_go_before(id, began[..turn], before)
+  } else {
+    may_go_before(id, began, before) and only_moves_up(id, began, before, after)
+  }
+}
+
+// The urgent headlines that were ahead of it may each go first once. If it's a follow-up, so may
+// one other straight after each follow-up.
+pub spec fn may_go_before(id: HeadlineId, began: [HeadlineId], before: Queue) -> Bool {
+  every i in 0..began.size {
+    is_turn_ahead(id, began, before, i)
+      or (before.is_follow_up(id) and is_spare_turn(id, began, before, i))
+  }
+}
+
+// Whether this turn is the first trip of an urgent headline that was ahead of it.
+spec fn is_turn_ahead(id: HeadlineId, began: [HeadlineId], before: Queue, i: Int) -> Bool {
+  is_first_trip(began, i) and before.is_ahead(began[i], id)
+}
+
+// Whether this turn comes straight after a follow-up that had just begun, or was ahead of it.
+spec fn is_spare_turn(id: HeadlineId, began: [HeadlineId], before: Queue, i: Int) -> Bool {
+  if i == 0 { return before.is_after_follow_up }
+  is_turn_ahead(id, began, before, i - 1) and before.is_follow_up(began[i - 1])
+}
+
+// Whether it's still waiting, and nothing has earned a turn before it that hadn't already.
+spec fn only_moves_up(id: HeadlineId, began: [HeadlineId], before: Queue, after: Queue) -> Bool {
+  after.is_breaking(id)
+    and (not after.is_after_follow_up or is_spare_turn(id, began, before, began.size))
+    and every other: HeadlineId {
+      if after.is_ahead(other, id) {
+        before.is_ahead(other, id)
+          and not began.has(other)
+          and after.is_follow_up(other) == before.is_follow_up(other)
+      }
+    }
+}
+
+// A headline that keeps its place through two stretches of time has kept it through both.
+pub proof fn place_is_kept_on(
+  id: HeadlineId,
+  earlier: [HeadlineId],
+  later: [HeadlineId],
+  start: Queue,
+  middle: Queue,
+  end: Queue,
+) {
+  require keeps_its_place(id, earlier, start, middle)
+  require earlier.has(id) or keeps_its_place(id, later, middle, end)
+  claim keeps_its_place(id, earlier + later, start, end)
+
+  if earlier.find(id) is some(turn) {
+    prove (earlier + later).find(id) == turn
+    prove (earlier + later)[..turn] == earlier[..turn]
+  } else if later.find(id) is some(turn) {
+    turns_join(id, earlier, later[..turn], start, middle)
+    prove (earlier + later).find(id) == earlier.size + turn
+    prove (earlier + later)[..earlier.size + turn] == earlier + later[..turn]
+  } else {
+    turns_join(id, earlier, later, start, middle)
+  }
+}
+
+proof fn turns_join(
+  id: HeadlineId,
+  earlier: [HeadlineId],
+  later: [HeadlineId],
+  start: Queue,
+  middle: Queue,
+) {
+  require may_go_before(id, earlier, start), only_moves_up(id, earlier, start, middle)
+  require may_go_before(id, later, middle)
+  claim may_go_before(id, earlier + later, start)
+  claim if is_spare_turn(id, later, middle, later.size) {
+    is_spare_turn(id, earlier + later, start, earlier.size + later.size)
+  }
+
+  both = earlier + later
+  prove middle.is_ahead(id, id)
+  prove every i in 0..earlier.size {
+    is_turn_ahead(id, both, start, i) == is_turn_ahead(id, earlier, start, i)
+  }
+
+  prove every i in earlier.size..both.size {
+    if is_turn_ahead(id, later, middle, i - earlier.size) { is_turn_ahead(id, both, start, i) }
+  }
+
+  prove every i in earlier.size..=both.size {
+    if is_spare_turn(id, later, middle, i - earlier.size) { is_spare_turn(id, both, start, i) }
+  }
+}
+
+// Every urgent headline that has kept its place so far keeps it through another turn.
+pub proof fn places_after_turn(
+  start: Queue,
+  began: [HeadlineId],
+  before: Queue,
+  chosen: HeadlineId,
+  after: Queue,
+) {
+  require before.is_next(chosen), after.has_aired(chosen, before)
+  require every id, entry in start.entries {
+    if entry.is_breaking() { keeps_its_place(id, began, start, before) }
+  }
+
+  claim every id, entry in start.entries {
+    if entry.is_breaking() { keeps_its_place(id, began + [chosen], start, after) }
+  } by {
+    prove if before.is_breaking(id) { keeps_its_place(id, [chosen], before, after) }
+    place_is_kept_on(id, began, [chosen], start, before, after)
+  }
+}
+
+// One that keeps its place among the unexpired headlines has kept it in the whole queue.
+pub proof fn place_among_unexpired(
+  queue: Queue,
+  unexpired: Queue,
+  after: Queue,
+  began: [HeadlineId],
+  now: Moment,
+) {
+  require unexpired.is_unexpired_part_of(queue, now)
+  require every id, entry in unexpired.entries {
+    if entry.is_breaking() { keeps_its_place(id, began, unexpired, after) }
+  }
+
+  claim every id, entry in queue.entries {
+    if entry.is_breaking() and not entry.headline.has_expired(now) {
+      keeps_its_place(id, began, queue, after)
+    }
+  } by {
+    place_is_kept_on(id, [], began, queue, unexpired, after)
+  }
+}
