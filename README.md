@@ -106,7 +106,8 @@ These hold for both kinds of ticker, with any font, settings, edits and times. T
 - Every headline on screen moves by exactly the speed, and keeps its wording and lettering until it has left. That lettering is its own text's, from its first picture to its last.
 - A headline only enters in the columns that have just come on, and the headlines on screen are always at least a gap apart.
 - While the queue has an unexpired headline of any priority, something begins at every boundary, and the next boundary is exactly one gap after it.
-- An urgent headline waits for a boundary from when it's added until it begins, but not for its repeats. A boundary goes to the unexpired one that has waited longest, leaving out the follow-ups if one has just begun. Until one that's no follow-up begins, is withdrawn, is demoted or expires, no series of calls lets anything begin but the urgent ones that were already ahead of it, once each. The same goes for a follow-up, except that one other headline can begin straight after each follow-up. A correction that makes a headline urgent, or rewords an urgent one, puts it at the back of those that are waiting, unless it's already one of them. No other correction adds to them.
+- An urgent headline waits for a boundary from when it's added until it begins, but not for its repeats. A boundary goes to the unexpired one that has waited longest, leaving out the follow-ups if one has just begun. Until one that's no follow-up begins, is withdrawn, is demoted or expires, no series of calls lets anything begin but the urgent ones that were already ahead of it, once each. A correction that makes a headline urgent, or rewords an urgent one, puts it at the back of those that are waiting, unless it's already one of them. No other correction adds to them.
+- Until a follow-up begins, is withdrawn, is demoted or expires, no series of calls lets anything begin but the urgent headlines that were already ahead of it, once each, and one other straight after each follow-up. With n ahead of it, that's at most 2n + 1 headlines.
 - Whatever the editors do, two follow-ups never begin in a row, in one frame or in two, while the queue has an unexpired headline that isn't one.
 - A headline begins only if it's in the queue and hasn't expired. Once it's withdrawn, or a frame has seen it expire, no series of calls makes it begin. A frame drops no other headline from the queue.
 - A frame's log has one entry for each headline that left the screen, then one for each that entered it, and no others. Each has that frame's number and time, and the wording that was drawn.
@@ -121,7 +122,6 @@ These hold for both kinds of ticker, with any font, settings, edits and times. T
 - Every index and sum in the package is proved to be in range. Running out of memory isn't covered.
 
 ## What's only tested
-- How long a follow-up can wait.
 - The order of the headlines that aren't urgent, and the order of repeats, including that each gets its turn.
 - Which error a refused text or font gives, and reading a font file.
 - The colors that `Palette.blend` and `premultiplied` work out.

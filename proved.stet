@@ -6,7 +6,9 @@ import ./picture/strip { pixel_in }
 import ./schedule/crawl { ids_of }
 import ./schedule/follow_ups { has_only_follow_ups }
 import ./schedule/queue { Queue }
-import ./schedule/waiting { keeps_its_place, may_go_before, place_is_kept_on }
+import ./schedule/waiting {
+  keeps_its_place, may_go_before, others_ahead, place_is_kept_on, wait_is_bounded,
+}
 
 pub type Call =
   | add(Headline)
@@ -122,6 +124,9 @@ pub fn begun_before(edit ticker: Ticker, id: HeadlineId, calls: [Call]) -> List<
   spec start = (old ticker).queue
   claim may_go_before(id, result, start)
   claim start.is_follow_up(id) or every other in result { start.is_ahead(other, id) }
+  claim result.size <= 2 * others_ahead(id, start).size + 1 by {
+    wait_is_bounded(id, result, start)
+  }
 
   var begun = List<HeadlineId>()
   for call in calls {

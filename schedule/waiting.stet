@@ -28,6 +28,11 @@ pub spec fn may_go_before(id: HeadlineId, began: [HeadlineId], before: Queue) ->
   }
 }
 
+// The urgent headlines that have waited longer.
+pub spec fn others_ahead(id: HeadlineId, queue: Queue) -> [HeadlineId] {
+  queue.entries.keys().filter(other => other != id and queue.is_ahead(other, id))
+}
+
 // Whether this turn is the first trip of an urgent headline that was ahead of it.
 spec fn is_turn_ahead(id: HeadlineId, began: [HeadlineId], before: Queue, i: Int) -> Bool {
   is_first_trip(began, i) and before.is_ahead(began[i], id)
@@ -146,5 +151,37 @@ pub proof fn place_among_unexpired(
     }
   } by {
     place_is_kept_on(id, [], began, queue, unexpired, after)
+  }
+}
+
+// So at most two headlines go before it for each that was ahead of it, and one more.
+pub proof fn wait_is_bounded(id: HeadlineId, began: [HeadlineId], before: Queue) {
+  require may_go_before(id, began, before), not began.has(id)
+  claim began.size <= 2 * others_ahead(id, before).size + 1
+
+  two_turns_each(id, began, before, began.size, others_ahead(id, before))
+}
+
+// Counts back from `end`, crossing off each headline that was ahead as it meets that one's turn.
+proof fn two_turns_each(
+  id: HeadlineId,
+  began: [HeadlineId],
+  before: Queue,
+  end: Int,
+  ahead: [HeadlineId],
+) {
+  require may_go_before(id, began, before), 0 <= end <= began.size
+  require every i in 0..end {
+    if is_turn_ahead(id, began, before, i) { ahead.has(began[i]) }
+  }
+
+  claim end <= 2 * ahead.size + Int(not is_turn_ahead(id, began, before, end - 1))
+  decreases end
+
+  if end == 0 { return }
+  if is_turn_ahead(id, began, before, end - 1) and ahead.find(began[end - 1]) is some(at) {
+    two_turns_each(id, began, before, end - 1, ahead[..at] + ahead[at + 1..])
+  } else {
+    two_turns_each(id, began, before, end - 1, ahead)
   }
 }

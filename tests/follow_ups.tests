@@ -177,6 +177,15 @@ test "withdrawing a follow-up that has begun doesn't let another follow it" {
   expect studio.play(2) == "AV"
 }
 
+test "a follow-up with two ahead of it can wait for five headlines" {
+  var studio = Studio("ABCTUV")
+  expect studio.play(3) == "TUV"
+  studio.reword("V")
+  expect studio.play(1) == "V"
+  studio.reword("TUV")
+  expect studio.play(6) == "ATBUCV"
+}
+
 type Six = Int where 0 <= it < 6
 data Correction { target: Six, priority: Priority, is_reworded: Bool }
 
