@@ -1,13 +1,7 @@
 # Notes
 
 ## Open questions
-SPEC.md is silent on these, so each has the answer that the package gives today.
-
-- **Does a headline air once, or repeat?** It repeats until it expires or is withdrawn.
-- **What do the priorities below urgent do?** They order the headlines that haven't aired yet. After that, all headlines take equal turns, urgent ones too. New headlines go before repeats, so nothing repeats while editors add them faster than they can air. Nor does a headline move up as it waits: in bench/election_night.stet's four hours, none repeats and no `:low` one airs. The alternative is to keep a share of the turns for those.
-- **Does withdrawing a headline pull it off the screen?** No. Once its first column is on screen it scrolls through, as it does if it expires or is corrected.
-- **Should a character that the font lacks stop a headline?** It does, even an urgent one. The sample font has no `É`, `Ñ`, `è` or no-break space. The alternative is to draw a stand-in.
-- **Which pixel format does the video equipment take?** The package gives planes of one byte a pixel: red, green and blue for color, and one for transparency. Frames are progressive.
+None.
 
 ## Rules that must always hold
 1. The strip moves by exactly the chosen number of pixels each frame, whatever the editors do.
@@ -21,6 +15,9 @@ SPEC.md is silent on these, so each has the answer that the package gives today.
 9. A follow-up begins unless it's withdrawn, is demoted or expires. Only the urgent headlines that were already waiting can go before it, and one other straight after each follow-up.
 
 ## Other rules
+- No share of the turns is kept for repeats or low priority, and a headline doesn't move up as it waits. So nothing repeats while editors add headlines faster than they can air.
+- A character that the font lacks refuses even an urgent headline, since a stand-in could put a wrong name on the air.
+- Frames are progressive.
 - A headline starts at its first letter's picture and ends at its last, so spaces around it take no room.
 - Where glyphs overlap, a pixel takes the higher of their levels.
 - The next headline is chosen in the frame that will show its first column. If the ticker is idle, that's the next frame.
