@@ -53,7 +53,7 @@ A Ticker is a plain value with one owner, so have the task that makes the frames
 This plays 20 seconds with a correction, a withdrawal, an expiry and breaking news. It prints the log, and saves both feeds and their mix as pictures in ticker-demo/.
 
 ## Fonts
-fonts/sans-48.tkf is 48 pixels tall, and has ASCII and `áéíñóúü‘’“”–—…•°£€`. To pack a font of your own, with 30-pixel letters in a 48-pixel strip, you need FreeType:
+fonts/sans-48.tkf is 48 pixels tall, and has ASCII, `‘’“”–—…•€`, and everything from U+00A0 (the no-break space) to U+00FF (`ÿ`) except the soft hyphen, U+00AD. To pack a font of your own, with 30-pixel letters in a 48-pixel strip, you need FreeType:
 
     mkdir -p tmp && cc fonts/pack_font.c $(pkg-config --cflags --libs freetype2) -o tmp/pack_font
     tmp/pack_font YourFont.ttf 30 48 'é•°' > your-font.tkf

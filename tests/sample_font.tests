@@ -1,5 +1,6 @@
+import crc
 import cursor
-import ticker { Color, Font, Glyph, Headline, Palette, Settings, Ticker }
+import ticker { Color, Font, Glyph, Headline, Palette, Priority, Settings, TextError, Ticker }
 import ./plain { PlainTicker }
 
 const sans: [u8] = embed "../fonts/sans-48.tkf"
@@ -9,6 +10,47 @@ test "the sample font has all of ASCII, and the extras that README.md lists" {
   var text = "áéíñóúü‘’“”–—…•°£€"
   for code in 32..127 { text.push(u8(code)) }
   expect ticker.add(Headline { text }) succeeds
+}
+
+test "the sample font has U+00A0 to U+00FF but for the soft hyphen, and all but a space have ink" {
+  var ticker = Ticker(Font.decode(sans), Settings { width: 64, speed: 4 })
+  for code in 0xa0..=0xff {
+    char = Char(u8(code))
+    headline = Headline { text: "{char}" }
+    match code {
+      0xa0 => expect ticker.add(headline) fails TextError.blank
+      0xad => expect ticker.add(headline) fails TextError.missing_glyph(char)
+      else => expect ticker.add(headline) succeeds
+    }
+  }
+}
+
+test "the sample font takes Western European names, and still refuses a letter that it lacks" {
+  var ticker = Ticker(Font.decode(sans), Settings { width: 64, speed: 4 })
+  priority = each(Priority.normal, :urgent)
+  for text in ["DOÑA ANA", "ÁLVAREZ", "François", "São Paulo", "Zoë", "¿Qué?", "½ inch"] {
+    expect ticker.add(Headline { text, priority }) succeeds
+  }
+
+  expect ticker.add(Headline { text: "Łódź", priority }) fails TextError.missing_glyph('Ł')
+}
+
+test "a no-break space looks like a space" {
+  strips = ["a b", "a\u{a0}b"].map(text => {
+    var ticker = Ticker(Font.decode(sans), Settings { width: 128, speed: 128 })
+    ticker.add(Headline { text })
+    _ = ticker.next_frame(Moment.epoch())
+    ticker.strip
+  })
+
+  expect strips[0] == strips[1]
+}
+
+// These bytes are ASCII and the first 18 extras. Another version of FreeType may draw them
+// differently, which would change how headlines look on the air.
+test "the sample font keeps its height and its first characters" {
+  expect Font.decode(sans).height == 48
+  expect crc.crc32(0, sans[10..43_524]) == 2_503_044_199
 }
 
 test "a capital I in the sample font is a solid bar in the middle of the strip" {
@@ -52,11 +94,12 @@ test "real headlines on a translucent band match the plain ticker" {
     Headline { text: "• Peña 48%" },
     Headline { text: "jay", priority: :urgent },
     Headline { text: "race" },
+    Headline { text: "ÅÑ\u{a0}îç½" },
   ] {
     plain.add(ticker.add(headline), headline)
   }
 
-  for _ in 0..480 / settings.speed {
+  for _ in 0..640 / settings.speed {
     expect ticker.next_frame(Moment.epoch()) == plain.next_frame(Moment.epoch())
     pictures = ticker.pictures()
     planes: List<List<u8>> = [
