@@ -136,11 +136,7 @@ pub fn begun_before(edit ticker: Ticker, id: HeadlineId, calls: [Call]) -> List<
     spec before = ticker.queue
     began = begun_by(edit ticker, call, id)
     proof place_is_kept_on(id, begun, began, start, before, ticker.queue)
-    if began.find(id) is some(turn) {
-      prove (begun + began).find(id) == begun.size + turn
-      prove (begun + began)[..begun.size + turn] == begun + began[..turn]
-      return begun + began[..turn]
-    }
+    if began.find(id) is some(turn) { return begun + began[..turn] }
 
     begun.append(began)
   }

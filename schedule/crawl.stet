@@ -149,11 +149,16 @@ fn Crawl.fill(edit self, edit queue: Queue, font: Font) -> List<Airing> {
     }
 
     invariant are_end_to_end(began, old @boundary, @boundary, @gap)
+
+    // No edit comes between two turns in one frame, so no headline joins the urgent ones.
     invariant queue.offers_same_as(old queue) and queue.has_no_news_since(old queue)
+
+    // The rules for a whole frame hold of its turns so far.
     invariant every id, entry in (old queue).entries {
       if entry.is_breaking() { keeps_its_place(id, ids_of(began), old queue, queue) }
     }
 
+    // So the next turn is chosen as it would be in a later frame.
     invariant remembers_trips(old queue, ids_of(began), queue)
     invariant keeps_follow_ups_apart(old queue, ids_of(began))
 

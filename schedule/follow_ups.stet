@@ -52,15 +52,4 @@ pub proof fn next_turn_is_apart(
   require before.offers_same_as(start), before.is_next(id), after.has_aired(id, before)
   claim remembers_trips(start, began + [id], after)
   claim keeps_follow_ups_apart(start, began + [id])
-
-  prove begins_as_follow_up(start, began + [id], began.size) == before.is_follow_up(id)
-  prove every i in 0..began.size {
-    begins_as_follow_up(start, began + [id], i) == begins_as_follow_up(start, began, i)
-  }
-
-  prove if begins_as_follow_up(start, began, began.size - 1) {
-    before.has(began[began.size - 1])
-      and not before.is_follow_up(began[began.size - 1])
-      and not before.is_follow_up(id)
-  }
 }

@@ -70,15 +70,9 @@ pub proof fn place_is_kept_on(
   require earlier.has(id) or keeps_its_place(id, later, middle, end)
   claim keeps_its_place(id, earlier + later, start, end)
 
-  if earlier.find(id) is some(turn) {
-    prove (earlier + later).find(id) == turn
-    prove (earlier + later)[..turn] == earlier[..turn]
-  } else if later.find(id) is some(turn) {
-    turns_join(id, earlier, later[..turn], start, middle)
-    prove (earlier + later).find(id) == earlier.size + turn
-    prove (earlier + later)[..earlier.size + turn] == earlier + later[..turn]
-  } else {
-    turns_join(id, earlier, later, start, middle)
+  // Only the turns before its own matter.
+  if not earlier.has(id) {
+    turns_join(id, earlier, later[..later.find(id) else later.size], start, middle)
   }
 }
 
@@ -94,20 +88,6 @@ proof fn turns_join(
   claim may_go_before(id, earlier + later, start)
   claim if is_spare_turn(id, later, middle, later.size) {
     is_spare_turn(id, earlier + later, start, earlier.size + later.size)
-  }
-
-  both = earlier + later
-  prove middle.is_ahead(id, id)
-  prove every i in 0..earlier.size {
-    is_turn_ahead(id, both, start, i) == is_turn_ahead(id, earlier, start, i)
-  }
-
-  prove every i in earlier.size..both.size {
-    if is_turn_ahead(id, later, middle, i - earlier.size) { is_turn_ahead(id, both, start, i) }
-  }
-
-  prove every i in earlier.size..=both.size {
-    if is_spare_turn(id, later, middle, i - earlier.size) { is_spare_turn(id, both, start, i) }
   }
 }
 
