@@ -75,7 +75,7 @@ Each letter is joined to a packed tape once, as it comes on screen, by vector sh
 
 These times are for one Xeon core with AVX2. At 60 frames a second, a frame lasts 16,667 µs.
 
-bench/election_night.stet plays four hours (864,000 frames), with 2,000 headlines and 500 corrections every 30 seconds. The whole program peaks at 2.6 MB, of which the larger pictures are 1.5 MB.
+bench/election_night.stet plays four hours (864,000 frames), with 2,000 headlines and 500 corrections every 30 seconds. The whole program peaks at 2.8 MB, of which the larger pictures are 1.5 MB.
 
 | Strip | `Ticker.sliding` | `Ticker` | Reading every byte adds |
 |-|-:|-:|-:|
