@@ -35,7 +35,7 @@ fn main() {
 
 **Order.** Headlines that haven't aired go first, by priority (`:urgent`, `:high`, `:normal`, `:low`) and then by age. After that they repeat in turn, until they expire or are withdrawn. A correction keeps a headline's place, unless it makes the headline urgent or rewords an urgent one that has aired. Then it joins the urgent headlines that are waiting, and if it's demoted before it begins, it has its old place back. A headline that has begun always scrolls through.
 
-**Follow-ups.** A headline is a *follow-up* while it waits among the urgent ones, if its latest trip was urgent too, even as a repeat and even if it has been demoted since. After a follow-up begins, the next headline is chosen as if there were no follow-ups in the queue, unless there's nothing else. Those that are passed over keep their places, and air in their latest wording. So one correction to breaking news goes straight on, but a vote count that keeps changing gets every other turn. A headline that's withdrawn and added again is a new one, and isn't held back.
+**Follow-ups.** A headline is a *follow-up* while it waits among the urgent ones, if its latest trip was urgent too, even as a repeat and even if it has since been demoted and made urgent again. After a follow-up begins, the next headline is chosen as if there were no follow-ups in the queue, unless there's nothing else. Those that are passed over keep their places, and air in their latest wording. So one correction to breaking news goes straight on, but a vote count that keeps changing gets every other turn. A headline that's withdrawn and added again is a new one, and isn't held back.
 
 **How long a follow-up can wait.** Only the urgent headlines that were already waiting can go before it, and one other headline straight after each follow-up. So with n urgent headlines ahead of it, it waits for the one that's entering the screen and at most 2n + 1 more, which is just one if none is ahead. Each takes its width and a gap, divided by the speed, in frames: about 4 seconds for 900 pixels, at speed 4 and 60 frames a second.
 
