@@ -99,9 +99,10 @@ fn log_of(edit ticker: Ticker, call: Call) -> List<LogEntry> {
 }
 
 // However many frames it takes to reach a boundary after an urgent headline is added, the first
-// headline to begin is an urgent one, unless the new one has expired by then.
+// headline to begin is an urgent one, unless the new one is held or has expired by then.
 pub fn first_after_adding(edit ticker: Ticker, headline: Headline, times: [Moment]) -> LogEntry? {
-  require headline.priority is :urgent, times.all(now => not headline.has_expired(now))
+  require headline.priority is :urgent,
+    times.all(now => not headline.is_held(now) and not headline.has_expired(now))
 
   claim if succeeds and result is some(first) { first.headline.priority is :urgent }
 
@@ -117,8 +118,9 @@ pub fn first_after_adding(edit ticker: Ticker, headline: Headline, times: [Momen
 }
 
 // Returns the headlines that begin before an urgent one that's waiting. Whatever the editors do,
-// short of withdrawing it, demoting it or letting it expire, they're urgent ones that were already
-// ahead of it. If it's a follow-up, there can also be one other straight after each follow-up.
+// short of withdrawing, demoting or holding it or letting it expire, they're urgent ones that were
+// already ahead of it. If it's a follow-up, there can also be one other straight after each
+// follow-up.
 pub fn begun_before(edit ticker: Ticker, id: HeadlineId, calls: [Call]) -> List<HeadlineId> {
   proved require ticker.queue.is_breaking(id)
   spec start = (old ticker).queue
@@ -145,7 +147,7 @@ pub fn begun_before(edit ticker: Ticker, id: HeadlineId, calls: [Call]) -> List<
 }
 
 // Whatever the editors do after a follow-up has begun, the next headline to begin isn't one, unless
-// the queue then has nothing else.
+// the queue then has nothing else that's live.
 pub fn separates_follow_ups(edit ticker: Ticker, calls: [Call]) -> ProofOnly<Bool> {
   proved require ticker.queue.is_after_follow_up
   claim result
@@ -167,9 +169,9 @@ pub fn separates_follow_ups(edit ticker: Ticker, calls: [Call]) -> ProofOnly<Boo
 }
 
 // Once a headline of any priority is added, something begins as soon as the strip has moved as far
-// as the next boundary, unless the new one has expired by then.
+// as the next boundary, unless the new one is held or has expired by then.
 pub fn begins_after_adding(edit ticker: Ticker, headline: Headline, times: [Moment]) -> Bool {
-  require times.all(now => not headline.has_expired(now))
+  require times.all(now => not headline.is_held(now) and not headline.has_expired(now))
 
   spec speed = (old ticker).crawl.speed
   spec distance = max((old ticker).crawl.boundary - (old ticker).crawl.width, 0)
@@ -186,13 +188,14 @@ pub fn begins_after_adding(edit ticker: Ticker, headline: Headline, times: [Mome
   false
 }
 
-// Whether the call withdraws the headline, demotes it or finds that it has expired.
+// Whether the call withdraws the headline, demotes it or finds that it's held or has expired.
 fn calls_off(queue: Queue, id: HeadlineId, call: Call) -> Bool {
   match call {
     :add(_) => false
     :correct(other, headline) => other == id and headline.priority is not :urgent
     :withdraw(other) => other == id
-    :next_frame(now) => queue.entries.get(id) is some(entry) and entry.headline.has_expired(now)
+    :next_frame(now) => queue.entries.get(id) is some(entry)
+      and (entry.headline.is_held(now) or entry.headline.has_expired(now))
   }
 }
 

@@ -172,7 +172,8 @@ pub fn Ticker.add(edit self, headline: Headline) -> ignorable HeadlineId fails T
   @queue.add(headline)
 }
 
-// Replaces a headline's text, priority and expiration time, from the next time that it begins.
+// Replaces a headline's text, priority and times, from the next time that it begins. So one that
+// leaves out the start time lifts an embargo.
 pub fn Ticker.correct(edit self, id: HeadlineId, headline: Headline) fails TextError | NotQueued {
   claim never panics except [one_more, too_long_to_measure]
   claim @only_queue_differs(old self)
@@ -208,7 +209,7 @@ pub fn Ticker.withdraw(edit self, id: HeadlineId) -> ignorable Bool {
 }
 
 // Paints the next frame, and returns that frame's part of the log. The time is when the frame will
-// air. It decides which headlines have expired, and has no effect on the motion.
+// air. It decides which headlines have expired or are held, and has no effect on the motion.
 pub fn Ticker.next_frame(edit self, now: Moment) -> List<LogEntry> {
   spec scrolled = moved(old @crawl.airings, old @settings.speed)
   spec gone = (old @crawl).leaving()
@@ -238,18 +239,23 @@ pub fn Ticker.next_frame(edit self, now: Moment) -> List<LogEntry> {
     }
   }
 
-  // A boundary goes to the urgent headline that has waited longest, but not to one follow-up
+  // Nothing begins before its start time.
+  claim every entry in result {
+    if entry.event is :began and entry.headline.starts is some(start) { start <= entry.time }
+  }
+
+  // A boundary goes to the live urgent headline that has waited longest, but not to one follow-up
   // straight after another.
   claim if (old @crawl).reaches_boundary() and (old @queue).owes_boundary(now) {
     result.first_where(entry => entry.event is :began) is some(first)
       and (old @queue).is_first_owed(first.id, now)
   }
 
-  // If several begin in one frame, no urgent headline is passed over for any of them, except that a
-  // follow-up is once after each follow-up.
+  // If several begin in one frame, no live urgent headline is passed over for any of them, except
+  // that a follow-up is once after each follow-up.
   claim @queue.has_no_news_since(old @queue)
   claim every id, entry in (old @queue).entries {
-    if entry.is_breaking() and not entry.headline.has_expired(now) {
+    if entry.is_breaking() and entry.headline.is_live(now) {
       keeps_its_place(id, ids_of(@crawl.entering()), old @queue, @queue)
     }
   }
@@ -262,13 +268,13 @@ pub fn Ticker.next_frame(edit self, now: Moment) -> List<LogEntry> {
     not (old @queue).is_follow_up(first.id) or has_only_follow_ups(old @queue, now)
   }
 
-  // While any headline is unexpired, the first in line begins at the boundary, and more follow it
+  // While any headline is live, the first in line begins at the boundary, and more follow it
   // until the screen is full. The next boundary is one gap after the last of them.
-  claim if (old @crawl).reaches_boundary() and (old @queue).has_unexpired(now) {
+  claim if (old @crawl).reaches_boundary() and (old @queue).has_live(now) {
     @crawl.entering().first() is some(first) and (old @queue).is_next_at(first.id, now)
   }
 
-  claim if (old @queue).has_unexpired(now) { @crawl.boundary >= @settings.width }
+  claim if (old @queue).has_live(now) { @crawl.boundary >= @settings.width }
   claim are_end_to_end(
     @crawl.entering(),
     (old @crawl).next_boundary(),

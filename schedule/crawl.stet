@@ -57,7 +57,7 @@ pub fn Crawl.advance(edit self, edit queue: Queue, font: Font, now: Moment) -> C
   // A headline only begins in the columns that have just come on screen, so it never pops up.
   claim every airing in result.began { @width - @speed <= airing.left < @width }
   claim every airing in result.began {
-    (old queue).offers(airing.id, airing.headline) and not airing.headline.has_expired(now)
+    (old queue).offers(airing.id, airing.headline) and airing.headline.is_live(now)
   }
 
   claim if (old self).reaches_boundary() and (old queue).owes_boundary(now) {
@@ -65,11 +65,11 @@ pub fn Crawl.advance(edit self, edit queue: Queue, font: Font, now: Moment) -> C
   }
 
   // No boundary goes unused while there's anything to air.
-  claim if (old self).reaches_boundary() and (old queue).has_unexpired(now) {
+  claim if (old self).reaches_boundary() and (old queue).has_live(now) {
     result.began.first() is some(first) and (old queue).is_next_at(first.id, now)
   }
 
-  claim if (old queue).has_unexpired(now) { @boundary >= @width }
+  claim if (old queue).has_live(now) { @boundary >= @width }
   claim are_end_to_end(result.began, (old self).next_boundary(), @boundary, @gap)
 
   claim if not (old self).reaches_boundary() {
@@ -78,7 +78,7 @@ pub fn Crawl.advance(edit self, edit queue: Queue, font: Font, now: Moment) -> C
 
   claim queue.offers_unexpired_part_of(old queue, now) and queue.has_no_news_since(old queue)
   claim every id, entry in (old queue).entries {
-    if entry.is_breaking() and not entry.headline.has_expired(now) {
+    if entry.is_breaking() and entry.headline.is_live(now) {
       keeps_its_place(id, ids_of(result.began), old queue, queue)
     }
   }
@@ -90,7 +90,7 @@ pub fn Crawl.advance(edit self, edit queue: Queue, font: Font, now: Moment) -> C
   spec unexpired = queue
   ended = @scroll()
   spec kept = @airings
-  began = @fill(edit queue, font)
+  began = @fill(edit queue, font, now)
   proof entering_is_suffix(self, kept, began)
   proof if began.first() is some(first) { next_of_unexpired(old queue, unexpired, first.id, now) }
   proof place_among_unexpired(old queue, unexpired, queue, ids_of(began), now)
@@ -117,7 +117,7 @@ fn Crawl.scroll(edit self) -> List<Airing> {
 
 // Begins a headline at each boundary that has come on screen. Choosing this late is what lets an
 // edit take effect right up to the frame in which a headline's first column airs.
-fn Crawl.fill(edit self, edit queue: Queue, font: Font) -> List<Airing> {
+fn Crawl.fill(edit self, edit queue: Queue, font: Font, now: Moment) -> List<Airing> {
   proved require @boundary >= @width - @speed and can_show_all(font, queue)
   claim every airing in result { airing.is_lettered_in(font) }
   claim identical(@airings, old @airings + result)
@@ -125,16 +125,19 @@ fn Crawl.fill(edit self, edit queue: Queue, font: Font) -> List<Airing> {
     old @boundary <= airing.left < @width and (old queue).offers(airing.id, airing.headline)
   }
 
-  claim if old @boundary < @width and not (old queue).entries.is_empty() {
-    result.first() is some(first) and (old queue).is_next(first.id)
+  claim every airing in result { not airing.headline.is_held(now) }
+  claim if old @boundary < @width and not (old queue).is_all_held(now) {
+    result.first() is some(first) and (old queue).is_next(first.id, now)
   }
 
-  claim (old queue).entries.is_empty() or @boundary >= @width
+  claim (old queue).is_all_held(now) or @boundary >= @width
   claim are_end_to_end(result, old @boundary, @boundary, @gap)
   claim if old @boundary >= @width { result.is_empty() and identical(queue, old queue) }
   claim queue.offers_same_as(old queue) and queue.has_no_news_since(old queue)
   claim every id, entry in (old queue).entries {
-    if entry.is_breaking() { keeps_its_place(id, ids_of(result), old queue, queue) }
+    if entry.is_breaking() and not entry.headline.is_held(now) {
+      keeps_its_place(id, ids_of(result), old queue, queue)
+    }
   }
 
   claim remembers_trips(old queue, ids_of(result), queue)
@@ -143,7 +146,7 @@ fn Crawl.fill(edit self, edit queue: Queue, font: Font) -> List<Airing> {
   var began = List<Airing>()
   while @boundary < @width {
     invariant if began.first() is some(first) {
-      (old queue).is_next(first.id)
+      (old queue).is_next(first.id, now)
     } else {
       identical(queue, old queue)
     }
@@ -155,7 +158,9 @@ fn Crawl.fill(edit self, edit queue: Queue, font: Font) -> List<Airing> {
 
     // The rules for a whole frame hold of its turns so far.
     invariant every id, entry in (old queue).entries {
-      if entry.is_breaking() { keeps_its_place(id, ids_of(began), old queue, queue) }
+      if entry.is_breaking() and not entry.headline.is_held(now) {
+        keeps_its_place(id, ids_of(began), old queue, queue)
+      }
     }
 
     // So the next turn is chosen as it would be in a later frame.
@@ -163,9 +168,9 @@ fn Crawl.fill(edit self, edit queue: Queue, font: Font) -> List<Airing> {
     invariant keeps_follow_ups_apart(old queue, ids_of(began))
 
     spec (before, ids) = (queue, ids_of(began))
-    Turn { id, headline } = queue.take_turn() else break
-    proof next_turn_is_apart(old queue, ids, before, id, queue)
-    proof places_after_turn(old queue, ids, before, id, queue)
+    Turn { id, headline } = queue.take_turn(now) else break
+    proof next_turn_is_apart(old queue, ids, before, id, queue, now)
+    proof places_after_turn(old queue, ids, before, id, queue, now)
     lettering = Lettering(font, headline.text) catch _ { never }
     airing = Airing { id, headline, lettering, left: @boundary }
     @boundary = airing.right() + @gap

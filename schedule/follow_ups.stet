@@ -37,7 +37,7 @@ pub spec fn keeps_follow_ups_apart(before: Queue, began: [HeadlineId]) -> Bool {
 }
 
 pub spec fn has_only_follow_ups(queue: Queue, now: Moment) -> Bool {
-  every _, entry in queue.entries { entry.is_follow_up() or entry.headline.has_expired(now) }
+  every _, entry in queue.entries { entry.is_follow_up() or not entry.headline.is_live(now) }
 }
 
 // The follow-up that has just begun could repeat, so no other has to come next.
@@ -47,9 +47,14 @@ pub proof fn next_turn_is_apart(
   before: Queue,
   id: HeadlineId,
   after: Queue,
+  now: Moment,
 ) {
   require remembers_trips(start, began, before), keeps_follow_ups_apart(start, began)
-  require before.offers_same_as(start), before.is_next(id), after.has_aired(id, before)
+  require before.offers_same_as(start), before.is_next(id, now), after.has_aired(id, before)
+  require every other in began {
+    start.has(other) and not start.entries[other].headline.is_held(now)
+  }
+
   claim remembers_trips(start, began + [id], after)
   claim keeps_follow_ups_apart(start, began + [id])
 }

@@ -12,6 +12,8 @@ pub data Headline {
   priority: Priority = :normal,
   // The headline never begins at or after this time.
   expires: Moment? = none,
+  // It's held in any frame before this time, and keeps its places in line meanwhile.
+  starts: Moment? = none,
 }
 
 pub data Entry {
@@ -61,6 +63,12 @@ pub fn Headline.has_expired(self, now: Moment) -> Bool {
   claim (not result) == if @expires is some(end) { now < end } else { true }
 
   @expires is some(end) and now >= end
+}
+
+pub fn Headline.is_held(self, now: Moment) -> Bool {
+  claim (not result) == if @starts is some(start) { start <= now } else { true }
+
+  @starts is some(start) and now < start
 }
 
 // Whether it's an urgent headline that's waiting to air.
@@ -168,20 +176,23 @@ pub fn Queue.drop_expired(edit self, now: Moment) {
   @next_expiry = next_expiry
 }
 
-// Returns the first headline of the highest rank, and sends it to the back of the line to repeat.
-pub fn Queue.take_turn(edit self) -> Turn? {
-  claim (result is none) == (old @entries).is_empty()
+// Of the headlines that aren't held, returns the first of the highest rank, and sends it to the
+// back of the line to repeat.
+pub fn Queue.take_turn(edit self, now: Moment) -> Turn? {
+  claim (result is none) == (old self).is_all_held(now)
   claim if result is some(turn) {
-    (old self).offers(turn.id, turn.headline) and (old self).is_next(turn.id)
+    (old self).offers(turn.id, turn.headline) and (old self).is_next(turn.id, now)
   }
 
   claim @offers_same_as(old self)
   claim if result is some(turn) { @has_aired(turn.id, old self) } else { identical(self, old self) }
 
-  if @entries.is_empty() { return none }
-
   var first = 0
-  for at in 1..@entries.size {
+  while first < @entries.size and @entries.value_at(first).headline.is_held(now) { first += 1 }
+  if first == @entries.size { return none }
+
+  for at in first + 1..@entries.size {
+    if @entries.value_at(at).headline.is_held(now) { continue }
     if @entries.value_at(at).goes_before(@entries.value_at(first), @is_after_follow_up) {
       first = at
     }
@@ -198,6 +209,11 @@ pub fn Queue.take_turn(edit self) -> Turn? {
   Turn { id, headline: chosen.headline }
 }
 
+// Whether it may begin, since it isn't held and hasn't expired.
+pub spec fn Headline.is_live(self, now: Moment) -> Bool {
+  not @is_held(now) and not @has_expired(now)
+}
+
 pub spec fn Queue.has(self, id: HeadlineId) -> Bool { @entries.has(id) }
 
 pub spec fn Queue.offers(self, id: HeadlineId, headline: Headline) -> Bool {
@@ -208,9 +224,15 @@ pub spec fn Queue.is_waiting(self, id: HeadlineId, headline: Headline) -> Bool {
   @entries.get(id) is some(entry) and entry.headline == headline and entry.is_new
 }
 
-pub spec fn Queue.is_next(self, id: HeadlineId) -> Bool {
-  @entries.get(id) is some(next)
-    and every _, entry in @entries { not entry.goes_before(next, @is_after_follow_up) }
+pub spec fn Queue.is_all_held(self, now: Moment) -> Bool {
+  every _, entry in @entries { entry.headline.is_held(now) }
+}
+
+// Whether, of the headlines that aren't held, this is the first in line.
+pub spec fn Queue.is_next(self, id: HeadlineId, now: Moment) -> Bool {
+  @entries.get(id) is some(next) and not next.headline.is_held(now) and every _, entry in @entries {
+    entry.headline.is_held(now) or not entry.goes_before(next, @is_after_follow_up)
+  }
 }
 
 // Whether it's `before`, once this headline has had a turn.
@@ -245,18 +267,18 @@ pub spec fn Queue.has_no_news_since(self, before: Queue) -> Bool {
   }
 }
 
-pub spec fn Queue.has_unexpired(self, now: Moment) -> Bool {
-  any _, entry in @entries { not entry.headline.has_expired(now) }
+pub spec fn Queue.has_live(self, now: Moment) -> Bool {
+  any _, entry in @entries { entry.headline.is_live(now) }
 }
 
-// Whether, of the headlines that haven't expired, this is the first in line.
+// Whether, of the headlines that are live, this is the first in line.
 pub spec fn Queue.is_next_at(self, id: HeadlineId, now: Moment) -> Bool {
   @entries.get(id) is some(next) and every _, entry in @entries {
-    entry.headline.has_expired(now) or not entry.goes_before(next, @is_after_follow_up)
+    not entry.headline.is_live(now) or not entry.goes_before(next, @is_after_follow_up)
   }
 }
 
-// Whether an urgent headline that hasn't expired is waiting to air. Straight after a follow-up, the
+// Whether an urgent headline that's live is waiting to air. Straight after a follow-up, the
 // other follow-ups don't count.
 pub spec fn Queue.owes_boundary(self, now: Moment) -> Bool {
   any _, entry in @entries { @owes(entry, now) }
@@ -271,7 +293,7 @@ pub spec fn Queue.is_first_owed(self, id: HeadlineId, now: Moment) -> Bool {
 
 spec fn Queue.owes(self, entry: Entry, now: Moment) -> Bool {
   entry.is_breaking()
-    and not entry.headline.has_expired(now)
+    and entry.headline.is_live(now)
     and not (@is_after_follow_up and entry.is_follow_up())
 }
 
@@ -326,7 +348,7 @@ fn is_urgent_change(before: Headline, after: Headline) -> Bool {
 
 // Choosing among the unexpired headlines is the same as passing over the expired ones.
 pub proof fn next_of_unexpired(queue: Queue, unexpired: Queue, id: HeadlineId, now: Moment) {
-  require unexpired.is_unexpired_part_of(queue, now), unexpired.is_next(id)
+  require unexpired.is_unexpired_part_of(queue, now), unexpired.is_next(id, now)
   claim queue.is_next_at(id, now)
   claim if queue.owes_boundary(now) { queue.is_first_owed(id, now) }
 }

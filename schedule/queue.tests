@@ -7,7 +7,7 @@ fn Queue.amend(edit self, id: HeadlineId, text: Str, priority: Priority = :norma
 }
 
 fn Queue.turns(edit self, count: Size) -> Text {
-  List.filled_by(count, _ => @take_turn()?.headline.text else "-").join(" ")
+  List.filled_by(count, _ => @take_turn(Moment.epoch())?.headline.text else "-").join(" ")
 }
 
 test "new headlines go by priority and then by age, and repeat in turn" {

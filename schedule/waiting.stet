@@ -91,21 +91,27 @@ proof fn turns_join(
   }
 }
 
-// Every urgent headline that has kept its place so far keeps it through another turn.
+// Every urgent headline that isn't held, and has kept its place so far, keeps it through another
+// turn.
 pub proof fn places_after_turn(
   start: Queue,
   began: [HeadlineId],
   before: Queue,
   chosen: HeadlineId,
   after: Queue,
+  now: Moment,
 ) {
-  require before.is_next(chosen), after.has_aired(chosen, before)
+  require before.offers_same_as(start), before.is_next(chosen, now), after.has_aired(chosen, before)
   require every id, entry in start.entries {
-    if entry.is_breaking() { keeps_its_place(id, began, start, before) }
+    if entry.is_breaking() and not entry.headline.is_held(now) {
+      keeps_its_place(id, began, start, before)
+    }
   }
 
   claim every id, entry in start.entries {
-    if entry.is_breaking() { keeps_its_place(id, began + [chosen], start, after) }
+    if entry.is_breaking() and not entry.headline.is_held(now) {
+      keeps_its_place(id, began + [chosen], start, after)
+    }
   } by {
     prove if before.is_breaking(id) { keeps_its_place(id, [chosen], before, after) }
     place_is_kept_on(id, began, [chosen], start, before, after)
@@ -122,11 +128,13 @@ pub proof fn place_among_unexpired(
 ) {
   require unexpired.is_unexpired_part_of(queue, now)
   require every id, entry in unexpired.entries {
-    if entry.is_breaking() { keeps_its_place(id, began, unexpired, after) }
+    if entry.is_breaking() and not entry.headline.is_held(now) {
+      keeps_its_place(id, began, unexpired, after)
+    }
   }
 
   claim every id, entry in queue.entries {
-    if entry.is_breaking() and not entry.headline.has_expired(now) {
+    if entry.is_breaking() and entry.headline.is_live(now) {
       keeps_its_place(id, began, queue, after)
     }
   } by {

@@ -31,9 +31,10 @@ type Width = u16 where 1 <= it <= 100
 // The clock is in ticks, of which it usually makes one in each frame.
 const tick = 20ms
 
-// A draft's lifetime is in ticks, and it may be over already.
+// A draft's lifetime and embargo are in ticks, and they may be over already.
 type Lifetime = Int where -8 <= it < 256
-data Draft { text: TextIndex, priority: Priority, lifetime: Lifetime? }
+type Embargo = Int where -8 <= it < 32
+data Draft { text: TextIndex, priority: Priority, lifetime: Lifetime?, embargo: Embargo? = none }
 
 type Step =
   | add(Draft)
@@ -85,7 +86,8 @@ fn Newsroom.new(
 
 fn Newsroom.headline(self, draft: Draft) -> Headline {
   expires = draft.lifetime.map(ticks => @now + tick * ticks)
-  Headline { text: texts[draft.text], priority: draft.priority, expires }
+  starts = draft.embargo.map(ticks => @now + tick * ticks)
+  Headline { text: texts[draft.text], priority: draft.priority, expires, starts }
 }
 
 // A step names a headline by how many have been added since.
@@ -199,6 +201,30 @@ test "the ticker matches the plain one while urgent news keeps being corrected" 
       1 => :withdraw(rng.below(8))
       2..=5 => :wait(0)
       else => :correct(rng.below(4), draft)
+    })
+  }
+}
+
+// The headlines are few and short here too, and the clock often goes back past their times.
+test "the ticker matches the plain one while headlines are scheduled by the clock" {
+  set_time_limit(120s)
+  speed = each(2, 5, 16)
+  var newsroom = Newsroom(16, u16(speed), 1, :shared), rng = random.new(100 * speed + each(0..6))
+  for _ in 0..500 {
+    draft = Draft {
+      text: rng.below(2),
+      priority: Priority.all[min(rng.below(5), 3)],
+      lifetime: Lifetime(rng.between(4, 40)),
+      embargo: if rng.below(2) == 0 { some(Embargo(rng.between(-2, 8))) } else { none },
+    }
+
+    newsroom.apply(match rng.below(16) {
+      0..=1 => Step.add(draft)
+      2 => :withdraw(rng.below(8))
+      3 => :jump(i8(rng.between(-6, 4)))
+      4 => :stall(0)
+      5..=10 => :wait(rng.below(2))
+      else => :correct(rng.below(6), draft)
     })
   }
 }

@@ -81,7 +81,7 @@ pub fn PlainTicker.next_frame(edit self, time: Moment) -> List<LogEntry> {
   }
 
   while @roll.size < right + speed {
-    if @choose() is some(item) {
+    if @choose(time) is some(item) {
       log.push(LogEntry { frame, time, event: :began, id: item.id, headline: item.headline })
       @draw(item)
     } else {
@@ -110,7 +110,7 @@ pub fn PlainTicker.planes(self) -> List<List<u8>> {
   planes
 }
 
-fn PlainTicker.choose(edit self) -> Item? {
+fn PlainTicker.choose(edit self, time: Moment) -> Item? {
   var order = List<Item>()
   for id in @owed { order += (@unaired + @repeats).filter(item => item.id == id) }
   for priority in [Priority.high, :normal, :low] {
@@ -118,6 +118,7 @@ fn PlainTicker.choose(edit self) -> Item? {
   }
 
   order += @repeats
+  order.retain(item => (item.headline.starts else time) <= time)
   others = order.filter(item => not @is_follow_up(item.id))
   if @last_was_follow_up and not others.is_empty() { order = others }
 
