@@ -18,7 +18,7 @@ import ./picture/tape { Tape }
 import ./schedule/count { one_more }
 import ./schedule/crawl { Airing, Crawl, are_end_to_end, can_show_all, ids_of, moved }
 import ./schedule/follow_ups { has_only_follow_ups, keeps_follow_ups_apart, remembers_trips }
-import ./schedule/queue { Queue }
+import ./schedule/queue { Queue, check_schedule }
 import ./schedule/waiting { keeps_its_place }
 import ./screen/feed { advance_tape, is_fed, window_is_complete }
 import ./screen/repaint {
@@ -40,6 +40,7 @@ pub type Priority = queue.Priority
 
 pub type FontError = fonts.FontError
 pub type TextError = lettering.TextError
+pub type ScheduleError = queue.ScheduleError
 pub type NotQueued = queue.NotQueued
 
 const clear = Color { red: 0, green: 0, blue: 0, alpha: 0 }
@@ -159,25 +160,29 @@ pub fn Ticker.pictures(self) -> Pictures {
 }
 
 // Queues a headline, which repeats until it expires or is withdrawn.
-pub fn Ticker.add(edit self, headline: Headline) -> ignorable HeadlineId fails TextError {
+pub fn Ticker.add(edit self, headline: Headline) -> ignorable HeadlineId
+    fails TextError | ScheduleError {
   claim never panics except [one_more, too_long_to_measure]
   claim @only_queue_differs(old self)
-  claim succeeds == can_show(@font, headline.text)
+  claim succeeds == (can_show(@font, headline.text) and headline.starts_in_time())
   claim if fails { identical(self, old self) } else { @queue.is_waiting(result, headline) }
   claim if succeeds {
     not (old @queue).has(result) and @queue.only_differs_at(result, old @queue)
   }
 
   check_text(@font, headline.text)
+  check_schedule(headline)
   @queue.add(headline)
 }
 
 // Replaces a headline's text, priority and times, from the next time that it begins. So one that
 // leaves out the start time lifts an embargo.
-pub fn Ticker.correct(edit self, id: HeadlineId, headline: Headline) fails TextError | NotQueued {
+pub fn Ticker.correct(edit self, id: HeadlineId, headline: Headline)
+    fails TextError | ScheduleError | NotQueued {
   claim never panics except [one_more, too_long_to_measure]
   claim @only_queue_differs(old self)
-  claim succeeds == (can_show(@font, headline.text) and (old @queue).has(id))
+  claim succeeds
+    == (can_show(@font, headline.text) and headline.starts_in_time() and (old @queue).has(id))
   claim if fails { identical(self, old self) } else { @queue.offers(id, headline) }
   claim @queue.only_differs_at(id, old @queue)
 
@@ -195,6 +200,7 @@ pub fn Ticker.correct(edit self, id: HeadlineId, headline: Headline) fails TextE
   }
 
   check_text(@font, headline.text)
+  check_schedule(headline)
   @queue.correct(id, headline)
 }
 

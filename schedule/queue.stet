@@ -59,6 +59,24 @@ NotQueued is Shown {
   }
 }
 
+pub type ScheduleError = start_not_before_expiry
+
+ScheduleError is Shown {
+  fn text(self) -> Text {
+    match self {
+      :start_not_before_expiry => "the start time is at or after the expiration time"
+    }
+  }
+}
+
+pub fn check_schedule(headline: Headline) fails ScheduleError {
+  claim succeeds == headline.starts_in_time()
+
+  if headline.starts is some(start) and headline.has_expired(start) {
+    fail :start_not_before_expiry
+  }
+}
+
 pub fn Headline.has_expired(self, now: Moment) -> Bool {
   claim (not result) == if @expires is some(end) { now < end } else { true }
 
@@ -207,6 +225,10 @@ pub fn Queue.take_turn(edit self, now: Moment) -> Turn? {
   chosen.place = @last_place
   chosen.urgent_place = none
   Turn { id, headline: chosen.headline }
+}
+
+pub spec fn Headline.starts_in_time(self) -> Bool {
+  if @starts is some(start) and @expires is some(end) { start < end } else { true }
 }
 
 // Whether it may begin, since it isn't held and hasn't expired.

@@ -1,6 +1,6 @@
 // Headlines that are scheduled by the clock, in both kinds of ticker.
 
-import ticker { Font, Glyph, Headline, HeadlineId, Priority, Settings, Ticker }
+import ticker { Font, Glyph, Headline, HeadlineId, Priority, ScheduleError, Settings, Ticker }
 
 // A headline is a letter for its name and a digit for its wording. With its gap, it takes this many
 // columns.
@@ -148,4 +148,16 @@ test "a held headline takes none of a frame's boundaries" {
   studio.add('U', starts: at(1))
   studio.add('E', starts: at(2))
   expect studio.play(3) == "AAA UAU EAU"
+}
+
+test "a start time at or after the expiration time is refused, and changes nothing" {
+  var studio = Studio("AB")
+  late = Headline { text: "E0", starts: each(at(10), at(11)), expires: at(10) }
+  expect studio.ticker.add(late) fails ScheduleError.start_not_before_expiry
+  expect studio.ticker.correct(studio.ids['A'], late) fails ScheduleError.start_not_before_expiry
+  expect studio.play(4) == "A B A B"
+
+  studio.ticker.add(Headline { ..late, starts: at(10) - 1us })
+  studio.now = at(10) - 1us
+  expect studio.play(2) == "E A"
 }

@@ -4,7 +4,7 @@
 import random
 import ticker { Font, Glyph, Headline, HeadlineId, Pictures, Priority, Settings, Ticker }
 import ../picture/samples { noisy_glyph, padded, telltale_palette }
-import ./plain { PlainTicker }
+import ./plain { PlainTicker, schedule_refusal_of }
 
 const height = 4
 
@@ -110,8 +110,14 @@ fn Newsroom.apply(edit self, step: Step) {
 
 fn Newsroom.add(edit self, headline: Headline) {
   if @plain.refusal_of(headline.text) is some(refusal) {
-    expect @real.add(headline) fails refusal
-    expect @sliding.add(headline) fails refusal
+    expect @real.add(headline) fails ticker.TextError(refusal)
+    expect @sliding.add(headline) fails ticker.TextError(refusal)
+    return
+  }
+
+  if schedule_refusal_of(headline) is some(refusal) {
+    expect @real.add(headline) fails ticker.ScheduleError(refusal)
+    expect @sliding.add(headline) fails ticker.ScheduleError(refusal)
     return
   }
 
@@ -125,6 +131,9 @@ fn Newsroom.correct(edit self, id: HeadlineId, headline: Headline) {
   if @plain.refusal_of(headline.text) is some(refusal) {
     expect @real.correct(id, headline) fails ticker.TextError(refusal)
     expect @sliding.correct(id, headline) fails ticker.TextError(refusal)
+  } else if schedule_refusal_of(headline) is some(refusal) {
+    expect @real.correct(id, headline) fails ticker.ScheduleError(refusal)
+    expect @sliding.correct(id, headline) fails ticker.ScheduleError(refusal)
   } else if @plain.correct(id, headline) {
     @real.correct(id, headline)
     @sliding.correct(id, headline)

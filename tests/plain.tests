@@ -1,7 +1,9 @@
 // A slow and obvious ticker, which shares only its data types with the real one. It draws each
 // headline whole on an endless roll, a pixel at a time, and a frame is a window on that roll.
 
-import ticker { Glyph, Headline, HeadlineId, LogEntry, Priority, Settings, TextError }
+import ticker {
+  Glyph, Headline, HeadlineId, LogEntry, Priority, ScheduleError, Settings, TextError,
+}
 import ../picture/samples { glyph_level }
 
 data Item { id: HeadlineId, headline: Headline }
@@ -35,6 +37,15 @@ pub fn PlainTicker.refusal_of(self, text: Str) -> TextError? {
   }
 
   if has_ink { none } else { :blank }
+}
+
+// Says why a headline's times can't be used, if they can't.
+pub fn schedule_refusal_of(headline: Headline) -> ScheduleError? {
+  if headline.starts is some(start) and headline.expires is some(end) and not start < end {
+    return :start_not_before_expiry
+  }
+
+  none
 }
 
 pub fn PlainTicker.add(edit self, id: HeadlineId, headline: Headline) {
