@@ -12,6 +12,7 @@ data Case {
   headlines: Size = 100,
   stories_each: Size = 1,
   frames: Size = 3600,
+  embargo: Duration? = none,
 }
 
 const cases: List<Case> = [
@@ -22,6 +23,8 @@ const cases: List<Case> = [
   Case { name: "a new screen each frame", speed: 1920 },
   Case { name: "100,000 headlines", headlines: 100_000 },
   Case { name: "100,000 headlines, one a frame", speed: 1000, headlines: 100_000 },
+  Case { name: "idle", headlines: 0, frames: 216_000 },
+  Case { name: "idle, with 100,000 held", headlines: 100_000, frames: 216_000, embargo: 12h },
   Case { name: "a headline of 1 MB", headlines: 1, stories_each: 16_000 },
   Case { name: "the widest and fastest", width: 65_535, speed: 65_535, frames: 600 },
 ]
@@ -30,8 +33,9 @@ fn time_frames(font: Font, case: Case) {
   var ticker = Ticker(font, Settings { width: case.width, speed: case.speed })
   now = Clock.now()
   text = story.repeat(case.stories_each)
+  starts = case.embargo.map(embargo => now + embargo)
   for i in 0..case.headlines {
-    ticker.add(Headline { text, priority: Priority.all[i % 4], expires: now + 24h })
+    ticker.add(Headline { text, priority: Priority.all[i % 4], expires: now + 24h, starts })
   }
 
   var total = 0s, slowest = 0s

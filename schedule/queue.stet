@@ -1,5 +1,6 @@
 // The headlines that may air, and which of them goes next.
 
+import sorted { SortedMap }
 import ./count { one_more }
 
 pub type HeadlineId = distinct Int
@@ -31,6 +32,8 @@ pub data Entry {
 // A headline that has been chosen to air.
 pub data Turn { id: HeadlineId, headline: Headline }
 
+type StartTimes = SortedMap<(Moment, HeadlineId), ()>
+
 pub type Queue {
   pub readonly entries: Map<HeadlineId, Entry> = Map(),
   pub readonly last_id: Size = 0,
@@ -39,6 +42,9 @@ pub type Queue {
   pub readonly is_after_follow_up: Bool = false,
   // Nothing expires before this, so most frames needn't look at the entries.
   next_expiry: Moment? = none,
+  // Every start time, so that an idle frame needn't look at the entries. A saved earliest one would
+  // have to be searched for again whenever its headline was put off or withdrawn.
+  start_times: StartTimes = SortedMap.new(),
 }
   claim every id, entry in @entries { Int(id) <= @last_id and entry.place <= @last_place }
   claim every _, entry in @entries {
@@ -50,6 +56,7 @@ pub type Queue {
   }
   claim every _, entry in @entries { not (entry.is_new and entry.aired_urgent) }
   claim every _, entry in @entries { is_no_later(@next_expiry, entry.headline.expires) }
+  claim are_start_times_of(@start_times, @entries)
 
 pub data NotQueued { id: HeadlineId }
 
@@ -131,6 +138,7 @@ pub fn Queue.add(edit self, take headline: Headline) -> ignorable HeadlineId {
   id = HeadlineId(@last_id)
   urgent_place = if headline.priority is :urgent { some(@last_place) } else { none }
   @entries[id] = Entry { headline, is_new: true, place: @last_place, urgent_place }
+  note_start(edit @start_times, id, @entries[id].headline)
   id
 }
 
@@ -158,6 +166,8 @@ pub fn Queue.correct(edit self, id: HeadlineId, take headline: Headline) fails N
   }
 
   @next_expiry = earlier(@next_expiry, headline.expires)
+  forget_start(edit @start_times, id, entry.headline)
+  note_start(edit @start_times, id, headline)
   entry.headline = headline
 }
 
@@ -165,7 +175,9 @@ pub fn Queue.withdraw(edit self, id: HeadlineId) -> Bool {
   claim result == (old self).has(id)
   claim not @has(id) and @only_differs_at(id, old self)
 
-  @entries.swap_remove(id) is not none
+  entry = @entries.swap_remove(id) else return false
+  forget_start(edit @start_times, id, entry.headline)
+  true
 }
 
 pub fn Queue.drop_expired(edit self, now: Moment) {
@@ -176,7 +188,7 @@ pub fn Queue.drop_expired(edit self, now: Moment) {
   // A removal moves the last entry into the gap, and going backward that one has been seen.
   var next_expiry: Moment? = none
   for at in reverse 0..@entries.size {
-    invariant at <= @entries.size
+    invariant at <= @entries.size and are_start_times_of(@start_times, @entries)
     invariant every id, entry in @entries { (old @entries).get(id) == entry }
     invariant every id, entry in old @entries { @has(id) or entry.headline.has_expired(now) }
     invariant every seen in at..@entries.size {
@@ -185,7 +197,9 @@ pub fn Queue.drop_expired(edit self, now: Moment) {
     }
 
     if @entries.value_at(at).headline.has_expired(now) {
-      @entries.swap_remove(@entries.key_at(at))
+      id = @entries.key_at(at)
+      forget_start(edit @start_times, id, @entries.value_at(at).headline)
+      @entries.swap_remove(id)
     } else {
       next_expiry = earlier(next_expiry, @entries.value_at(at).headline.expires)
     }
@@ -205,10 +219,10 @@ pub fn Queue.take_turn(edit self, now: Moment) -> Turn? {
   claim @offers_same_as(old self)
   claim if result is some(turn) { @has_aired(turn.id, old self) } else { identical(self, old self) }
 
-  var first = 0
-  while first < @entries.size and @entries.value_at(first).headline.is_held(now) { first += 1 }
-  if first == @entries.size { return none }
+  if @has_only_held(now) { return none }
 
+  var first = 0
+  while @entries.value_at(first).headline.is_held(now) { first += 1 }
   for at in first + 1..@entries.size {
     if @entries.value_at(at).headline.is_held(now) { continue }
     if @entries.value_at(at).goes_before(@entries.value_at(first), @is_after_follow_up) {
@@ -225,6 +239,33 @@ pub fn Queue.take_turn(edit self, now: Moment) -> Turn? {
   chosen.place = @last_place
   chosen.urgent_place = none
   Turn { id, headline: chosen.headline }
+}
+
+fn Queue.has_only_held(self, now: Moment) -> Bool {
+  claim result == @is_all_held(now)
+
+  if @start_times.size < @entries.size { return false }
+  earliest = @start_times.first() else return true
+  now < earliest.key.0
+}
+
+fn note_start(edit start_times: StartTimes, id: HeadlineId, headline: Headline) {
+  if headline.starts is some(start) { _ = start_times.put((start, id), ()) }
+}
+
+fn forget_start(edit start_times: StartTimes, id: HeadlineId, headline: Headline) {
+  if headline.starts is some(start) { _ = start_times.remove((start, id)) }
+}
+
+spec fn are_start_times_of(start_times: StartTimes, entries: Map<HeadlineId, Entry>) -> Bool {
+  start_times.is_valid()
+    and start_times.size == entries.values().count(entry => entry.headline.starts is not none)
+    and (every id, entry in entries {
+      if entry.headline.starts is some(start) { start_times.has((start, id)) }
+    })
+    and every item in start_times.entries() {
+      entries.get(item.key.1)?.headline.starts == item.key.0
+    }
 }
 
 pub spec fn Headline.starts_in_time(self) -> Bool {

@@ -161,3 +161,22 @@ test "a start time at or after the expiration time is refused, and changes nothi
   studio.now = at(10) - 1us
   expect studio.play(2) == "E A"
 }
+
+// A search of the queue in each of these frames would take minutes.
+test "a strip with 100,000 held headlines idles quickly, even as the earliest keeps changing" {
+  set_time_limit(120s)
+  count = 100_000
+  var studio = Studio()
+  ids = List.filled_by(count, i => studio.ticker.add(Headline { text: "A0", starts: at(i) }))
+  for i, id in ids {
+    if i % 2 == 0 {
+      studio.ticker.withdraw(id)
+    } else {
+      studio.ticker.correct(id, Headline { text: "B0", starts: at(count + i) })
+    }
+
+    expect studio.play_frame() == "-"
+  }
+
+  expect studio.play(2) == "- B"
+}
