@@ -103,9 +103,10 @@ pub type Ticker {
       and (@reel is none) == (old @reel is none)
   }
   claim every pub method { @queue.last_id >= old @queue.last_id }
-  // No edit makes it forget that a follow-up has just begun.
+  // No edit makes it forget that a follow-up has just begun, or that an ordinary turn is owed.
   claim every pub method except [next_frame] {
     @queue.is_after_follow_up == old @queue.is_after_follow_up
+      and @queue.is_after_due_turn == old @queue.is_after_due_turn
   }
 
 pub fn Ticker.new(take font: Font, settings: Settings) -> Ticker {
@@ -164,7 +165,7 @@ pub fn Ticker.add(edit self, headline: Headline) -> ignorable HeadlineId
     fails TextError | ScheduleError {
   claim never panics except [one_more, too_long_to_measure]
   claim @only_queue_differs(old self)
-  claim succeeds == (can_show(@font, headline.text) and headline.starts_in_time())
+  claim succeeds == (can_show(@font, headline.text) and headline.has_valid_times())
   claim if fails { identical(self, old self) } else { @queue.is_waiting(result, headline) }
   claim if succeeds {
     not (old @queue).has(result) and @queue.only_differs_at(result, old @queue)
@@ -182,12 +183,12 @@ pub fn Ticker.correct(edit self, id: HeadlineId, headline: Headline)
   claim never panics except [one_more, too_long_to_measure]
   claim @only_queue_differs(old self)
   claim succeeds
-    == (can_show(@font, headline.text) and headline.starts_in_time() and (old @queue).has(id))
+    == (can_show(@font, headline.text) and headline.has_valid_times() and (old @queue).has(id))
   claim if fails { identical(self, old self) } else { @queue.offers(id, headline) }
   claim @queue.only_differs_at(id, old @queue)
 
-  // No correction makes a headline that has aired count as new, or changes its age or whether its
-  // latest trip was urgent.
+  // No correction makes a headline that has aired count as new, or changes its age, when its
+  // latest trip began or whether that was urgent.
   claim @queue.has_same_history_as(old @queue)
 
   // One that's made urgent, or is urgent and reworded, is then waiting for a boundary. No other
@@ -215,7 +216,8 @@ pub fn Ticker.withdraw(edit self, id: HeadlineId) -> ignorable Bool {
 }
 
 // Paints the next frame, and returns that frame's part of the log. The time is when the frame will
-// air. It decides which headlines have expired or are held, and has no effect on the motion.
+// air. It decides which headlines have expired, are held or are due, and has no effect on the
+// motion.
 pub fn Ticker.next_frame(edit self, now: Moment) -> List<LogEntry> {
   spec scrolled = moved(old @crawl.airings, old @settings.speed)
   spec gone = (old @crawl).leaving()

@@ -50,7 +50,7 @@ pub proof fn next_turn_is_apart(
   now: Moment,
 ) {
   require remembers_trips(start, began, before), keeps_follow_ups_apart(start, began)
-  require before.offers_same_as(start), before.is_next(id, now), after.has_aired(id, before)
+  require before.offers_same_as(start), before.is_next(id, now), after.has_aired(id, before, now)
   require every other in began {
     start.has(other) and not start.entries[other].headline.is_held(now)
   }

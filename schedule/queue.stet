@@ -15,12 +15,14 @@ pub data Headline {
   expires: Moment? = none,
   // It's held in any frame before this time, and keeps its places in line meanwhile.
   starts: Moment? = none,
+  // It's due again this long after each of its trips begins.
+  interval: Duration? = none,
 }
 
 pub data Entry {
   headline: Headline,
-  // Whether it has yet to air, in any wording.
-  is_new: Bool,
+  // The time of the frame in which its latest trip began, in any wording.
+  aired_at: Moment? = none,
   // Whether it was urgent on its latest trip, whatever it is now.
   aired_urgent: Bool = false,
   // Its place in line, where lower is further ahead. One that airs goes to the back.
@@ -32,6 +34,12 @@ pub data Entry {
 // A headline that has been chosen to air.
 pub data Turn { id: HeadlineId, headline: Headline }
 
+pub type TurnKind = urgent | due | ordinary
+
+// Where a headline stands at one boundary. Only those that would have a due turn differ in
+// fell_due.
+data Standing { rank: Int, fell_due: Int, place: Size }
+
 type StartTimes = SortedMap<(Moment, HeadlineId), ()>
 
 pub type Queue {
@@ -40,6 +48,8 @@ pub type Queue {
   last_place: Size = 0,
   // Whether the last headline to begin was a follow-up.
   pub readonly is_after_follow_up: Bool = false,
+  // Whether there has been a due turn, and no ordinary turn since.
+  pub readonly is_after_due_turn: Bool = false,
   // Nothing expires before this, so most frames needn't look at the entries.
   next_expiry: Moment? = none,
   // Every start time, so that an idle frame needn't look at the entries. A saved earliest one would
@@ -51,10 +61,10 @@ pub type Queue {
     if entry.is_breaking() {
       entry.headline.priority is :urgent and entry.place_in_rank() <= @last_place
     } else {
-      not (entry.is_new and entry.headline.priority is :urgent)
+      not (entry.is_new() and entry.headline.priority is :urgent)
     }
   }
-  claim every _, entry in @entries { not (entry.is_new and entry.aired_urgent) }
+  claim every _, entry in @entries { not (entry.is_new() and entry.aired_urgent) }
   claim every _, entry in @entries { is_no_later(@next_expiry, entry.headline.expires) }
   claim are_start_times_of(@start_times, @entries)
 
@@ -66,22 +76,25 @@ NotQueued is Shown {
   }
 }
 
-pub type ScheduleError = start_not_before_expiry
+pub type ScheduleError = start_not_before_expiry | interval_not_positive
 
 ScheduleError is Shown {
   fn text(self) -> Text {
     match self {
       :start_not_before_expiry => "the start time is at or after the expiration time"
+      :interval_not_positive => "the interval is zero or less"
     }
   }
 }
 
 pub fn check_schedule(headline: Headline) fails ScheduleError {
-  claim succeeds == headline.starts_in_time()
+  claim succeeds == headline.has_valid_times()
 
   if headline.starts is some(start) and headline.has_expired(start) {
     fail :start_not_before_expiry
   }
+
+  if headline.interval is some(interval) and interval <= 0s { fail :interval_not_positive }
 }
 
 pub fn Headline.has_expired(self, now: Moment) -> Bool {
@@ -96,6 +109,8 @@ pub fn Headline.is_held(self, now: Moment) -> Bool {
   @starts is some(start) and now < start
 }
 
+pub fn Entry.is_new(self) -> Bool { @aired_at is none }
+
 // Whether it's an urgent headline that's waiting to air.
 pub fn Entry.is_breaking(self) -> Bool { @urgent_place is not none }
 
@@ -107,18 +122,37 @@ pub fn Entry.is_follow_up(self) -> Bool {
   @is_breaking() and @aired_urgent
 }
 
-// New and breaking headlines go by priority, and repeats come after all of them. Straight after one
-// follow-up the others come last of all, so that rewording can't keep the rest off the air.
-fn Entry.rank(self, is_after_follow_up: Bool) -> Int {
-  if is_after_follow_up and @is_follow_up() { return -1 }
-  if @is_new or @is_breaking() { 1 + Int(@headline.priority) } else { 0 }
-}
+// When its interval runs out. That's in microseconds, since a Moment would be clamped, and so could
+// come too soon.
+fn Entry.due_micros(self) -> Int? { (try @aired_at).micros() + (try @headline.interval).micros() }
 
 fn Entry.place_in_rank(self) -> Size { @urgent_place else @place }
 
-fn Entry.goes_before(self, other: Entry, is_after_follow_up: Bool) -> Bool {
-  (rank, other_rank) = (@rank(is_after_follow_up), other.rank(is_after_follow_up))
-  if rank == other_rank { @place_in_rank() < other.place_in_rank() } else { rank > other_rank }
+// The kind of turn that a headline would have, if it isn't held and were chosen.
+fn Queue.turn_for(self, entry: Entry, now: Moment) -> TurnKind {
+  if entry.is_breaking() { return :urgent }
+  is_due = entry.due_micros() is some(due) and due <= now.micros()
+  if is_due and not @is_after_due_turn { :due } else { :ordinary }
+}
+
+// Breaking headlines go first, then due ones by priority, new ones by priority, and repeats.
+// Straight after one follow-up the others come last of all, so that rewording can't keep the rest
+// off the air.
+fn Queue.standing(self, entry: Entry, now: Moment) -> Standing {
+  (kind, priority) = (@turn_for(entry, now), Int(entry.headline.priority))
+  rank = match kind {
+    :urgent => if @is_after_follow_up and entry.is_follow_up() { -1 } else { 9 }
+    :due => 5 + priority
+    :ordinary => if entry.is_new() { 1 + priority } else { 0 }
+  }
+
+  fell_due = if kind is :due and entry.due_micros() is some(due) { due } else { 0 }
+  Standing { rank, fell_due, place: entry.place_in_rank() }
+}
+
+fn Standing.goes_before(self, other: Standing) -> Bool {
+  if @rank != other.rank { return @rank > other.rank }
+  if @fell_due != other.fell_due { @fell_due < other.fell_due } else { @place < other.place }
 }
 
 pub fn Queue.new() -> Queue { Queue {} }
@@ -137,7 +171,7 @@ pub fn Queue.add(edit self, take headline: Headline) -> ignorable HeadlineId {
   @next_expiry = earlier(@next_expiry, headline.expires)
   id = HeadlineId(@last_id)
   urgent_place = if headline.priority is :urgent { some(@last_place) } else { none }
-  @entries[id] = Entry { headline, is_new: true, place: @last_place, urgent_place }
+  @entries[id] = Entry { headline, place: @last_place, urgent_place }
   note_start(edit @start_times, id, @entries[id].headline)
   id
 }
@@ -217,24 +251,30 @@ pub fn Queue.take_turn(edit self, now: Moment) -> Turn? {
   }
 
   claim @offers_same_as(old self)
-  claim if result is some(turn) { @has_aired(turn.id, old self) } else { identical(self, old self) }
+  claim if result is some(turn) {
+    @has_aired(turn.id, old self, now)
+  } else {
+    identical(self, old self)
+  }
 
   if @has_only_held(now) { return none }
 
   var first = 0
   while @entries.value_at(first).headline.is_held(now) { first += 1 }
+  var best = @standing(@entries.value_at(first), now)
   for at in first + 1..@entries.size {
     if @entries.value_at(at).headline.is_held(now) { continue }
-    if @entries.value_at(at).goes_before(@entries.value_at(first), @is_after_follow_up) {
-      first = at
-    }
+    standing = @standing(@entries.value_at(at), now)
+    if standing.goes_before(best) { (first, best) = (at, standing) }
   }
 
   id = @entries.key_at(first)
+  kind = @turn_for(@entries.value_at(first), now)
+  if kind is not :urgent { @is_after_due_turn = kind is :due }
   @last_place = one_more(@last_place)
   edit chosen = @entries.value_at(first)
   @is_after_follow_up = chosen.is_follow_up()
-  chosen.is_new = false
+  chosen.aired_at = now
   chosen.aired_urgent = chosen.headline.priority is :urgent
   chosen.place = @last_place
   chosen.urgent_place = none
@@ -268,8 +308,9 @@ spec fn are_start_times_of(start_times: StartTimes, entries: Map<HeadlineId, Ent
     }
 }
 
-pub spec fn Headline.starts_in_time(self) -> Bool {
-  if @starts is some(start) and @expires is some(end) { start < end } else { true }
+pub spec fn Headline.has_valid_times(self) -> Bool {
+  (if @starts is some(start) and @expires is some(end) { start < end } else { true })
+    and if @interval is some(interval) { interval > 0s } else { true }
 }
 
 // Whether it may begin, since it isn't held and hasn't expired.
@@ -284,7 +325,11 @@ pub spec fn Queue.offers(self, id: HeadlineId, headline: Headline) -> Bool {
 }
 
 pub spec fn Queue.is_waiting(self, id: HeadlineId, headline: Headline) -> Bool {
-  @entries.get(id) is some(entry) and entry.headline == headline and entry.is_new
+  @entries.get(id) is some(entry) and entry.headline == headline and entry.is_new()
+}
+
+spec fn Queue.goes_before(self, entry: Entry, other: Entry, now: Moment) -> Bool {
+  @standing(entry, now).goes_before(@standing(other, now))
 }
 
 pub spec fn Queue.is_all_held(self, now: Moment) -> Bool {
@@ -294,16 +339,16 @@ pub spec fn Queue.is_all_held(self, now: Moment) -> Bool {
 // Whether, of the headlines that aren't held, this is the first in line.
 pub spec fn Queue.is_next(self, id: HeadlineId, now: Moment) -> Bool {
   @entries.get(id) is some(next) and not next.headline.is_held(now) and every _, entry in @entries {
-    entry.headline.is_held(now) or not entry.goes_before(next, @is_after_follow_up)
+    entry.headline.is_held(now) or not @goes_before(entry, next, now)
   }
 }
 
 // Whether it's `before`, once this headline has had a turn.
-pub spec fn Queue.has_aired(self, id: HeadlineId, before: Queue) -> Bool {
+pub spec fn Queue.has_aired(self, id: HeadlineId, before: Queue, now: Moment) -> Bool {
   @only_differs_at(id, before)
     and @is_after_follow_up == before.is_follow_up(id)
     and @entries.get(id) is some(entry)
-    and not entry.is_new
+    and entry.aired_at == now
     and not entry.is_breaking()
     and entry.aired_urgent == (entry.headline.priority is :urgent)
 }
@@ -337,7 +382,7 @@ pub spec fn Queue.has_live(self, now: Moment) -> Bool {
 // Whether, of the headlines that are live, this is the first in line.
 pub spec fn Queue.is_next_at(self, id: HeadlineId, now: Moment) -> Bool {
   @entries.get(id) is some(next) and every _, entry in @entries {
-    not entry.headline.is_live(now) or not entry.goes_before(next, @is_after_follow_up)
+    not entry.headline.is_live(now) or not @goes_before(entry, next, now)
   }
 }
 
@@ -363,6 +408,7 @@ spec fn Queue.owes(self, entry: Entry, now: Moment) -> Bool {
 // Whether it's `before` with just the entries that haven't expired.
 pub spec fn Queue.is_unexpired_part_of(self, before: Queue, now: Moment) -> Bool {
   @is_after_follow_up == before.is_after_follow_up
+    and @is_after_due_turn == before.is_after_due_turn
     and (every id, entry in @entries { before.entries.get(id) == entry })
     and every id, entry in before.entries { @has(id) == not entry.headline.has_expired(now) }
 }
@@ -379,12 +425,12 @@ pub spec fn Queue.offers_unexpired_part_of(self, before: Queue, now: Moment) -> 
     and every id, entry in before.entries { @has(id) == not entry.headline.has_expired(now) }
 }
 
-// Whether the same headlines have yet to air or last aired as urgent, and each has waited as long
-// for its ordinary turn.
+// Whether each headline last aired at the same time, as urgent or not, and has waited as long for
+// its ordinary turn.
 pub spec fn Queue.has_same_history_as(self, before: Queue) -> Bool {
   every id, entry in @entries {
     before.entries.get(id) is some(was)
-      and entry.is_new == was.is_new
+      and entry.aired_at == was.aired_at
       and entry.aired_urgent == was.aired_urgent
       and entry.place == was.place
   }

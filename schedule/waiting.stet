@@ -101,7 +101,9 @@ pub proof fn places_after_turn(
   after: Queue,
   now: Moment,
 ) {
-  require before.offers_same_as(start), before.is_next(chosen, now), after.has_aired(chosen, before)
+  require before.offers_same_as(start),
+    before.is_next(chosen, now),
+    after.has_aired(chosen, before, now)
   require every id, entry in start.entries {
     if entry.is_breaking() and not entry.headline.is_held(now) {
       keeps_its_place(id, began, start, before)

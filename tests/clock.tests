@@ -34,17 +34,17 @@ fn Studio.draft(self, name: Char) -> Headline {
   Headline { text: "{name}{(@wordings.get(name) else 0) % 10}", priority }
 }
 
-fn Studio.add(edit self, name: Char, starts: Moment? = none) {
-  @ids[name] = @ticker.add(Headline { ..@draft(name), starts })
+fn Studio.add(edit self, name: Char, starts: Moment? = none, interval: Duration? = none) {
+  @ids[name] = @ticker.add(Headline { ..@draft(name), starts, interval })
 }
 
-fn Studio.correct(edit self, name: Char, starts: Moment? = none) {
-  @ticker.correct(@ids[name], Headline { ..@draft(name), starts })
+fn Studio.correct(edit self, name: Char, starts: Moment? = none, interval: Duration? = none) {
+  @ticker.correct(@ids[name], Headline { ..@draft(name), starts, interval })
 }
 
-fn Studio.reword(edit self, name: Char, starts: Moment? = none) {
+fn Studio.reword(edit self, name: Char, starts: Moment? = none, interval: Duration? = none) {
   @wordings.increment(name)
-  @correct(name, starts)
+  @correct(name, starts, interval)
 }
 
 // Plays a frame each second, and returns the names that began in each, with a dash for none.
@@ -179,4 +179,149 @@ test "a strip with 100,000 held headlines idles quickly, even as the earliest ke
   }
 
   expect studio.play(2) == "- B"
+}
+
+test "a warning with an interval comes round on time" {
+  var studio = Studio("ABCDEF")
+  studio.add('W', interval: 3s)
+  expect studio.play(12) == "W A B W C D W E F W A B"
+}
+
+test "due turns alternate with ordinary ones, and go by priority and then by who fell due first" {
+  var studio = Studio()
+  for name in "XY".chars { studio.add(name, interval: 1s) }
+  for name in "ABC".chars { studio.add(name) }
+  expect studio.play(5) == "X X Y X A"
+  if each(false, true) {
+    studio.ticker.correct(studio.ids['Y'], Headline { text: "Y0", priority: :high, interval: 1s })
+    expect studio.play(7) == "Y B Y C Y X Y"
+  } else {
+    expect studio.play(7) == "Y B X C Y A X"
+  }
+}
+
+test "a follow-up is never due, and its turn is no ordinary one" {
+  (urgent, expected) = each(("UW", "U W U W U A U W U B U W"), ("U", "U U A U B U A"))
+  var studio = Studio("AB")
+  for name in urgent.chars { studio.add(name, interval: 1s) }
+  for name in expected.words() {
+    expect studio.play(1) == name
+    studio.reword('U', interval: 1s)
+  }
+}
+
+test "a correction doesn't restart the count, even if it gives the first interval" {
+  var studio = Studio("ABCDEF")
+  expect studio.play(3) == "A B C"
+  studio.reword('A', interval: 4s)
+  expect studio.play(1) == "D"
+  studio.reword('A', interval: 4s)
+  expect studio.play(5) == "A E F B A"
+}
+
+test "due turns alternate with ordinary ones within a frame" {
+  var studio = Studio(boundaries_a_frame: 3)
+  studio.add('W', interval: 1s)
+  studio.ticker.add(Headline { text: "X0", priority: :high, interval: 1s })
+  for name in "ABCD".chars { studio.add(name) }
+  expect studio.play(3) == "WXA WBX CWD"
+}
+
+test "an interval of zero or less is refused, and changes nothing" {
+  var studio = Studio("AB")
+  restless = Headline { text: "E0", interval: each(0s, -1s) }
+  expect studio.ticker.add(restless) fails ScheduleError.interval_not_positive
+  expect studio.ticker.correct(studio.ids['A'], restless) fails ScheduleError.interval_not_positive
+  expect studio.play(4) == "A B A B"
+}
+
+test "an edit with several faults is refused for the first" {
+  var studio = Studio("A")
+  id = studio.ids['A']
+  studio.ticker.withdraw(id)
+  bad = Headline { text: "", starts: at(1), expires: at(1), interval: 0s }
+  expect studio.ticker.correct(id, bad) fails ticker.TextError(:blank)
+  expect studio.ticker.correct(id, Headline {
+    ..bad,
+    text: "A0",
+  }) fails ScheduleError.start_not_before_expiry
+
+  expect studio.ticker.correct(id, Headline {
+    ..bad,
+    text: "A0",
+    starts: none,
+  }) fails ScheduleError.interval_not_positive
+}
+
+test "the longest interval doesn't run out, even as the clock reaches its end" {
+  longest = Duration.from_seconds(Int.max_value())
+  var studio = Studio()
+  for name in "ABC".chars {
+    studio.add(name, interval: if each(true, name == 'A') { some(longest) } else { none })
+  }
+
+  studio.now = each(at(0), at(0) + longest - 1s)
+  expect studio.play(6) == "A B C A B C"
+}
+
+test "a headline is due at exactly its interval, and not once the clock has gone back" {
+  var studio = Studio()
+  studio.add('A', interval: 2s)
+  for name in "BCDE".chars { studio.add(name) }
+  expect studio.play(1) == "A"
+  studio.now = at(2) - 1us
+  expect studio.play(1) == "B"
+  studio.now = at(-5)
+  expect studio.play(1) == "C"
+  studio.now = at(2)
+  expect studio.play(1) == "A"
+}
+
+test "of two that fell due together, the one that viewers saw first goes first" {
+  (x_time, y_time) = each((0, 1), (1, 0))
+  var studio = Studio()
+  studio.add('X', interval: 1s * (5 - x_time))
+  studio.add('Y', interval: 1s * (5 - y_time))
+  for name in "AB".chars { studio.add(name) }
+  for (second, names) in [(x_time, "X"), (y_time, "Y"), (5, "X"), (5, "A"), (5, "Y")] {
+    studio.now = at(second)
+    expect studio.play(1) == names
+  }
+}
+
+test "a held headline isn't due, but its interval runs meanwhile" {
+  var studio = Studio("XYABCDE")
+  expect studio.play(2) == "X Y"
+  studio.correct('X', starts: at(5), interval: 1s)
+  expect studio.play(3) == "A B C"
+  studio.correct('Y', interval: 3s)
+  expect studio.play(3) == "X D Y"
+}
+
+test "idling is no ordinary turn, and nor is a withdrawal" {
+  var studio = Studio()
+  for name in "XY".chars { studio.add(name, interval: 1s) }
+  expect studio.play(4) == "X X Y X"
+  studio.ticker.withdraw(studio.ids['X'])
+  studio.correct('Y', starts: at(5), interval: 1s)
+  studio.add('A', starts: at(5))
+  expect studio.play(3) == "- A Y"
+}
+
+test "an urgent headline's due turn is an urgent trip, in the urgent palette" {
+  var studio = Studio("ABC")
+  studio.add('W', interval: 2s)
+  expect studio.play(3) == "W A W"
+  expect studio.ticker.pictures().color.blue[..2] == [0, 0]
+  studio.reword('W', interval: 2s)
+  expect studio.play(1) == "W"
+  studio.reword('W', interval: 2s)
+  expect studio.play(2) == "B W"
+}
+
+test "changing only the times of an urgent headline that has aired isn't news" {
+  var studio = Studio("UAB")
+  expect studio.play(1) == "U"
+  studio.correct('U', starts: at(1), interval: 1h)
+  expect studio.play(3) == "A B U"
 }

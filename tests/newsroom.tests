@@ -34,7 +34,17 @@ const tick = 20ms
 // A draft's lifetime and embargo are in ticks, and they may be over already.
 type Lifetime = Int where -8 <= it < 256
 type Embargo = Int where -8 <= it < 32
-data Draft { text: TextIndex, priority: Priority, lifetime: Lifetime?, embargo: Embargo? = none }
+
+// This is in ticks too, and has to be refused unless it's positive.
+type Interval = Int where -1 <= it < 32
+
+data Draft {
+  text: TextIndex,
+  priority: Priority,
+  lifetime: Lifetime?,
+  embargo: Embargo? = none,
+  interval: Interval? = none,
+}
 
 type Step =
   | add(Draft)
@@ -87,7 +97,8 @@ fn Newsroom.new(
 fn Newsroom.headline(self, draft: Draft) -> Headline {
   expires = draft.lifetime.map(ticks => @now + tick * ticks)
   starts = draft.embargo.map(ticks => @now + tick * ticks)
-  Headline { text: texts[draft.text], priority: draft.priority, expires, starts }
+  interval = draft.interval.map(ticks => tick * ticks)
+  Headline { text: texts[draft.text], priority: draft.priority, expires, starts, interval }
 }
 
 // A step names a headline by how many have been added since.
@@ -225,6 +236,7 @@ test "the ticker matches the plain one while headlines are scheduled by the cloc
       priority: Priority.all[min(rng.below(5), 3)],
       lifetime: Lifetime(rng.between(4, 40)),
       embargo: if rng.below(2) == 0 { some(Embargo(rng.between(-2, 8))) } else { none },
+      interval: if rng.below(3) > 0 { some(Interval(rng.between(0, 5))) } else { none },
     }
 
     newsroom.apply(match rng.below(16) {

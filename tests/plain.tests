@@ -7,6 +7,7 @@ import ticker {
 import ../picture/samples { glyph_level }
 
 data Item { id: HeadlineId, headline: Headline }
+data Trip { item: Item, time: Moment }
 data Column { levels: List<u8>, item: Item? = none, is_last: Bool = false }
 
 pub type PlainTicker {
@@ -18,8 +19,9 @@ pub type PlainTicker {
   // The urgent headlines that are owed a boundary. Each is in one of those lists too.
   owed: List<HeadlineId> = [],
   // Everything that has begun, as it aired.
-  trips: List<Item> = [],
+  trips: List<Trip> = [],
   last_was_follow_up: Bool = false,
+  may_have_due_turn: Bool = true,
   roll: List<Column> = [],
   frames: Size = 0,
 }
@@ -45,7 +47,7 @@ pub fn schedule_refusal_of(headline: Headline) -> ScheduleError? {
     return :start_not_before_expiry
   }
 
-  none
+  if (headline.interval else 1s) > 0s { none } else { :interval_not_positive }
 }
 
 pub fn PlainTicker.add(edit self, id: HeadlineId, headline: Headline) {
@@ -133,16 +135,36 @@ fn PlainTicker.choose(edit self, time: Moment) -> Item? {
   others = order.filter(item => not @is_follow_up(item.id))
   if @last_was_follow_up and not others.is_empty() { order = others }
 
-  chosen = try order.first()
+  var chosen = try order.first()
+  if not @owed.has(chosen.id) {
+    due = if @may_have_due_turn { @most_due(order, time) } else { none }
+    @may_have_due_turn = due is none
+    if due is some(item) { chosen = item }
+  }
+
   @last_was_follow_up = @is_follow_up(chosen.id)
   _ = @withdraw(chosen.id)
   @repeats.push(chosen)
-  @trips.push(chosen)
+  @trips.push(Trip { item: chosen, time })
   chosen
 }
 
+fn PlainTicker.most_due(self, items: [Item], time: Moment) -> Item? {
+  var due = List<((Int, Moment, Int), Item)>()
+  for item in items {
+    latest = @trips.find_last_where(trip => trip.item.id == item.id) else continue
+    interval = item.headline.interval else continue
+    began = @trips[latest].time
+    if time - began >= interval and not @owed.has(item.id) {
+      due.push(((-Int(item.headline.priority), began + interval, latest), item))
+    }
+  }
+
+  (try due.min_by(each => each.0)).1
+}
+
 fn PlainTicker.is_follow_up(self, id: HeadlineId) -> Bool {
-  @owed.has(id) and @trips.last_where(trip => trip.id == id)?.headline.priority == :urgent
+  @owed.has(id) and @trips.last_where(trip => trip.item.id == id)?.item.headline.priority == :urgent
 }
 
 fn PlainTicker.draw(edit self, item: Item) {
