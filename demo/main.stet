@@ -29,12 +29,16 @@ fn broadcast(seconds: Size) -> List<Strip> {
   ticker.add(Headline { text: "• Polls are still open", expires: start + 3s })
   ticker.add(Headline { text: "• Tonight: clear, low of 28°", priority: :low })
 
+  // One story is embargoed, and the flood warning is to come round about every 5 seconds.
+  ticker.add(Headline { text: "• Okafor wins mayor’s race", starts: start + 9s })
+  flood = Headline { text: "BREAKING: Flooding closes Route 9", priority: :urgent, interval: 5s }
+
   var snapshots = List<Strip>()
   for second in 0..seconds {
     match second {
       1 => ticker.correct(budget, Headline { text: "• Council passes budget, 6–3" })
       2 => _ = ticker.withdraw(rumor)
-      3 => _ = ticker.add(Headline { text: "BREAKING: Flooding closes Route 9", priority: :urgent })
+      3 => _ = ticker.add(flood)
       else => {}
     }
 

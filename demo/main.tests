@@ -15,3 +15,17 @@ test "the flood cuts in, the vote is corrected on its next trip, and two headlin
     "frame 427: began • Council passes budget, 6–3",
   ]
 }
+
+test "the result waits for its embargo, and the flood comes round as it falls due" {
+  set_time_limit(120s)
+  var stdout = FakeStdout.new()
+  _ = with Console = edit stdout { broadcast(seconds: 15) }
+
+  output = stdout.out.utf8_lossy()
+  expect output.lines().filter(line => line.contains("began"))[5..] == [
+    "frame 526: began BREAKING: Flooding closes Route 9",
+    "frame 646: began • Okafor wins mayor’s race",
+    "frame 740: began • Café Olé reopens on Main Street",
+    "frame 856: began BREAKING: Flooding closes Route 9",
+  ]
+}
