@@ -2,6 +2,8 @@
 
 import ticker { Font, Glyph, Headline, HeadlineId, Priority, ScheduleError, Settings, Ticker }
 
+const sans: [u8] = embed "../fonts/sans-48.tkf"
+
 // A headline is a letter for its name and a digit for its wording. With its gap, it takes this many
 // columns.
 const pitch = 4
@@ -324,4 +326,85 @@ test "changing only the times of an urgent headline that has aired isn't news" {
   expect studio.play(1) == "U"
   studio.correct('U', starts: at(1), interval: 1h)
   expect studio.play(3) == "A B U"
+}
+
+test "behind 200 school closings, a warning comes round within two closings of its interval" {
+  set_time_limit(120s)
+  var ticker = Ticker.sliding(Font.decode(sans), Settings { width: 1920, speed: 4 })
+  for i in 0..200 {
+    ticker.add(Headline { text: "School district {i} is closed today" })
+  }
+
+  warning = ticker.add(Headline { text: "Tornado warning", priority: :urgent, interval: 30s })
+
+  var latest = at(0), begun = Set<HeadlineId>()
+  for frame in 0..1200 * 60 {
+    now = at(0) + 1s * frame / 60
+    for entry in ticker.next_frame(now) {
+      if entry.event is not :began { continue }
+      begun.add(entry.id)
+      if entry.id == warning { latest = now }
+    }
+
+    // A closing takes less than 3 seconds to enter.
+    expect now - latest < 36s
+  }
+
+  expect begun.size == 201
+}
+
+test "a due headline with two ahead of it can wait for five headlines" {
+  var studio = Studio("WXYABCDEF")
+  expect studio.play(5) == "W X Y A B"
+  studio.correct('W', interval: 5s)
+  expect studio.play(1) == "W"
+  studio.correct('W')
+  for name in "XYA".chars { studio.correct(name, interval: 1s) }
+  expect studio.play(6) == "C X D Y E A"
+}
+
+test "a high headline with a short interval leaves a normal one only its ordinary turns" {
+  var studio = Studio()
+  studio.ticker.add(Headline { text: "X0", priority: :high, interval: 1s })
+  studio.add('Y', interval: 1s)
+  for name in "AB".chars { studio.add(name) }
+  expect studio.play(10) == "X X Y X A X B X Y X"
+}
+
+type Seconds = Int where 1 <= it <= 12
+type Rivals = Int where 0 <= it <= 2
+
+// Up to three normal headlines have intervals, and so does a low one, which can't delay them. The
+// urgent one is reworded in any pattern, and its turns as a waiting headline aren't counted.
+test "with n rivals, a due headline waits for at most 2n + 1 turns that aren't urgent" (
+  intervals: [Seconds; 4],
+  rivals: Rivals,
+  rewordings: List<Bool>,
+) {
+  names = "XYF".char_list()[..rivals + 1]
+  var studio = Studio("UABCD")
+  for i, name in names { studio.add(name, interval: 1s * intervals[i]) }
+  studio.ticker.add(Headline { text: "E0", priority: :low, interval: 1s * intervals[3] })
+
+  var due_from = Map<Char, Int>(), waits = List.filled(names.size, 0), is_waiting = true
+  for second in 0..80 {
+    begun = Char(studio.play_frame()[0])
+    is_urgent_turn = begun == 'U' and is_waiting
+    if is_urgent_turn { is_waiting = false }
+    for i, name in names {
+      if begun == name {
+        due_from[name] = second + intervals[i]
+        waits[i] = 0
+      } else if due_from.get(name) is some(due) and due <= second and not is_urgent_turn {
+        waits[i] += 1
+      }
+    }
+
+    expect waits.all(wait => wait <= 2 * rivals + 1)
+
+    if not rewordings.is_empty() and rewordings[second % rewordings.size] {
+      studio.reword('U')
+      is_waiting = true
+    }
+  }
 }
