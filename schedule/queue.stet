@@ -1,7 +1,10 @@
 // The headlines that may air, and which of them goes next.
 
-import sorted { SortedMap }
 import ./count { one_more }
+import ./starts { StartTimes }
+
+// No frame's time is before this.
+const first_moment = Moment.epoch() - Duration.from_seconds(Int.max_value())
 
 pub type HeadlineId = distinct Int
 
@@ -40,8 +43,6 @@ pub type TurnKind = urgent | due | ordinary
 // fell_due.
 data Standing { rank: Int, fell_due: Int, place: Size }
 
-type StartTimes = SortedMap<(Moment, HeadlineId), ()>
-
 pub type Queue {
   pub readonly entries: Map<HeadlineId, Entry> = Map(),
   pub readonly last_id: Size = 0,
@@ -52,9 +53,10 @@ pub type Queue {
   pub readonly is_after_due_turn: Bool = false,
   // Nothing expires before this, so most frames needn't look at the entries.
   next_expiry: Moment? = none,
-  // Every start time, so that an idle frame needn't look at the entries. A saved earliest one would
-  // have to be searched for again whenever its headline was put off or withdrawn.
-  start_times: StartTimes = SortedMap.new(),
+  // Each entry's start time, so that an idle frame needn't look at the entries. If only the
+  // earliest were saved, it would have to be searched for whenever its headline was put off or
+  // withdrawn.
+  start_times: StartTimes = StartTimes(),
 }
   claim every id, entry in @entries { Int(id) <= @last_id and entry.place <= @last_place }
   claim every _, entry in @entries {
@@ -108,6 +110,8 @@ pub fn Headline.is_held(self, now: Moment) -> Bool {
 
   @starts is some(start) and now < start
 }
+
+fn Headline.start(self) -> Moment { @starts else first_moment }
 
 pub fn Entry.is_new(self) -> Bool { @aired_at is none }
 
@@ -169,10 +173,10 @@ pub fn Queue.add(edit self, take headline: Headline) -> ignorable HeadlineId {
   @last_id = one_more(@last_id)
   @last_place = one_more(@last_place)
   @next_expiry = earlier(@next_expiry, headline.expires)
+  @start_times.push(headline.start())
   id = HeadlineId(@last_id)
   urgent_place = if headline.priority is :urgent { some(@last_place) } else { none }
   @entries[id] = Entry { headline, place: @last_place, urgent_place }
-  note_start(edit @start_times, id, @entries[id].headline)
   id
 }
 
@@ -191,7 +195,8 @@ pub fn Queue.correct(edit self, id: HeadlineId, take headline: Headline) fails N
     every _, entry in old @entries { entry.place_in_rank() < @entries[id].place_in_rank() }
   }
 
-  edit entry = @entries.get(id) else fail NotQueued { id }
+  at = @entries.position(id) else fail NotQueued { id }
+  edit entry = @entries.value_at(at)
   if headline.priority is not :urgent {
     entry.urgent_place = none
   } else if is_urgent_change(entry.headline, headline) and not entry.is_breaking() {
@@ -200,8 +205,7 @@ pub fn Queue.correct(edit self, id: HeadlineId, take headline: Headline) fails N
   }
 
   @next_expiry = earlier(@next_expiry, headline.expires)
-  forget_start(edit @start_times, id, entry.headline)
-  note_start(edit @start_times, id, headline)
+  @start_times.set(at, headline.start())
   entry.headline = headline
 }
 
@@ -209,8 +213,8 @@ pub fn Queue.withdraw(edit self, id: HeadlineId) -> Bool {
   claim result == (old self).has(id)
   claim not @has(id) and @only_differs_at(id, old self)
 
-  entry = @entries.swap_remove(id) else return false
-  forget_start(edit @start_times, id, entry.headline)
+  @start_times.swap_remove(@entries.position(id) else return false)
+  @entries.swap_remove(id)
   true
 }
 
@@ -231,9 +235,8 @@ pub fn Queue.drop_expired(edit self, now: Moment) {
     }
 
     if @entries.value_at(at).headline.has_expired(now) {
-      id = @entries.key_at(at)
-      forget_start(edit @start_times, id, @entries.value_at(at).headline)
-      @entries.swap_remove(id)
+      @start_times.swap_remove(at)
+      @entries.swap_remove(@entries.key_at(at))
     } else {
       next_expiry = earlier(next_expiry, @entries.value_at(at).headline.expires)
     }
@@ -257,12 +260,19 @@ pub fn Queue.take_turn(edit self, now: Moment) -> Turn? {
     identical(self, old self)
   }
 
-  if @has_only_held(now) { return none }
+  if @start_times.are_all_after(now) { return none }
 
   var first = 0
   while @entries.value_at(first).headline.is_held(now) { first += 1 }
   var best = @standing(@entries.value_at(first), now)
   for at in first + 1..@entries.size {
+    invariant 0 <= first < at and not @entries.value_at(first).headline.is_held(now)
+    invariant best == @standing(@entries.value_at(first), now)
+    invariant every seen in 0..at {
+      @entries.value_at(seen).headline.is_held(now)
+        or not @standing(@entries.value_at(seen), now).goes_before(best)
+    }
+
     if @entries.value_at(at).headline.is_held(now) { continue }
     standing = @standing(@entries.value_at(at), now)
     if standing.goes_before(best) { (first, best) = (at, standing) }
@@ -281,31 +291,9 @@ pub fn Queue.take_turn(edit self, now: Moment) -> Turn? {
   Turn { id, headline: chosen.headline }
 }
 
-fn Queue.has_only_held(self, now: Moment) -> Bool {
-  claim result == @is_all_held(now)
-
-  if @start_times.size < @entries.size { return false }
-  earliest = @start_times.first() else return true
-  now < earliest.key.0
-}
-
-fn note_start(edit start_times: StartTimes, id: HeadlineId, headline: Headline) {
-  if headline.starts is some(start) { _ = start_times.put((start, id), ()) }
-}
-
-fn forget_start(edit start_times: StartTimes, id: HeadlineId, headline: Headline) {
-  if headline.starts is some(start) { _ = start_times.remove((start, id)) }
-}
-
 spec fn are_start_times_of(start_times: StartTimes, entries: Map<HeadlineId, Entry>) -> Bool {
-  start_times.is_valid()
-    and start_times.size == entries.values().count(entry => entry.headline.starts is not none)
-    and (every id, entry in entries {
-      if entry.headline.starts is some(start) { start_times.has((start, id)) }
-    })
-    and every item in start_times.entries() {
-      entries.get(item.key.1)?.headline.starts == item.key.0
-    }
+  start_times.nodes.size == entries.size
+    and every at, node in start_times.nodes { node.start == entries.value_at(at).headline.start() }
 }
 
 pub spec fn Headline.has_valid_times(self) -> Bool {

@@ -408,3 +408,10 @@ test "with n rivals, a due headline waits for at most 2n + 1 turns that aren't u
     }
   }
 }
+
+test "a headline with no start time airs at the earliest time that there is" {
+  var studio = Studio("A")
+  studio.add('E', starts: at(0))
+  studio.now = at(0) - Duration.from_seconds(Int.max_value())
+  expect studio.play(2) == "A A"
+}
