@@ -19,6 +19,7 @@ import ./schedule/count { one_more }
 import ./schedule/crawl { Airing, Crawl, are_end_to_end, can_show_all, ids_of, moved }
 import ./schedule/follow_ups { has_only_follow_ups, keeps_follow_ups_apart, remembers_trips }
 import ./schedule/queue { Queue, check_schedule }
+import ./schedule/turns { records }
 import ./schedule/waiting { keeps_its_place }
 import ./screen/feed { advance_tape, is_fed, window_is_complete }
 import ./screen/repaint {
@@ -107,6 +108,7 @@ pub type Ticker {
   claim every pub method except [next_frame] {
     @queue.is_after_follow_up == old @queue.is_after_follow_up
       and @queue.is_after_due_turn == old @queue.is_after_due_turn
+      and @queue.history == old @queue.history
   }
 
 pub fn Ticker.new(take font: Font, settings: Settings) -> Ticker {
@@ -268,9 +270,13 @@ pub fn Ticker.next_frame(edit self, now: Moment) -> List<LogEntry> {
     }
   }
 
+  // Each headline that begins has a turn in the queue's history. Only `take_turn` adds one, and
+  // it's proved to give the right kind of turn to the right headline.
+  claim records(old @queue.history, ids_of(@crawl.entering()), now, @queue.history)
+
   // Two follow-ups never begin in a row, unless they're in different frames and there's nothing
   // else to air.
-  claim remembers_trips(old @queue, ids_of(@crawl.entering()), @queue)
+  claim remembers_trips(old @queue, ids_of(@crawl.entering()), @queue, now)
   claim keeps_follow_ups_apart(old @queue, ids_of(@crawl.entering()))
   claim if (old @queue).is_after_follow_up and @crawl.entering().first() is some(first) {
     not (old @queue).is_follow_up(first.id) or has_only_follow_ups(old @queue, now)

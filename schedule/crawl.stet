@@ -4,6 +4,7 @@ import ../picture/font { Font }
 import ../picture/lettering { Lettering, can_show }
 import ./follow_ups { keeps_follow_ups_apart, next_turn_is_apart, remembers_trips }
 import ./queue { Headline, HeadlineId, Queue, Turn, next_of_unexpired }
+import ./turns { records }
 import ./waiting { keeps_its_place, place_among_unexpired, places_after_turn }
 
 // This has room for the widest lettering on either side of the screen.
@@ -83,7 +84,8 @@ pub fn Crawl.advance(edit self, edit queue: Queue, font: Font, now: Moment) -> C
     }
   }
 
-  claim remembers_trips(old queue, ids_of(result.began), queue)
+  claim records((old queue).history, ids_of(result.began), now, queue.history)
+  claim remembers_trips(old queue, ids_of(result.began), queue, now)
   claim keeps_follow_ups_apart(old queue, ids_of(result.began))
 
   queue.drop_expired(now)
@@ -140,7 +142,8 @@ fn Crawl.fill(edit self, edit queue: Queue, font: Font, now: Moment) -> List<Air
     }
   }
 
-  claim remembers_trips(old queue, ids_of(result), queue)
+  claim records((old queue).history, ids_of(result), now, queue.history)
+  claim remembers_trips(old queue, ids_of(result), queue, now)
   claim keeps_follow_ups_apart(old queue, ids_of(result))
 
   var began = List<Airing>()
@@ -164,7 +167,8 @@ fn Crawl.fill(edit self, edit queue: Queue, font: Font, now: Moment) -> List<Air
     }
 
     // So the next turn is chosen as it would be in a later frame.
-    invariant remembers_trips(old queue, ids_of(began), queue)
+    invariant records((old queue).history, ids_of(began), now, queue.history)
+    invariant remembers_trips(old queue, ids_of(began), queue, now)
     invariant keeps_follow_ups_apart(old queue, ids_of(began))
 
     spec (before, ids) = (queue, ids_of(began))

@@ -18,11 +18,13 @@ pub spec fn follows_follow_up(before: Queue, began: [HeadlineId], i: Int) -> Boo
 }
 
 // Whether the queue has noted each trip, and is otherwise as it was.
-pub spec fn remembers_trips(before: Queue, began: [HeadlineId], after: Queue) -> Bool {
+pub spec fn remembers_trips(before: Queue, began: [HeadlineId], after: Queue, now: Moment) -> Bool {
   after.is_after_follow_up == follows_follow_up(before, began, began.size)
     and every id, entry in after.entries {
       if began.has(id) {
-        entry.aired_urgent == (entry.headline.priority is :urgent) and not entry.is_breaking()
+        entry.aired_at == now
+          and entry.aired_urgent == (entry.headline.priority is :urgent)
+          and not entry.is_breaking()
       } else {
         before.entries.get(id) == entry
       }
@@ -49,12 +51,12 @@ pub proof fn next_turn_is_apart(
   after: Queue,
   now: Moment,
 ) {
-  require remembers_trips(start, began, before), keeps_follow_ups_apart(start, began)
+  require remembers_trips(start, began, before, now), keeps_follow_ups_apart(start, began)
   require before.offers_same_as(start), before.is_next(id, now), after.has_aired(id, before, now)
   require every other in began {
     start.has(other) and not start.entries[other].headline.is_held(now)
   }
 
-  claim remembers_trips(start, began + [id], after)
+  claim remembers_trips(start, began + [id], after, now)
   claim keeps_follow_ups_apart(start, began + [id])
 }

@@ -2,6 +2,7 @@
 
 import ./count { one_more }
 import ./starts { StartTimes }
+import ./turns { PastTurn, is_rightful, keeps_due_turns_apart, owes_ordinary_turn, records }
 
 // No frame's time is before this.
 const first_moment = Moment.epoch() - Duration.from_seconds(Int.max_value())
@@ -57,6 +58,7 @@ pub type Queue {
   // earliest were saved, it would have to be searched for whenever its headline was put off or
   // withdrawn.
   start_times: StartTimes = StartTimes(),
+  pub readonly history: ProofOnly<List<PastTurn>> = proof_only([]),
 }
   claim every id, entry in @entries { Int(id) <= @last_id and entry.place <= @last_place }
   claim every _, entry in @entries {
@@ -69,6 +71,10 @@ pub type Queue {
   claim every _, entry in @entries { not (entry.is_new() and entry.aired_urgent) }
   claim every _, entry in @entries { is_no_later(@next_expiry, entry.headline.expires) }
   claim are_start_times_of(@start_times, @entries)
+  // Between any two due turns there's an ordinary turn.
+  claim keeps_due_turns_apart(@history)
+  claim @is_after_due_turn == owes_ordinary_turn(@history, @history.size)
+  claim every pub method except [take_turn] { @history == old @history }
 
 pub data NotQueued { id: HeadlineId }
 
@@ -260,6 +266,16 @@ pub fn Queue.take_turn(edit self, now: Moment) -> Turn? {
     identical(self, old self)
   }
 
+  claim if result is some(turn) {
+    records(old @history, [turn.id], now, @history)
+      and is_rightful(@history[@history.size - 1], old self)
+  }
+
+  // It goes to the back of the repeats.
+  claim if result is some(turn) {
+    every _, entry in old @entries { entry.place < @entries[turn.id].place }
+  }
+
   if @start_times.are_all_after(now) { return none }
 
   var first = 0
@@ -281,6 +297,7 @@ pub fn Queue.take_turn(edit self, now: Moment) -> Turn? {
   id = @entries.key_at(first)
   kind = @turn_for(@entries.value_at(first), now)
   if kind is not :urgent { @is_after_due_turn = kind is :due }
+  @history = proof_only(@history + [PastTurn { id, time: now, kind }])
   @last_place = one_more(@last_place)
   edit chosen = @entries.value_at(first)
   @is_after_follow_up = chosen.is_follow_up()
