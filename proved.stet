@@ -64,6 +64,42 @@ pub fn log_after_expiring(
   log
 }
 
+// Once a headline is added with a start time, no series of calls gets it on the air before then,
+// short of a correction to it that has an earlier start time or none.
+pub fn keeps_embargo(edit ticker: Ticker, headline: Headline, calls: [Call]) -> ProofOnly<Bool> {
+  claim if succeeds { result }
+
+  embargo = headline.starts else return proof_only(true)
+  id = ticker.add(headline)
+  for call in calls {
+    invariant Int(id) <= ticker.queue.last_id
+    invariant if ticker.queue.entries.get(id) is some(entry) {
+      waits_until(embargo, entry.headline)
+    }
+
+    match call {
+      :add(other) => _ = ticker.add(other) catch _ { continue }
+      :correct(other_id, other) => {
+        if other_id == id and not waits_until(embargo, other) { break }
+        ticker.correct(other_id, other) catch _ {}
+      }
+      :withdraw(other_id) => _ = ticker.withdraw(other_id)
+      :next_frame(now) => {
+        log = ticker.next_frame(now)
+        if now < embargo and log.any(entry => entry.id == id and entry.event is :began) {
+          return proof_only(false)
+        }
+      }
+    }
+  }
+
+  proof_only(true)
+}
+
+fn waits_until(time: Moment, headline: Headline) -> Bool {
+  headline.starts is some(start) and start >= time
+}
+
 fn log_without(edit ticker: Ticker, _id: HeadlineId, calls: [Call]) -> List<LogEntry> {
   spec is_gone = Int(_id) <= (old ticker).queue.last_id and not (old ticker).queue.has(_id)
   claim if is_gone { never_begins(result, _id) }
