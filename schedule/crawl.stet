@@ -154,6 +154,7 @@ fn Crawl.fill(edit self, edit queue: Queue, font: Font, now: Moment) -> List<Air
       identical(queue, old queue)
     }
 
+    // Each one has begun at the boundary that the last one left.
     invariant are_end_to_end(began, old @boundary, @boundary, @gap)
 
     // No edit comes between two turns in one frame, so no headline joins the urgent ones.
@@ -166,9 +167,12 @@ fn Crawl.fill(edit self, edit queue: Queue, font: Font, now: Moment) -> List<Air
       }
     }
 
-    // So the next turn is chosen as it would be in a later frame.
     invariant records((old queue).history, ids_of(began), now, queue.history)
+
+    // So the next turn is chosen as it would be in a later frame.
     invariant remembers_trips(old queue, ids_of(began), queue, now)
+
+    // The follow-up that has just begun isn't held, so it can repeat if nothing else can go next.
     invariant keeps_follow_ups_apart(old queue, ids_of(began))
 
     spec (before, ids) = (queue, ids_of(began))

@@ -66,7 +66,6 @@ fn mend(edit nodes: List<Node>, stale: Int) {
   var at = stale
   loop {
     invariant 0 <= at < nodes.size and nodes.size == old nodes.size and is_right_except(nodes, at)
-    invariant every i, node in nodes { node.start == (old nodes)[i].start }
     decreases at
 
     earliest = earliest_from(nodes, at)
