@@ -13,7 +13,8 @@ fn main() {
   start = Clock.now()
   var ticker = Ticker.sliding(Font.decode(font_file), Settings { width: 1920, speed: 4 })
   ticker.add(Headline { text: "Polls close at 8", expires: start + 2s })
-  ticker.add(Headline { text: "Flooding closes Route 9", priority: :urgent })
+  ticker.add(Headline { text: "Flooding closes Route 9", priority: :urgent, interval: 30s })
+  ticker.add(Headline { text: "Okafor wins", starts: start + 5s })
 
   for frame in 0..600 {
     for entry in ticker.next_frame(start + 1s * frame / 60) {
@@ -27,10 +28,10 @@ fn main() {
 
 | Call | What it does |
 |-|-|
-| `add(headline)` | Queues a headline and returns its id. It fails if the text is blank, or has a character that the font lacks. |
-| `correct(id, headline)` | Replaces the text, priority and expiration time, from the headline's next trip on. It also fails if the headline has been withdrawn, or a frame has seen it expire. |
+| `add(headline)` | Queues a headline and returns its id. It fails with a `TextError` if the text is blank, or has a character that the font lacks. It fails with a `ScheduleError` if the start time is at or after the expiration time (`:start_not_before_expiry`), or the interval is zero or less (`:interval_not_positive`). |
+| `correct(id, headline)` | Replaces the text, priority, expiration time, start time and interval, from the headline's next trip on. It also fails if the headline has been withdrawn, or a frame has seen it expire. |
 | `withdraw(id)` | Stops a headline from beginning again. It returns false if it was already gone. |
-| `next_frame(now)` | Paints the next frame, and returns a log entry for each headline that ended or began in it. `now` is when the frame will air. |
+| `next_frame(now)` | Paints the next frame, and returns a log entry for each headline that ended or began in it. `now` is when the frame will air, and decides what has expired, is held or is due. |
 | `pictures()` | Borrows the latest frame's pictures, until the ticker next changes. |
 
 **Order.** Headlines that haven't aired go first, by priority (`:urgent`, `:high`, `:normal`, `:low`) and then by age. After that they repeat in turn, until they expire or are withdrawn. A correction keeps a headline's place, unless it makes the headline urgent or rewords an urgent one that has aired. Then it joins the urgent headlines that are waiting, and if it's demoted before it begins, it has its old place back. A headline that has begun always scrolls through.
@@ -38,6 +39,20 @@ fn main() {
 **Follow-ups.** A headline is a *follow-up* while it waits among the urgent ones, if its latest trip was urgent too, even as a repeat and even if it has since been demoted and made urgent again. After a follow-up begins, the next headline is chosen as if there were no follow-ups in the queue, unless there's nothing else. Those that are passed over keep their places, and air in their latest wording. So one correction to breaking news goes straight on, but a vote count that keeps changing gets every other turn. A headline that's withdrawn and added again is a new one, and isn't held back.
 
 **How long a follow-up can wait.** Only the urgent headlines that were already waiting can go before it, and one other headline straight after each follow-up. So with n urgent headlines ahead of it, it waits for the one that's entering the screen and at most 2n + 1 more, which is just one if none is ahead. Each takes its width and a gap, divided by the speed, in frames: about 4 seconds for 900 pixels, at speed 4 and 60 frames a second.
+
+**Start times.** A headline is *held* in any frame whose time is before its `starts`, even if it has aired or the clock has gone back. The next headline is chosen as if the held ones weren't in the queue, and if all are held, the strip idles. A held headline keeps its places in line, so an urgent one counts as waiting from when it was added or made urgent. It can be corrected or withdrawn, and expires as usual. All that this page promises about a headline's turn applies while it isn't held.
+
+**Warning: a correction that leaves out the start time lifts the embargo.** `correct` replaces the whole headline, so fixing a typo with `Headline { text }` lets the story air at the next boundary. It drops the interval too. Keep what you added, and correct it with `Headline { ..story, text }`.
+
+**Intervals.** A headline is *due* once a frame's time is at least its `interval` after that of the frame in which its latest trip began. A correction doesn't restart that count, even if it gives the first interval. One that hasn't aired, is held or is waiting among the urgent headlines is never due. Each boundary goes to the first of these that applies.
+1. An *urgent turn*, for a waiting urgent headline, with the rule for follow-ups.
+2. A *due turn*, for the due headline of highest priority, then the one that fell due earliest, then the one whose latest trip began first. This is skipped if there has been no ordinary turn since the last due turn.
+3. An *ordinary turn*, for a headline that hasn't aired, or else the next repeat. Intervals play no part here, so a headline may air before it's due.
+4. A follow-up that was passed over, which is an urgent turn too.
+
+After a due turn, the headline goes to the back of the repeats. For an urgent one, that was an urgent trip.
+
+**How late a due headline can be.** An interval is no deadline. Say that n other headlines of the same priority have intervals, none of higher priority has one, and the clock doesn't go back. Then a headline that falls due waits for the one that's entering the screen, for any urgent turns, and for at most 2n + 1 more headlines. So a lone warning with an interval is at most two headlines late, or about 8 seconds at 900 pixels each, plus the urgent turns. Those have no limit, since new urgent headlines always go first, and a follow-up can take every other turn. Nor is there a limit if headlines of higher priority have intervals, since they can take every due turn. The headline then only has its ordinary turns.
 
 **Pictures.** `color.red`, `color.green`, `color.blue` and `alpha` each have a byte for each pixel, at `y * width + x`. Alpha is 0 for clear and 255 for opaque. The strip is as tall as the font.
 
@@ -50,7 +65,7 @@ A Ticker is a plain value with one owner, so have the task that makes the frames
 ## Demo
     stet build demo/main.stet -o tmp/demo && tmp/demo
 
-This plays 20 seconds with a correction, a withdrawal, an expiry and breaking news. It prints the log, and saves both feeds and their mix as pictures in ticker-demo/.
+This plays 20 seconds with a correction, a withdrawal, an expiry, an embargoed story and breaking news that has an interval. It prints the log, and saves both feeds and their mix as pictures in ticker-demo/.
 
 ## Fonts
 fonts/sans-48.tkf is 48 pixels tall, and has ASCII, `‘’“”–—…•€`, and everything from U+00A0 (the no-break space) to U+00FF (`ÿ`) except the soft hyphen, U+00AD. To pack a font of your own, with 30-pixel letters in a 48-pixel strip, you need FreeType:
@@ -75,7 +90,7 @@ Each letter is joined to a packed tape once, as it comes on screen, by vector sh
 
 These times are for one Xeon core with AVX2. At 60 frames a second, a frame lasts 16,667 µs.
 
-bench/election_night.stet plays four hours (864,000 frames), with 2,000 headlines and 500 corrections every 30 seconds. The whole program peaks at 2.8 MB, of which the larger pictures are 1.5 MB.
+bench/election_night.stet plays four hours (864,000 frames), with 2,000 headlines and 500 corrections every 30 seconds. The whole program peaks at 3 MB, of which the larger pictures are 1.5 MB.
 
 | Strip | `Ticker.sliding` | `Ticker` | Reading every byte adds |
 |-|-:|-:|-:|
@@ -86,16 +101,17 @@ bench/main.stet tries other sizes, with a `Ticker` that's 48 pixels tall.
 
 | Case | A frame takes |
 |-|-:|
+| Idle, with no headlines or 100,000 held ones | 0.04 µs |
 | 16 wide | 0.2 µs |
 | 1,920 wide, with 100 headlines | 6 µs |
 | 3,840 wide | 12 µs |
 | 1,920 wide, with a whole new screen each frame | 20 µs |
 | 65,535 wide, with a whole new screen each frame | 1,600 µs |
 
-An edit finds its headline in a hash table. A frame in which a headline begins or is due to expire looks through the whole queue, which takes about 500 µs for 100,000 headlines. A headline is measured as it begins, which takes 2 to 3 ms for one of 1 MB.
+An edit finds its headline in a hash table, and keeps track of the earliest start time (schedule/starts.stet), so an idle frame never searches for one. A frame in which a headline begins or is due to expire looks through the whole queue, which takes about 500 µs for 100,000 headlines, or 1 ms if they have start times and intervals. A headline is measured as it begins, which takes 2 to 3 ms for one of 1 MB.
 
 ## What's proved
-These hold for both kinds of ticker, with any font, settings, edits and times. The claims are in ticker.stet, and those that span several calls are in proved.stet.
+These hold for both kinds of ticker, with any font, settings, edits and times. The claims are in ticker.stet, and those that span several calls are in proved.stet. Those about the kinds of turn are in schedule/queue.stet, in the terms of schedule/turns.stet. A *live* headline is one that isn't held and hasn't expired.
 
 **Pictures**
 - From the first frame on, every pixel of both pictures is right. Its level is the highest that any letter on screen has there, with each letter placed by its text's advances and bearings. Its color and its alpha are that level's entries in one palette, which is the urgent one from an urgent headline's first column to its last. screen/view.stet has the definition. The proof covers the vector shifts, joins and lookups.
@@ -105,29 +121,33 @@ These hold for both kinds of ticker, with any font, settings, edits and times. T
 **Headlines**
 - Every headline on screen moves by exactly the speed, and keeps its wording and lettering until it has left. That lettering is its own text's, from its first picture to its last.
 - A headline only enters in the columns that have just come on, and the headlines on screen are always at least a gap apart.
-- While the queue has an unexpired headline of any priority, something begins at every boundary, and the next boundary is exactly one gap after it.
-- An urgent headline waits for a boundary from when it's added until it begins, but not for its repeats. A boundary goes to the unexpired one that has waited longest, leaving out the follow-ups if one has just begun. Until one that's no follow-up begins, is withdrawn, is demoted or expires, no series of calls lets anything begin but the urgent ones that were already ahead of it, once each. A correction that makes a headline urgent, or rewords an urgent one, puts it at the back of those that are waiting, unless it's already one of them. No other correction adds to them.
-- Until a follow-up begins, is withdrawn, is demoted or expires, no series of calls lets anything begin but the urgent headlines that were already ahead of it, once each, and one other straight after each follow-up. With n ahead of it, that's at most 2n + 1 headlines.
-- Whatever the editors do, two follow-ups never begin in a row, in one frame or in two, while the queue has an unexpired headline that isn't one.
+- While the queue has a live headline of any priority, something begins at every boundary, and the next boundary is exactly one gap after it.
+- An urgent headline waits for a boundary from when it's added until it begins, but not for its repeats. A boundary goes to the live one that has waited longest, leaving out the follow-ups if one has just begun. Until one that's no follow-up begins, is withdrawn, is demoted, is held or expires, no series of calls lets anything begin but the urgent ones that were already ahead of it, once each. A correction that makes a headline urgent, or rewords an urgent one, puts it at the back of those that are waiting, unless it's already one of them. No other correction adds to them.
+- Until a follow-up begins, is withdrawn, is demoted, is held or expires, no series of calls lets anything begin but the urgent headlines that were already ahead of it, once each, and one other straight after each follow-up. With n ahead of it, that's at most 2n + 1 headlines.
+- Whatever the editors do, two follow-ups never begin in a row, in one frame or in two, while the queue has a live headline that isn't one.
+- A headline never begins before its start time. Once it's added with one, no series of calls makes it begin sooner, short of a correction to it that has an earlier start time or none. A frame in which it's held leaves its places in line as they were.
+- Every boundary, even among several in one frame, has the kind of turn that the four steps above give, and a due or ordinary turn goes to the headline that they name. So a due turn never takes a boundary that an urgent headline is owed. A headline that begins goes to the back of the repeats, and its interval counts from that frame's time.
+- Whatever the editors or the clock do, there's an ordinary turn between any two due turns.
 - A headline begins only if it's in the queue and hasn't expired. Once it's withdrawn, or a frame has seen it expire, no series of calls makes it begin. A frame drops no other headline from the queue.
 - A frame's log has one entry for each headline that left the screen, then one for each that entered it, and no others. Each has that frame's number and time, and the wording that was drawn.
 
 **Edits**
 - An edit changes nothing but its own headline in the queue, and one that's refused changes nothing.
-- No correction makes a headline that has aired count as new, or changes whether its latest trip was urgent, or how long it has waited for its ordinary turn.
-- A text is accepted exactly when the font has all of its characters and one of them has ink. A correction also needs its headline to be in the queue.
+- No correction makes a headline that has aired count as new, or changes when its latest trip began, whether that was urgent, or how long it has waited for its ordinary turn.
+- A headline is accepted exactly when the font has all of its characters, one of them has ink, any start time is before any expiration time, and any interval is more than zero. A correction also needs its headline to be in the queue.
 
 **Staying on the air**
 - `next_frame` always ends. It can't panic, and nor can an edit, `pictures` or making a ticker, apart from the first two cases under "What's checked at run time".
 - Every index and sum in the package is proved to be in range. Running out of memory isn't covered.
 
 ## What's only tested
-- The order of the headlines that aren't urgent, and the order of repeats, including that each gets its turn.
-- Which error a refused text or font gives, and reading a font file.
+- That each repeat gets its turn in the end, and how late a due headline can be.
+- That an idle frame stays quick with 100,000 held headlines.
+- Which error a refused headline or font gives, and reading a font file.
 - The colors that `Palette.blend` and `premultiplied` work out.
 - fonts/pack_font.c, and just on bitmap fonts. test/pack_font.py is skipped where FreeType isn't installed.
 
-Apart from the proofs, every pixel and log entry from both kinds of ticker is compared with a plain ticker (tests/plain.tests). That's done in the sample font, and under generated edits and fonts, with texts that are refused and a clock that stands still, jumps and goes back.
+Apart from the proofs, every pixel and log entry from both kinds of ticker is compared with a plain ticker (tests/plain.tests). That's done in the sample font, and under generated edits and fonts, with start times, intervals, headlines that are refused, and a clock that stands still, jumps and goes back.
 
 ## What's checked at run time
 Each of these panics.
