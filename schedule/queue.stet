@@ -58,6 +58,7 @@ pub type Queue {
   // earliest were saved, it would have to be searched for whenever its headline was put off or
   // withdrawn.
   start_times: StartTimes = StartTimes(),
+  // Every turn so far. It's only for claims, and takes no memory.
   pub readonly history: ProofOnly<List<PastTurn>> = proof_only([]),
 }
   claim every id, entry in @entries { Int(id) <= @last_id and entry.place <= @last_place }
