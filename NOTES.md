@@ -1,13 +1,14 @@
 # Notes
 
 ## Open questions
-- When did a headline fall due, if its interval ran out while it was held or before a correction gave it that interval? For now it's always one interval after its latest trip began, since a held headline keeps its places and a correction doesn't restart the count. So it can go before one that viewers have been owed for longer.
-- Should a due headline of lower priority be sure of a due turn? As the ticket orders them, it isn't: a high one with a short interval can take every due turn, and an urgent one can take them from a high one.
+- Should a cue go before an urgent headline that's waiting? The ticket for cues says that a cued headline begins at the next boundary, but it doesn't name rules 3 and 9, which promise that boundary to the urgent one. For now those rules win, and the cue is kept for the first boundary that no urgent headline is owed. That can be the one straight after a follow-up.
+- Should a cue move a headline that's itself waiting among the urgent ones? For now it doesn't. Going ahead of the others would break rule 3 or 9, and a cued follow-up straight after another would break rule 8. Even with nothing but follow-ups in the queue, rewording and cueing one over and over would keep the rest off the air.
+- Should a cue lift an embargo? For now rule 10 wins. Cueing a held headline succeeds and replaces any earlier cue, and the cue is kept until the headline can begin.
 
 ## Rules that must always hold
 1. The strip moves by exactly the chosen number of pixels each frame, whatever the editors do.
 2. A correction never changes a headline that's already on screen.
-3. While it isn't held, an urgent headline that's no follow-up enters at the next headline boundary, behind only the urgent ones that were already waiting. README.md says what held, due and a follow-up mean, and what the kinds of turn are.
+3. While it isn't held, an urgent headline that's no follow-up enters at the next headline boundary, behind only the urgent ones that were already waiting. README.md says what held, due, cued and a follow-up mean, and what the kinds of turn are.
 4. An expired or withdrawn headline never begins.
 5. The color and transparency pictures show the same letters in the same place, exactly as the font has them, at any pixel offset.
 6. The log says exactly what aired, in the wording that viewers saw.
@@ -16,10 +17,12 @@
 9. A follow-up begins unless it's withdrawn, is demoted, is held or expires. While it isn't held, only the urgent headlines that were already waiting can go before it, and one other straight after each follow-up.
 10. Whatever the editors or the clock do, a headline never begins before its start time.
 11. Between any two due turns there's an ordinary turn, and a due turn never takes a boundary that an urgent headline is owed.
-12. Where no headline has a start time or an interval, the clock decides nothing but what has expired, and there are only urgent and ordinary turns.
+12. Where no headline has a start time or an interval, the clock decides nothing but what has expired, and there are no due turns.
+13. One cue gives at most one cued turn, and changes no headline's wording, priority or times.
+14. While nothing is cued there are no cued turns, and cues play no part in what's logged or shown.
 
 ## Other rules
-- No share of the turns is kept for repeats or low priority, and a headline doesn't move up as it waits. So while editors add headlines faster than they can air, only those that are due repeat.
+- No share of the turns is kept for repeats or low priority, and a headline doesn't move up as it waits. So while editors add headlines faster than they can air, only those that are due or cued repeat.
 - A character that the font lacks refuses even an urgent headline, since a stand-in could put a wrong name on the air.
 - Frames are progressive.
 - A headline starts at its first letter's picture and ends at its last, so spaces around it take no room.
@@ -34,3 +37,6 @@
 - A headline that's due stops being due if the clock goes back far enough, or a correction lengthens its interval enough.
 - A due headline's turn is a due turn even if it was the next repeat anyway.
 - Changing only the start time or the interval of an urgent headline that has aired isn't news, so it doesn't wait among the urgent ones again.
+- A headline always counts as having fallen due one interval after its latest trip began, even if it was held then or got its interval later.
+- A cued headline's turn is a cued turn even if it was due or next in line anyway, so it neither pays for a due turn nor counts as one.
+- A headline that's past its expiration time can be cued until a frame has seen it expire, just as it can be corrected. That replaces any earlier cue.
