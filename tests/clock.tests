@@ -1,68 +1,9 @@
 // Headlines that are scheduled by the clock, in both kinds of ticker.
 
-import ticker { Font, Glyph, Headline, HeadlineId, Priority, ScheduleError, Settings, Ticker }
+import ticker { Font, Headline, HeadlineId, ScheduleError, Settings, Ticker }
+import ./studio { Studio, at }
 
 const sans: [u8] = embed "../fonts/sans-48.tkf"
-
-// A headline is a letter for its name and a digit for its wording. With its gap, it takes this many
-// columns.
-const pitch = 4
-
-type Studio {
-  ticker: Ticker,
-  ids: Map<Char, HeadlineId> = Map(),
-  wordings: Map<Char, Int> = Map(),
-  // The time of the next frame.
-  now: Moment = at(0),
-}
-
-fn at(second: Int) -> Moment { Moment.epoch() + 1s * second }
-
-// Adds a headline for each name. U, V and W are urgent, and the others are normal.
-fn Studio.new(names: Str = "", boundaries_a_frame: u16 = 1) -> Studio {
-  glyphs = "ABCDEFUVWXY0123456789".char_list()
-    .map(char => Glyph { char, width: 1, advance: 1, pixels: [0xf0] })
-
-  speed = boundaries_a_frame * pitch
-  (font, settings) = (Font(1, glyphs), Settings { width: speed, speed, gap: pitch - 2 })
-  ticker = if each(false, true) { Ticker.sliding(font, settings) } else { Ticker(font, settings) }
-  var studio = Studio { ticker }
-  for name in names.chars { studio.add(name) }
-  studio
-}
-
-fn Studio.draft(self, name: Char) -> Headline {
-  priority = if name is 'U'..='W' { Priority.urgent } else { :normal }
-  Headline { text: "{name}{(@wordings.get(name) else 0) % 10}", priority }
-}
-
-fn Studio.add(edit self, name: Char, starts: Moment? = none, interval: Duration? = none) {
-  @ids[name] = @ticker.add(Headline { ..@draft(name), starts, interval })
-}
-
-fn Studio.correct(edit self, name: Char, starts: Moment? = none, interval: Duration? = none) {
-  @ticker.correct(@ids[name], Headline { ..@draft(name), starts, interval })
-}
-
-fn Studio.reword(edit self, name: Char, starts: Moment? = none, interval: Duration? = none) {
-  @wordings.increment(name)
-  @correct(name, starts, interval)
-}
-
-// Plays a frame each second, and returns the names that began in each, with a dash for none.
-fn Studio.play(edit self, frames: Size) -> Text {
-  List.filled_by(frames, _ => @play_frame()).join(" ")
-}
-
-fn Studio.play_frame(edit self) -> Text {
-  began = @ticker.next_frame(@now).filter(entry => entry.event is :began)
-  @now += 1s
-  if began.is_empty() {
-    "-"
-  } else {
-    began.map(entry => "{Char(entry.headline.text[0])}").join("")
-  }
-}
 
 test "a headline is held until its start time" {
   var studio = Studio("AB")
