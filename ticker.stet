@@ -1,7 +1,7 @@
 // Renders a scrolling news ticker, as a color picture and a matching transparency picture.
 //
 // Make a Ticker from a Font, and call next_frame once for each frame of video. Between frames, add,
-// correct and withdraw headlines.
+// correct, cue and withdraw headlines.
 
 pub module
 
@@ -206,6 +206,10 @@ pub fn Ticker.correct(edit self, id: HeadlineId, headline: Headline)
   check_schedule(headline)
   @queue.correct(id, headline)
 }
+
+// Puts a headline on next, once, in place of any that was cued before. It still waits for its start
+// time, and for the urgent headlines that are owed a boundary.
+pub fn Ticker.cue(edit self, id: HeadlineId) fails NotQueued { @queue.cue(id) }
 
 // Stops a headline from ever beginning again. Returns false if it was already out of the queue.
 pub fn Ticker.withdraw(edit self, id: HeadlineId) -> ignorable Bool {

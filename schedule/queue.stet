@@ -38,7 +38,7 @@ pub data Entry {
 // A headline that has been chosen to air.
 pub data Turn { id: HeadlineId, headline: Headline }
 
-pub type TurnKind = urgent | due | ordinary
+pub type TurnKind = urgent | cued | due | ordinary
 
 // Where a headline stands at one boundary. Only those that would have a due turn differ in
 // fell_due.
@@ -52,6 +52,8 @@ pub type Queue {
   pub readonly is_after_follow_up: Bool = false,
   // Whether there has been a due turn, and no ordinary turn since.
   pub readonly is_after_due_turn: Bool = false,
+  // The headline that an editor has asked to go next, until it begins or leaves the queue.
+  pub readonly cued: HeadlineId? = none,
   // Nothing expires before this, so most frames needn't look at the entries.
   next_expiry: Moment? = none,
   // Each entry's start time, so that an idle frame needn't look at the entries. If only the
@@ -140,25 +142,35 @@ fn Entry.due_micros(self) -> Int? { (try @aired_at).micros() + (try @headline.in
 fn Entry.place_in_rank(self) -> Size { @urgent_place else @place }
 
 // The kind of turn that a headline would have, if it isn't held and were chosen.
-fn Queue.turn_for(self, entry: Entry, now: Moment) -> TurnKind {
+fn Queue.turn_for(self, id: HeadlineId, entry: Entry, now: Moment) -> TurnKind {
+  // A cue doesn't move one that's waiting among the urgent headlines, since the others are promised
+  // their places.
   if entry.is_breaking() { return :urgent }
+  if @cued == id { return :cued }
   is_due = entry.due_micros() is some(due) and due <= now.micros()
   if is_due and not @is_after_due_turn { :due } else { :ordinary }
 }
 
-// Breaking headlines go first, then due ones by priority, new ones by priority, and repeats.
-// Straight after one follow-up the others come last of all, so that rewording can't keep the rest
-// off the air.
-fn Queue.standing(self, entry: Entry, now: Moment) -> Standing {
-  (kind, priority) = (@turn_for(entry, now), Int(entry.headline.priority))
+// Breaking headlines go first, then the cued one, due ones by priority, new ones by priority, and
+// repeats. Straight after one follow-up the others come last of all, so that rewording can't keep
+// the rest off the air.
+fn Queue.standing(self, id: HeadlineId, entry: Entry, now: Moment) -> Standing {
+  (kind, priority) = (@turn_for(id, entry, now), Int(entry.headline.priority))
   rank = match kind {
-    :urgent => if @is_after_follow_up and entry.is_follow_up() { -1 } else { 9 }
+    :urgent => if @is_after_follow_up and entry.is_follow_up() { -1 } else { 10 }
+    :cued => 9
     :due => 5 + priority
     :ordinary => if entry.is_new() { 1 + priority } else { 0 }
   }
 
   fell_due = if kind is :due and entry.due_micros() is some(due) { due } else { 0 }
   Standing { rank, fell_due, place: entry.place_in_rank() }
+}
+
+fn Queue.standing_at(self, at: Size, now: Moment) -> Standing {
+  proved require at < @entries.size
+
+  @standing(@entries.key_at(at), @entries.value_at(at), now)
 }
 
 fn Standing.goes_before(self, other: Standing) -> Bool {
@@ -216,12 +228,18 @@ pub fn Queue.correct(edit self, id: HeadlineId, take headline: Headline) fails N
   entry.headline = headline
 }
 
+pub fn Queue.cue(edit self, id: HeadlineId) fails NotQueued {
+  if not @entries.has(id) { fail NotQueued { id } }
+  @cued = id
+}
+
 pub fn Queue.withdraw(edit self, id: HeadlineId) -> Bool {
   claim result == (old self).has(id)
   claim not @has(id) and @only_differs_at(id, old self)
 
   @start_times.swap_remove(@entries.position(id) else return false)
   @entries.swap_remove(id)
+  if @cued == id { @cued = none }
   true
 }
 
@@ -250,6 +268,7 @@ pub fn Queue.drop_expired(edit self, now: Moment) {
   }
 
   @next_expiry = next_expiry
+  if @cued is some(id) and not @entries.has(id) { @cued = none }
 }
 
 // Of the headlines that aren't held, returns the first of the highest rank, and sends it to the
@@ -281,23 +300,23 @@ pub fn Queue.take_turn(edit self, now: Moment) -> Turn? {
 
   var first = 0
   while @entries.value_at(first).headline.is_held(now) { first += 1 }
-  var best = @standing(@entries.value_at(first), now)
+  var best = @standing_at(first, now)
   for at in first + 1..@entries.size {
     invariant 0 <= first < at and not @entries.value_at(first).headline.is_held(now)
-    invariant best == @standing(@entries.value_at(first), now)
+    invariant best == @standing_at(first, now)
     invariant every seen in 0..at {
-      @entries.value_at(seen).headline.is_held(now)
-        or not @standing(@entries.value_at(seen), now).goes_before(best)
+      @entries.value_at(seen).headline.is_held(now) or not @standing_at(seen, now).goes_before(best)
     }
 
     if @entries.value_at(at).headline.is_held(now) { continue }
-    standing = @standing(@entries.value_at(at), now)
+    standing = @standing_at(at, now)
     if standing.goes_before(best) { (first, best) = (at, standing) }
   }
 
   id = @entries.key_at(first)
-  kind = @turn_for(@entries.value_at(first), now)
-  if kind is not :urgent { @is_after_due_turn = kind is :due }
+  kind = @turn_for(id, @entries.value_at(first), now)
+  if kind is :due | :ordinary { @is_after_due_turn = kind is :due }
+  if @cued == id { @cued = none }
   @history = proof_only(@history + [PastTurn { id, time: now, kind }])
   @last_place = one_more(@last_place)
   edit chosen = @entries.value_at(first)
@@ -334,19 +353,18 @@ pub spec fn Queue.is_waiting(self, id: HeadlineId, headline: Headline) -> Bool {
   @entries.get(id) is some(entry) and entry.headline == headline and entry.is_new()
 }
 
-spec fn Queue.goes_before(self, entry: Entry, other: Entry, now: Moment) -> Bool {
-  @standing(entry, now).goes_before(@standing(other, now))
-}
-
 pub spec fn Queue.is_all_held(self, now: Moment) -> Bool {
   every _, entry in @entries { entry.headline.is_held(now) }
 }
 
 // Whether, of the headlines that aren't held, this is the first in line.
 pub spec fn Queue.is_next(self, id: HeadlineId, now: Moment) -> Bool {
-  @entries.get(id) is some(next) and not next.headline.is_held(now) and every _, entry in @entries {
-    entry.headline.is_held(now) or not @goes_before(entry, next, now)
-  }
+  @entries.get(id) is some(next)
+    and not next.headline.is_held(now)
+    and every other, entry in @entries {
+      entry.headline.is_held(now)
+        or not @standing(other, entry, now).goes_before(@standing(id, next, now))
+    }
 }
 
 // Whether it's `before`, once this headline has had a turn.
@@ -387,8 +405,9 @@ pub spec fn Queue.has_live(self, now: Moment) -> Bool {
 
 // Whether, of the headlines that are live, this is the first in line.
 pub spec fn Queue.is_next_at(self, id: HeadlineId, now: Moment) -> Bool {
-  @entries.get(id) is some(next) and every _, entry in @entries {
-    not entry.headline.is_live(now) or not @goes_before(entry, next, now)
+  @entries.get(id) is some(next) and every other, entry in @entries {
+    not entry.headline.is_live(now)
+      or not @standing(other, entry, now).goes_before(@standing(id, next, now))
   }
 }
 

@@ -12,13 +12,18 @@ pub spec fn is_rightful(turn: PastTurn, queue: Queue) -> Bool {
   if chosen.headline.is_held(now) { return false }
 
   is_urgent_owed = any _, entry in queue.entries { is_owed(entry, queue, now) }
+  is_cue_owed = queue.cued is some(id)
+    and queue.entries.get(id) is some(cued)
+    and takes_ordinary_turns(cued, now)
   is_due_owed = not queue.is_after_due_turn and any _, entry in queue.entries { is_due(entry, now) }
   match turn.kind {
     :urgent => chosen.is_breaking()
       and (is_owed(chosen, queue, now)
         or every _, entry in queue.entries { entry.is_follow_up() or entry.headline.is_held(now) })
-    :due => is_due_owed and not is_urgent_owed and is_most_due(chosen, queue, now)
-    :ordinary => not is_due_owed and not is_urgent_owed and is_next_in_line(chosen, queue, now)
+    :cued => is_cue_owed and not is_urgent_owed and queue.cued == turn.id
+    :due => is_due_owed and not (is_urgent_owed or is_cue_owed) and is_most_due(chosen, queue, now)
+    :ordinary =>
+      not (is_urgent_owed or is_cue_owed or is_due_owed) and is_next_in_line(chosen, queue, now)
   }
 }
 

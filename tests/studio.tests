@@ -16,9 +16,9 @@ pub type Studio {
 
 pub fn at(second: Int) -> Moment { Moment.epoch() + 1s * second }
 
-// Adds a headline for each name. U, V and W are urgent, and the others are normal.
+// Adds a headline for each name. U, V and W are urgent, L is low, and the others are normal.
 pub fn Studio.new(names: Str = "", boundaries_a_frame: u16 = 1) -> Studio {
-  glyphs = "ABCDEFUVWXY0123456789".char_list()
+  glyphs = "ABCDEFLUVWXY0123456789".char_list()
     .map(char => Glyph { char, width: 1, advance: 1, pixels: [0xf0] })
 
   speed = boundaries_a_frame * pitch
@@ -30,7 +30,12 @@ pub fn Studio.new(names: Str = "", boundaries_a_frame: u16 = 1) -> Studio {
 }
 
 fn Studio.draft(self, name: Char) -> Headline {
-  priority = if name is 'U'..='W' { Priority.urgent } else { :normal }
+  priority = match name {
+    'U'..='W' => Priority.urgent
+    'L' => :low
+    else => :normal
+  }
+
   Headline { text: "{name}{(@wordings.get(name) else 0) % 10}", priority }
 }
 
@@ -46,6 +51,8 @@ pub fn Studio.reword(edit self, name: Char, starts: Moment? = none, interval: Du
   @wordings.increment(name)
   @correct(name, starts, interval)
 }
+
+pub fn Studio.cue(edit self, name: Char) { @ticker.cue(@ids[name]) }
 
 // Plays a frame each second, and returns the names that began in each, with a dash for none.
 pub fn Studio.play(edit self, frames: Size) -> Text {
