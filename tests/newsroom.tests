@@ -49,6 +49,7 @@ data Draft {
 type Step =
   | add(Draft)
   | correct(Small, Draft)
+  | cue(Small)
   | withdraw(Small)
   | wait(Small)
   // Some frames air while the clock stands still.
@@ -106,6 +107,7 @@ fn Newsroom.apply(edit self, step: Step) {
   match step {
     :add(draft) => @add(@headline(draft))
     :correct(age, draft) => if @ids.get(age) is some(id) { @correct(id, @headline(draft)) }
+    :cue(age) => if @ids.get(age) is some(id) { @cue(id) }
     :withdraw(age) => if @ids.get(age) is some(id) {
       was_queued = @plain.withdraw(id)
       expect @real.withdraw(id) == was_queued and @sliding.withdraw(id) == was_queued
@@ -151,6 +153,16 @@ fn Newsroom.correct(edit self, id: HeadlineId, headline: Headline) {
   } else {
     expect @real.correct(id, headline) fails ticker.NotQueued { .. }
     expect @sliding.correct(id, headline) fails ticker.NotQueued { .. }
+  }
+}
+
+fn Newsroom.cue(edit self, id: HeadlineId) {
+  if @plain.cue(id) {
+    @real.cue(id)
+    @sliding.cue(id)
+  } else {
+    expect @real.cue(id) fails ticker.NotQueued { id }
+    expect @sliding.cue(id) fails ticker.NotQueued { id }
   }
 }
 
@@ -245,6 +257,31 @@ test "the ticker matches the plain one while headlines are scheduled by the cloc
       3 => :jump(i8(rng.between(-6, 4)))
       4 => :stall(0)
       5..=10 => :wait(rng.below(2))
+      else => :correct(rng.below(6), draft)
+    })
+  }
+}
+
+// Cues often land on headlines that are held, due, waiting among the urgent ones or about to go.
+test "the ticker matches the plain one while headlines keep being cued" {
+  set_time_limit(120s)
+  speed = each(2, 5, 16)
+  var newsroom = Newsroom(16, u16(speed), 1, :shared), rng = random.new(100 * speed + each(0..6))
+  for _ in 0..500 {
+    draft = Draft {
+      text: rng.below(2),
+      priority: Priority.all[min(rng.below(6), 3)],
+      lifetime: Lifetime(rng.between(1, 30)),
+      embargo: if rng.below(4) == 0 { some(Embargo(rng.between(-2, 8))) } else { none },
+      interval: if rng.below(2) == 0 { some(Interval(rng.between(1, 5))) } else { none },
+    }
+
+    newsroom.apply(match rng.below(20) {
+      0..=1 => Step.add(draft)
+      2 => :withdraw(rng.below(8))
+      3 => :jump(i8(rng.between(-6, 4)))
+      4..=7 => :cue(rng.below(6))
+      8..=14 => :wait(rng.below(2))
       else => :correct(rng.below(6), draft)
     })
   }

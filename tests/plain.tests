@@ -18,6 +18,8 @@ pub type PlainTicker {
   repeats: List<Item> = [],
   // The urgent headlines that are owed a boundary. Each is in one of those lists too.
   owed: List<HeadlineId> = [],
+  // The latest cue, until its headline begins. No other headline can ever have that id.
+  cued: HeadlineId? = none,
   // Everything that has begun, as it aired.
   trips: List<Trip> = [],
   last_was_follow_up: Bool = false,
@@ -75,6 +77,12 @@ pub fn PlainTicker.correct(edit self, id: HeadlineId, headline: Headline) -> Boo
   @unaired = @unaired.map(item => if item.id == id { Item { id, headline } } else { item })
   @repeats = @repeats.map(item => if item.id == id { Item { id, headline } } else { item })
   true
+}
+
+pub fn PlainTicker.cue(edit self, id: HeadlineId) -> Bool {
+  is_there = (@unaired + @repeats).any(item => item.id == id)
+  if is_there { @cued = id }
+  is_there
 }
 
 pub fn PlainTicker.next_frame(edit self, time: Moment) -> List<LogEntry> {
@@ -137,11 +145,16 @@ fn PlainTicker.choose(edit self, time: Moment) -> Item? {
 
   var chosen = try order.first()
   if not @owed.has(chosen.id) {
-    due = if @may_have_due_turn { @most_due(order, time) } else { none }
-    @may_have_due_turn = due is none
-    if due is some(item) { chosen = item }
+    if order.first_where(item => item.id == @cued) is some(cued) {
+      chosen = cued
+    } else {
+      due = if @may_have_due_turn { @most_due(order, time) } else { none }
+      @may_have_due_turn = due is none
+      if due is some(item) { chosen = item }
+    }
   }
 
+  if chosen.id == @cued { @cued = none }
   @last_was_follow_up = @is_follow_up(chosen.id)
   _ = @withdraw(chosen.id)
   @repeats.push(chosen)
