@@ -29,3 +29,15 @@ test "the result waits for its embargo, and the flood comes round as it falls du
     "frame 856: began BREAKING: Flooding closes Route 9",
   ]
 }
+
+test "the cue puts the reworded result on next, and the repeats then carry on" {
+  set_time_limit(120s)
+  var stdout = FakeStdout.new()
+  _ = with Console = edit stdout { broadcast(seconds: 19) }
+
+  output = stdout.out.utf8_lossy()
+  expect output.lines().filter(line => line.contains("began"))[9..] == [
+    "frame 976: began • Okafor wins by 312 votes",
+    "frame 1070: began • Tonight: clear, low of 28°",
+  ]
+}

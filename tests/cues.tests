@@ -1,7 +1,9 @@
 // Headlines that an editor puts on next, in both kinds of ticker.
 
-import ticker { Headline, HeadlineId, LogEntry, NotQueued }
+import ticker { Font, Headline, HeadlineId, LogEntry, NotQueued, Settings, Ticker }
 import ./studio { Studio, at }
+
+const sans: [u8] = embed "../fonts/sans-48.tkf"
 
 test "a cued headline goes next, whatever its priority" {
   var studio = Studio("ABCDL")
@@ -177,4 +179,28 @@ test "the strip idles if the cued headline is held and there's no other" {
   studio.add('E', starts: at(2))
   studio.cue('E')
   expect studio.play(3) == "- - E"
+}
+
+test "behind 200 school closings, a correction that's cued is the next to begin" {
+  set_time_limit(120s)
+  var ticker = Ticker.sliding(Font.decode(sans), Settings { width: 1920, speed: 4 })
+  polls = ticker.add(Headline { text: "Polls close at 7" })
+  for i in 0..200 {
+    ticker.add(Headline { text: "School district {i} is closed today" })
+  }
+
+  var begun = List<Text>()
+  for frame in 0..10 * 60 {
+    if frame == 5 * 60 {
+      ticker.correct(polls, Headline { text: "Polls close at 8" })
+      ticker.cue(polls)
+      begun.clear()
+    }
+
+    for entry in ticker.next_frame(at(0) + 1s * frame / 60) {
+      if entry.event is :began { begun.push(entry.headline.text) }
+    }
+  }
+
+  expect begun.first() == "Polls close at 8"
 }
