@@ -13,6 +13,7 @@ import ./schedule/waiting {
 pub type Call =
   | add(Headline)
   | correct(HeadlineId, Headline)
+  | cue(HeadlineId)
   | withdraw(HeadlineId)
   | next_frame(Moment)
 
@@ -83,6 +84,7 @@ pub fn keeps_embargo(edit ticker: Ticker, headline: Headline, calls: [Call]) -> 
         if other_id == id and not waits_until(embargo, other) { break }
         ticker.correct(other_id, other) catch _ {}
       }
+      :cue(other_id) => ticker.cue(other_id) catch _ {}
       :withdraw(other_id) => _ = ticker.withdraw(other_id)
       :next_frame(now) => {
         log = ticker.next_frame(now)
@@ -127,6 +129,7 @@ fn log_of(edit ticker: Ticker, call: Call) -> List<LogEntry> {
   match call {
     :add(headline) => _ = ticker.add(headline) catch _ { return [] }
     :correct(id, headline) => ticker.correct(id, headline) catch _ {}
+    :cue(id) => ticker.cue(id) catch _ {}
     :withdraw(id) => _ = ticker.withdraw(id)
     :next_frame(now) => return ticker.next_frame(now)
   }
@@ -227,7 +230,7 @@ pub fn begins_after_adding(edit ticker: Ticker, headline: Headline, times: [Mome
 // Whether the call withdraws the headline, demotes it or finds that it's held or has expired.
 fn calls_off(queue: Queue, id: HeadlineId, call: Call) -> Bool {
   match call {
-    :add(_) => false
+    :add(_) | :cue(_) => false
     :correct(other, headline) => other == id and headline.priority is not :urgent
     :withdraw(other) => other == id
     :next_frame(now) => queue.entries.get(id) is some(entry)
@@ -243,6 +246,7 @@ fn begun_by(edit ticker: Ticker, call: Call, _waiting: HeadlineId) -> List<Headl
   match call {
     :add(headline) => _ = ticker.add(headline) catch _ { return [] }
     :correct(id, headline) => ticker.correct(id, headline) catch _ {}
+    :cue(id) => ticker.cue(id) catch _ {}
     :withdraw(id) => _ = ticker.withdraw(id)
     :next_frame(now) => {
       log = ticker.next_frame(now)

@@ -19,7 +19,7 @@ import ./schedule/count { one_more }
 import ./schedule/crawl { Airing, Crawl, are_end_to_end, can_show_all, ids_of, moved }
 import ./schedule/follow_ups { has_only_follow_ups, keeps_follow_ups_apart, remembers_trips }
 import ./schedule/queue { Queue, check_schedule }
-import ./schedule/turns { records }
+import ./schedule/turns { records, uses_cue_once }
 import ./schedule/waiting { keeps_its_place }
 import ./screen/feed { advance_tape, is_fed, window_is_complete }
 import ./screen/repaint {
@@ -110,6 +110,8 @@ pub type Ticker {
       and @queue.is_after_due_turn == old @queue.is_after_due_turn
       and @queue.history == old @queue.history
   }
+  // No other edit makes a cue, or drops one whose headline is still in the queue.
+  claim every pub method except [cue, next_frame] { @queue.keeps_cue_of(old @queue) }
 
 pub fn Ticker.new(take font: Font, settings: Settings) -> Ticker {
   claim never panics
@@ -209,7 +211,14 @@ pub fn Ticker.correct(edit self, id: HeadlineId, headline: Headline)
 
 // Puts a headline on next, once, in place of any that was cued before. It still waits for its start
 // time, and for the urgent headlines that are owed a boundary.
-pub fn Ticker.cue(edit self, id: HeadlineId) fails NotQueued { @queue.cue(id) }
+pub fn Ticker.cue(edit self, id: HeadlineId) fails NotQueued {
+  claim never panics
+  claim @only_queue_differs(old self)
+  claim succeeds == (old @queue).has(id)
+  claim if fails { identical(self, old self) } else { @queue.is_cue_of(id, old @queue) }
+
+  @queue.cue(id)
+}
 
 // Stops a headline from ever beginning again. Returns false if it was already out of the queue.
 pub fn Ticker.withdraw(edit self, id: HeadlineId) -> ignorable Bool {
@@ -277,6 +286,13 @@ pub fn Ticker.next_frame(edit self, now: Moment) -> List<LogEntry> {
   // Each headline that begins has a turn in the queue's history. Only `take_turn` adds one, and
   // it's proved to give the right kind of turn to the right headline.
   claim records(old @queue.history, ids_of(@crawl.entering()), now, @queue.history)
+
+  // A boundary that no urgent headline is owed goes to the cued one, and a cue gives just one turn.
+  claim if (old @crawl).reaches_boundary() and (old @queue).owes_cue(now) {
+    @crawl.entering().first() is some(first) and (old @queue).cued == first.id
+  }
+
+  claim uses_cue_once(old @queue, @queue)
 
   // Two follow-ups never begin in a row, unless they're in different frames and there's nothing
   // else to air.

@@ -4,7 +4,7 @@ import ../picture/font { Font }
 import ../picture/lettering { Lettering, can_show }
 import ./follow_ups { keeps_follow_ups_apart, next_turn_is_apart, remembers_trips }
 import ./queue { Headline, HeadlineId, Queue, Turn, next_of_unexpired }
-import ./turns { records }
+import ./turns { records, uses_cue_once }
 import ./waiting { keeps_its_place, place_among_unexpired, places_after_turn }
 
 // This has room for the widest lettering on either side of the screen.
@@ -65,6 +65,10 @@ pub fn Crawl.advance(edit self, edit queue: Queue, font: Font, now: Moment) -> C
     result.began.first() is some(first) and (old queue).is_first_owed(first.id, now)
   }
 
+  claim if (old self).reaches_boundary() and (old queue).owes_cue(now) {
+    result.began.first() is some(first) and (old queue).cued == first.id
+  }
+
   // No boundary goes unused while there's anything to air.
   claim if (old self).reaches_boundary() and (old queue).has_live(now) {
     result.began.first() is some(first) and (old queue).is_next_at(first.id, now)
@@ -85,6 +89,7 @@ pub fn Crawl.advance(edit self, edit queue: Queue, font: Font, now: Moment) -> C
   }
 
   claim records((old queue).history, ids_of(result.began), now, queue.history)
+  claim uses_cue_once(old queue, queue)
   claim remembers_trips(old queue, ids_of(result.began), queue, now)
   claim keeps_follow_ups_apart(old queue, ids_of(result.began))
 
@@ -143,6 +148,7 @@ fn Crawl.fill(edit self, edit queue: Queue, font: Font, now: Moment) -> List<Air
   }
 
   claim records((old queue).history, ids_of(result), now, queue.history)
+  claim uses_cue_once(old queue, queue)
   claim remembers_trips(old queue, ids_of(result), queue, now)
   claim keeps_follow_ups_apart(old queue, ids_of(result))
 
@@ -168,6 +174,7 @@ fn Crawl.fill(edit self, edit queue: Queue, font: Font, now: Moment) -> List<Air
     }
 
     invariant records((old queue).history, ids_of(began), now, queue.history)
+    invariant uses_cue_once(old queue, queue)
 
     // So the next turn is chosen as it would be in a later frame.
     invariant remembers_trips(old queue, ids_of(began), queue, now)

@@ -78,6 +78,7 @@ pub type Queue {
   claim keeps_due_turns_apart(@history)
   claim @is_after_due_turn == owes_ordinary_turn(@history, @history.size)
   claim every pub method except [take_turn] { @history == old @history }
+  claim if @cued is some(id) { @entries.has(id) }
 
 pub data NotQueued { id: HeadlineId }
 
@@ -183,7 +184,7 @@ pub fn Queue.new() -> Queue { Queue {} }
 pub fn Queue.add(edit self, take headline: Headline) -> ignorable HeadlineId {
   claim Int(result) == @last_id and @last_id == old @last_id + 1
   claim not (old self).has(result) and @is_waiting(result, old headline)
-  claim @only_differs_at(result, old self)
+  claim @only_differs_at(result, old self) and @cued == old @cued
   claim every _, entry in old @entries {
     entry.place < @entries[result].place
       and entry.place_in_rank() < @entries[result].place_in_rank()
@@ -203,7 +204,7 @@ pub fn Queue.correct(edit self, id: HeadlineId, take headline: Headline) fails N
   claim fails == not (old self).has(id)
   claim if fails { identical(self, old self) }
   claim if succeeds { @offers(id, old headline) }
-  claim @only_differs_at(id, old self) and @has_same_history_as(old self)
+  claim @only_differs_at(id, old self) and @has_same_history_as(old self) and @cued == old @cued
 
   // An urgent headline that's waiting keeps its place, and one that joins them goes to the back.
   claim if succeeds and (old headline).priority is :urgent and (old self).is_breaking(id) {
@@ -229,13 +230,16 @@ pub fn Queue.correct(edit self, id: HeadlineId, take headline: Headline) fails N
 }
 
 pub fn Queue.cue(edit self, id: HeadlineId) fails NotQueued {
+  claim fails == not (old self).has(id)
+  claim if fails { identical(self, old self) } else { @is_cue_of(id, old self) }
+
   if not @entries.has(id) { fail NotQueued { id } }
   @cued = id
 }
 
 pub fn Queue.withdraw(edit self, id: HeadlineId) -> Bool {
   claim result == (old self).has(id)
-  claim not @has(id) and @only_differs_at(id, old self)
+  claim not @has(id) and @only_differs_at(id, old self) and @keeps_cue_of(old self)
 
   @start_times.swap_remove(@entries.position(id) else return false)
   @entries.swap_remove(id)
@@ -371,6 +375,7 @@ pub spec fn Queue.is_next(self, id: HeadlineId, now: Moment) -> Bool {
 pub spec fn Queue.has_aired(self, id: HeadlineId, before: Queue, now: Moment) -> Bool {
   @only_differs_at(id, before)
     and @is_after_follow_up == before.is_follow_up(id)
+    and @cued == (if before.cued == id { none } else { before.cued })
     and @entries.get(id) is some(entry)
     and entry.aired_at == now
     and not entry.is_breaking()
@@ -424,6 +429,16 @@ pub spec fn Queue.is_first_owed(self, id: HeadlineId, now: Moment) -> Bool {
   }
 }
 
+// Whether a live headline is cued, and no urgent one is owed the boundary. A follow-up doesn't
+// count, since a cue doesn't move it.
+pub spec fn Queue.owes_cue(self, now: Moment) -> Bool {
+  @cued is some(id)
+    and @entries.get(id) is some(entry)
+    and entry.headline.is_live(now)
+    and not entry.is_follow_up()
+    and not @owes_boundary(now)
+}
+
 spec fn Queue.owes(self, entry: Entry, now: Moment) -> Bool {
   entry.is_breaking()
     and entry.headline.is_live(now)
@@ -434,8 +449,19 @@ spec fn Queue.owes(self, entry: Entry, now: Moment) -> Bool {
 pub spec fn Queue.is_unexpired_part_of(self, before: Queue, now: Moment) -> Bool {
   @is_after_follow_up == before.is_after_follow_up
     and @is_after_due_turn == before.is_after_due_turn
+    and @keeps_cue_of(before)
     and (every id, entry in @entries { before.entries.get(id) == entry })
     and every id, entry in before.entries { @has(id) == not entry.headline.has_expired(now) }
+}
+
+// Whether it's `before` with this headline cued, and no other change.
+pub spec fn Queue.is_cue_of(self, id: HeadlineId, before: Queue) -> Bool {
+  @cued == id and identical(self, Queue { ..before, cued: @cued })
+}
+
+// Whether it has the cue that `before` had, or none if that headline has left the queue.
+pub spec fn Queue.keeps_cue_of(self, before: Queue) -> Bool {
+  @cued == if before.cued is some(id) and @has(id) { before.cued } else { none }
 }
 
 // Whether it has the same headlines as `before`, in any order.
@@ -485,4 +511,5 @@ pub proof fn next_of_unexpired(queue: Queue, unexpired: Queue, id: HeadlineId, n
   require unexpired.is_unexpired_part_of(queue, now), unexpired.is_next(id, now)
   claim queue.is_next_at(id, now)
   claim if queue.owes_boundary(now) { queue.is_first_owed(id, now) }
+  claim if queue.owes_cue(now) { queue.cued == id }
 }

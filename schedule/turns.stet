@@ -55,6 +55,21 @@ pub spec fn records(
     }
 }
 
+// Whether, in the turns since `before`, the only cued one is the first trip of the headline that
+// was cued then, and that cue is still there just if its headline is, and hasn't begun.
+pub spec fn uses_cue_once(before: Queue, after: Queue) -> Bool {
+  (start, turns) = (before.history.size, after.history)
+  id = before.cued
+    else return after.cued is none and every i in start..turns.size { turns[i].kind is not :cued }
+
+  is_kept = after.has(id) and every i in start..turns.size { turns[i].id != id }
+  after.cued == (if is_kept { before.cued } else { none }) and every i in start..turns.size {
+    if turns[i].kind is :cued {
+      turns[i].id == id and every j in start..i { turns[j].id != id }
+    }
+  }
+}
+
 spec fn is_owed(entry: Entry, queue: Queue, now: Moment) -> Bool {
   entry.is_breaking()
     and not entry.headline.is_held(now)
