@@ -6,6 +6,7 @@ import ./picture/strip { pixel_in }
 import ./schedule/crawl { ids_of }
 import ./schedule/follow_ups { has_only_follow_ups }
 import ./schedule/queue { Queue }
+import ./schedule/turns { uses_cue_once }
 import ./schedule/waiting {
   keeps_its_place, may_go_before, others_ahead, place_is_kept_on, wait_is_bounded,
 }
@@ -205,6 +206,29 @@ pub fn separates_follow_ups(edit ticker: Ticker, calls: [Call]) -> ProofOnly<Boo
   }
 
   proof_only(true)
+}
+
+// Until the next cue, no series of calls gets more than one cued turn out of this one, or any if
+// nothing is cued. Nor is the cue lost, unless its headline begins or leaves the queue.
+pub fn until_next_cue(edit ticker: Ticker, calls: [Call]) {
+  claim uses_cue_once(old ticker.queue, ticker.queue)
+
+  for call in calls {
+    invariant ticker.queue.history.size >= (old ticker).queue.history.size
+    invariant ticker.queue.last_id >= (old ticker).queue.last_id
+    invariant uses_cue_once(old ticker.queue, ticker.queue)
+
+    match call {
+      :add(headline) => _ = ticker.add(headline) catch _ { continue }
+      :correct(id, headline) => ticker.correct(id, headline) catch _ {}
+      :cue(id) => {
+        if ticker.queue.entries.has(id) { break }
+        ticker.cue(id) catch _ {}
+      }
+      :withdraw(id) => _ = ticker.withdraw(id)
+      :next_frame(now) => _ = ticker.next_frame(now)
+    }
+  }
 }
 
 // Once a headline of any priority is added, something begins as soon as the strip has moved as far
