@@ -314,13 +314,16 @@ test "a high headline with a short interval leaves a normal one only its ordinar
 
 type Seconds = Int where 1 <= it <= 12
 type Rivals = Int where 0 <= it <= 2
+type Pick = Int where 0 <= it <= 6
 
 // Up to three normal headlines have intervals, and so does a low one, which can't delay them. The
-// urgent one is reworded in any pattern, and its turns as a waiting headline aren't counted.
-test "with n rivals, a due headline waits for at most 2n + 1 turns that aren't urgent" (
+// urgent one is reworded in any pattern, and its turns as a waiting headline aren't counted. Nor
+// are cued turns, which any normal headline may have.
+test "with n rivals, a due headline waits for at most 2n + 1 turns that aren't urgent or cued" (
   intervals: [Seconds; 4],
   rivals: Rivals,
   rewordings: List<Bool>,
+  cues: List<Pick?>,
 ) {
   names = "XYF".char_list()[..rivals + 1]
   var studio = Studio("UABCD")
@@ -328,15 +331,26 @@ test "with n rivals, a due headline waits for at most 2n + 1 turns that aren't u
   studio.ticker.add(Headline { text: "E0", priority: :low, interval: 1s * intervals[3] })
 
   var due_from = Map<Char, Int>(), waits = List.filled(names.size, 0), is_waiting = true
+  var cued: Char? = none
+  has_cues = each(false, true) and not cues.is_empty()
   for second in 0..80 {
+    if has_cues and cues[second % cues.size] is some(pick) {
+      cued = ("ABCD".char_list() + names).get(pick) else cued
+      if cued is some(name) { studio.cue(name) }
+    }
+
     begun = Char(studio.play_frame()[0])
     is_urgent_turn = begun == 'U' and is_waiting
     if is_urgent_turn { is_waiting = false }
+    is_cued_turn = cued == begun
+    if is_cued_turn { cued = none }
     for i, name in names {
       if begun == name {
         due_from[name] = second + intervals[i]
         waits[i] = 0
-      } else if due_from.get(name) is some(due) and due <= second and not is_urgent_turn {
+      } else if due_from.get(name) is some(due)
+          and due <= second
+          and not (is_urgent_turn or is_cued_turn) {
         waits[i] += 1
       }
     }
