@@ -1,5 +1,5 @@
 # ticker
-A Stet package that renders a scrolling news ticker. You give it a font of four bits a pixel, and add, correct and withdraw headlines as it runs. For each frame, it gives you a color picture, a matching transparency picture and a log of what aired. It reads no clock and no files.
+A Stet package that renders a scrolling news ticker. You give it a font of four bits a pixel, and add, correct, cue and withdraw headlines as it runs. For each frame, it gives you a color picture, a matching transparency picture and a log of what aired. It reads no clock and no files.
 
 ## Using it
 Add this folder to your project with `stet add DIR news/ticker`, and copy fonts/sans-48.tkf beside this program.
@@ -30,6 +30,7 @@ fn main() {
 |-|-|
 | `add(headline)` | Queues a headline and returns its id. It fails with a `TextError` if the text is blank, or has a character that the font lacks. It fails with a `ScheduleError` if the start time is at or after the expiration time (`:start_not_before_expiry`), or the interval is zero or less (`:interval_not_positive`). |
 | `correct(id, headline)` | Replaces the text, priority, expiration time, start time and interval, from the headline's next trip on. It also fails if the headline has been withdrawn, or a frame has seen it expire. |
+| `cue(id)` | Puts a headline on next, once, behind any urgent ones that are owed a boundary. It fails with `NotQueued`, as a correction does, and then leaves any earlier cue in place. |
 | `withdraw(id)` | Stops a headline from beginning again. It returns false if it was already gone. |
 | `next_frame(now)` | Paints the next frame, and returns a log entry for each headline that ended or began in it. `now` is when the frame will air, and decides what has expired, is held or is due. |
 | `pictures()` | Borrows the latest frame's pictures, until the ticker next changes. |
@@ -46,13 +47,23 @@ fn main() {
 
 **Intervals.** A headline is *due* once a frame's time is at least its `interval` after that of the frame in which its latest trip began. A correction doesn't restart that count, even if it gives the first interval. One that hasn't aired, is held or is waiting among the urgent headlines is never due. Each boundary goes to the first of these that applies.
 1. An *urgent turn*, for a waiting urgent headline, with the rule for follow-ups.
-2. A *due turn*, for the due headline of highest priority, then the one that fell due earliest, then the one whose latest trip began first. This is skipped if there has been no ordinary turn since the last due turn.
-3. An *ordinary turn*, for a headline that hasn't aired, or else the next repeat. Intervals play no part here, so a headline may air before it's due.
-4. A follow-up that was passed over, which is an urgent turn too.
+2. A *cued turn*, for the cued headline, unless it's waiting among the urgent ones.
+3. A *due turn*, for the due headline of highest priority, then the one that fell due earliest, then the one whose latest trip began first. This is skipped if there has been no ordinary turn since the last due turn.
+4. An *ordinary turn*, for a headline that hasn't aired, or else the next repeat. Intervals play no part here, so a headline may air before it's due.
+5. A follow-up that was passed over, which is an urgent turn too.
 
 After a due turn, the headline goes to the back of the repeats. For an urgent one, that was an urgent trip.
 
-**How late a due headline can be.** An interval is no deadline. Say that n other headlines of the same priority have intervals, none of higher priority has one, and the clock doesn't go back. Then a headline that falls due waits for the one that's entering the screen, for any urgent turns, and for at most 2n + 1 more headlines. So a lone warning with an interval is at most two headlines late, or about 8 seconds at 900 pixels each, plus the urgent turns. Those have no limit, since new urgent headlines always go first, and a follow-up can take every other turn. Nor is there a limit if headlines of higher priority have intervals, since they can take every due turn. The headline then only has its ordinary turns.
+**Cues.** To get a correction on the air without dressing it as breaking news, call `correct(id, headline)` and `cue(id)`. The *cued* headline begins at the next boundary, whatever its priority or its place in line, and whether or not it has aired. The trip is like any other: it has the palette of the headline's own priority, the headline then goes to the back of the repeats, and its interval counts from that trip. A cued turn is neither due nor ordinary, so an ordinary turn that was owed is still owed after it.
+
+There's one cue at a time. Cueing another headline replaces it for good, and cueing the same one again changes nothing. A correction keeps the cue. It's used up when its headline begins, and dropped if the headline is withdrawn or expires.
+
+**When a cue has to wait.** A cue never lifts an embargo or takes an urgent headline's turn. In these cases it's kept until its headline begins.
+- Waiting urgent headlines go first, even those that are added after the cue. But a cued headline can take the turn straight after a follow-up, ahead of the other follow-ups.
+- A headline that's itself waiting among the urgent ones keeps its place there, so cueing a follow-up doesn't bring it on sooner.
+- A held headline waits for its start time, and the others carry on meanwhile.
+
+**How late a due headline can be.** An interval is no deadline. Say that n other headlines of the same priority have intervals, none of higher priority has one, and the clock doesn't go back. Then a headline that falls due waits for the one that's entering the screen, for any urgent or cued turns, and for at most 2n + 1 more headlines. So a lone warning with an interval is at most two headlines late, or about 8 seconds at 900 pixels each, plus the urgent and cued turns. Those have no limit, since new urgent headlines always go first, a follow-up can take every other turn, and editors can keep cueing. Nor is there a limit if headlines of higher priority have intervals, since they can take every due turn. The headline then only has its ordinary turns.
 
 **Pictures.** `color.red`, `color.green`, `color.blue` and `alpha` each have a byte for each pixel, at `y * width + x`. Alpha is 0 for clear and 255 for opaque. The strip is as tall as the font.
 
@@ -65,7 +76,7 @@ A Ticker is a plain value with one owner, so have the task that makes the frames
 ## Demo
     stet build demo/main.stet -o tmp/demo && tmp/demo
 
-This plays 20 seconds with a correction, a withdrawal, an expiry, an embargoed story and breaking news that has an interval. It prints the log, and saves both feeds and their mix as pictures in ticker-demo/.
+This plays 20 seconds with a correction, a withdrawal, an expiry, an embargoed story, breaking news that has an interval, and a reworded result that's cued. It prints the log, and saves both feeds and their mix as pictures in ticker-demo/.
 
 ## Fonts
 fonts/sans-48.tkf is 48 pixels tall, and has ASCII, `‘’“”–—…•€`, and everything from U+00A0 (the no-break space) to U+00FF (`ÿ`) except the soft hyphen, U+00AD. To pack a font of your own, with 30-pixel letters in a 48-pixel strip, you need FreeType:
@@ -126,13 +137,15 @@ These hold for both kinds of ticker, with any font, settings, edits and times. T
 - Until a follow-up begins, is withdrawn, is demoted, is held or expires, no series of calls lets anything begin but the urgent headlines that were already ahead of it, once each, and one other straight after each follow-up. With n ahead of it, that's at most 2n + 1 headlines.
 - Whatever the editors do, two follow-ups never begin in a row, in one frame or in two, while the queue has a live headline that isn't one.
 - A headline never begins before its start time. Once it's added with one, no series of calls makes it begin sooner, short of a correction to it that has an earlier start time or none. A frame in which it's held leaves its places in line as they were.
-- Every boundary, even among several in one frame, has the kind of turn that the four steps above give, and a due or ordinary turn goes to the headline that they name. So a due turn never takes a boundary that an urgent headline is owed. A headline that begins goes to the back of the repeats, and its interval counts from that frame's time.
+- Every boundary, even among several in one frame, has the kind of turn that the five steps above give, and a cued, due or ordinary turn goes to the headline that they name. So a cued or due turn never takes a boundary that an urgent headline is owed. A headline that begins goes to the back of the repeats, and its interval counts from that frame's time.
 - Whatever the editors or the clock do, there's an ordinary turn between any two due turns.
+- A live headline that's cued, and is no follow-up, begins at the next boundary that no urgent headline is owed, if it hasn't already. Until the next cue, no series of calls gives more than one cued turn, or gives it to another headline, and there's none while nothing is cued. The cue lasts exactly until its headline begins or leaves the queue, or another is cued.
 - A headline begins only if it's in the queue and hasn't expired. Once it's withdrawn, or a frame has seen it expire, no series of calls makes it begin. A frame drops no other headline from the queue.
 - A frame's log has one entry for each headline that left the screen, then one for each that entered it, and no others. Each has that frame's number and time, and the wording that was drawn.
 
 **Edits**
-- An edit changes nothing but its own headline in the queue, and one that's refused changes nothing.
+- An edit changes no headline in the queue but its own, and one that's refused changes nothing.
+- A cue is accepted exactly when its headline is in the queue, and changes nothing but which headline is cued.
 - No correction makes a headline that has aired count as new, or changes when its latest trip began, whether that was urgent, or how long it has waited for its ordinary turn.
 - A headline is accepted exactly when the font has all of its characters, one of them has ink, any start time is before any expiration time, and any interval is more than zero. A correction also needs its headline to be in the queue.
 
@@ -141,13 +154,14 @@ These hold for both kinds of ticker, with any font, settings, edits and times. T
 - Every index and sum in the package is proved to be in range. Running out of memory isn't covered.
 
 ## What's only tested
-- That each repeat gets its turn in the end, and how late a due headline can be.
+- That each repeat gets its turn in the end, unless editors keep adding or cueing others, and how late a due headline can be.
+- That with nothing cued, the logs and pictures are the same as before there were cues.
 - That an idle frame stays quick with 100,000 held headlines.
 - Which error a refused headline or font gives, and reading a font file.
 - The colors that `Palette.blend` and `premultiplied` work out.
 - fonts/pack_font.c, and just on bitmap fonts. test/pack_font.py is skipped where FreeType isn't installed.
 
-Apart from the proofs, every pixel and log entry from both kinds of ticker is compared with a plain ticker (tests/plain.tests). That's done in the sample font, and under generated edits and fonts, with start times, intervals, headlines that are refused, and a clock that stands still, jumps and goes back.
+Apart from the proofs, every pixel and log entry from both kinds of ticker is compared with a plain ticker (tests/plain.tests). That's done in the sample font, and under generated edits and fonts, with start times, intervals, cues, headlines that are refused, and a clock that stands still, jumps and goes back.
 
 ## What's checked at run time
 Each of these panics.
