@@ -173,6 +173,7 @@ fn Crawl.fill(edit self, edit queue: Queue, font: Font, now: Moment) -> List<Air
       }
     }
 
+    // Each turn is in the history, and one that uses up the cue leaves none for the next boundary.
     invariant records((old queue).history, ids_of(began), now, queue.history)
     invariant uses_cue_once(old queue, queue)
 
