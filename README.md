@@ -122,44 +122,62 @@ bench/main.stet tries other sizes, with a `Ticker` that's 48 pixels tall.
 An edit finds its headline in a hash table, and keeps track of the earliest start time (schedule/starts.stet), so an idle frame never searches for one. A frame in which a headline begins or is due to expire looks through the whole queue, which takes about 500 µs for 100,000 headlines, or 1 ms if they have start times and intervals. A headline is measured as it begins, which takes 2 to 3 ms for one of 1 MB.
 
 ## What's proved
-These hold for both kinds of ticker, with any font, settings, edits and times. The claims are in ticker.stet, and those that span several calls are in proved.stet. Those about the kinds of turn are in schedule/queue.stet, in the terms of schedule/turns.stet. A *live* headline is one that isn't held and hasn't expired.
+These hold for both kinds of ticker, with any font, settings and series of calls. They go by the times that you give `next_frame`, so a wrong clock can still air a story early or make it expire.
+
+A *boundary* is where the next headline can begin: one gap after the last, or the right edge of an idle strip. A *live* headline is one that's queued, isn't held and hasn't expired.
 
 **Pictures**
-- From the first frame on, every pixel of both pictures is right. Its level is the highest that any letter on screen has there, with each letter placed by its text's advances and bearings. Its color and its alpha are that level's entries in one palette, which is the urgent one from an urgent headline's first column to its last. screen/view.stet has the definition. The proof covers the vector shifts, joins and lookups.
-- Whatever the editors do between two frames, the second is the first moved left by exactly the speed, apart from the columns that have just come on.
-- A font is accepted exactly when its height isn't 0, and each glyph has the right number of pixels and a character of its own. It then has just their measurements and pixels. Reading those glyphs from a file is only tested.
+- From the first frame on, every pixel of both pictures is right. Each letter is where its advances and bearings put it, and where letters overlap, the higher level shows. A pixel's color and alpha come from the same level of the same palette. That's the urgent palette from an urgent headline's first column to its last, and the usual one elsewhere.
+- Each frame is the last one moved left by exactly the speed, apart from the columns that have just come on.
+- `Font(height, glyphs)` succeeds exactly when the height isn't 0, each glyph has the right number of pixels, and no two are for the same character. The font then has just those glyphs, unchanged.
 
-**Headlines**
-- Every headline on screen moves by exactly the speed, and keeps its wording and lettering until it has left. That lettering is its own text's, from its first picture to its last.
-- A headline only enters in the columns that have just come on, and the headlines on screen are always at least a gap apart.
-- While the queue has a live headline of any priority, something begins at every boundary, and the next boundary is exactly one gap after it.
-- An urgent headline waits for a boundary from when it's added until it begins, but not for its repeats. A boundary goes to the live one that has waited longest, leaving out the follow-ups if one has just begun. Until one that's no follow-up begins, is withdrawn, is demoted, is held or expires, no series of calls lets anything begin but the urgent ones that were already ahead of it, once each. A correction that makes a headline urgent, or rewords an urgent one, puts it at the back of those that are waiting, unless it's already one of them. No other correction adds to them.
-- Until a follow-up begins, is withdrawn, is demoted, is held or expires, no series of calls lets anything begin but the urgent headlines that were already ahead of it, once each, and one other straight after each follow-up. With n ahead of it, that's at most 2n + 1 headlines.
-- Whatever the editors do, two follow-ups never begin in a row, in one frame or in two, while the queue has a live headline that isn't one.
-- A headline never begins before its start time. Once it's added with one, no series of calls makes it begin sooner, short of a correction to it that has an earlier start time or none. A frame in which it's held leaves its places in line as they were.
-- Every boundary, even among several in one frame, has the kind of turn that the five steps above give, and a cued, due or ordinary turn goes to the headline that they name. So a cued or due turn never takes a boundary that an urgent headline is owed. A headline that begins goes to the back of the repeats, and its interval counts from that frame's time.
-- Whatever the editors or the clock do, there's an ordinary turn between any two due turns.
-- A live headline that's cued, and is no follow-up, begins at the next boundary that no urgent headline is owed, if it hasn't already. Until the next cue, no series of calls gives more than one cued turn, or gives it to another headline, and there's none while nothing is cued. The cue lasts exactly until its headline begins or leaves the queue, or another is cued.
-- A headline begins only if it's in the queue and hasn't expired. Once it's withdrawn, or a frame has seen it expire, no series of calls makes it begin. A frame drops no other headline from the queue.
+**On screen**
+- A headline enters at the right edge, moves by exactly the speed, and keeps its wording and lettering until it has left.
+- Headlines are always at least a gap apart. While any headline is live, one begins at every boundary.
 - A frame's log has one entry for each headline that left the screen, then one for each that entered it, and no others. Each has that frame's number and time, and the wording that was drawn.
 
+**What never begins**
+- Only a live headline begins. One that's withdrawn, or that a frame has seen expire, never begins again, even if the clock goes back.
+- A headline never begins before its start time. Only a correction to that headline can bring the time forward or remove it.
+- A frame drops only expired headlines from the queue, and a held one keeps its places in line.
+
+**Whose turn it is**
+- Every boundary goes to the headline that the five steps under "Intervals" choose, even when a frame has several boundaries.
+- A headline that begins goes to the back of the repeats, and its interval counts from that frame's time.
+- There's an ordinary turn between any two due turns.
+
+**Urgent headlines**
+- A headline joins the back of the waiting urgent ones when it's added as urgent, made urgent, or reworded while it's urgent. Nothing else adds to them, and one that's already waiting keeps its place.
+- They go in the order that they joined, except that follow-ups are passed over straight after a follow-up. Two follow-ups never begin in a row while there's a live headline that isn't one.
+- While one waits, and stays live and urgent, only those that were already ahead of it can begin first, once each. If it's a follow-up, so can one other headline straight after each follow-up. With n ahead of it, that's at most 2n + 1 headlines in all.
+
+**Cues**
+- A live cued headline begins at the next boundary, except as "When a cue has to wait" says.
+- One cue gives at most one cued turn, and only to its own headline. There are no cued turns while nothing is cued.
+- A cue lasts exactly until its headline begins or leaves the queue, or another is cued.
+
 **Edits**
-- An edit changes no headline in the queue but its own, and one that's refused changes nothing.
-- A cue is accepted exactly when its headline is in the queue, and changes nothing but which headline is cued.
-- No correction makes a headline that has aired count as new, or changes when its latest trip began, whether that was urgent, or how long it has waited for its ordinary turn.
 - A headline is accepted exactly when the font has all of its characters, one of them has ink, any start time is before any expiration time, and any interval is more than zero. A correction also needs its headline to be in the queue.
+- A cue is accepted exactly when its headline is in the queue, and changes nothing but which headline is cued.
+- An edit changes no headline but its own, and one that's refused changes nothing.
+- A correction doesn't change a headline's past: whether it has aired, when its latest trip began, whether that trip was urgent, or how long it has waited for an ordinary turn.
 
 **Staying on the air**
 - `next_frame` always ends. It can't panic, and nor can an edit, `pictures` or making a ticker, apart from the first two cases under "What's checked at run time".
-- Every index and sum in the package is proved to be in range. Running out of memory isn't covered.
+- Every index and sum in the library is in range. That leaves out the demo, the benchmarks and the font packer.
+- Neither of those covers running out of memory.
+
+The claims are in ticker.stet, and those that span several calls are in proved.stet. Those about turns are in schedule/queue.stet, in the terms of schedule/turns.stet. screen/view.stet defines the right picture, and the proof of that covers the vector shifts, joins and lookups.
 
 ## What's only tested
-- That each repeat gets its turn in the end, unless editors keep adding or cueing others, and how late a due headline can be.
-- That with nothing cued, the logs and pictures are the same as before there were cues.
+- That each repeat gets its turn in the end, unless editors keep adding or cueing others.
+- How late a due headline can be.
+- That `:high` ranks above `:normal`, and `:normal` above `:low`. The proofs take that order from the code.
 - That an idle frame stays quick with 100,000 held headlines.
-- Which error a refused headline or font gives, and reading a font file.
+- Reading a font file, and which error a refused headline or font gives.
 - The colors that `Palette.blend` and `premultiplied` work out.
 - fonts/pack_font.c, and just on bitmap fonts. test/pack_font.py is skipped where FreeType isn't installed.
+- That with nothing cued, the logs and pictures are the same as in versions that had no `cue`.
 
 Apart from the proofs, every pixel and log entry from both kinds of ticker is compared with a plain ticker (tests/plain.tests). That's done in the sample font, and under generated edits and fonts, with start times, intervals, cues, headlines that are refused, and a clock that stands still, jumps and goes back.
 
