@@ -20,6 +20,7 @@
 12. Where no headline has a start time or an interval, the clock decides nothing but what has expired, and there are no due turns.
 13. One cue gives at most one cued turn, and changes no headline's wording, priority or times.
 14. While nothing is cued there are no cued turns, and cues play no part in what's logged or shown.
+15. A program that imports the package can be released.
 
 ## Other rules
 - No share of the turns is kept for repeats or low priority, and a headline doesn't move up as it waits. So while editors add headlines faster than they can air, only those that are due or cued repeat.

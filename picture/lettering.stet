@@ -183,14 +183,19 @@ spec fn Pen.next_column(self, font: Font, text: Str) -> Int {
   if ink_bounds(font, text, @at) is some(box) { min(@x + box.left, 1 << 64) } else { 1 << 64 }
 }
 
+// The character at a byte, and its size. A proof's text can be longer than any real one, and
+// decode_char only takes real ones.
+spec fn char_at(text: Str, at: Int) -> (Char, Size)? {
+  if 0 <= at < text.size <= Size.max_items() { text.decode_char(at) } else { none }
+}
+
 // The level that the letters from the byte `at` on give a point, whose column counts from the pen.
 // Each letter's picture starts at its bearing, and where they overlap the higher level shows.
 spec fn ink(font: Font, text: Str, at: Int, p: Point) -> Int {
   decreases text.size - at
   claim 0 <= result < 16
 
-  if not 0 <= at < text.size { return 0 }
-  (char, size) = text.decode_char(at) else return 0
+  (char, size) = char_at(text, at) else return 0
   metrics = font.metrics_of(char) else return 0
   max(
     level_of(metrics.sprite, font.atlas, p.right_by(-metrics.bearing)),
@@ -202,8 +207,7 @@ spec fn ink(font: Font, text: Str, at: Int, p: Point) -> Int {
 spec fn has_glyphs(font: Font, text: Str, at: Int) -> Bool {
   decreases text.size - at
 
-  if not 0 <= at < text.size { return true }
-  (char, size) = text.decode_char(at) else return true
+  (char, size) = char_at(text, at) else return true
   font.metrics_of(char) is not none and has_glyphs(font, text, at + size)
 }
 
@@ -217,8 +221,7 @@ spec fn ink_bounds(font: Font, text: Str, at: Int) -> Bounds? {
     font.least_bearing <= box.left < box.right and box.rows.top < box.rows.bottom <= font.height
   }
 
-  if not 0 <= at < text.size { return none }
-  (char, size) = text.decode_char(at) else return none
+  (char, size) = char_at(text, at) else return none
   metrics = font.metrics_of(char) else return none
   union(bounds_of(metrics), ink_bounds(font, text, at + size), metrics.advance)
 }
@@ -246,9 +249,7 @@ proof fn ink_is_bounded(font: Font, text: Str, at: Int, p: Point) {
       and box.left <= p.x < box.right
       and box.rows.has(p.y))
 
-  if 0 <= at < text.size
-      and text.decode_char(at) is some((char, size))
-      and font.metrics_of(char) is some(metrics) {
+  if char_at(text, at) is some((char, size)) and font.metrics_of(char) is some(metrics) {
     ink_is_bounded(font, text, at + size, p.right_by(-metrics.advance))
   }
 }
