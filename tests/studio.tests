@@ -68,3 +68,8 @@ pub fn Studio.play_frame(edit self) -> Text {
     began.map(entry => "{Char(entry.headline.text[0])}").join("")
   }
 }
+
+// Plays one frame at the given time, and returns the headlines that began, as the log has them.
+pub fn Studio.began_at(edit self, time: Moment) -> List<Headline> {
+  @ticker.next_frame(time).filter(entry => entry.event is :began).map(entry => entry.headline)
+}
