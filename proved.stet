@@ -67,7 +67,7 @@ pub fn log_after_expiring(
 }
 
 // Once a headline is added with a start time, no series of calls gets it on the air before then,
-// short of a correction to it that has an earlier start time or none.
+// short of a correction to it that gives an earlier start time.
 pub fn keeps_embargo(edit ticker: Ticker, headline: Headline, calls: [Call]) -> ProofOnly<Bool> {
   claim if succeeds { result }
 
@@ -76,13 +76,13 @@ pub fn keeps_embargo(edit ticker: Ticker, headline: Headline, calls: [Call]) -> 
   for call in calls {
     invariant Int(id) <= ticker.queue.last_id
     invariant if ticker.queue.entries.get(id) is some(entry) {
-      waits_until(embargo, entry.headline)
+      entry.headline.starts is some(start) and start >= embargo
     }
 
     match call {
       :add(other) => _ = ticker.add(other) catch _ { continue }
       :correct(other_id, other) => {
-        if other_id == id and not waits_until(embargo, other) { break }
+        if other_id == id and other.starts is some(start) and start < embargo { break }
         ticker.correct(other_id, other) catch _ {}
       }
       :cue(other_id) => ticker.cue(other_id) catch _ {}
@@ -99,8 +99,37 @@ pub fn keeps_embargo(edit ticker: Ticker, headline: Headline, calls: [Call]) -> 
   proof_only(true)
 }
 
-fn waits_until(time: Moment, headline: Headline) -> Bool {
-  headline.starts is some(start) and start >= time
+// Once a headline is added with an expiration time, no series of calls gets it on the air from then
+// on, short of a correction to it that gives a later expiration time.
+pub fn keeps_expiry(edit ticker: Ticker, headline: Headline, calls: [Call]) -> ProofOnly<Bool> {
+  claim if succeeds { result }
+
+  expiry = headline.expires else return proof_only(true)
+  id = ticker.add(headline)
+  for call in calls {
+    invariant Int(id) <= ticker.queue.last_id
+    invariant if ticker.queue.entries.get(id) is some(entry) {
+      entry.headline.expires is some(end) and end <= expiry
+    }
+
+    match call {
+      :add(other) => _ = ticker.add(other) catch _ { continue }
+      :correct(other_id, other) => {
+        if other_id == id and other.expires is some(end) and end > expiry { break }
+        ticker.correct(other_id, other) catch _ {}
+      }
+      :cue(other_id) => ticker.cue(other_id) catch _ {}
+      :withdraw(other_id) => _ = ticker.withdraw(other_id)
+      :next_frame(now) => {
+        log = ticker.next_frame(now)
+        if now >= expiry and log.any(entry => entry.id == id and entry.event is :began) {
+          return proof_only(false)
+        }
+      }
+    }
+  }
+
+  proof_only(true)
 }
 
 fn log_without(edit ticker: Ticker, _id: HeadlineId, calls: [Call]) -> List<LogEntry> {

@@ -184,11 +184,19 @@ pub fn Ticker.add(edit self, headline: Headline) -> ignorable HeadlineId
 // leaves out the start time lifts an embargo.
 pub fn Ticker.correct(edit self, id: HeadlineId, headline: Headline)
     fails TextError | ScheduleError | NotQueued {
+  // A correction changes a start time or an expiration time only by giving a new one.
+  spec queued = (old @queue).entries.get(id)?.headline
+  spec wanted = Headline {
+    ..headline,
+    starts: if headline.starts is none { queued?.starts } else { headline.starts },
+    expires: if headline.expires is none { queued?.expires } else { headline.expires },
+  }
+
   claim never panics except [one_more, too_long_to_measure]
   claim @only_queue_differs(old self)
   claim succeeds
-    == (can_show(@font, headline.text) and headline.has_valid_times() and (old @queue).has(id))
-  claim if fails { identical(self, old self) } else { @queue.offers(id, headline) }
+    == (can_show(@font, headline.text) and wanted.has_valid_times() and (old @queue).has(id))
+  claim if fails { identical(self, old self) } else { @queue.offers(id, wanted) }
   claim @queue.only_differs_at(id, old @queue)
 
   // No correction makes a headline that has aired count as new, or changes its age, when its

@@ -144,7 +144,7 @@ fn Newsroom.correct(edit self, id: HeadlineId, headline: Headline) {
   if @plain.refusal_of(headline.text) is some(refusal) {
     expect @real.correct(id, headline) fails ticker.TextError(refusal)
     expect @sliding.correct(id, headline) fails ticker.TextError(refusal)
-  } else if schedule_refusal_of(headline) is some(refusal) {
+  } else if schedule_refusal_of(@plain.outcome_of(id, headline)) is some(refusal) {
     expect @real.correct(id, headline) fails ticker.ScheduleError(refusal)
     expect @sliding.correct(id, headline) fails ticker.ScheduleError(refusal)
   } else if @plain.correct(id, headline) {

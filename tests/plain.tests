@@ -65,7 +65,20 @@ pub fn PlainTicker.withdraw(edit self, id: HeadlineId) -> Bool {
   was_there
 }
 
-pub fn PlainTicker.correct(edit self, id: HeadlineId, headline: Headline) -> Bool {
+// What a headline would end up as, after a correction.
+pub fn PlainTicker.outcome_of(self, id: HeadlineId, correction: Headline) -> Headline {
+  var headline = correction
+  for item in @unaired + @repeats {
+    if item.id != id { continue }
+    if correction.starts is none { headline.starts = item.headline.starts }
+    if correction.expires is none { headline.expires = item.headline.expires }
+  }
+
+  headline
+}
+
+pub fn PlainTicker.correct(edit self, id: HeadlineId, correction: Headline) -> Bool {
+  headline = @outcome_of(id, correction)
   items = @unaired + @repeats
   before = items.first_where(item => item.id == id) else return false
   if headline.priority != :urgent {
