@@ -29,7 +29,7 @@ fn main() {
 | Call | What it does |
 |-|-|
 | `add(headline)` | Queues a headline and returns its id. It fails with a `TextError` if the text is blank, or has a character that the font lacks. It fails with a `ScheduleError` if the start time is at or after the expiration time (`:start_not_before_expiry`), or the interval is zero or less (`:interval_not_positive`). |
-| `correct(id, headline)` | Replaces the text, priority, expiration time, start time and interval, from the headline's next trip on. It also fails if the headline has been withdrawn, or a frame has seen it expire. |
+| `correct(id, headline)` | Replaces the text, priority and interval, and any start time or expiration time that's given, from the headline's next trip on. It fails as `add` would for the headline that results, and with `NotQueued` if the headline has been withdrawn, or a frame has seen it expire. |
 | `cue(id)` | Puts a headline on next, once, behind any urgent ones that are owed a boundary. It fails with `NotQueued`, as a correction does, and then leaves any earlier cue in place. |
 | `withdraw(id)` | Stops a headline from beginning again. It returns false if it was already gone. |
 | `next_frame(now)` | Paints the next frame, and returns a log entry for each headline that ended or began in it. `now` is when the frame will air, and decides what has expired, is held or is due. |
@@ -43,7 +43,9 @@ fn main() {
 
 **Start times.** A headline is *held* in any frame whose time is before its `starts`, even if it has aired or the clock has gone back. The next headline is chosen as if the held ones weren't in the queue, and if all are held, the strip idles. A held headline keeps its places in line, so an urgent one counts as waiting from when it was added or made urgent. It can be corrected or withdrawn, and expires as usual. All that this page promises about a headline's turn applies while it isn't held.
 
-**Warning: a correction that leaves out the start time lifts the embargo.** `correct` replaces the whole headline, so fixing a typo with `Headline { text }` lets the story air at the next boundary. It drops the interval too. Keep what you added, and correct it with `Headline { ..story, text }`.
+**A correction keeps the times that it leaves out.** So fixing a typo with `Headline { text }` keeps the story's start time and expiration time. To lift an embargo, give a start time that has passed. An expiration time can be put off as far as you like, but not removed.
+
+**Warning: a correction always replaces the priority and the interval.** `Headline { text }` makes an urgent story normal, and drops its interval. Give both again, as in `Headline { text, priority: story.priority, interval: story.interval }`.
 
 **Intervals.** A headline is *due* once a frame's time is at least its `interval` after that of the frame in which its latest trip began. A correction doesn't restart that count, even if it gives the first interval. One that hasn't aired, is held or is waiting among the urgent headlines is never due. Each boundary goes to the first of these that applies.
 1. An *urgent turn*, for a waiting urgent headline, with the rule for follow-ups.
@@ -138,7 +140,8 @@ A *boundary* is where the next headline can begin: one gap after the last, or th
 
 **What never begins**
 - Only a live headline begins. One that's withdrawn, or that a frame has seen expire, never begins again, even if the clock goes back.
-- A headline never begins before its start time. Only a correction to that headline can bring the time forward or remove it.
+- A headline never begins before its start time. Only a correction to that headline which gives an earlier start time can bring that forward.
+- A headline never begins at or after its expiration time. Only a correction to that headline which gives a later one can put that off.
 - A frame drops only expired headlines from the queue, and a held one keeps its places in line.
 
 **Whose turn it is**
@@ -157,7 +160,8 @@ A *boundary* is where the next headline can begin: one gap after the last, or th
 - A cue lasts exactly until its headline begins or leaves the queue, or another is cued.
 
 **Edits**
-- A headline is accepted exactly when the font has all of its characters, one of them has ink, any start time is before any expiration time, and any interval is more than zero. A correction also needs its headline to be in the queue.
+- A headline is accepted exactly when the font has all of its characters, one of them has ink, any start time is before any expiration time, and any interval is more than zero. For a correction, that includes the times that it keeps, and its headline has to be in the queue.
+- A correction changes a start time or an expiration time only by giving a new one. It always replaces the text, priority and interval.
 - A cue is accepted exactly when its headline is in the queue, and changes nothing but which headline is cued.
 - An edit changes no headline but its own, and one that's refused changes nothing.
 - A correction doesn't change a headline's past: whether it has aired, when its latest trip began, whether that trip was urgent, or how long it has waited for an ordinary turn.

@@ -180,8 +180,8 @@ pub fn Ticker.add(edit self, headline: Headline) -> ignorable HeadlineId
   @queue.add(headline)
 }
 
-// Replaces a headline's text, priority and times, from the next time that it begins. So one that
-// leaves out the start time lifts an embargo.
+// Replaces a headline's text, priority and interval, and any time that's given, from the next time
+// that it begins. To lift an embargo, give a start time that has passed.
 pub fn Ticker.correct(edit self, id: HeadlineId, headline: Headline)
     fails TextError | ScheduleError | NotQueued {
   // A correction changes a start time or an expiration time only by giving a new one.
@@ -213,8 +213,9 @@ pub fn Ticker.correct(edit self, id: HeadlineId, headline: Headline)
   }
 
   check_text(@font, headline.text)
-  check_schedule(headline)
-  @queue.correct(id, headline)
+  corrected = @queue.with_kept_times(id, headline)
+  check_schedule(corrected)
+  @queue.correct(id, corrected)
 }
 
 // Puts a headline on next, once, in place of any that was cued before. It still waits for its start

@@ -30,8 +30,7 @@ fn broadcast(seconds: Size) -> List<Strip> {
   ticker.add(Headline { text: "• Tonight: clear, low of 28°", priority: :low })
 
   // One story is embargoed, and the flood warning is to come round about every 5 seconds.
-  race = Headline { text: "• Okafor wins mayor’s race", starts: start + 9s }
-  winner = ticker.add(race)
+  winner = ticker.add(Headline { text: "• Okafor wins mayor’s race", starts: start + 9s })
   flood = Headline { text: "BREAKING: Flooding closes Route 9", priority: :urgent, interval: 5s }
 
   var snapshots = List<Strip>()
@@ -42,7 +41,7 @@ fn broadcast(seconds: Size) -> List<Strip> {
       3 => _ = ticker.add(flood)
       15 => {
         // The result has only just aired, so without the cue its new wording would wait a round.
-        ticker.correct(winner, Headline { ..race, text: "• Okafor wins by 312 votes" })
+        ticker.correct(winner, Headline { text: "• Okafor wins by 312 votes" })
         ticker.cue(winner)
       }
       else => {}

@@ -200,6 +200,14 @@ pub fn Queue.add(edit self, take headline: Headline) -> ignorable HeadlineId {
   id
 }
 
+// Fills in the times that a correction leaves out, from the headline that it's for.
+pub fn Queue.with_kept_times(self, id: HeadlineId, take correction: Headline) -> Headline {
+  entry = @entries.get(id) else return correction
+  starts = correction.starts else entry.headline.starts
+  expires = correction.expires else entry.headline.expires
+  Headline { ..correction, starts, expires }
+}
+
 pub fn Queue.correct(edit self, id: HeadlineId, take headline: Headline) fails NotQueued {
   claim fails == not (old self).has(id)
   claim if fails { identical(self, old self) }

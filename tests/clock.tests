@@ -29,7 +29,7 @@ test "a headline that has aired is held again by the clock going back, or by a c
   expect studio.play(2) == "- E"
   studio.correct('E', starts: at(9))
   expect studio.play(1) == "-"
-  studio.correct('E')
+  studio.correct('E', starts: at(0))
   expect studio.play(1) == "E"
 }
 
