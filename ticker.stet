@@ -48,7 +48,7 @@ const clear = Color { red: 0, green: 0, blue: 0, alpha: 0 }
 const white_letters = Palette.blend(clear, Color { red: 255, green: 255, blue: 255 })
 const yellow_letters = Palette.blend(clear, Color { red: 255, green: 210, blue: 0 })
 
-// The sizes are in pixels. The strip is as tall as the font.
+// The width, speed and gap are in pixels. The strip is as tall as the font.
 pub data Settings {
   width: u16,
   // How far the strip moves in each frame.
@@ -58,6 +58,9 @@ pub data Settings {
   // This also colors the gaps, with its level 0.
   palette: Palette = white_letters,
   urgent_palette: Palette = yellow_letters,
+  // The most code points that a headline may have. One that has begun always scrolls through, so
+  // this limits how long it can hold up urgent news.
+  longest_headline: Size = 500,
 } where 1 <= speed <= width  // At a higher speed, some columns would never be on screen.
 
 // A headline has begun in the first frame that shows any of it, and ended in the first that
@@ -87,6 +90,10 @@ pub type Ticker {
   // Every text in the queue has been checked, and every one on screen has its own lettering.
   claim can_show_all(@font, @queue)
   claim are_lettered(@font, @crawl.airings)
+  // No text in the queue is over the limit.
+  claim every _, entry in @queue.entries {
+    entry.headline.text.char_count() <= @settings.longest_headline
+  }
   // The tape and the pen between them have just the letters of those texts.
   claim @tape.suits(@font) and @settings.speed <= @tape.width <= @settings.width
   claim is_fed(@tape, @pen, @font, @crawl.airings, @settings.width, @settings.width)
@@ -169,7 +176,7 @@ pub fn Ticker.add(edit self, headline: Headline) -> ignorable HeadlineId
     fails TextError | ScheduleError {
   claim never panics except [one_more, too_long_to_measure]
   claim @only_queue_differs(old self)
-  claim succeeds == (can_show(@font, headline.text) and headline.has_valid_times())
+  claim succeeds == (@accepts(headline.text) and headline.has_valid_times())
   claim if fails { identical(self, old self) } else { @queue.is_waiting(result, headline) }
   claim if succeeds {
     not (old @queue).has(result) and @queue.only_differs_at(result, old @queue)
@@ -194,8 +201,7 @@ pub fn Ticker.correct(edit self, id: HeadlineId, headline: Headline)
 
   claim never panics except [one_more, too_long_to_measure]
   claim @only_queue_differs(old self)
-  claim succeeds
-    == (can_show(@font, headline.text) and wanted.has_valid_times() and (old @queue).has(id))
+  claim succeeds == (@accepts(headline.text) and wanted.has_valid_times() and (old @queue).has(id))
   claim if fails { identical(self, old self) } else { @queue.offers(id, wanted) }
   claim @queue.only_differs_at(id, old @queue)
 
@@ -274,6 +280,13 @@ pub fn Ticker.next_frame(edit self, now: Moment) -> List<LogEntry> {
   // Nothing begins before its start time.
   claim every entry in result {
     if entry.event is :began and entry.headline.starts is some(start) { start <= entry.time }
+  }
+
+  // Nothing begins that's longer than the limit.
+  claim every entry in result {
+    if entry.event is :began {
+      entry.headline.text.char_count() <= @settings.longest_headline
+    }
   }
 
   // A boundary goes to the live urgent headline that has waited longest, but not to one follow-up
@@ -377,6 +390,10 @@ spec fn Ticker.is_fresh(self, font: Font, settings: Settings) -> Bool {
     and @frame_count == 0
     and @queue.entries.is_empty()
     and @crawl.boundary <= settings.width
+}
+
+spec fn Ticker.accepts(self, text: Str) -> Bool {
+  can_show(@font, text) and text.char_count() <= @settings.longest_headline
 }
 
 internal spec fn Ticker.only_queue_differs(self, before: Ticker) -> Bool {
