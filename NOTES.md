@@ -22,10 +22,12 @@
 14. While nothing is cued there are no cued turns, and cues play no part in what's logged or shown.
 15. A program that imports the package can be released.
 16. A correction changes a start time or an expiration time only by giving a new one.
+17. No headline that's longer than the ticker's limit ever begins.
 
 ## Other rules
 - No share of the turns is kept for repeats or low priority, and a headline doesn't move up as it waits. So while editors add headlines faster than they can air, only those that are due or cued repeat.
 - A character that the font lacks refuses even an urgent headline, since a stand-in could put a wrong name on the air.
+- `longest_headline` may be 0, and then every headline is refused.
 - Frames are progressive.
 - A headline starts at its first letter's picture and ends at its last, so spaces around it take no room.
 - Where glyphs overlap, a pixel takes the higher of their levels.
@@ -34,7 +36,7 @@
 - Until the first frame, both pictures are all zeros.
 - An urgent headline has the urgent palette on every trip, from its first column to its last. The gaps around it have the usual one.
 - A follow-up stops being one as it begins. So unless it's reworded again first, it can be the repeat that goes between itself and the next follow-up.
-- An edit with several faults is refused for the first of these: its text, its start time, its interval, and a headline that's no longer queued. A correction's times include those that it keeps, and a headline that's no longer queued has none to keep.
+- An edit with several faults is refused for the first of these: its length, its text, its start time, its interval, and a headline that's no longer queued. A correction's times include those that it keeps, and a headline that's no longer queued has none to keep.
 - Of two headlines that fell due together, the one whose trip began first is the one that viewers saw first, even if the clock went back between them.
 - A headline that's due stops being due if the clock goes back far enough, or a correction lengthens its interval enough.
 - A due headline's turn is a due turn even if it was the next repeat anyway.

@@ -28,7 +28,7 @@ fn main() {
 
 | Call | What it does |
 |-|-|
-| `add(headline)` | Queues a headline and returns its id. It fails with a `TextError` if the text is blank, or has a character that the font lacks. It fails with a `ScheduleError` if the start time is at or after the expiration time (`:start_not_before_expiry`), or the interval is zero or less (`:interval_not_positive`). |
+| `add(headline)` | Queues a headline and returns its id. It fails with a `TextError` if the text is longer than the limit (`:too_long(limit)`, which comes before any other error), is blank, or has a character that the font lacks. It fails with a `ScheduleError` if the start time is at or after the expiration time (`:start_not_before_expiry`), or the interval is zero or less (`:interval_not_positive`). |
 | `correct(id, headline)` | Replaces the text, priority and interval, and any start time or expiration time that's given, from the headline's next trip on. It fails as `add` would for the headline that results, and with `NotQueued` if the headline has been withdrawn, or a frame has seen it expire. |
 | `cue(id)` | Puts a headline on next, once, behind any urgent ones that are owed a boundary. It fails with `NotQueued`, as a correction does, and then leaves any earlier cue in place. |
 | `withdraw(id)` | Stops a headline from beginning again. It returns false if it was already gone. |
@@ -72,6 +72,8 @@ There's one cue at a time. Cueing another headline replaces it for good, and cue
 **Two kinds of ticker.** `Ticker.sliding(font, settings)` is the faster, and only lends its pictures. `Ticker(font, settings)` gives the same pictures and log, and also has each frame in the field `strip`, whose planes are Lists that you can keep with `saved = ticker.strip`. A sliding ticker's `strip` is empty.
 
 **Settings.** `width`, `speed` and the `gap` between headlines are in pixels, up to 65,535. `palette` and `urgent_palette` give each of the font's 16 levels a color and an alpha, and default to white and yellow letters on a clear strip. Make one with `Palette.blend(background, ink)`, or fill in its tables for an outlined font or for Y′CbCr. If your mixer expects a shaped RGB fill, give both palettes, each with `.premultiplied()`. There a default one would show as a solid bar.
+
+**The longest headline.** A headline may have 500 characters, unless you give another `longest_headline` in the settings. Every code point counts as one, even if it draws nothing, and an urgent headline has the same limit. Nothing cuts a headline short once it has begun, so the limit decides how long one can hold up breaking news. In the sample font, at speed 4 and 60 frames a second, 500 characters hold the strip for about half a minute, or a minute if they're all `W`.
 
 A Ticker is a plain value with one owner, so have the task that makes the frames apply the editors' changes between them.
 
@@ -142,6 +144,7 @@ A *boundary* is where the next headline can begin: one gap after the last, or th
 - Only a live headline begins. One that's withdrawn, or that a frame has seen expire, never begins again, even if the clock goes back.
 - A headline never begins before its start time. Only a correction to that headline which gives an earlier start time can bring that forward.
 - A headline never begins at or after its expiration time. Only a correction to that headline which gives a later one can put that off.
+- No headline that's longer than the ticker's limit ever begins.
 - A frame drops only expired headlines from the queue, and a held one keeps its places in line.
 
 **Whose turn it is**
@@ -160,7 +163,7 @@ A *boundary* is where the next headline can begin: one gap after the last, or th
 - A cue lasts exactly until its headline begins or leaves the queue, or another is cued.
 
 **Edits**
-- A headline is accepted exactly when the font has all of its characters, one of them has ink, any start time is before any expiration time, and any interval is more than zero. For a correction, that includes the times that it keeps, and its headline has to be in the queue.
+- A headline is accepted exactly when it's within the limit on length, the font has all of its characters, one of them has ink, any start time is before any expiration time, and any interval is more than zero. For a correction, that includes the times that it keeps, and its headline has to be in the queue.
 - A correction changes a start time or an expiration time only by giving a new one. It always replaces the text, priority and interval.
 - A cue is accepted exactly when its headline is in the queue, and changes nothing but which headline is cued.
 - An edit changes no headline but its own, and one that's refused changes nothing.
@@ -177,6 +180,7 @@ The claims are in ticker.stet, and those that span several calls are in proved.s
 - That each repeat gets its turn in the end, unless editors keep adding or cueing others.
 - How late a due headline can be.
 - That `:high` ranks above `:normal`, and `:normal` above `:low`. The proofs take that order from the code.
+- How long a headline of 500 characters holds the strip.
 - That an idle frame stays quick with 100,000 held headlines.
 - Reading a font file, and which error a refused headline or font gives.
 - The colors that `Palette.blend` and `premultiplied` work out.
@@ -189,5 +193,5 @@ Apart from the proofs, every pixel and log entry from both kinds of ticker is co
 ## What's checked at run time
 Each of these panics.
 - A ticker's count of frames, headlines or turns passes 2^56.
-- A headline of more than 512 GiB is added or given as a correction.
+- A headline of more than 512 GiB is added or given as a correction, and `longest_headline` is high enough to allow it.
 - Settings are made whose speed isn't from 1 to the width.

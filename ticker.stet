@@ -9,7 +9,7 @@ pub module
 must only panic explicitly
 
 import ./picture/font as fonts
-import ./picture/lettering { Pen, can_show, check_text, too_long_to_measure }
+import ./picture/lettering { Pen, can_show, check_length, check_text, too_long_to_measure }
 import ./picture/palette { background_of }
 import ./picture/pixels { Point }
 import ./picture/reel { Reel }
@@ -182,6 +182,7 @@ pub fn Ticker.add(edit self, headline: Headline) -> ignorable HeadlineId
     not (old @queue).has(result) and @queue.only_differs_at(result, old @queue)
   }
 
+  check_length(headline.text, @settings.longest_headline)
   check_text(@font, headline.text)
   check_schedule(headline)
   @queue.add(headline)
@@ -218,6 +219,7 @@ pub fn Ticker.correct(edit self, id: HeadlineId, headline: Headline)
       == (headline.priority is :urgent and (is_news or (old @queue).is_breaking(id)))
   }
 
+  check_length(headline.text, @settings.longest_headline)
   check_text(@font, headline.text)
   corrected = @queue.with_kept_times(id, headline)
   check_schedule(corrected)

@@ -30,9 +30,10 @@ const cases: List<Case> = [
 ]
 
 fn time_frames(font: Font, case: Case) {
-  var ticker = Ticker(font, Settings { width: case.width, speed: case.speed })
-  now = Clock.now()
   text = story.repeat(case.stories_each)
+  settings = Settings { width: case.width, speed: case.speed, longest_headline: text.char_count() }
+  var ticker = Ticker(font, settings)
+  now = Clock.now()
   starts = case.embargo.map(embargo => now + embargo)
   for i in 0..case.headlines {
     ticker.add(Headline { text, priority: Priority.all[i % 4], expires: now + 24h, starts })

@@ -19,15 +19,22 @@ pub type Lettering { first_pen: Int, pub readonly width: Size, pub readonly rows
 pub type Pen { pub readonly at: Size = 0, x: Int = 0 }
   claim -(1 << 56) <= @x <= (1 << 15) + 65_535 * @at
 
-pub type TextError = blank | missing_glyph(Char)
+// `too_long` holds the limit.
+pub type TextError = blank | missing_glyph(Char) | too_long(Size)
 
 TextError is Shown {
   fn text(self) -> Text {
     match self {
       :blank => "the headline has nothing to show"
       :missing_glyph(char) => "the font has no glyph for '{char}' (U+{Int(char).hex(4)})"
+      :too_long(limit) => "the headline is longer than the limit of {limit.with_noun("character")}"
     }
   }
+}
+
+// Every code point counts as one, even if it draws nothing.
+pub fn check_length(text: Str, limit: Size) fails TextError {
+  if text.char_count() > limit { fail :too_long(limit) }
 }
 
 // Fails unless the font has every character, and one of them has ink.

@@ -78,6 +78,7 @@ fn Newsroom.new(
   band: Band,
   glyphs: [Glyph] = odd_glyphs,
   font_height: u16 = height,
+  longest_headline: Size = 500,
 ) -> Newsroom {
   palette = telltale_palette(0)
   var urgent_palette = telltale_palette(64)
@@ -86,7 +87,7 @@ fn Newsroom.new(
   if not band.differs_in(:blue) { urgent_palette.blue[0] = palette.blue[0] }
   if not band.differs_in(:alpha) { urgent_palette.alpha[0] = palette.alpha[0] }
 
-  settings = Settings { width, speed, gap, palette, urgent_palette }
+  settings = Settings { width, speed, gap, palette, urgent_palette, longest_headline }
   Newsroom {
     real: Ticker(Font(font_height, glyphs), settings),
     sliding: Ticker.sliding(Font(font_height, glyphs), settings),
@@ -201,6 +202,12 @@ test "the ticker matches the plain one" (
   steps: List<Step>,
 ) {
   var newsroom = Newsroom(max(width, speed), min(width, speed), gap, band)
+  for step in steps + [Step.wait(7)] { newsroom.apply(step) }
+}
+
+// The texts have up to five characters, so a limit may refuse any number of them.
+test "the ticker matches the plain one with any limit on length" (limit: Small, steps: List<Step>) {
+  var newsroom = Newsroom(16, 5, 1, :shared, longest_headline: limit)
   for step in steps + [Step.wait(7)] { newsroom.apply(step) }
 }
 

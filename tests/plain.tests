@@ -34,6 +34,10 @@ pub fn PlainTicker.new(height: Size, glyphs: [Glyph], settings: Settings) -> Pla
 
 // Says why a text can't be queued, if it can't.
 pub fn PlainTicker.refusal_of(self, text: Str) -> TextError? {
+  if text.char_list().size > @settings.longest_headline {
+    return :too_long(@settings.longest_headline)
+  }
+
   var has_ink = false
   for char in text.chars {
     glyph = @glyphs.first_where(each => each.char == char) else return :missing_glyph(char)
