@@ -1,6 +1,8 @@
 import crc
 import cursor
-import ticker { Color, Font, Glyph, Headline, Palette, Priority, Settings, TextError, Ticker }
+import ticker {
+  Color, Font, Glyph, Headline, Palette, Priority, Settings, Strip, TextError, Ticker,
+}
 import ./plain { PlainTicker }
 
 const sans: [u8] = embed "../fonts/sans-48.tkf"
@@ -35,15 +37,35 @@ test "the sample font takes Western European names, and still refuses a letter t
   expect ticker.add(Headline { text: "Łódź", priority }) fails TextError.missing_glyph('Ł')
 }
 
-test "a no-break space looks like a space" {
-  strips = ["a b", "a\u{a0}b"].map(text => {
-    var ticker = Ticker(Font.decode(sans), Settings { width: 128, speed: 128 })
-    ticker.add(Headline { text })
-    _ = ticker.next_frame(Moment.epoch())
+// Airs a text for a few frames, in which it repeats, and checks that the log has it as it was
+// given.
+fn strips_of(text: Str) -> List<Strip> {
+  var ticker = Ticker(Font.decode(sans), Settings { width: 128, speed: 128 })
+  ticker.add(Headline { text })
+  List.filled_by(3, _ => {
+    log = ticker.next_frame(Moment.epoch())
+    expect not log.is_empty() and log.all(entry => entry.headline.text == text)
     ticker.strip
   })
+}
 
-  expect strips[0] == strips[1]
+test "a no-break space looks like a space" { expect strips_of("a\u{a0}b") == strips_of("a b") }
+
+test "a thin space and a narrow no-break space look like a space" {
+  expect strips_of(each("7\u{2009}PM", "7\u{202f}PM")) == strips_of("7 PM")
+}
+
+test "the invisible characters draw nothing and take no room" {
+  expect strips_of("\u{feff}Flo\u{ad}\u{200b}\u{2060}od") == strips_of("Flood")
+}
+
+test "a headline of nothing but such characters is blank, and a missing letter is still refused" {
+  var ticker = Ticker(Font.decode(sans), Settings { width: 64, speed: 4 })
+  for char in "\u{ad}\u{2009}\u{200b}\u{202f}\u{2060}\u{feff}".chars {
+    expect ticker.add(Headline { text: "{char}" }) fails TextError.blank
+  }
+
+  expect ticker.add(Headline { text: "Wałęsa" }) fails TextError.missing_glyph('ł')
 }
 
 // These bytes are ASCII and the first 18 extras. Another version of FreeType may draw them
@@ -51,6 +73,10 @@ test "a no-break space looks like a space" {
 test "the sample font keeps its height and its first characters" {
   expect Font.decode(sans).height == 48
   expect crc.crc32(0, sans[10..43_524]) == 2_503_044_199
+}
+
+test "the sample font keeps the rest of its letters from U+00A0 to U+00FF" {
+  expect crc.crc32(0, sans[43_524..78_464]) == 607_016_180
 }
 
 test "a capital I in the sample font is a solid bar in the middle of the strip" {
