@@ -12,13 +12,17 @@ from pathlib import Path
 SIZE = 6
 CODES = range(32, 127)
 
+# Every packed font ends with these, in this order.
+NARROW_SPACES = [0x2009, 0x202F]
+INVISIBLES = [0x00AD, 0x200B, 0x2060, 0xFEFF]
 
-def make_glyphs(depth):
+
+def make_glyphs(depth, codes=CODES):
     """Returns each character's rows of noise, from 1 to 19 pixels wide."""
     rng = random.Random(depth)
     return {
         code: [[rng.randrange(1 << depth) for _ in range(1 + code % 19)] for _ in range(SIZE)]
-        for code in CODES
+        for code in codes
     }
 
 
@@ -38,16 +42,48 @@ def bdf_font(glyphs, depth):
         lines += [f"STARTCHAR c{code}", f"ENCODING {code}", "SWIDTH 1000 0", "DWIDTH 20 0"]
         lines += [f"BBX {len(rows[0])} {SIZE} -1 0", "BITMAP"]
         lines += [packed(row, depth).hex() for row in rows] + ["ENDCHAR"]
-    return "\n".join(lines + ["ENDFONT", ""])
+    return "\n".join(lines + ["ENDFONT", ""]).encode()
 
 
 def ticker_font(glyphs, depth):
-    file = b"TKF4" + struct.pack("<HI", SIZE, len(glyphs))
-    for code, rows in glyphs.items():
+    inked = glyphs | {code: glyphs[ord(" ")] for code in NARROW_SPACES}
+    file = b"TKF4" + struct.pack("<HI", SIZE, len(inked) + len(INVISIBLES))
+    for code, rows in inked.items():
         file += struct.pack("<IHhH", code, len(rows[0]), -1, 20)
         for row in rows:
             file += packed([round(15 * pixel / (2**depth - 1)) for pixel in row], 4)
-    return file
+    return file + b"".join(struct.pack("<IHhH", code, 0, 0, 0) for code in INVISIBLES)
+
+
+def pack(packer, font, size=SIZE, extra=""):
+    """Runs the packer on a font file's bytes, with a strip as tall as the letters."""
+    source = packer.with_name("source")
+    source.write_bytes(font)
+    command = [packer, source, str(size), str(size), extra.encode()]
+    return subprocess.run(command, capture_output=True, env=os.environ | {"LC_ALL": "C.UTF-8"})
+
+
+def check_packs(done, expected, what):
+    assert done.returncode == 0, f"{what} is refused: {done.stderr.decode()}"
+    assert done.stdout == expected, f"{what} is garbled"
+
+
+def check_depths(packer):
+    for depth in [8, 4, 2, 1]:
+        glyphs = make_glyphs(depth)
+        done = pack(packer, bdf_font(glyphs, depth))
+        check_packs(done, ticker_font(glyphs, depth), f"a font of {depth} bits a pixel")
+
+
+def check_unseen_characters(packer):
+    """The source font has ink for any of the six, and any of them are asked for as extras."""
+    rng, unseen = random.Random(0), NARROW_SPACES + INVISIBLES
+    for _ in range(50):
+        present, asked = (rng.sample(unseen, rng.randint(0, 6)) for _ in range(2))
+        glyphs = make_glyphs(1, [*CODES, ord("é")])
+        source = bdf_font(glyphs | make_glyphs(1, present), 1)
+        done = pack(packer, source, extra="".join(map(chr, asked)) + "é")
+        check_packs(done, ticker_font(glyphs, 1), f"a font with {present}, given {asked},")
 
 
 def has_freetype():
@@ -63,13 +99,10 @@ def main():
 
     flags = subprocess.check_output(["pkg-config", "--cflags", "--libs", "freetype2"]).split()
     with tempfile.TemporaryDirectory() as folder:
-        packer, source = Path(folder, "pack_font"), Path(folder, "noise.bdf")
+        packer = Path(folder, "pack_font")
         subprocess.check_call(["cc", "fonts/pack_font.c", *flags, "-o", packer])
-        for depth in [8, 4, 2, 1]:
-            glyphs = make_glyphs(depth)
-            source.write_text(bdf_font(glyphs, depth))
-            file = subprocess.check_output([packer, source, str(SIZE), str(SIZE)])
-            assert file == ticker_font(glyphs, depth), f"a font of {depth} bits a pixel is garbled"
+        check_unseen_characters(packer)
+        check_depths(packer)
 
 
 main()
