@@ -83,7 +83,11 @@ A Ticker is a plain value with one owner, so have the task that makes the frames
 This plays 20 seconds with a correction, a withdrawal, an expiry, an embargoed story, breaking news that has an interval, and a reworded result that's cued. It prints the log, and saves both feeds and their mix as pictures in ticker-demo/.
 
 ## Fonts
-fonts/sans-48.tkf is 48 pixels tall, and has ASCII, `‘’“”–—…•€`, and everything from U+00A0 (the no-break space) to U+00FF (`ÿ`) except the soft hyphen, U+00AD. To pack a font of your own, with 30-pixel letters in a 48-pixel strip, you need FreeType:
+fonts/sans-48.tkf is 48 pixels tall, and has ASCII, `‘’“”–—…•€`, and everything from U+00A0 (the no-break space) to U+00FF (`ÿ`).
+
+It also has six characters that turn up unseen in pasted text, and so does every font that the packer makes, whatever its source has for them. The narrow spaces U+2009 and U+202F are the same as the font's ordinary space. U+00AD (the soft hyphen), U+200B, U+2060 and U+FEFF draw nothing and take no room. A font that you make another way has just the glyphs that you give it.
+
+To pack a font of your own, with 30-pixel letters in a 48-pixel strip, you need FreeType:
 
     mkdir -p tmp && cc fonts/pack_font.c $(pkg-config --cflags --libs freetype2) -o tmp/pack_font
     tmp/pack_font YourFont.ttf 30 48 'é•°' > your-font.tkf

@@ -1,5 +1,6 @@
 // Draws an outline or bitmap font at four bits a pixel, and writes a ticker font to standard
 // output. It takes printable ASCII, and any extra characters that are given in the locale's encoding.
+// It adds six characters that turn up unseen in pasted text.
 
 #include <locale.h>
 #include <stdio.h>
@@ -12,6 +13,11 @@
 #include FT_BITMAP_H
 
 #define FAIL(...) (fprintf(stderr, __VA_ARGS__), fputc('\n', stderr), exit(1))
+
+// These are the same in every font, whatever the source has for them. The first two are copies of
+// the ordinary space, and the others draw nothing and take no room.
+static const wchar_t narrow_spaces[] = {0x2009, 0x202f, 0};
+static const wchar_t invisibles[] = {0x00ad, 0x200b, 0x2060, 0xfeff, 0};
 
 static void put_little_endian(unsigned long value, int size) {
   for (int i = 0; i < size; i++) putchar((value >> (8 * i)) & 0xff);
@@ -32,6 +38,7 @@ static wchar_t *ascii_and(const char *extra) {
 
   for (wchar_t c = ' '; c <= '~'; c++) chars[count++] = c;
   for (wchar_t *c = wide; *c; c++) {
+    if (wcschr(narrow_spaces, *c) || wcschr(invisibles, *c)) continue;
     if (!wcschr(chars, *c)) chars[count++] = *c;
   }
 
@@ -45,7 +52,8 @@ static int level_at(const FT_Bitmap *bitmap, int x, int y) {
   return (15 * bitmap->buffer[y * bitmap->pitch + x] + full_ink / 2) / full_ink;
 }
 
-static void put_glyph(FT_Face face, unsigned code, int height, int baseline) {
+// Writes the font's picture of `code` as the glyph for `packed_code`.
+static void put_glyph(FT_Face face, unsigned code, unsigned packed_code, int height, int baseline) {
   int flags = FT_LOAD_RENDER | FT_LOAD_NO_BITMAP | FT_LOAD_TARGET_LIGHT;
   if (!FT_Get_Char_Index(face, code)) FAIL("the font has no U+%04X", code);
   if (FT_Load_Char(face, code, flags)) FAIL("can't draw U+%04X", code);
@@ -59,7 +67,7 @@ static void put_glyph(FT_Face face, unsigned code, int height, int baseline) {
   FT_Bitmap_Init(&bitmap);
   if (FT_Bitmap_Convert(glyph->library, &glyph->bitmap, &bitmap, 1)) FAIL("can't draw U+%04X", code);
 
-  put_little_endian(code, 4);
+  put_little_endian(packed_code, 4);
   put_little_endian(width, 2);
   put_little_endian(glyph->bitmap_left, 2);
   put_little_endian((glyph->advance.x + 32) / 64, 2);
@@ -70,6 +78,11 @@ static void put_glyph(FT_Face face, unsigned code, int height, int baseline) {
   }
 
   FT_Bitmap_Done(glyph->library, &bitmap);
+}
+
+static void put_empty_glyph(unsigned code) {
+  put_little_endian(code, 4);
+  put_little_endian(0, 6);  // Its width, bearing and advance.
 }
 
 int main(int argc, char **argv) {
@@ -88,8 +101,10 @@ int main(int argc, char **argv) {
 
   fputs("TKF4", stdout);
   put_little_endian(height, 2);
-  put_little_endian(wcslen(chars), 4);
-  for (wchar_t *c = chars; *c; c++) put_glyph(face, *c, height, baseline);
+  put_little_endian(wcslen(chars) + wcslen(narrow_spaces) + wcslen(invisibles), 4);
+  for (const wchar_t *c = chars; *c; c++) put_glyph(face, *c, *c, height, baseline);
+  for (const wchar_t *c = narrow_spaces; *c; c++) put_glyph(face, ' ', *c, height, baseline);
+  for (const wchar_t *c = invisibles; *c; c++) put_empty_glyph(*c);
   if (fflush(stdout) || ferror(stdout)) FAIL("can't write the font");
   return 0;
 }

@@ -14,14 +14,13 @@ test "the sample font has all of ASCII, and the extras that README.md lists" {
   expect ticker.add(Headline { text }) succeeds
 }
 
-test "the sample font has U+00A0 to U+00FF but for the soft hyphen, and all but a space have ink" {
+test "the sample font has U+00A0 to U+00FF, and all but a space and the soft hyphen have ink" {
   var ticker = Ticker(Font.decode(sans), Settings { width: 64, speed: 4 })
   for code in 0xa0..=0xff {
     char = Char(u8(code))
     headline = Headline { text: "{char}" }
     match code {
-      0xa0 => expect ticker.add(headline) fails TextError.blank
-      0xad => expect ticker.add(headline) fails TextError.missing_glyph(char)
+      0xa0 | 0xad => expect ticker.add(headline) fails TextError.blank
       else => expect ticker.add(headline) succeeds
     }
   }
