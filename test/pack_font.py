@@ -1,5 +1,5 @@
 #!/usr/bin/env python3
-"""Packs bitmap fonts of every depth with fonts/pack_font.c, and checks each byte of the result."""
+"""Packs made-up fonts with fonts/pack_font.c, and checks the results."""
 
 import os
 import random
@@ -8,6 +8,8 @@ import struct
 import subprocess
 import tempfile
 from pathlib import Path
+
+from opentype import opentype_font, packed
 
 SIZE = 6
 CODES = range(32, 127)
@@ -26,17 +28,12 @@ def make_glyphs(depth, codes=CODES):
     }
 
 
-def packed(row, depth):
-    bits = "".join(f"{pixel:0{depth}b}" for pixel in row)
-    return bytes(int(bits[at : at + 8].ljust(8, "0"), 2) for at in range(0, len(bits), 8))
-
-
-def bdf_font(glyphs, depth):
+def bdf_font(glyphs, depth, registry="ISO10646", encoding="1"):
     lines = [
         "STARTFONT 2.3", "FONT noise", f"SIZE {SIZE} 72 72 {depth}",
         f"FONTBOUNDINGBOX 19 {SIZE} 0 0", "STARTPROPERTIES 5", f"PIXEL_SIZE {SIZE}",
-        f"FONT_ASCENT {SIZE}", "FONT_DESCENT 0", 'CHARSET_REGISTRY "ISO10646"',
-        'CHARSET_ENCODING "1"', "ENDPROPERTIES", f"CHARS {len(glyphs)}",
+        f"FONT_ASCENT {SIZE}", "FONT_DESCENT 0", f'CHARSET_REGISTRY "{registry}"',
+        f'CHARSET_ENCODING "{encoding}"', "ENDPROPERTIES", f"CHARS {len(glyphs)}",
     ]
     for code, rows in glyphs.items():
         lines += [f"STARTCHAR c{code}", f"ENCODING {code}", "SWIDTH 1000 0", "DWIDTH 20 0"]
@@ -53,6 +50,20 @@ def ticker_font(glyphs, depth):
         for row in rows:
             file += packed([round(15 * pixel / (2**depth - 1)) for pixel in row], 4)
     return file + b"".join(struct.pack("<IHhH", code, 0, 0, 0) for code in INVISIBLES)
+
+
+def levels_of(file):
+    """Reads a packed font, and returns each character's rows of levels."""
+    height, count = struct.unpack_from("<HI", file, 4)
+    glyphs, at = {}, 10
+    for _ in range(count):
+        code, width = struct.unpack_from("<IH", file, at)
+        at, glyphs[code] = at + 10, []
+        for _ in range(height):
+            row = file[at : at + (width + 1) // 2]
+            glyphs[code].append([int(digit, 16) for digit in row.hex()[:width]])
+            at += len(row)
+    return glyphs
 
 
 def pack(packer, font, size=SIZE, extra=""):
@@ -86,6 +97,25 @@ def check_unseen_characters(packer):
         check_packs(done, ticker_font(glyphs, 1), f"a font with {present}, given {asked},")
 
 
+def check_bitmap_opentype(packer):
+    """The font has bitmaps of one size, and either no outlines or empty ones."""
+    bars = {code: [[0, 1, 1, 1, 1, 1, 1, 0]] * 8 for code in CODES}
+    for space in [[], [[0] * 8] * 8]:
+        for outlined in [None, []]:
+            font = opentype_font(CODES, {8: bars | {32: space}}, outlined, bearing=0, advance=8)
+            done = pack(packer, font, size=8)
+            assert done.returncode == 0, f"a bitmap font is refused: {done.stderr.decode()}"
+            glyphs = levels_of(done.stdout)
+            assert glyphs[ord("H")] == [[0, 15, 15, 15, 15, 15, 15, 0]] * 8, glyphs[ord("H")]
+            assert list(glyphs) == [*CODES, *NARROW_SPACES, *INVISIBLES]
+
+
+def check_encodings(packer):
+    for registry, encoding in [("ISO8859", "2"), ("KOI8", "R")]:
+        done = pack(packer, bdf_font(make_glyphs(1), 1, registry, encoding))
+        assert done.returncode == 1 and b"encoding" in done.stderr, done.stderr
+
+
 def has_freetype():
     if not (shutil.which("cc") and shutil.which("pkg-config")):
         return False
@@ -103,6 +133,8 @@ def main():
         subprocess.check_call(["cc", "fonts/pack_font.c", *flags, "-o", packer])
         check_unseen_characters(packer)
         check_depths(packer)
+        check_bitmap_opentype(packer)
+        check_encodings(packer)
 
 
 main()
