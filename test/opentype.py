@@ -17,7 +17,8 @@ def bitmap_tables(codes, strikes, depth, bearing, advance):
         for code in codes:
             if code in glyphs:
                 rows = glyphs[code]
-                images += pack(">BBbbB", len(rows), len(rows[0]) if rows else 0, bearing, size, advance)
+                width = len(rows[0]) if rows else 0
+                images += pack(">BBbbB", len(rows), width, bearing, size, advance)
                 images += b"".join(packed(row, depth) for row in rows)
             offsets.append(len(images) - start)
 

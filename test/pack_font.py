@@ -42,13 +42,16 @@ def bdf_font(glyphs, depth, registry="ISO10646", encoding="1"):
     return "\n".join(lines + ["ENDFONT", ""]).encode()
 
 
+def to_levels(rows, depth):
+    return [[round(15 * pixel / (2**depth - 1)) for pixel in row] for row in rows]
+
+
 def ticker_font(glyphs, depth):
     inked = glyphs | {code: glyphs[ord(" ")] for code in NARROW_SPACES}
     file = b"TKF4" + struct.pack("<HI", SIZE, len(inked) + len(INVISIBLES))
     for code, rows in inked.items():
         file += struct.pack("<IHhH", code, len(rows[0]), -1, 20)
-        for row in rows:
-            file += packed([round(15 * pixel / (2**depth - 1)) for pixel in row], 4)
+        file += b"".join(packed(row, 4) for row in to_levels(rows, depth))
     return file + b"".join(struct.pack("<IHhH", code, 0, 0, 0) for code in INVISIBLES)
 
 
@@ -110,10 +113,48 @@ def check_bitmap_opentype(packer):
             assert list(glyphs) == [*CODES, *NARROW_SPACES, *INVISIBLES]
 
 
+def has_ink(rows):
+    return any(any(row) for row in rows)
+
+
+def some_letters(rng):
+    """Returns none of the letters, one, half, all but one or all. They don't include the space."""
+    return rng.sample(CODES[1:], rng.choice([0, 1, 47, 93, 94, 94]))
+
+
+def check_no_ink_is_lost(packer):
+    """Any of a font's letters have outlines, and any have bitmaps, at this size or at another."""
+    for seed in range(300):
+        rng = random.Random(seed)
+        depth, outlined = rng.choice([1, 2, 4, 8]), rng.choice([None, [], some_letters(rng)])
+        sizes = rng.sample([SIZE, SIZE + 1], rng.randint(outlined is None, 2))
+        blanks = rng.choice([{}, {code: [[0]] for code in CODES}])
+        strikes = {size: blanks | make_glyphs(depth, some_letters(rng)) for size in sorted(sizes)}
+        done = pack(packer, opentype_font(CODES, strikes, outlined, depth))
+
+        # An outline goes before a bitmap.
+        wanted = {code: to_levels(rows, depth) for code, rows in strikes.get(SIZE, {}).items()}
+        wanted |= {code: [[15] * SIZE] * SIZE for code in outlined or []}
+        wanted = {code: rows for code, rows in wanted.items() if has_ink(rows)}
+        inked = {code for strike in strikes.values() for code in strike if has_ink(strike[code])}
+        if not wanted or inked - wanted.keys():
+            assert done.returncode == 1, f"font {seed} is packed with letters that are blank"
+        else:
+            assert done.returncode == 0, f"font {seed} is refused: {done.stderr.decode()}"
+            got = {code: rows for code, rows in levels_of(done.stdout).items() if has_ink(rows)}
+            assert got == wanted, f"font {seed} is garbled"
+
+
 def check_encodings(packer):
-    for registry, encoding in [("ISO8859", "2"), ("KOI8", "R")]:
-        done = pack(packer, bdf_font(make_glyphs(1), 1, registry, encoding))
-        assert done.returncode == 1 and b"encoding" in done.stderr, done.stderr
+    """The encodings that README.md lists work, and others are refused for their encoding."""
+    glyphs = make_glyphs(1)
+    for charset in ["ISO10646-1", "ISO8859-1", "ISO646.1991-IRV", "-"]:
+        done = pack(packer, bdf_font(glyphs, 1, *charset.split("-")))
+        check_packs(done, ticker_font(glyphs, 1), f"a font in {charset}")
+
+    for charset in ["KOI8-R", "microsoft-cp1251", *(f"ISO8859-{part}" for part in range(2, 17))]:
+        done = pack(packer, bdf_font(glyphs, 1, *charset.split("-")))
+        assert done.returncode == 1 and b"encoding" in done.stderr, f"{charset}: {done.stderr}"
 
 
 def has_freetype():
@@ -134,6 +175,7 @@ def main():
         check_unseen_characters(packer)
         check_depths(packer)
         check_bitmap_opentype(packer)
+        check_no_ink_is_lost(packer)
         check_encodings(packer)
 
 
