@@ -92,6 +92,8 @@ To pack a font of your own, with 30-pixel letters in a 48-pixel strip, you need 
     mkdir -p tmp && cc fonts/pack_font.c $(pkg-config --cflags --libs freetype2) -o tmp/pack_font
     tmp/pack_font YourFont.ttf 30 48 'é•°' > your-font.tkf
 
+The packer takes outline fonts and bitmap fonts, such as BDF or OpenType with only bitmaps. It draws a letter from its outline, or from its bitmap if the outline is missing or empty. It refuses a font that has only bitmaps of other sizes for a letter, or that draws nothing at all.
+
 You can also call `Font(height, glyphs)`, or write the file yourself. Its numbers are little-endian.
 
 | Part | Contents |
@@ -188,7 +190,7 @@ The claims are in ticker.stet, and those that span several calls are in proved.s
 - That an idle frame stays quick with 100,000 held headlines.
 - Reading a font file, and which error a refused headline or font gives.
 - The colors that `Palette.blend` and `premultiplied` work out.
-- fonts/pack_font.c, and just on bitmap fonts. test/pack_font.py is skipped where FreeType isn't installed.
+- fonts/pack_font.c, and just on made-up fonts, whose letters are bitmaps or plain squares. test/pack_font.py is skipped where FreeType isn't installed.
 - That a program that imports the package can be released. test/release.py releases the example above, and a program that makes every call.
 - That with nothing cued, the logs and pictures are the same as in versions that had no `cue`.
 

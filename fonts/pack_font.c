@@ -3,6 +3,7 @@
 // It adds six characters that turn up unseen in pasted text.
 
 #include <locale.h>
+#include <stdbool.h>
 #include <stdio.h>
 #include <stdlib.h>
 #include <string.h>
@@ -14,10 +15,20 @@
 
 #define FAIL(...) (fprintf(stderr, __VA_ARGS__), fputc('\n', stderr), exit(1))
 
+static const int prefer_bitmap = FT_LOAD_RENDER | FT_LOAD_TARGET_LIGHT;
+static const int prefer_outline = FT_LOAD_RENDER | FT_LOAD_TARGET_LIGHT | FT_LOAD_NO_BITMAP;
+
 // These are the same in every font, whatever the source has for them. The first two are copies of
 // the ordinary space, and the others draw nothing and take no room.
 static const wchar_t narrow_spaces[] = {0x2009, 0x202f, 0};
 static const wchar_t invisibles[] = {0x00ad, 0x200b, 0x2060, 0xfeff, 0};
+
+// A font, and where its letters go in the strip.
+typedef struct {
+  FT_Face face;
+  bool needs_bitmaps;
+  int height, baseline;
+} Source;
 
 static void put_little_endian(unsigned long value, int size) {
   for (int i = 0; i < size; i++) putchar((value >> (8 * i)) & 0xff);
@@ -52,20 +63,73 @@ static int level_at(const FT_Bitmap *bitmap, int x, int y) {
   return (15 * bitmap->buffer[y * bitmap->pitch + x] + full_ink / 2) / full_ink;
 }
 
-// Writes the font's picture of `code` as the glyph for `packed_code`.
-static void put_glyph(FT_Face face, unsigned code, unsigned packed_code, int height, int baseline) {
-  int flags = FT_LOAD_RENDER | FT_LOAD_NO_BITMAP | FT_LOAD_TARGET_LIGHT;
-  if (!FT_Get_Char_Index(face, code)) FAIL("the font has no U+%04X", code);
-  if (FT_Load_Char(face, code, flags)) FAIL("can't draw U+%04X", code);
+// Loads a character into face->glyph, and returns false if it can't. A bitmap font may have several
+// pixels in a byte, and `bitmap` gives each its own. The caller frees it either way.
+static bool draw(FT_Face face, unsigned code, int flags, FT_Bitmap *bitmap) {
+  FT_Bitmap_Init(bitmap);
+  return !FT_Load_Char(face, code, flags)
+      && !FT_Bitmap_Convert(face->glyph->library, &face->glyph->bitmap, bitmap, 1);
+}
+
+static bool has_ink(FT_Face face, unsigned code, int flags) {
+  FT_Bitmap bitmap;
+  bool found = false;
+  if (draw(face, code, flags, &bitmap)) {
+    for (size_t at = 0; at < (size_t)bitmap.rows * bitmap.pitch; at++) found |= bitmap.buffer[at];
+  }
+
+  FT_Bitmap_Done(face->glyph->library, &bitmap);
+  return found;
+}
+
+static void set_size(FT_Face face, int size) {
+  if (FT_Set_Pixel_Sizes(face, 0, size)) FAIL("the font can't be drawn at size %d", size);
+}
+
+// Whether the character has ink in bitmaps of any size. The font is left at `size`.
+static bool has_any_bitmap(FT_Face face, unsigned code, int size) {
+  bool found = false;
+  for (int i = 0; i < face->num_fixed_sizes; i++) {
+    found |= !FT_Select_Size(face, i) && has_ink(face, code, prefer_bitmap);
+  }
+
+  set_size(face, size);
+  return found;
+}
+
+// Returns whether any character has its ink only in a bitmap. Fails if one is missing, or would be
+// packed without its ink.
+static bool needs_bitmaps(FT_Face face, const wchar_t *chars, int size) {
+  bool has_outlines = false, has_bitmaps = false;
+  for (const wchar_t *c = chars; *c; c++) {
+    unsigned code = *c;
+    if (!FT_Get_Char_Index(face, code)) FAIL("the font has no U+%04X", code);
+    if (has_ink(face, code, prefer_outline)) {
+      has_outlines = true;
+    } else if (has_ink(face, code, prefer_bitmap)) {
+      has_bitmaps = true;
+    } else if (has_any_bitmap(face, code, size)) {
+      FAIL("the font has only bitmaps for U+%04X, and none at size %d", code, size);
+    }
+  }
+
+  if (!has_outlines && !has_bitmaps) FAIL("the font draws nothing at size %d", size);
+  return has_bitmaps;
+}
+
+// Writes the font's picture of `code` as the glyph for `packed_code`. An outline goes before a
+// bitmap, since its edges are smoother.
+static void put_glyph(const Source *source, unsigned code, unsigned packed_code) {
+  FT_Face face = source->face;
+  bool is_bitmap = source->needs_bitmaps && !has_ink(face, code, prefer_outline);
+  FT_Bitmap bitmap;
+  if (!draw(face, code, is_bitmap ? prefer_bitmap : prefer_outline, &bitmap)) {
+    FAIL("can't draw U+%04X", code);
+  }
 
   FT_GlyphSlot glyph = face->glyph;
-  int top = baseline - glyph->bitmap_top, width = glyph->bitmap.width;
+  int height = source->height, top = source->baseline - glyph->bitmap_top, width = glyph->bitmap.width;
   if (top < 0 || top + (int)glyph->bitmap.rows > height) FAIL("U+%04X needs a taller strip", code);
-
-  // A bitmap font may have several pixels in a byte, and this gives each its own.
-  FT_Bitmap bitmap;
-  FT_Bitmap_Init(&bitmap);
-  if (FT_Bitmap_Convert(glyph->library, &glyph->bitmap, &bitmap, 1)) FAIL("can't draw U+%04X", code);
 
   put_little_endian(packed_code, 4);
   put_little_endian(width, 2);
@@ -94,16 +158,17 @@ int main(int argc, char **argv) {
   FT_Library library;
   FT_Face face;
   if (FT_Init_FreeType(&library) || FT_New_Face(library, argv[1], 0, &face)) FAIL("can't read %s", argv[1]);
-  if (FT_Set_Pixel_Sizes(face, 0, size)) FAIL("the font can't be drawn at size %d", size);
+  set_size(face, size);
 
   // This centers the line in the strip. FreeType measures in 64ths of a pixel.
   int baseline = (height + (face->size->metrics.ascender + face->size->metrics.descender) / 64) / 2;
+  Source source = {face, needs_bitmaps(face, chars, size), height, baseline};
 
   fputs("TKF4", stdout);
   put_little_endian(height, 2);
   put_little_endian(wcslen(chars) + wcslen(narrow_spaces) + wcslen(invisibles), 4);
-  for (const wchar_t *c = chars; *c; c++) put_glyph(face, *c, *c, height, baseline);
-  for (const wchar_t *c = narrow_spaces; *c; c++) put_glyph(face, ' ', *c, height, baseline);
+  for (const wchar_t *c = chars; *c; c++) put_glyph(&source, *c, *c);
+  for (const wchar_t *c = narrow_spaces; *c; c++) put_glyph(&source, ' ', *c);
   for (const wchar_t *c = invisibles; *c; c++) put_empty_glyph(*c);
   if (fflush(stdout) || ferror(stdout)) FAIL("can't write the font");
   return 0;
