@@ -94,6 +94,8 @@ To pack a font of your own, with 30-pixel letters in a 48-pixel strip, you need 
 
 The packer takes outline fonts and bitmap fonts, such as BDF or OpenType with only bitmaps. It draws a letter from its outline, or from its bitmap if the outline is missing or empty. It refuses a font that has only bitmaps of other sizes for a letter, or that draws nothing at all.
 
+The font's encoding has to be Unicode (ISO 10646), ISO 8859-1 or ASCII (ISO646.1991-IRV). A BDF font that names no encoding is read as Unicode. One in any other, such as ISO 8859-2 or KOI8-R, is refused, so convert it to Unicode first.
+
 You can also call `Font(height, glyphs)`, or write the file yourself. Its numbers are little-endian.
 
 | Part | Contents |

@@ -158,6 +158,7 @@ int main(int argc, char **argv) {
   FT_Library library;
   FT_Face face;
   if (FT_Init_FreeType(&library) || FT_New_Face(library, argv[1], 0, &face)) FAIL("can't read %s", argv[1]);
+  if (!face->charmap) FAIL("the font's encoding isn't Unicode (ISO 10646), ISO 8859-1 or ASCII");
   set_size(face, size);
 
   // This centers the line in the strip. FreeType measures in 64ths of a pixel.
