@@ -1,9 +1,7 @@
 # Notes
 
 ## Open questions
-- Should a cue go before an urgent headline that's waiting? The ticket for cues says that a cued headline begins at the next boundary, but it doesn't name rules 3 and 9, which promise that boundary to the urgent one. For now those rules win, and the cue is kept for the first boundary that no urgent headline is owed. That can be the one straight after a follow-up.
-- Should a cue move a headline that's itself waiting among the urgent ones? For now it doesn't. Going ahead of the others would break rule 3 or 9, and a cued follow-up straight after another would break rule 8. Even with nothing but follow-ups in the queue, rewording and cueing one over and over would keep the rest off the air.
-- Should a cue lift an embargo? For now rule 10 wins. Cueing a held headline succeeds and replaces any earlier cue, and the cue is kept until the headline can begin.
+None.
 
 ## Rules that must always hold
 1. The strip moves by exactly the chosen number of pixels each frame, whatever the editors do.

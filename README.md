@@ -35,7 +35,11 @@ fn main() {
 | `next_frame(now)` | Paints the next frame, and returns a log entry for each headline that ended or began in it. `now` is when the frame will air, and decides what has expired, is held or is due. |
 | `pictures()` | Borrows the latest frame's pictures, until the ticker next changes. |
 
+**An id belongs to the ticker that gave it.** Another ticker can't tell it from one of its own, and may correct, cue or withdraw an unrelated headline. So keep separate ids for a standby ticker, or one that you make again with new settings.
+
 **Order.** Headlines that haven't aired go first, by priority (`:urgent`, `:high`, `:normal`, `:low`) and then by age. After that they repeat in turn, until they expire or are withdrawn. A correction keeps a headline's place, unless it makes the headline urgent or rewords an urgent one that has aired. Then it joins the urgent headlines that are waiting, and if it's demoted before it begins, it has its old place back. A headline that has begun always scrolls through.
+
+**A headline can expire without ever airing,** if its turn doesn't come in time. The log only says what aired, so it then has no entry for that headline.
 
 **Follow-ups.** A headline is a *follow-up* while it waits among the urgent ones, if its latest trip was urgent too, even as a repeat and even if it has since been demoted and made urgent again. After a follow-up begins, the next headline is chosen as if there were no follow-ups in the queue, unless there's nothing else. Those that are passed over keep their places, and air in their latest wording. So one correction to breaking news goes straight on, but a vote count that keeps changing gets every other turn. A headline that's withdrawn and added again is a new one, and isn't held back.
 
