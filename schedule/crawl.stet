@@ -173,8 +173,10 @@ fn Crawl.fill(edit self, edit queue: Queue, font: Font, now: Moment) -> List<Air
       }
     }
 
-    // Each turn is in the history, and one that uses up the cue leaves none for the next boundary.
+    // Each turn is in the history.
     invariant records((old queue).history, ids_of(began), now, queue.history)
+
+    // One that uses up the cue leaves none for the next boundary.
     invariant uses_cue_once(old queue, queue)
 
     // So the next turn is chosen as it would be in a later frame.

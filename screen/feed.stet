@@ -171,9 +171,6 @@ proof fn feed_scrolls(
     }
   } by {
     levels_scroll(font, before, kept, speed, p)
-    if kept.is_empty() {
-      tape_is_complete(was, pen, font, before, width, p.right_by(speed))
-    }
   }
 }
 
