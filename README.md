@@ -197,7 +197,7 @@ The claims are in ticker.stet, and those that span several calls are in proved.s
 - Reading a font file, and which error a refused headline or font gives.
 - The colors that `Palette.blend` and `premultiplied` work out.
 - fonts/pack_font.c, and just on made-up fonts, whose letters are bitmaps or plain squares. test/pack_font.py is skipped where FreeType isn't installed.
-- That a program that imports the package can be released. test/release.py releases the example above, and a program that makes every call.
+- That a program that imports the package can be released. test/release.py releases the example above. slow/release_every_call.py, which is run by hand, releases a program that makes every call.
 - That with nothing cued, the logs and pictures are the same as in versions that had no `cue`.
 
 Apart from the proofs, every pixel and log entry from both kinds of ticker is compared with a plain ticker (tests/plain.tests). That's done in the sample font, and under generated edits and fonts, with start times, intervals, cues, headlines that are refused, and a clock that stands still, jumps and goes back.

@@ -1,8 +1,7 @@
 #!/usr/bin/env python3
-"""Releases programs that import this package, each from a new project.
+"""Releases README.md's example from a new project that has added this package.
 
-A caller's release proves afresh the claims that its calls depend on, and can refuse one that's
-proved here. So besides README.md's example, there's a program that makes every call.
+A caller's release proves the package's claims afresh, and can refuse one that's proved here.
 """
 
 import re
@@ -22,41 +21,6 @@ frame 388: began Okafor wins
 frame 449: began Flooding closes Route 9
 frame 555: began Okafor wins
 frame 569: ended Flooding closes Route 9
-"""
-
-EVERY_CALL = """\
-must only panic explicitly
-
-import news/ticker { Color, Font, Glyph, Headline, LogEntry, Palette, Settings, Ticker }
-
-const font_file: [u8] = embed "sans-48.tkf"
-
-fn air(edit ticker: Ticker, now: Moment) -> List<LogEntry> {
-  claim terminates
-  claim every entry in result {
-    if entry.event is :began and entry.headline.starts is some(start) { start <= now }
-  }
-
-  ticker.next_frame(now)
-}
-
-fn play(take fresh: Ticker) {
-  var ticker = fresh
-  (first, second) = (ticker.add(Headline { text: "I" }), ticker.add(Headline { text: "II" }))
-  ticker.correct(second, Headline { text: "III" })
-  ticker.cue(second)
-  ticker.withdraw(first)
-  for entry in air(edit ticker, Clock.now()) { Console.print(entry.headline.text) }
-  Console.print("{ticker.pictures().alpha.size} pixels")
-}
-
-fn main() {
-  black = Color { red: 0, green: 0, blue: 0 }
-  settings = Settings { width: 64, speed: 4, palette: Palette.blend(black, black).premultiplied() }
-  bar = Glyph { char: 'I', width: 2, advance: 2, pixels: [0xff] }
-  play(Ticker.new(Font.new(1, [bar]), settings))
-  play(Ticker.sliding(Font.decode(font_file), settings))
-}
 """
 
 
@@ -83,10 +47,6 @@ def main():
     example = re.search(r"```stet\n(.*?)```", (PACKAGE / "README.md").read_text(), re.DOTALL)
     check_release(example[1], EXAMPLE_LOG)
 
-    interface = (PACKAGE / "ticker.stet").read_text()
-    for name in re.findall(r"^pub fn Ticker\.(\w+)", interface, re.MULTILINE):
-        assert f".{name}(" in EVERY_CALL, f"EVERY_CALL leaves out Ticker.{name}"
-    check_release(EVERY_CALL, "III\n64 pixels\nIII\n3072 pixels\n")
 
-
-main()
+if __name__ == "__main__":
+    main()
