@@ -1,3 +1,5 @@
+import ./tests/fixtures { either_ticker }
+
 const noon = Moment.epoch() + 12h
 
 // Each hex digit is one pixel of that level, so a strip can be read back as text.
@@ -82,12 +84,7 @@ test "the widest glyph crosses the widest strip" {
   }
 
   (font, settings) = (Font(1, [bar]), Settings { width: most, speed: most - 1, gap: most })
-  var ticker = if each(false, true) {
-    Ticker.sliding(font, settings)
-  } else {
-    Ticker(font, settings)
-  }
-
+  var ticker = either_ticker(font, settings)
   ticker.add(Headline { text: "_" })
   for (start, end) in [(1, 65_535), (0, 2), (3, 65_535), (0, 4)] {
     _ = ticker.next_frame(noon)
@@ -101,12 +98,7 @@ test "the tallest glyph crosses the narrowest strip" {
   most: u16 = 65_535
   dot = Glyph { char: '.', width: 1, advance: 1, pixels: List.filled(most - 1, u8(0)) + [0xf0] }
   (font, settings) = (Font(most, [dot]), Settings { width: 1, speed: 1, gap: 1 })
-  var ticker = if each(false, true) {
-    Ticker.sliding(font, settings)
-  } else {
-    Ticker(font, settings)
-  }
-
+  var ticker = either_ticker(font, settings)
   ticker.add(Headline { text: "." })
   for last in [u8(255), 0, 255] {
     _ = ticker.next_frame(noon)

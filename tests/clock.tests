@@ -1,9 +1,8 @@
 // Headlines that are scheduled by the clock, in both kinds of ticker.
 
-import ticker { Font, Headline, HeadlineId, ScheduleError, Settings, Ticker }
+import ticker { Headline, HeadlineId, ScheduleError, Settings, Ticker }
+import ./fixtures { sample_font }
 import ./studio { Studio, at }
-
-const sans: [u8] = embed "../fonts/sans-48.tkf"
 
 test "a headline is held until its start time" {
   var studio = Studio("AB")
@@ -271,7 +270,7 @@ test "changing only the times of an urgent headline that has aired isn't news" {
 
 test "behind 200 school closings, a warning comes round within two closings of its interval" {
   set_time_limit(120s)
-  var ticker = Ticker.sliding(Font.decode(sans), Settings { width: 1920, speed: 4 })
+  var ticker = Ticker.sliding(sample_font(), Settings { width: 1920, speed: 4 })
   for i in 0..200 {
     ticker.add(Headline { text: "School district {i} is closed today" })
   }

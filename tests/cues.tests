@@ -1,9 +1,8 @@
 // Headlines that an editor puts on next, in both kinds of ticker.
 
-import ticker { Font, Headline, HeadlineId, LogEntry, NotQueued, Settings, Ticker }
+import ticker { Headline, HeadlineId, LogEntry, NotQueued, Settings, Ticker }
+import ./fixtures { sample_font }
 import ./studio { Studio, at }
-
-const sans: [u8] = embed "../fonts/sans-48.tkf"
 
 test "a cued headline goes next, whatever its priority" {
   var studio = Studio("ABCDL")
@@ -183,7 +182,7 @@ test "the strip idles if the cued headline is held and there's no other" {
 
 test "behind 200 school closings, a correction that's cued is the next to begin" {
   set_time_limit(120s)
-  var ticker = Ticker.sliding(Font.decode(sans), Settings { width: 1920, speed: 4 })
+  var ticker = Ticker.sliding(sample_font(), Settings { width: 1920, speed: 4 })
   polls = ticker.add(Headline { text: "Polls close at 7" })
   for i in 0..200 {
     ticker.add(Headline { text: "School district {i} is closed today" })

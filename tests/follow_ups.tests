@@ -1,12 +1,11 @@
 // How an urgent headline that keeps being reworded shares the strip, in both kinds of ticker.
 
 import ticker { Font, Glyph, Headline, HeadlineId, Priority, Settings, Ticker }
-
-const sans: [u8] = embed "../fonts/sans-48.tkf"
+import ./fixtures { either_ticker, sample_font }
 
 test "a vote count that's reworded every 2 seconds lets the warning and the stories come round" {
   set_time_limit(120s)
-  var ticker = Ticker.sliding(Font.decode(sans), Settings { width: 1920, speed: 4 })
+  var ticker = Ticker.sliding(sample_font(), Settings { width: 1920, speed: 4 })
   var others = List.filled_by(10, i => ticker.add(Headline { text: "Story {i}", priority: :high }))
   others.push(ticker.add(Headline { text: "Tornado warning", priority: :urgent }))
   count = ticker.add(Headline { text: "Okafor leads by 0 votes in the race", priority: :urgent })
@@ -46,7 +45,7 @@ fn Studio.new(names: Str, speed: u16 = 1) -> Studio {
     .map(char => { Glyph { char, width: 1, advance: 1, pixels: [0xf0] } })
 
   (font, settings) = (Font(1, glyphs), Settings { width: 3 * pitch, speed, gap: pitch - 2 })
-  ticker = if each(false, true) { Ticker.sliding(font, settings) } else { Ticker(font, settings) }
+  ticker = either_ticker(font, settings)
   var studio = Studio { ticker, speed }
   for name in names.chars { studio.add(name) }
   studio

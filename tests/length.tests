@@ -1,12 +1,11 @@
 // The limit on a headline's length, in the sample font.
 
-import ticker { Font, Headline, Priority, Settings, TextError, Ticker }
+import ticker { Headline, Priority, Settings, TextError, Ticker }
+import ./fixtures { sample_font }
 import ./studio { at }
 
-const sans: [u8] = embed "../fonts/sans-48.tkf"
-
 test "a pasted article is refused, and so can't hold up a warning" {
-  var ticker = Ticker.sliding(Font.decode(sans), Settings { width: 1920, speed: 4 })
+  var ticker = Ticker.sliding(sample_font(), Settings { width: 1920, speed: 4 })
   article = "The council met ".repeat(313).first_bytes(5000)
   expect ticker.add(Headline { text: article }) fails TextError.too_long(500)
   for frame in 0..60 { expect ticker.next_frame(at(0) + 1s * frame / 60).is_empty() }
@@ -16,7 +15,7 @@ test "a pasted article is refused, and so can't hold up a warning" {
 }
 
 test "a headline may have 500 code points, and a longer edit changes nothing" {
-  var ticker = Ticker(Font.decode(sans), Settings { width: 64, speed: 4 })
+  var ticker = Ticker(sample_font(), Settings { width: 64, speed: 4 })
   headline = Headline { text: "é".repeat(500) }
   id = ticker.add(headline)
   longer = Headline { text: "é".repeat(501), priority: each(Priority.normal, :urgent) }
@@ -26,7 +25,7 @@ test "a headline may have 500 code points, and a longer edit changes nothing" {
 }
 
 test "too long comes before any other error" {
-  var ticker = Ticker(Font.decode(sans), Settings { width: 64, speed: 4 })
+  var ticker = Ticker(sample_font(), Settings { width: 64, speed: 4 })
   id = ticker.add(Headline { text: "a" })
   ticker.withdraw(id)
   bad = Headline { text: each(" ", "ł").repeat(501), starts: at(1), expires: at(1), interval: 0s }
@@ -35,7 +34,7 @@ test "too long comes before any other error" {
 }
 
 test "the limit can be raised" {
-  var ticker = Ticker(Font.decode(sans), Settings { width: 64, speed: 4, longest_headline: 5000 })
+  var ticker = Ticker(sample_font(), Settings { width: 64, speed: 4, longest_headline: 5000 })
   expect ticker.add(Headline { text: "a".repeat(5000) }) succeeds
   expect ticker.add(Headline { text: "a".repeat(5001) }) fails TextError.too_long(5000)
 }
@@ -47,7 +46,7 @@ test "the error's message gives the limit" {
 test "a headline at the limit holds up a warning for about as long as README.md says" {
   set_time_limit(120s)
   (piece, seconds) = each(("The council passed next year’s budget. ", 32), ("W", 62))
-  var ticker = Ticker.sliding(Font.decode(sans), Settings { width: 1920, speed: 4 })
+  var ticker = Ticker.sliding(sample_font(), Settings { width: 1920, speed: 4 })
   ticker.add(Headline { text: piece.repeat(500).char_list()[..500].map(c => "{c}").join("") })
   _ = ticker.next_frame(at(0))
   ticker.add(Headline { text: "Tornado warning", priority: :urgent })

@@ -1,21 +1,18 @@
 import crc
 import cursor
-import ticker {
-  Color, Font, Glyph, Headline, Palette, Priority, Settings, Strip, TextError, Ticker,
-}
+import ticker { Color, Glyph, Headline, Palette, Priority, Settings, Strip, TextError, Ticker }
+import ./fixtures { either_ticker, sample_font, sample_font_file }
 import ./plain { PlainTicker }
 
-const sans: [u8] = embed "../fonts/sans-48.tkf"
-
 test "the sample font has all of ASCII, and the extras that README.md lists" {
-  var ticker = Ticker(Font.decode(sans), Settings { width: 64, speed: 4 })
+  var ticker = Ticker(sample_font(), Settings { width: 64, speed: 4 })
   var text = "áéíñóúü‘’“”–—…•°£€"
   for code in 32..127 { text.push(u8(code)) }
   expect ticker.add(Headline { text }) succeeds
 }
 
 test "the sample font has U+00A0 to U+00FF, and all but a space and the soft hyphen have ink" {
-  var ticker = Ticker(Font.decode(sans), Settings { width: 64, speed: 4 })
+  var ticker = Ticker(sample_font(), Settings { width: 64, speed: 4 })
   for code in 0xa0..=0xff {
     char = Char(u8(code))
     headline = Headline { text: "{char}" }
@@ -27,7 +24,7 @@ test "the sample font has U+00A0 to U+00FF, and all but a space and the soft hyp
 }
 
 test "the sample font takes Western European names, and still refuses a letter that it lacks" {
-  var ticker = Ticker(Font.decode(sans), Settings { width: 64, speed: 4 })
+  var ticker = Ticker(sample_font(), Settings { width: 64, speed: 4 })
   priority = each(Priority.normal, :urgent)
   for text in ["DOÑA ANA", "ÁLVAREZ", "François", "São Paulo", "Zoë", "¿Qué?", "½ inch"] {
     expect ticker.add(Headline { text, priority }) succeeds
@@ -39,7 +36,7 @@ test "the sample font takes Western European names, and still refuses a letter t
 // Airs a text for a few frames, in which it repeats, and checks that the log has it as it was
 // given.
 fn strips_of(text: Str) -> List<Strip> {
-  var ticker = Ticker(Font.decode(sans), Settings { width: 128, speed: 128 })
+  var ticker = Ticker(sample_font(), Settings { width: 128, speed: 128 })
   ticker.add(Headline { text })
   List.filled_by(3, _ => {
     log = ticker.next_frame(Moment.epoch())
@@ -59,7 +56,7 @@ test "the invisible characters draw nothing and take no room" {
 }
 
 test "a headline of nothing but such characters is blank, and a missing letter is still refused" {
-  var ticker = Ticker(Font.decode(sans), Settings { width: 64, speed: 4 })
+  var ticker = Ticker(sample_font(), Settings { width: 64, speed: 4 })
   for char in "\u{ad}\u{2009}\u{200b}\u{202f}\u{2060}\u{feff}".chars {
     expect ticker.add(Headline { text: "{char}" }) fails TextError.blank
   }
@@ -70,16 +67,16 @@ test "a headline of nothing but such characters is blank, and a missing letter i
 // These bytes are ASCII and the first 18 extras. Another version of FreeType may draw them
 // differently, which would change how headlines look on the air.
 test "the sample font keeps its height and its first characters" {
-  expect Font.decode(sans).height == 48
-  expect crc.crc32(0, sans[10..43_524]) == 2_503_044_199
+  expect sample_font().height == 48
+  expect crc.crc32(0, sample_font_file[10..43_524]) == 2_503_044_199
 }
 
 test "the sample font keeps the rest of its letters from U+00A0 to U+00FF" {
-  expect crc.crc32(0, sans[43_524..78_464]) == 607_016_180
+  expect crc.crc32(0, sample_font_file[43_524..78_464]) == 607_016_180
 }
 
 test "a capital I in the sample font is a solid bar in the middle of the strip" {
-  var ticker = Ticker(Font.decode(sans), Settings { width: 8, speed: 8 })
+  var ticker = Ticker(sample_font(), Settings { width: 8, speed: 8 })
   ticker.add(Headline { text: "I" })
   _ = ticker.next_frame(Moment.epoch())
 
@@ -87,8 +84,8 @@ test "a capital I in the sample font is a solid bar in the middle of the strip" 
   expect column.join("") == ".".repeat(12) + "#".repeat(22) + ".".repeat(14)
 }
 
-fn sans_glyphs() -> List<Glyph> {
-  var input = cursor.new(sans[6..])
+fn sample_glyphs() -> List<Glyph> {
+  var input = cursor.new(sample_font_file[6..])
   List.filled_by(input.le32(), _ => {
     char = Char.of(input.le32()) else panic("the sample font is valid")
     (width, bearing, advance) = (input.le16(), i16.wrap(input.le16()), input.le16())
@@ -107,14 +104,8 @@ test "real headlines on a translucent band match the plain ticker" {
     urgent_palette: Palette.blend(band, Color { red: 255, green: 200, blue: 40 }),
   }
 
-  font = Font.decode(sans)
-  var ticker = if each(false, true) {
-    Ticker.sliding(font, settings)
-  } else {
-    Ticker(font, settings)
-  }
-
-  var plain = PlainTicker(48, sans_glyphs(), settings)
+  var ticker = either_ticker(sample_font(), settings)
+  var plain = PlainTicker(48, sample_glyphs(), settings)
   for headline in [
     Headline { text: "• Peña 48%" },
     Headline { text: "jay", priority: :urgent },

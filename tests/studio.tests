@@ -1,6 +1,7 @@
 // Plays both kinds of ticker a frame a second, with headlines that are named by letters.
 
 import ticker { Font, Glyph, Headline, HeadlineId, Priority, Settings, Ticker }
+import ./fixtures { either_ticker }
 
 // A headline is a letter for its name and a digit for its wording. With its gap, it takes this many
 // columns.
@@ -23,7 +24,7 @@ pub fn Studio.new(names: Str = "", boundaries_a_frame: u16 = 1) -> Studio {
 
   speed = boundaries_a_frame * pitch
   (font, settings) = (Font(1, glyphs), Settings { width: speed, speed, gap: pitch - 2 })
-  ticker = if each(false, true) { Ticker.sliding(font, settings) } else { Ticker(font, settings) }
+  ticker = either_ticker(font, settings)
   var studio = Studio { ticker }
   for name in names.chars { studio.add(name) }
   studio
