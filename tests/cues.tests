@@ -119,7 +119,7 @@ test "a cue waits for urgent headlines, even one that's added after it" {
 test "a cue waits for one follow-up, and takes the turn straight after it" {
   var studio = Studio("UVABC")
   expect studio.play(3) == "U V A"
-  for name in "UV".chars { studio.reword(name) }
+  studio.reword_each("UV")
   studio.cue('C')
   expect studio.play(4) == "U C V B"
 }
@@ -127,7 +127,7 @@ test "a cue waits for one follow-up, and takes the turn straight after it" {
 test "cueing before every frame can't keep a follow-up off the air" {
   var studio = Studio("UVA")
   expect studio.play(2) == "U V"
-  for name in "UV".chars { studio.reword(name) }
+  studio.reword_each("UV")
   for name in "U A V A A".words() {
     studio.cue('A')
     expect studio.play(1) == name
@@ -153,7 +153,7 @@ test "with nothing but follow-ups, a cue can't keep one of them off the air" {
   var studio = Studio("UV")
   expect studio.play(2) == "U V"
   for name in "U V U V".words() {
-    for other in "UV".chars { studio.reword(other) }
+    studio.reword_each("UV")
     studio.cue('U')
     expect studio.play(1) == name
   }
