@@ -227,71 +227,114 @@ test "the ticker matches the plain one through a long, busy shift" {
   }
 }
 
-// The headlines are few and short, so follow-ups often meet, and several may begin in one frame.
-test "the ticker matches the plain one while urgent news keeps being corrected" {
-  set_time_limit(120s)
-  speed = each(2, 5, 16)
-  var newsroom = Newsroom(16, u16(speed), 1, :shared), rng = random.new(100 * speed + each(0..4))
-  for _ in 0..400 {
-    priority = if rng.below(4) == 0 { Priority.all[rng.below(3)] } else { :urgent }
-    draft = Draft { text: rng.below(2), priority, lifetime: Lifetime(rng.between(1, 20)) }
-    newsroom.apply(match rng.below(16) {
-      0 => Step.add(draft)
-      1 => :withdraw(rng.below(8))
-      2..=5 => :wait(0)
-      else => :correct(rng.below(4), draft)
-    })
+// What happens in a random shift.
+data Odds {
+  // The weights of low, normal, high and urgent.
+  priorities: [Size; 4],
+  // The least and the most.
+  lifetimes: (Int, Int),
+  embargo_chance: F64 = 0.0,
+  interval_chance: F64 = 0.0,
+  shortest_interval: Int = 1,
+  // The weight of each kind of step.
+  add: Size,
+  correct: Size,
+  cue: Size = 0,
+  withdraw: Size,
+  wait: Size,
+  stall: Size = 0,
+  jump: Size = 0,
+  // Corrections and cues go to this many of the newest headlines.
+  targets: Size = 6,
+  most_frames_a_wait: Size = 2,
+}
+
+fn pick_by(edit rng: random.Rng, weights: [Size]) -> Int {
+  rng.weighted(weights.map(weight => F64(weight))) else panic("some weight is above 0")
+}
+
+fn Odds.draft(self, edit rng: random.Rng) -> Draft {
+  var draft = Draft {
+    text: rng.below(2),
+    priority: Priority.all[pick_by(edit rng, @priorities)],
+    lifetime: Lifetime(rng.between(@lifetimes.0, @lifetimes.1)),
+  }
+
+  if rng.chance(@embargo_chance) { draft.embargo = Embargo(rng.between(-2, 8)) }
+  if rng.chance(@interval_chance) {
+    draft.interval = Interval(rng.between(@shortest_interval, 5))
+  }
+
+  draft
+}
+
+fn Odds.step(self, edit rng: random.Rng) -> Step {
+  match pick_by(edit rng, [@add, @correct, @cue, @withdraw, @wait, @stall, @jump]) {
+    0 => :add(@draft(edit rng))
+    1 => :correct(rng.below(@targets), @draft(edit rng))
+    2 => :cue(rng.below(@targets))
+    3 => :withdraw(rng.below(8))
+    4 => :wait(rng.below(@most_frames_a_wait))
+    5 => :stall(0)
+    else => :jump(i8(rng.between(-6, 4)))
   }
 }
 
-// The headlines are few and short here too, and the clock often goes back past their times.
-test "the ticker matches the plain one while headlines are scheduled by the clock" {
-  set_time_limit(120s)
+// The headlines are few and short, so they often compete, and several may begin in one frame.
+fn play_random_shifts(odds: Odds) {
   speed = each(2, 5, 16)
   var newsroom = Newsroom(16, u16(speed), 1, :shared), rng = random.new(100 * speed + each(0..6))
-  for _ in 0..500 {
-    draft = Draft {
-      text: rng.below(2),
-      priority: Priority.all[min(rng.below(5), 3)],
-      lifetime: Lifetime(rng.between(4, 40)),
-      embargo: if rng.below(2) == 0 { some(Embargo(rng.between(-2, 8))) } else { none },
-      interval: if rng.below(3) > 0 { some(Interval(rng.between(0, 5))) } else { none },
-    }
+  for _ in 0..500 { newsroom.apply(odds.step(edit rng)) }
+}
 
-    newsroom.apply(match rng.below(16) {
-      0..=1 => Step.add(draft)
-      2 => :withdraw(rng.below(8))
-      3 => :jump(i8(rng.between(-6, 4)))
-      4 => :stall(0)
-      5..=10 => :wait(rng.below(2))
-      else => :correct(rng.below(6), draft)
-    })
-  }
+// Follow-ups often meet.
+test "the ticker matches the plain one while urgent news keeps being corrected" {
+  set_time_limit(120s)
+  play_random_shifts(Odds {
+    priorities: [1, 1, 1, 9],
+    lifetimes: (1, 20),
+    add: 1,
+    correct: 10,
+    withdraw: 1,
+    wait: 4,
+    targets: 4,
+    most_frames_a_wait: 1,
+  })
+}
+
+// The clock often goes back past their times.
+test "the ticker matches the plain one while headlines are scheduled by the clock" {
+  set_time_limit(120s)
+  play_random_shifts(Odds {
+    priorities: [1, 1, 1, 2],
+    lifetimes: (4, 40),
+    embargo_chance: 0.5,
+    interval_chance: 2.0 / 3.0,
+    shortest_interval: 0,
+    add: 2,
+    correct: 5,
+    withdraw: 1,
+    wait: 6,
+    stall: 1,
+    jump: 1,
+  })
 }
 
 // Cues often land on headlines that are held, due, waiting among the urgent ones or about to go.
 test "the ticker matches the plain one while headlines keep being cued" {
   set_time_limit(120s)
-  speed = each(2, 5, 16)
-  var newsroom = Newsroom(16, u16(speed), 1, :shared), rng = random.new(100 * speed + each(0..6))
-  for _ in 0..500 {
-    draft = Draft {
-      text: rng.below(2),
-      priority: Priority.all[min(rng.below(6), 3)],
-      lifetime: Lifetime(rng.between(1, 30)),
-      embargo: if rng.below(4) == 0 { some(Embargo(rng.between(-2, 8))) } else { none },
-      interval: if rng.below(2) == 0 { some(Interval(rng.between(1, 5))) } else { none },
-    }
-
-    newsroom.apply(match rng.below(20) {
-      0..=1 => Step.add(draft)
-      2 => :withdraw(rng.below(8))
-      3 => :jump(i8(rng.between(-6, 4)))
-      4..=7 => :cue(rng.below(6))
-      8..=14 => :wait(rng.below(2))
-      else => :correct(rng.below(6), draft)
-    })
-  }
+  play_random_shifts(Odds {
+    priorities: [1, 1, 1, 3],
+    lifetimes: (1, 30),
+    embargo_chance: 0.25,
+    interval_chance: 0.5,
+    add: 2,
+    correct: 5,
+    cue: 4,
+    withdraw: 1,
+    wait: 7,
+    jump: 1,
+  })
 }
 
 test "the ticker matches the plain one when the tape is wound back in every frame" {
