@@ -1,4 +1,4 @@
-import ./tests/fixtures { either_ticker }
+import ./tests/fixtures { either_ticker, sample_font }
 
 const noon = Moment.epoch() + 12h
 
@@ -111,4 +111,24 @@ test "the pictures are all zeros until the first frame, and a sliding ticker's s
   sliding = Ticker.sliding(ticker.font, ticker.settings)
   expect ticker.strip.color.red == [0; 10] and sliding.pictures().color.red == [0; 10]
   expect sliding.strip.width == 0 and sliding.strip.alpha.is_empty()
+}
+
+test "a copy of a ticker goes its own way" {
+  set_time_limit(120s)
+  var ticker = either_ticker(sample_font(), Settings { width: 1920, speed: 4 })
+  id = ticker.add(Headline { text: "Polls close at 8" })
+  for _ in 0..30 { _ = ticker.next_frame(noon) }
+  var spare = copy ticker
+  spare.withdraw(id)
+
+  var log = List<LogEntry>(), spare_log = List<LogEntry>()
+  for frame in 30..600 {
+    log.append(ticker.next_frame(noon))
+    spare_log.append(spare.next_frame(noon))
+    if frame <= 71 { expect ticker.pictures().alpha == spare.pictures().alpha }
+  }
+
+  expect log.first_where(entry => entry.event is :began)?.frame == 72
+  expect log.first_where(entry => entry.event is :ended)?.frame == 536
+  expect spare_log.map(entry => (entry.event, entry.frame)) == [(Event.ended, 536)]
 }

@@ -157,6 +157,12 @@ def check_encodings(packer):
         assert done.returncode == 1 and b"encoding" in done.stderr, f"{charset}: {done.stderr}"
 
 
+def check_missing_extra(packer):
+    """An extra character that the font lacks is refused before anything is written."""
+    done = pack(packer, bdf_font(make_glyphs(1), 1), extra="é")
+    assert (done.returncode, done.stdout, done.stderr) == (1, b"", b"the font has no U+00E9\n"), done
+
+
 def has_freetype():
     if not (shutil.which("cc") and shutil.which("pkg-config")):
         return False
@@ -177,6 +183,7 @@ def main():
         check_bitmap_opentype(packer)
         check_no_ink_is_lost(packer)
         check_encodings(packer)
+        check_missing_extra(packer)
 
 
 main()

@@ -174,6 +174,7 @@ test "an interval of zero or less is refused, and changes nothing" {
   restless = Headline { text: "E0", interval: each(0s, -1s) }
   expect studio.ticker.add(restless) fails ScheduleError.interval_not_positive
   expect studio.ticker.correct(studio.ids['A'], restless) fails ScheduleError.interval_not_positive
+  expect "{ScheduleError.interval_not_positive}" == "the interval is zero or less"
   expect studio.play(4) == "A B A B"
 }
 

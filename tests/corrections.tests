@@ -1,6 +1,6 @@
 // What a correction does to a headline's times, in both kinds of ticker.
 
-import ticker { Headline, ScheduleError }
+import ticker { Headline, NotQueued, Priority, ScheduleError }
 import ./studio { Studio, at }
 
 test "a rewording that gives no start time keeps the embargo" {
@@ -64,4 +64,36 @@ test "a correction that leaves out the priority and the interval still replaces 
   story = Headline { text: "E0", priority: :high, starts: at(0), expires: at(9), interval: 5s }
   studio.ticker.correct(studio.ticker.add(story), Headline { text: "E1" })
   expect studio.began_at(at(0)) == [Headline { text: "E1", starts: at(0), expires: at(9) }]
+}
+
+test "a held urgent headline that's reworded only goes first if it's given its priority again" {
+  (priority, expected) = each((Priority.normal, "B C D U A"), (Priority.urgent, "B U C D A"))
+  var studio = Studio("ABCD")
+  studio.add('U', starts: at(2))
+  expect studio.play(1) == "A"
+  studio.reword('U', priority: priority)
+  expect studio.play(5) == expected
+}
+
+test "a rewording that gives only a start time keeps the expiration time" {
+  var studio = Studio()
+  id = studio.ticker.add(Headline { text: "A0", expires: at(5) })
+  studio.add('B')
+  expect studio.play(1) == "A"
+  studio.ticker.correct(id, Headline { text: "A1", starts: at(3) })
+  expect studio.play(6) == "B B A B B B"
+}
+
+test "a withdrawn headline has no times to keep, so only a correction's own can clash" {
+  var studio = Studio()
+  id = studio.ticker.add(Headline { text: "A0", expires: at(6) })
+  studio.ticker.withdraw(id)
+  late = Headline { text: "A1", starts: at(7) }
+  expect studio.ticker.correct(id, late) fails NotQueued { id }
+  expect "{NotQueued { id }}" == "headline 1 has expired or been withdrawn, or was never added"
+
+  clash = Headline { ..late, expires: at(6) }
+  expect studio.ticker.correct(id, clash) fails ScheduleError.start_not_before_expiry
+  expect "{ScheduleError.start_not_before_expiry}"
+    == "the start time is at or after the expiration time"
 }

@@ -203,3 +203,12 @@ test "behind 200 school closings, a correction that's cued is the next to begin"
 
   expect begun.first() == "Polls close at 8"
 }
+
+test "a held headline that's reworded keeps both its embargo and its cue" {
+  var studio = Studio("ABCD")
+  studio.add('E', starts: at(2))
+  expect studio.play(1) == "A"
+  studio.cue('E')
+  studio.reword('E')
+  expect studio.play(5) == "B E C D A"
+}

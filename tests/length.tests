@@ -53,3 +53,26 @@ test "a headline at the limit holds up a warning for about as long as README.md 
   while ticker.next_frame(at(0)).is_empty() {}
   expect ticker.frame_count / 60 == seconds
 }
+
+fn ticker_with_limit(longest_headline: Size) -> Ticker {
+  Ticker(sample_font(), Settings { width: 64, speed: 4, longest_headline })
+}
+
+test "a character that draws nothing still counts" {
+  var ticker = ticker_with_limit(5)
+  expect ticker.add(Headline { text: "Flood" }) succeeds
+  expect ticker.add(Headline { text: "\u{feff}Flood" }) fails TextError.too_long(5)
+}
+
+test "the limit can be 1" {
+  var ticker = ticker_with_limit(1)
+  expect ticker.add(Headline { text: "ab" }) fails TextError.too_long(1)
+  expect "{TextError.too_long(1)}" == "the headline is longer than the limit of 1 character"
+}
+
+test "a limit of 0 refuses every headline" {
+  var ticker = ticker_with_limit(0)
+  expect ticker.add(Headline { text: "a" }) fails TextError.too_long(0)
+  expect ticker.add(Headline { text: "" }) fails TextError.blank
+  expect "{TextError.blank}" == "the headline has nothing to show"
+}

@@ -62,6 +62,7 @@ test "a headline of nothing but such characters is blank, and a missing letter i
   }
 
   expect ticker.add(Headline { text: "Wałęsa" }) fails TextError.missing_glyph('ł')
+  expect "{TextError.missing_glyph('ł')}" == "the font has no glyph for 'ł' (U+0142)"
 }
 
 // These bytes are ASCII and the first 18 extras. Another version of FreeType may draw them
