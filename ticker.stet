@@ -18,7 +18,8 @@ import ./picture/tape { Tape }
 import ./schedule/count { one_more }
 import ./schedule/crawl { Airing, Crawl, are_end_to_end, can_show_all, ids_of, moved }
 import ./schedule/follow_ups { has_only_follow_ups, keeps_follow_ups_apart, remembers_trips }
-import ./schedule/queue { Queue, check_schedule }
+import ./schedule/headline as headlines { check_schedule }
+import ./schedule/queue { Queue }
 import ./schedule/turns { records, uses_cue_once }
 import ./schedule/waiting { keeps_its_place }
 import ./screen/feed { advance_tape, is_fed, window_is_complete }
@@ -35,13 +36,13 @@ pub type Strip = strip.Strip
 pub type ColorPicture = strip.ColorPicture
 pub type Pictures = strip.Pictures
 pub type ColorSlices = strip.ColorSlices
-pub type Headline = queue.Headline
-pub type HeadlineId = queue.HeadlineId
-pub type Priority = queue.Priority
+pub type Headline = headlines.Headline
+pub type HeadlineId = headlines.HeadlineId
+pub type Priority = headlines.Priority
 
 pub type FontError = fonts.FontError
 pub type TextError = lettering.TextError
-pub type ScheduleError = queue.ScheduleError
+pub type ScheduleError = headlines.ScheduleError
 pub type NotQueued = queue.NotQueued
 
 const clear = Color { red: 0, green: 0, blue: 0, alpha: 0 }

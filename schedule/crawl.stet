@@ -3,7 +3,8 @@
 import ../picture/font { Font }
 import ../picture/lettering { Lettering, can_show }
 import ./follow_ups { keeps_follow_ups_apart, next_turn_is_apart, remembers_trips }
-import ./queue { Headline, HeadlineId, Queue, Turn, next_of_unexpired }
+import ./headline { Headline, HeadlineId }
+import ./queue { Queue, Turn, next_of_unexpired }
 import ./turns { records, uses_cue_once }
 import ./waiting { keeps_its_place, place_among_unexpired, places_after_turn }
 

@@ -1,7 +1,8 @@
 // The terms that claims use for follow-ups. In each, `began` lists the headlines that have begun
 // since the queue was `before`, in order.
 
-import ./queue { HeadlineId, Queue }
+import ./headline { HeadlineId }
+import ./queue { Queue }
 
 // A headline's second trip doesn't count, since it stopped waiting when it first began.
 pub spec fn begins_as_follow_up(before: Queue, began: [HeadlineId], i: Int) -> Bool {

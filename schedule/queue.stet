@@ -1,39 +1,13 @@
 // The headlines that may air, and which of them goes next.
 
 import ./count { one_more }
+import ./entry { Entry }
+import ./headline { Headline, HeadlineId, Priority }
 import ./starts { StartTimes }
 import ./turns { PastTurn, is_rightful, keeps_due_turns_apart, owes_ordinary_turn, records }
 
 // No frame's time is before this.
 const first_moment = Moment.epoch() - Duration.from_seconds(Int.max_value())
-
-pub type HeadlineId = distinct Int
-
-// These are in rising order.
-pub type Priority = low | normal | high | urgent
-
-pub data Headline {
-  text: Text,
-  priority: Priority = :normal,
-  // The headline never begins at or after this time.
-  expires: Moment? = none,
-  // It's held in any frame before this time, and keeps its places in line meanwhile.
-  starts: Moment? = none,
-  // It's due again this long after each of its trips begins.
-  interval: Duration? = none,
-}
-
-pub data Entry {
-  headline: Headline,
-  // The time of the frame in which its latest trip began, in any wording.
-  aired_at: Moment? = none,
-  // Whether it was urgent on its latest trip, whatever it is now.
-  aired_urgent: Bool = false,
-  // Its place in line, where lower is further ahead. One that airs goes to the back.
-  place: Size,
-  // Its place among the urgent headlines that are waiting for a boundary, if it's one of them.
-  urgent_place: Size?,
-}
 
 // A headline that has been chosen to air.
 pub data Turn { id: HeadlineId, headline: Headline }
@@ -88,60 +62,6 @@ NotQueued is Shown {
   }
 }
 
-pub type ScheduleError = start_not_before_expiry | interval_not_positive
-
-ScheduleError is Shown {
-  fn text(self) -> Text {
-    match self {
-      :start_not_before_expiry => "the start time is at or after the expiration time"
-      :interval_not_positive => "the interval is zero or less"
-    }
-  }
-}
-
-pub fn check_schedule(headline: Headline) fails ScheduleError {
-  claim succeeds == headline.has_valid_times()
-
-  if headline.starts is some(start) and headline.has_expired(start) {
-    fail :start_not_before_expiry
-  }
-
-  if headline.interval is some(interval) and interval <= 0s { fail :interval_not_positive }
-}
-
-pub fn Headline.has_expired(self, now: Moment) -> Bool {
-  claim (not result) == if @expires is some(end) { now < end } else { true }
-
-  @expires is some(end) and now >= end
-}
-
-pub fn Headline.is_held(self, now: Moment) -> Bool {
-  claim (not result) == if @starts is some(start) { start <= now } else { true }
-
-  @starts is some(start) and now < start
-}
-
-fn Headline.start(self) -> Moment { @starts else first_moment }
-
-pub fn Entry.is_new(self) -> Bool { @aired_at is none }
-
-// Whether it's an urgent headline that's waiting to air.
-pub fn Entry.is_breaking(self) -> Bool { @urgent_place is not none }
-
-// Whether it's waiting among the urgent headlines, and its latest trip was urgent too.
-pub fn Entry.is_follow_up(self) -> Bool {
-  // The claims about follow-ups all go by this.
-  claim result == (@urgent_place is not none and @aired_urgent)
-
-  @is_breaking() and @aired_urgent
-}
-
-// When its interval runs out. That's in microseconds, since a Moment would be clamped, and so could
-// come too soon.
-fn Entry.due_micros(self) -> Int? { (try @aired_at).micros() + (try @headline.interval).micros() }
-
-fn Entry.place_in_rank(self) -> Size { @urgent_place else @place }
-
 // The kind of turn that a headline would have, if it isn't held and were chosen.
 fn Queue.turn_for(self, id: HeadlineId, entry: Entry, now: Moment) -> TurnKind {
   // A cue doesn't move one that's waiting among the urgent headlines, since the others are promised
@@ -193,7 +113,7 @@ pub fn Queue.add(edit self, take headline: Headline) -> ignorable HeadlineId {
   @last_id = one_more(@last_id)
   @last_place = one_more(@last_place)
   @next_expiry = earlier(@next_expiry, headline.expires)
-  @start_times.push(headline.start())
+  @start_times.push(start_of(headline))
   id = HeadlineId(@last_id)
   urgent_place = if headline.priority is :urgent { some(@last_place) } else { none }
   @entries[id] = Entry { headline, place: @last_place, urgent_place }
@@ -233,7 +153,7 @@ pub fn Queue.correct(edit self, id: HeadlineId, take headline: Headline) fails N
   }
 
   @next_expiry = earlier(@next_expiry, headline.expires)
-  @start_times.set(at, headline.start())
+  @start_times.set(at, start_of(headline))
   entry.headline = headline
 }
 
@@ -341,18 +261,9 @@ pub fn Queue.take_turn(edit self, now: Moment) -> Turn? {
 }
 
 spec fn are_start_times_of(start_times: StartTimes, entries: Map<HeadlineId, Entry>) -> Bool {
-  start_times.nodes.size == entries.size
-    and every at, node in start_times.nodes { node.start == entries.value_at(at).headline.start() }
-}
-
-pub spec fn Headline.has_valid_times(self) -> Bool {
-  (if @starts is some(start) and @expires is some(end) { start < end } else { true })
-    and if @interval is some(interval) { interval > 0s } else { true }
-}
-
-// Whether it may begin, since it isn't held and hasn't expired.
-pub spec fn Headline.is_live(self, now: Moment) -> Bool {
-  not @is_held(now) and not @has_expired(now)
+  start_times.nodes.size == entries.size and every at, node in start_times.nodes {
+    node.start == start_of(entries.value_at(at).headline)
+  }
 }
 
 pub spec fn Queue.has(self, id: HeadlineId) -> Bool { @entries.has(id) }
@@ -504,6 +415,8 @@ pub spec fn Queue.only_differs_at(self, id: HeadlineId, before: Queue) -> Bool {
 spec fn is_no_later(a: Moment?, b: Moment?) -> Bool {
   if b is some(b_time) { a is some(a_time) and a_time <= b_time } else { true }
 }
+
+fn start_of(headline: Headline) -> Moment { headline.starts else first_moment }
 
 fn earlier(a: Moment?, b: Moment?) -> Moment? {
   if a is some(a_time) and b is some(b_time) { min(a_time, b_time) } else { a else b }

@@ -1,7 +1,9 @@
 // The kinds of turn, and who gets each. This file is only for claims, and doesn't go by the ranks
 // that the queue chooses with.
 
-import ./queue { Entry, HeadlineId, Queue, TurnKind }
+import ./entry { Entry }
+import ./headline { HeadlineId }
+import ./queue { Queue, TurnKind }
 
 pub data PastTurn { id: HeadlineId, time: Moment, kind: TurnKind }
 

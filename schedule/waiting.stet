@@ -2,7 +2,8 @@
 // `began` lists the headlines that have begun since the queue was `before`, in order.
 
 import ./follow_ups { is_first_trip }
-import ./queue { HeadlineId, Queue }
+import ./headline { HeadlineId }
+import ./queue { Queue }
 
 // Whether all that began before this headline was allowed to, and it has lost no ground if it
 // didn't begin.
