@@ -177,7 +177,7 @@ pub fn first_after_adding(edit ticker: Ticker, headline: Headline, times: [Momen
 
   id = ticker.add(headline)
   for now in times {
-    invariant ticker.queue.is_waiting(id, headline)
+    invariant ticker.queue.offers_unaired(id, headline)
 
     log = ticker.next_frame(now)
     if log.first_where(entry => entry.event is :began) is some(first) { return first }
@@ -191,7 +191,7 @@ pub fn first_after_adding(edit ticker: Ticker, headline: Headline, times: [Momen
 // already ahead of it. If it's a follow-up, there can also be one other straight after each
 // follow-up.
 pub fn begun_before(edit ticker: Ticker, id: HeadlineId, calls: [Call]) -> List<HeadlineId> {
-  proved require ticker.queue.is_breaking(id)
+  proved require ticker.queue.waits_among_urgent(id)
   spec start = (old ticker).queue
   claim may_go_before(id, result, start)
   claim start.is_follow_up(id) or every other in result { start.is_ahead(other, id) }
@@ -293,7 +293,8 @@ fn calls_off(queue: Queue, id: HeadlineId, call: Call) -> Bool {
 
 // Makes a call while an urgent headline is waiting, and returns the headlines that began.
 fn begun_by(edit ticker: Ticker, call: Call, _waiting: HeadlineId) -> List<HeadlineId> {
-  proved require ticker.queue.is_breaking(_waiting) and not calls_off(ticker.queue, _waiting, call)
+  proved require ticker.queue.waits_among_urgent(_waiting)
+    and not calls_off(ticker.queue, _waiting, call)
   claim keeps_its_place(_waiting, result, old ticker.queue, ticker.queue)
 
   match call {

@@ -178,7 +178,7 @@ pub fn Ticker.add(edit self, headline: Headline) -> ignorable HeadlineId
   claim never panics except [one_more, too_long_to_measure]
   claim @only_queue_differs(old self)
   claim succeeds == (@accepts(headline.text) and headline.has_valid_times())
-  claim if fails { identical(self, old self) } else { @queue.is_waiting(result, headline) }
+  claim if fails { identical(self, old self) } else { @queue.offers_unaired(result, headline) }
   claim if succeeds {
     not (old @queue).has(result) and @queue.only_differs_at(result, old @queue)
   }
@@ -209,15 +209,15 @@ pub fn Ticker.correct(edit self, id: HeadlineId, headline: Headline)
 
   // No correction makes a headline that has aired count as new, or changes its age, when its
   // latest trip began or whether that was urgent.
-  claim @queue.has_same_history_as(old @queue)
+  claim @queue.keeps_trips_and_places_of(old @queue)
 
   // One that's made urgent, or is urgent and reworded, is then waiting for a boundary. No other
   // correction jumps the queue.
   claim if succeeds {
     was = (old @queue).entries[id].headline
     is_news = was.priority is not :urgent or was.text != headline.text
-    @queue.is_breaking(id)
-      == (headline.priority is :urgent and (is_news or (old @queue).is_breaking(id)))
+    @queue.waits_among_urgent(id)
+      == (headline.priority is :urgent and (is_news or (old @queue).waits_among_urgent(id)))
   }
 
   check_length(headline.text, @settings.longest_headline)
@@ -303,7 +303,7 @@ pub fn Ticker.next_frame(edit self, now: Moment) -> List<LogEntry> {
   // that a follow-up is once after each follow-up.
   claim @queue.has_no_news_since(old @queue)
   claim every id, entry in (old @queue).entries {
-    if entry.is_breaking() and entry.headline.is_live(now) {
+    if entry.waits_among_urgent() and entry.headline.is_live(now) {
       keeps_its_place(id, ids_of(@crawl.entering()), old @queue, @queue)
     }
   }
@@ -330,7 +330,7 @@ pub fn Ticker.next_frame(edit self, now: Moment) -> List<LogEntry> {
   // While any headline is live, the first in line begins at the boundary, and more follow it
   // until the screen is full. The next boundary is one gap after the last of them.
   claim if (old @crawl).reaches_boundary() and (old @queue).has_live(now) {
-    @crawl.entering().first() is some(first) and (old @queue).is_next_at(first.id, now)
+    @crawl.entering().first() is some(first) and (old @queue).is_first_live(first.id, now)
   }
 
   claim if (old @queue).has_live(now) { @crawl.boundary >= @settings.width }
@@ -342,7 +342,7 @@ pub fn Ticker.next_frame(edit self, now: Moment) -> List<LogEntry> {
   )
 
   // The queue loses the headlines that have expired, and keeps the rest.
-  claim @queue.offers_unexpired_part_of(old @queue, now)
+  claim @queue.offers_same_but_for_expiry(old @queue, now)
 
   if @frame_count == 0 { @fill_background() }
   changes = @crawl.advance(edit @queue, @font, now)

@@ -4,7 +4,7 @@ import ../picture/font { Font }
 import ../picture/lettering { Lettering, can_show }
 import ./follow_ups { keeps_follow_ups_apart, next_turn_is_apart, remembers_trips }
 import ./headline { Headline, HeadlineId }
-import ./queue { Queue, Turn, next_of_unexpired }
+import ./queue { Queue, Turn, first_of_unexpired }
 import ./turns { records, uses_cue_once }
 import ./waiting { keeps_its_place, place_among_unexpired, places_after_turn }
 
@@ -72,19 +72,19 @@ pub fn Crawl.advance(edit self, edit queue: Queue, font: Font, now: Moment) -> C
 
   // No boundary goes unused while there's anything to air.
   claim if (old self).reaches_boundary() and (old queue).has_live(now) {
-    result.began.first() is some(first) and (old queue).is_next_at(first.id, now)
+    result.began.first() is some(first) and (old queue).is_first_live(first.id, now)
   }
 
   claim if (old queue).has_live(now) { @boundary >= @width }
   claim are_end_to_end(result.began, (old self).next_boundary(), @boundary, @gap)
 
   claim if not (old self).reaches_boundary() {
-    result.began.is_empty() and queue.is_unexpired_part_of(old queue, now)
+    result.began.is_empty() and queue.is_same_but_for_expiry(old queue, now)
   }
 
-  claim queue.offers_unexpired_part_of(old queue, now) and queue.has_no_news_since(old queue)
+  claim queue.offers_same_but_for_expiry(old queue, now) and queue.has_no_news_since(old queue)
   claim every id, entry in (old queue).entries {
-    if entry.is_breaking() and entry.headline.is_live(now) {
+    if entry.waits_among_urgent() and entry.headline.is_live(now) {
       keeps_its_place(id, ids_of(result.began), old queue, queue)
     }
   }
@@ -100,7 +100,7 @@ pub fn Crawl.advance(edit self, edit queue: Queue, font: Font, now: Moment) -> C
   spec kept = @airings
   began = @fill(edit queue, font, now)
   proof entering_is_suffix(self, kept, began)
-  proof if began.first() is some(first) { next_of_unexpired(old queue, unexpired, first.id, now) }
+  proof if began.first() is some(first) { first_of_unexpired(old queue, unexpired, first.id, now) }
   proof place_among_unexpired(old queue, unexpired, queue, ids_of(began), now)
   Changes { ended, began }
 }
@@ -135,7 +135,7 @@ fn Crawl.fill(edit self, edit queue: Queue, font: Font, now: Moment) -> List<Air
 
   claim every airing in result { not airing.headline.is_held(now) }
   claim if old @boundary < @width and not (old queue).is_all_held(now) {
-    result.first() is some(first) and (old queue).is_next(first.id, now)
+    result.first() is some(first) and (old queue).is_first_unheld(first.id, now)
   }
 
   claim (old queue).is_all_held(now) or @boundary >= @width
@@ -143,7 +143,7 @@ fn Crawl.fill(edit self, edit queue: Queue, font: Font, now: Moment) -> List<Air
   claim if old @boundary >= @width { result.is_empty() and identical(queue, old queue) }
   claim queue.offers_same_as(old queue) and queue.has_no_news_since(old queue)
   claim every id, entry in (old queue).entries {
-    if entry.is_breaking() and not entry.headline.is_held(now) {
+    if entry.waits_among_urgent() and not entry.headline.is_held(now) {
       keeps_its_place(id, ids_of(result), old queue, queue)
     }
   }
@@ -156,7 +156,7 @@ fn Crawl.fill(edit self, edit queue: Queue, font: Font, now: Moment) -> List<Air
   var began = List<Airing>()
   while @boundary < @width {
     invariant if began.first() is some(first) {
-      (old queue).is_next(first.id, now)
+      (old queue).is_first_unheld(first.id, now)
     } else {
       identical(queue, old queue)
     }
@@ -169,7 +169,7 @@ fn Crawl.fill(edit self, edit queue: Queue, font: Font, now: Moment) -> List<Air
 
     // The rules for a whole frame hold of its turns so far.
     invariant every id, entry in (old queue).entries {
-      if entry.is_breaking() and not entry.headline.is_held(now) {
+      if entry.waits_among_urgent() and not entry.headline.is_held(now) {
         keeps_its_place(id, ids_of(began), old queue, queue)
       }
     }

@@ -16,15 +16,16 @@ pub data Entry {
 
 pub fn Entry.is_new(self) -> Bool { @aired_at is none }
 
-// Whether it's an urgent headline that's waiting to air.
-pub fn Entry.is_breaking(self) -> Bool { @urgent_place is not none }
+// Whether it's one of the urgent headlines that are waiting for a boundary. An urgent headline that
+// has aired, and is only repeating, isn't.
+pub fn Entry.waits_among_urgent(self) -> Bool { @urgent_place is not none }
 
 // Whether it's waiting among the urgent headlines, and its latest trip was urgent too.
 pub fn Entry.is_follow_up(self) -> Bool {
   // The claims about follow-ups all go by this.
   claim result == (@urgent_place is not none and @aired_urgent)
 
-  @is_breaking() and @aired_urgent
+  @waits_among_urgent() and @aired_urgent
 }
 
 // When its interval runs out. That's in microseconds, since a Moment would be clamped, and so could

@@ -25,7 +25,7 @@ pub spec fn remembers_trips(before: Queue, began: [HeadlineId], after: Queue, no
       if began.has(id) {
         entry.aired_at == now
           and entry.aired_urgent == (entry.headline.priority is :urgent)
-          and not entry.is_breaking()
+          and not entry.waits_among_urgent()
       } else {
         before.entries.get(id) == entry
       }
@@ -53,7 +53,9 @@ pub proof fn next_turn_is_apart(
   now: Moment,
 ) {
   require remembers_trips(start, began, before, now), keeps_follow_ups_apart(start, began)
-  require before.offers_same_as(start), before.is_next(id, now), after.has_aired(id, before, now)
+  require before.offers_same_as(start),
+    before.is_first_unheld(id, now),
+    after.gave_turn_to(id, before, now)
   require every other in began {
     start.has(other) and not start.entries[other].headline.is_held(now)
   }

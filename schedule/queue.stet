@@ -41,7 +41,7 @@ pub type Queue {
 }
   claim every id, entry in @entries { Int(id) <= @last_id and entry.place <= @last_place }
   claim every _, entry in @entries {
-    if entry.is_breaking() {
+    if entry.waits_among_urgent() {
       entry.headline.priority is :urgent and entry.place_in_rank() <= @last_place
     } else {
       not (entry.is_new() and entry.headline.priority is :urgent)
@@ -68,7 +68,7 @@ NotQueued is Shown {
 fn Queue.turn_for(self, id: HeadlineId, entry: Entry, now: Moment) -> TurnKind {
   // A cue doesn't move one that's waiting among the urgent headlines, since the others are promised
   // their places.
-  if entry.is_breaking() { return :urgent }
+  if entry.waits_among_urgent() { return :urgent }
   if @cued == id { return :cued }
   is_due = entry.due_micros() is some(due) and due <= now.micros()
   if is_due and not @is_after_due_turn { :due } else { :ordinary }
@@ -105,7 +105,7 @@ pub fn Queue.new() -> Queue { Queue {} }
 
 pub fn Queue.add(edit self, take headline: Headline) -> ignorable HeadlineId {
   claim Int(result) == @last_id and @last_id == old @last_id + 1
-  claim not (old self).has(result) and @is_waiting(result, old headline)
+  claim not (old self).has(result) and @offers_unaired(result, old headline)
   claim @only_differs_at(result, old self) and @cued == old @cued
   claim every _, entry in old @entries {
     entry.place < @entries[result].place
@@ -134,14 +134,16 @@ pub fn Queue.correct(edit self, id: HeadlineId, take headline: Headline) fails N
   claim fails == not (old self).has(id)
   claim if fails { identical(self, old self) }
   claim if succeeds { @offers(id, old headline) }
-  claim @only_differs_at(id, old self) and @has_same_history_as(old self) and @cued == old @cued
+  claim @only_differs_at(id, old self)
+    and @keeps_trips_and_places_of(old self)
+    and @cued == old @cued
 
   // An urgent headline that's waiting keeps its place, and one that joins them goes to the back.
-  claim if succeeds and (old headline).priority is :urgent and (old self).is_breaking(id) {
-    @is_breaking(id) and @entries[id].urgent_place == (old @entries)[id].urgent_place
+  claim if succeeds and (old headline).priority is :urgent and (old self).waits_among_urgent(id) {
+    @waits_among_urgent(id) and @entries[id].urgent_place == (old @entries)[id].urgent_place
   }
 
-  claim if @is_breaking(id) and not (old self).is_breaking(id) {
+  claim if @waits_among_urgent(id) and not (old self).waits_among_urgent(id) {
     every _, entry in old @entries { entry.place_in_rank() < @entries[id].place_in_rank() }
   }
 
@@ -149,7 +151,7 @@ pub fn Queue.correct(edit self, id: HeadlineId, take headline: Headline) fails N
   edit entry = @entries.value_at(at)
   if headline.priority is not :urgent {
     entry.urgent_place = none
-  } else if is_urgent_change(entry.headline, headline) and not entry.is_breaking() {
+  } else if is_urgent_change(entry.headline, headline) and not entry.waits_among_urgent() {
     @last_place = one_more(@last_place)
     entry.urgent_place = @last_place
   }
@@ -178,7 +180,7 @@ pub fn Queue.withdraw(edit self, id: HeadlineId) -> Bool {
 }
 
 pub fn Queue.drop_expired(edit self, now: Moment) {
-  claim @is_unexpired_part_of(old self, now)
+  claim @is_same_but_for_expiry(old self, now)
 
   if not (@next_expiry is some(end) and now >= end) { return }
 
@@ -210,12 +212,12 @@ pub fn Queue.drop_expired(edit self, now: Moment) {
 pub fn Queue.take_turn(edit self, now: Moment) -> Turn? {
   claim (result is none) == (old self).is_all_held(now)
   claim if result is some(turn) {
-    (old self).offers(turn.id, turn.headline) and (old self).is_next(turn.id, now)
+    (old self).offers(turn.id, turn.headline) and (old self).is_first_unheld(turn.id, now)
   }
 
   claim @offers_same_as(old self)
   claim if result is some(turn) {
-    @has_aired(turn.id, old self, now)
+    @gave_turn_to(turn.id, old self, now)
   } else {
     identical(self, old self)
   }

@@ -19,7 +19,7 @@ pub spec fn is_rightful(turn: PastTurn, queue: Queue) -> Bool {
     and takes_ordinary_turns(cued, now)
   is_due_owed = not queue.is_after_due_turn and any _, entry in queue.entries { is_due(entry, now) }
   match turn.kind {
-    :urgent => chosen.is_breaking()
+    :urgent => chosen.waits_among_urgent()
       and (is_owed(chosen, queue, now)
         or every _, entry in queue.entries { entry.is_follow_up() or entry.headline.is_held(now) })
     :cued => is_cue_owed and not is_urgent_owed and queue.cued == turn.id
@@ -73,7 +73,7 @@ pub spec fn uses_cue_once(before: Queue, after: Queue) -> Bool {
 }
 
 spec fn is_owed(entry: Entry, queue: Queue, now: Moment) -> Bool {
-  entry.is_breaking()
+  entry.waits_among_urgent()
     and not entry.headline.is_held(now)
     and not (queue.is_after_follow_up and entry.is_follow_up())
 }
@@ -86,7 +86,7 @@ spec fn is_due(entry: Entry, now: Moment) -> Bool {
 }
 
 spec fn takes_ordinary_turns(entry: Entry, now: Moment) -> Bool {
-  not entry.is_breaking() and not entry.headline.is_held(now)
+  not entry.waits_among_urgent() and not entry.headline.is_held(now)
 }
 
 // Due headlines go by priority, then by when they fell due, and then by whose trip began first.

@@ -47,7 +47,7 @@ spec fn is_spare_turn(id: HeadlineId, began: [HeadlineId], before: Queue, i: Int
 
 // Whether it's still waiting, and nothing has earned a turn before it that hadn't already.
 spec fn only_moves_up(id: HeadlineId, began: [HeadlineId], before: Queue, after: Queue) -> Bool {
-  after.is_breaking(id)
+  after.waits_among_urgent(id)
     and (not after.is_after_follow_up or is_spare_turn(id, began, before, began.size))
     and every other: HeadlineId {
       if after.is_ahead(other, id) {
@@ -103,20 +103,20 @@ pub proof fn places_after_turn(
   now: Moment,
 ) {
   require before.offers_same_as(start),
-    before.is_next(chosen, now),
-    after.has_aired(chosen, before, now)
+    before.is_first_unheld(chosen, now),
+    after.gave_turn_to(chosen, before, now)
   require every id, entry in start.entries {
-    if entry.is_breaking() and not entry.headline.is_held(now) {
+    if entry.waits_among_urgent() and not entry.headline.is_held(now) {
       keeps_its_place(id, began, start, before)
     }
   }
 
   claim every id, entry in start.entries {
-    if entry.is_breaking() and not entry.headline.is_held(now) {
+    if entry.waits_among_urgent() and not entry.headline.is_held(now) {
       keeps_its_place(id, began + [chosen], start, after)
     }
   } by {
-    prove if before.is_breaking(id) { keeps_its_place(id, [chosen], before, after) }
+    prove if before.waits_among_urgent(id) { keeps_its_place(id, [chosen], before, after) }
     place_is_kept_on(id, began, [chosen], start, before, after)
   }
 }
@@ -129,15 +129,15 @@ pub proof fn place_among_unexpired(
   began: [HeadlineId],
   now: Moment,
 ) {
-  require unexpired.is_unexpired_part_of(queue, now)
+  require unexpired.is_same_but_for_expiry(queue, now)
   require every id, entry in unexpired.entries {
-    if entry.is_breaking() and not entry.headline.is_held(now) {
+    if entry.waits_among_urgent() and not entry.headline.is_held(now) {
       keeps_its_place(id, began, unexpired, after)
     }
   }
 
   claim every id, entry in queue.entries {
-    if entry.is_breaking() and entry.headline.is_live(now) {
+    if entry.waits_among_urgent() and entry.headline.is_live(now) {
       keeps_its_place(id, began, queue, after)
     }
   } by {
