@@ -4,7 +4,8 @@ part queue_terms
 
 import ./count { one_more }
 import ./entry { Entry }
-import ./headline { Headline, HeadlineId, Priority }
+import ./headline { Headline, HeadlineId }
+import ./ranking { Standing, standing, turn_for }
 import ./starts { StartTimes }
 import ./turns { PastTurn, is_rightful, keeps_due_turns_apart, owes_ordinary_turn, records }
 
@@ -13,12 +14,6 @@ const first_moment = Moment.epoch() - Duration.from_seconds(Int.max_value())
 
 // A headline that has been chosen to air.
 pub data Turn { id: HeadlineId, headline: Headline }
-
-pub type TurnKind = urgent | cued | due | ordinary
-
-// Where a headline stands at one boundary. Only those that would have a due turn differ in
-// fell_due.
-data Standing { rank: Int, fell_due: Int, place: Size }
 
 pub type Queue {
   pub readonly entries: Map<HeadlineId, Entry> = Map(),
@@ -62,43 +57,6 @@ NotQueued is Shown {
   fn text(self) -> Text {
     "headline {Int(@id)} has expired or been withdrawn, or was never added"
   }
-}
-
-// The kind of turn that a headline would have, if it isn't held and were chosen.
-fn Queue.turn_for(self, id: HeadlineId, entry: Entry, now: Moment) -> TurnKind {
-  // A cue doesn't move one that's waiting among the urgent headlines, since the others are promised
-  // their places.
-  if entry.waits_among_urgent() { return :urgent }
-  if @cued == id { return :cued }
-  is_due = entry.due_micros() is some(due) and due <= now.micros()
-  if is_due and not @is_after_due_turn { :due } else { :ordinary }
-}
-
-// Breaking headlines go first, then the cued one, due ones by priority, new ones by priority, and
-// repeats. Straight after one follow-up the others come last of all, so that rewording can't keep
-// the rest off the air.
-fn Queue.standing(self, id: HeadlineId, entry: Entry, now: Moment) -> Standing {
-  (kind, priority) = (@turn_for(id, entry, now), Int(entry.headline.priority))
-  rank = match kind {
-    :urgent => if @is_after_follow_up and entry.is_follow_up() { -1 } else { 10 }
-    :cued => 9
-    :due => 5 + priority
-    :ordinary => if entry.is_new() { 1 + priority } else { 0 }
-  }
-
-  fell_due = if kind is :due and entry.due_micros() is some(due) { due } else { 0 }
-  Standing { rank, fell_due, place: entry.place_in_rank() }
-}
-
-fn Queue.standing_at(self, at: Size, now: Moment) -> Standing {
-  proved require at < @entries.size
-
-  @standing(@entries.key_at(at), @entries.value_at(at), now)
-}
-
-fn Standing.goes_before(self, other: Standing) -> Bool {
-  if @rank != other.rank { return @rank > other.rank }
-  if @fell_due != other.fell_due { @fell_due < other.fell_due } else { @place < other.place }
 }
 
 pub fn Queue.new() -> Queue { Queue {} }
@@ -245,12 +203,12 @@ pub fn Queue.take_turn(edit self, now: Moment) -> Turn? {
     }
 
     if @entries.value_at(at).headline.is_held(now) { continue }
-    standing = @standing_at(at, now)
-    if standing.goes_before(best) { (first, best) = (at, standing) }
+    rival = @standing_at(at, now)
+    if rival.goes_before(best) { (first, best) = (at, rival) }
   }
 
   id = @entries.key_at(first)
-  kind = @turn_for(id, @entries.value_at(first), now)
+  kind = turn_for(self, id, @entries.value_at(first), now)
   if kind is :due | :ordinary { @is_after_due_turn = kind is :due }
   if @cued == id { @cued = none }
   @history = proof_only(@history + [PastTurn { id, time: now, kind }])
@@ -262,6 +220,12 @@ pub fn Queue.take_turn(edit self, now: Moment) -> Turn? {
   chosen.place = @last_place
   chosen.urgent_place = none
   Turn { id, headline: chosen.headline }
+}
+
+fn Queue.standing_at(self, at: Size, now: Moment) -> Standing {
+  proved require at < @entries.size
+
+  standing(self, @entries.key_at(at), @entries.value_at(at), now)
 }
 
 fn start_of(headline: Headline) -> Moment { headline.starts else first_moment }

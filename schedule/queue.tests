@@ -1,3 +1,5 @@
+import ./headline { Priority }
+
 fn Queue.post(edit self, text: Str, priority: Priority = :normal) -> ignorable HeadlineId {
   @add(Headline { text, priority })
 }

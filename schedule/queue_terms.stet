@@ -24,7 +24,7 @@ pub spec fn Queue.is_first_unheld(self, id: HeadlineId, now: Moment) -> Bool {
     and not next.headline.is_held(now)
     and every other, entry in @entries {
       entry.headline.is_held(now)
-        or not @standing(other, entry, now).goes_before(@standing(id, next, now))
+        or not standing(self, other, entry, now).goes_before(standing(self, id, next, now))
     }
 }
 
@@ -32,7 +32,7 @@ pub spec fn Queue.is_first_unheld(self, id: HeadlineId, now: Moment) -> Bool {
 pub spec fn Queue.is_first_live(self, id: HeadlineId, now: Moment) -> Bool {
   @entries.get(id) is some(next) and next.headline.is_live(now) and every other, entry in @entries {
     not entry.headline.is_live(now)
-      or not @standing(other, entry, now).goes_before(@standing(id, next, now))
+      or not standing(self, other, entry, now).goes_before(standing(self, id, next, now))
   }
 }
 

@@ -3,7 +3,8 @@
 
 import ./entry { Entry }
 import ./headline { HeadlineId }
-import ./queue { Queue, TurnKind }
+import ./queue { Queue }
+import ./ranking { TurnKind }
 
 pub data PastTurn { id: HeadlineId, time: Moment, kind: TurnKind }
 
