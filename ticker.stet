@@ -193,13 +193,7 @@ pub fn Ticker.add(edit self, headline: Headline) -> ignorable HeadlineId
 // that it begins. To lift an embargo, give a start time that has passed.
 pub fn Ticker.correct(edit self, id: HeadlineId, headline: Headline)
     fails TextError | ScheduleError | NotQueued {
-  // A correction changes a start time or an expiration time only by giving a new one.
-  spec queued = (old @queue).entries.get(id)?.headline
-  spec wanted = Headline {
-    ..headline,
-    starts: if headline.starts is none { queued?.starts } else { headline.starts },
-    expires: if headline.expires is none { queued?.expires } else { headline.expires },
-  }
+  spec wanted = (old @queue).outcome_of(id, headline)
 
   claim never panics except [one_more, too_long_to_measure]
   claim @only_queue_differs(old self)
@@ -222,9 +216,7 @@ pub fn Ticker.correct(edit self, id: HeadlineId, headline: Headline)
 
   check_length(headline.text, @settings.longest_headline)
   check_text(@font, headline.text)
-  corrected = @queue.with_kept_times(id, headline)
-  check_schedule(corrected)
-  @queue.correct(id, corrected)
+  @queue.correct(id, headline)
 }
 
 // Puts a headline on next, once, in place of any that was cued before. It still waits for its start

@@ -4,7 +4,7 @@ part queue_terms
 
 import ./count { one_more }
 import ./entry { Entry }
-import ./headline { Headline, HeadlineId }
+import ./headline { Headline, HeadlineId, ScheduleError, check_schedule }
 import ./ranking { Standing, standing, turn_for }
 import ./starts { StartTimes }
 import ./turns { PastTurn, is_rightful, keeps_due_turns_apart, owes_ordinary_turn, records }
@@ -80,24 +80,19 @@ pub fn Queue.add(edit self, take headline: Headline) -> ignorable HeadlineId {
   id
 }
 
-// Fills in the times that a correction leaves out, from the headline that it's for.
-pub fn Queue.with_kept_times(self, id: HeadlineId, take correction: Headline) -> Headline {
-  entry = @entries.get(id) else return correction
-  starts = correction.starts else entry.headline.starts
-  expires = correction.expires else entry.headline.expires
-  Headline { ..correction, starts, expires }
-}
-
-pub fn Queue.correct(edit self, id: HeadlineId, take headline: Headline) fails NotQueued {
-  claim fails == not (old self).has(id)
-  claim if fails { identical(self, old self) }
-  claim if succeeds { @offers(id, old headline) }
+// Replaces a headline's text, priority and interval, and any time that's given. It checks the times
+// itself, since one that's given can clash with one that's kept.
+pub fn Queue.correct(edit self, id: HeadlineId, take correction: Headline)
+    fails ScheduleError | NotQueued {
+  spec wanted = (old self).outcome_of(id, old correction)
+  claim succeeds == ((old self).has(id) and wanted.has_valid_times())
+  claim if fails { identical(self, old self) } else { @offers(id, wanted) }
   claim @only_differs_at(id, old self)
     and @keeps_trips_and_places_of(old self)
     and @cued == old @cued
 
   // An urgent headline that's waiting keeps its place, and one that joins them goes to the back.
-  claim if succeeds and (old headline).priority is :urgent and (old self).waits_among_urgent(id) {
+  claim if succeeds and wanted.priority is :urgent and (old self).waits_among_urgent(id) {
     @waits_among_urgent(id) and @entries[id].urgent_place == (old @entries)[id].urgent_place
   }
 
@@ -105,8 +100,15 @@ pub fn Queue.correct(edit self, id: HeadlineId, take headline: Headline) fails N
     every _, entry in old @entries { entry.place_in_rank() < @entries[id].place_in_rank() }
   }
 
-  at = @entries.position(id) else fail NotQueued { id }
+  // Bad times are refused first, even for a headline that's gone and so has none to keep.
+  at = @entries.position(id) else {
+    check_schedule(correction)
+    fail NotQueued { id }
+  }
+
   edit entry = @entries.value_at(at)
+  headline = with_kept_times(correction, entry.headline)
+  check_schedule(headline)
   if headline.priority is not :urgent {
     entry.urgent_place = none
   } else if is_urgent_change(entry.headline, headline) and not entry.waits_among_urgent() {
@@ -232,6 +234,12 @@ fn start_of(headline: Headline) -> Moment { headline.starts else first_moment }
 
 fn earlier(a: Moment?, b: Moment?) -> Moment? {
   if a is some(a_time) and b is some(b_time) { min(a_time, b_time) } else { a else b }
+}
+
+fn with_kept_times(take correction: Headline, queued: Headline) -> Headline {
+  starts = correction.starts else queued.starts
+  expires = correction.expires else queued.expires
+  Headline { ..correction, starts, expires }
 }
 
 // Sending an urgent headline again with the same words, as to extend its time, isn't news.

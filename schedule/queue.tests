@@ -110,9 +110,21 @@ test "a correction can bring a headline's expiry forward, or put it off" {
   ids = ["a", "b", "c", "d"].map(text => queue.add(Headline { text, expires: noon }))
   queue.correct(ids[0], Headline { text: "a", expires: noon + 1h })
   queue.correct(ids[1], Headline { text: "b", expires: noon - 1h })
-  queue.correct(ids[2], Headline { text: "c" })
+  queue.correct(ids[2], Headline { text: "c", expires: noon + 1000h })
   for (now, turns) in [(noon - 1h, "a c d"), (noon, "a c a"), (noon + 1h, "c c c")] {
     queue.drop_expired(now)
     expect queue.turns(3) == turns
   }
+}
+
+test "a correction keeps the times that it leaves out" {
+  noon = Moment.epoch() + 12h
+  var queue = Queue()
+  story = Headline { text: "a", starts: noon - 1h, expires: noon }
+  id = queue.add(story)
+  queue.amend(id, "b")
+  expect queue.take_turn(noon - 2h) is none
+  expect queue.take_turn(noon - 1h)?.headline == Headline { ..story, text: "b" }
+  queue.drop_expired(noon)
+  expect queue.take_turn(noon) is none
 }

@@ -13,6 +13,17 @@ pub spec fn Queue.offers_unaired(self, id: HeadlineId, headline: Headline) -> Bo
   @entries.get(id) is some(entry) and entry.headline == headline and entry.is_new()
 }
 
+// What a correction makes of a headline. It changes a start time or an expiration time only by
+// giving a new one.
+pub spec fn Queue.outcome_of(self, id: HeadlineId, correction: Headline) -> Headline {
+  queued = @entries.get(id)?.headline
+  Headline {
+    ..correction,
+    starts: if correction.starts is none { queued?.starts } else { correction.starts },
+    expires: if correction.expires is none { queued?.expires } else { correction.expires },
+  }
+}
+
 pub spec fn Queue.is_all_held(self, now: Moment) -> Bool {
   every _, entry in @entries { entry.headline.is_held(now) }
 }
