@@ -9,24 +9,19 @@ pub module
 must only panic explicitly
 
 import ./picture/font as fonts
-import ./picture/lettering { Pen, can_show, check_length, check_text, too_long_to_measure }
-import ./picture/palette { background_of }
+import ./picture/lettering { can_show, check_length, check_text, too_long_to_measure }
+import ./picture/palette
 import ./picture/pixels { Point }
-import ./picture/reel { Reel }
-import ./picture/strip { blank_strip, edge_width, fill, is_whole, pictures_at, pixel_in }
-import ./picture/tape { Tape }
+import ./picture/strip { blank_strip, is_whole, pixel_in }
 import ./schedule/count { one_more }
-import ./schedule/crawl { Airing, Crawl, are_end_to_end, can_show_all, ids_of, moved }
+import ./schedule/crawl { Airing, Changes, Crawl, are_end_to_end, can_show_all, ids_of, moved }
 import ./schedule/follow_ups { has_only_follow_ups, keeps_follow_ups_apart, remembers_trips }
 import ./schedule/headline as headlines { check_schedule }
 import ./schedule/queue { Queue }
 import ./schedule/turns { records, uses_cue_once }
 import ./schedule/waiting { keeps_its_place }
-import ./screen/feed { advance_tape, is_fed, window_is_complete }
-import ./screen/repaint {
-  Past, holds_all, other_rows_are_plain, repaint_reel, repaint_strip, rows_used_by, shows,
-}
-import ./screen/view { are_lettered, color_on, colors_scroll, is_moved }
+import ./screen/painter { Painter }
+import ./screen/view { are_lettered, color_on, is_moved }
 
 pub type Font = fonts.Font
 pub type Glyph = fonts.Glyph
@@ -76,12 +71,8 @@ pub type Ticker {
   settings: Settings,
   internal readonly queue: Queue,
   internal readonly crawl: Crawl,
-  // Where the newest airing's letters have been stamped up to.
-  pen: Pen,
-  tape: Tape,
-  // A sliding ticker has its frames here, and its strip is empty.
-  reel: Reel?,
-  // The latest frame's pictures. The next frame replaces them.
+  painter: Painter,
+  // The latest frame's pictures, which the next frame replaces. It's empty in a sliding ticker.
   pub readonly strip: Strip,
   pub readonly frame_count: Size = 0,
 }
@@ -95,21 +86,19 @@ pub type Ticker {
   claim every _, entry in @queue.entries {
     entry.headline.text.char_count() <= @settings.longest_headline
   }
-  // The tape and the pen between them have just the letters of those texts.
-  claim @tape.suits(@font) and @settings.speed <= @tape.width <= @settings.width
-  claim is_fed(@tape, @pen, @font, @crawl.airings, @settings.width, @settings.width)
   // From the first frame on, every pixel is what viewers should see.
-  claim has_planes(@reel, @strip, @font, @settings)
+  claim @painter.has_letters(@font, @crawl.airings, @settings)
+  claim @painter.has_planes(@strip, @font, @settings)
   claim if @frame_count == 0 {
     @crawl.airings.is_empty()
   } else {
-    is_shown(@reel, @strip, @font, @crawl.airings, @settings)
+    @painter.shows(@strip, @font, @crawl.airings, @settings)
   }
   // It keeps its font and settings, and stays the same kind of ticker.
   claim every pub method {
     identical(@font, old @font)
       and @settings == old @settings
-      and (@reel is none) == (old @reel is none)
+      and @painter.is_sliding() == (old @painter).is_sliding()
   }
   claim every pub method { @queue.last_id >= old @queue.last_id }
   // No edit makes it forget that a follow-up has just begun, or that an ordinary turn is owed.
@@ -123,10 +112,9 @@ pub type Ticker {
 
 pub fn Ticker.new(take font: Font, settings: Settings) -> Ticker {
   claim never panics
-  claim result.is_fresh(old font, settings) and result.reel is none
+  claim result.is_fresh(old font, settings) and not result.painter.is_sliding()
 
-  strip = blank_strip(settings.width, font.height)
-  Ticker.start(font, settings, strip, none)
+  Ticker.start(font, settings, is_sliding: false)
 }
 
 // Makes a ticker that's many times faster, since it doesn't copy a frame to move it. Read its
@@ -135,25 +123,15 @@ pub fn Ticker.sliding(take font: Font, settings: Settings) -> Ticker {
   claim never panics
   claim result.is_fresh(old font, settings)
 
-  reel = Reel(settings.width, font.height, settings.speed)
-  Ticker.start(font, settings, blank_strip(0, 0), reel)
+  Ticker.start(font, settings, is_sliding: true)
 }
 
-fn Ticker.start(
-  take font: Font,
-  settings: Settings,
-  take strip: Strip,
-  take reel: Reel?,
-) -> Ticker {
-  proved require has_planes(reel, strip, font, settings)
-
+fn Ticker.start(take font: Font, settings: Settings, is_sliding: Bool) -> Ticker {
   Ticker {
     queue: Queue(),
     crawl: Crawl(settings.width, settings.speed, settings.gap),
-    pen: Pen(),
-    tape: Tape(font, edge_width(settings.width, settings.speed)),
-    reel,
-    strip,
+    painter: Painter(font, settings, is_sliding),
+    strip: if is_sliding { blank_strip(0, 0) } else { blank_strip(settings.width, font.height) },
     font,
     settings,
   }
@@ -169,7 +147,7 @@ pub fn Ticker.pictures(self) -> Pictures {
     }
   }
 
-  if @reel is some(reel) { pictures_at(reel.planes, reel.origin) } else { pictures_at(@strip, 0) }
+  @painter.pictures(@strip)
 }
 
 // Queues a headline, which repeats until it expires or is withdrawn.
@@ -336,43 +314,17 @@ pub fn Ticker.next_frame(edit self, now: Moment) -> List<LogEntry> {
   // The queue loses the headlines that have expired, and keeps the rest.
   claim @queue.offers_same_but_for_expiry(old @queue, now)
 
-  if @frame_count == 0 { @fill_background() }
+  spec before = @crawl.airings
   changes = @crawl.advance(edit @queue, @font, now)
-  log = log_entries(changes.ended, :ended, @frame_count, now)
-    + log_entries(changes.began, :began, @frame_count, now)
-
-  kept = @crawl.airings.size - changes.began.size
-  advance_tape(edit @tape, edit @pen, @font, @crawl, kept, proof_only(old @crawl.airings))
-
-  // The other rows were plain background in the last frame, and still are.
-  rows = rows_used_by(changes.ended, @font, @settings)
-    .span(rows_used_by(@crawl.airings, @font, @settings))
-  spec before = old @crawl.airings
-  prove holds_all(rows, before, @font, @settings)
-  proof {
-    other_rows_are_plain(rows, @font, before, @settings)
-    other_rows_are_plain(rows, @font, @crawl.airings, @settings)
-    colors_scroll(@font, before, @crawl.airings, kept, @settings)
-    window_is_complete(@tape, @pen, @font, @crawl.airings, @settings.width)
-  }
-
-  spec past = Past { font: @font, airings: before }
-  if edit @reel is some(reel) {
-    repaint_reel(edit reel, @tape, rows, @crawl.airings, @settings, proof_only(past))
-  } else {
-    repaint_strip(edit @strip, @tape, rows, @crawl.airings, @settings, proof_only(past))
-  }
-
+  is_first = @frame_count == 0
+  @painter.paint(edit @strip, @font, @settings, @crawl, changes, is_first, proof_only(before))
+  log = log_of(changes, @frame_count, now)
   @frame_count = one_more(@frame_count)
   log
 }
 
-fn Ticker.fill_background(edit self) {
-  proved require @frame_count == 0
-  claim is_shown(@reel, @strip, @font, @crawl.airings, @settings)
-
-  edit planes = if edit @reel is some(reel) { reel.planes } else { @strip }
-  fill(edit planes, 0, background_of(@settings.palette))
+fn log_of(changes: Changes, frame: Size, time: Moment) -> List<LogEntry> {
+  log_entries(changes.ended, :ended, frame, time) + log_entries(changes.began, :began, frame, time)
 }
 
 fn log_entries(airings: [Airing], event: Event, frame: Size, time: Moment) -> List<LogEntry> {
@@ -397,31 +349,4 @@ internal spec fn Ticker.only_queue_differs(self, before: Ticker) -> Bool {
 
 spec fn LogEntry.reports(self, event: Event, airing: Airing) -> Bool {
   @event == event and @id == airing.id and @headline == airing.headline
-}
-
-spec fn has_planes(reel: Reel?, strip: Strip, font: Font, settings: Settings) -> Bool {
-  if reel is some(sliding) {
-    sliding.planes.width == settings.width
-      and sliding.planes.height == font.height
-      and sliding.has_room(settings.speed)
-  } else {
-    strip.width == settings.width
-      and strip.height == font.height
-      and strip.alpha.size == strip.width * strip.height
-  }
-}
-
-spec fn is_shown(
-  reel: Reel?,
-  strip: Strip,
-  font: Font,
-  airings: [Airing],
-  settings: Settings,
-) -> Bool {
-  if reel is some(sliding) {
-    shows(sliding.planes, sliding.origin, font, airings, settings)
-      and sliding.is_clear_after_frame(background_of(settings.palette))
-  } else {
-    shows(strip, 0, font, airings, settings)
-  }
 }
