@@ -18,6 +18,27 @@ pub type Call =
   | withdraw(HeadlineId)
   | next_frame(Moment)
 
+// Makes a call, and returns its part of the log. An edit has none, and may be refused. This is the
+// only place where a Call is made, so one that's added here is covered by every rule below.
+fn make(edit ticker: Ticker, call: Call) -> List<LogEntry> {
+  spec before = (old ticker).queue
+  claim call is :next_frame(_) or ticker.only_queue_differs(old ticker)
+  claim call is :next_frame(_) or ticker.queue.is_after_follow_up == before.is_after_follow_up
+  claim ticker.queue.last_id >= before.last_id
+  claim every id, _ in ticker.queue.entries { before.has(id) or Int(id) > before.last_id }
+  claim every entry in result { entry.event is not :began or before.has(entry.id) }
+
+  match call {
+    :add(headline) => _ = ticker.add(headline) catch _ { return [] }
+    :correct(id, headline) => ticker.correct(id, headline) catch _ {}
+    :cue(id) => ticker.cue(id) catch _ {}
+    :withdraw(id) => _ = ticker.withdraw(id)
+    :next_frame(now) => return ticker.next_frame(now)
+  }
+
+  []
+}
+
 // Whatever the editors do between two frames, viewers see the first again, moved by the speed.
 // Only the columns that have just come on screen are new.
 pub fn moves_by_speed(edit ticker: Ticker, edits: [Call], now: Moment) -> ProofOnly<Bool> {
@@ -28,7 +49,7 @@ pub fn moves_by_speed(edit ticker: Ticker, edits: [Call], now: Moment) -> ProofO
   for call in edits {
     invariant ticker.only_queue_differs(before)
 
-    if call is not :next_frame(_) { _ = log_of(edit ticker, call) }
+    if call is not :next_frame(_) { _ = make(edit ticker, call) }
   }
 
   _ = ticker.next_frame(now)
@@ -73,30 +94,7 @@ pub fn keeps_embargo(edit ticker: Ticker, headline: Headline, calls: [Call]) -> 
 
   embargo = headline.starts else return proof_only(true)
   id = ticker.add(headline)
-  for call in calls {
-    invariant Int(id) <= ticker.queue.last_id
-    invariant if ticker.queue.entries.get(id) is some(entry) {
-      entry.headline.starts is some(start) and start >= embargo
-    }
-
-    match call {
-      :add(other) => _ = ticker.add(other) catch _ { continue }
-      :correct(other_id, other) => {
-        if other_id == id and other.starts is some(start) and start < embargo { break }
-        ticker.correct(other_id, other) catch _ {}
-      }
-      :cue(other_id) => ticker.cue(other_id) catch _ {}
-      :withdraw(other_id) => _ = ticker.withdraw(other_id)
-      :next_frame(now) => {
-        log = ticker.next_frame(now)
-        if now < embargo and log.any(entry => entry.id == id and entry.event is :began) {
-          return proof_only(false)
-        }
-      }
-    }
-  }
-
-  proof_only(true)
+  keeps_limit(edit ticker, id, :not_before(embargo), calls)
 }
 
 // Once a headline is added with an expiration time, no series of calls gets it on the air from then
@@ -106,26 +104,53 @@ pub fn keeps_expiry(edit ticker: Ticker, headline: Headline, calls: [Call]) -> P
 
   expiry = headline.expires else return proof_only(true)
   id = ticker.add(headline)
-  for call in calls {
-    invariant Int(id) <= ticker.queue.last_id
-    invariant if ticker.queue.entries.get(id) is some(entry) {
-      entry.headline.expires is some(end) and end <= expiry
-    }
+  keeps_limit(edit ticker, id, :only_before(expiry), calls)
+}
 
-    match call {
-      :add(other) => _ = ticker.add(other) catch _ { continue }
-      :correct(other_id, other) => {
-        if other_id == id and other.expires is some(end) and end > expiry { break }
-        ticker.correct(other_id, other) catch _ {}
-      }
-      :cue(other_id) => ticker.cue(other_id) catch _ {}
-      :withdraw(other_id) => _ = ticker.withdraw(other_id)
-      :next_frame(now) => {
-        log = ticker.next_frame(now)
-        if now >= expiry and log.any(entry => entry.id == id and entry.event is :began) {
-          return proof_only(false)
-        }
-      }
+// When a headline may begin.
+type TimeLimit = not_before(Moment) | only_before(Moment)
+
+fn TimeLimit.allows(self, now: Moment) -> Bool {
+  match self {
+    :not_before(embargo) => now >= embargo
+    :only_before(expiry) => now < expiry
+  }
+}
+
+// Whether the correction gives a time that's outside the limit.
+fn TimeLimit.is_lifted_by(self, correction: Headline) -> Bool {
+  match self {
+    :not_before(embargo) => correction.starts is some(start) and start < embargo
+    :only_before(expiry) => correction.expires is some(end) and end > expiry
+  }
+}
+
+// Whether the headline is gone for good, or has a time that's at least as strict.
+spec fn TimeLimit.binds(self, id: HeadlineId, queue: Queue) -> Bool {
+  entry = queue.entries.get(id) else return Int(id) <= queue.last_id
+  match self {
+    :not_before(embargo) => entry.headline.starts is some(start) and start >= embargo
+    :only_before(expiry) => entry.headline.expires is some(end) and end <= expiry
+  }
+}
+
+// Whether the headline only begins when the limit allows, until a correction lifts it.
+fn keeps_limit(
+  edit ticker: Ticker,
+  id: HeadlineId,
+  limit: TimeLimit,
+  calls: [Call],
+) -> ProofOnly<Bool> {
+  proved require limit.binds(id, ticker.queue)
+  claim result
+
+  for call in calls {
+    invariant limit.binds(id, ticker.queue)
+
+    if call is :correct(other, headline) and other == id and limit.is_lifted_by(headline) { break }
+    log = make(edit ticker, call)
+    if call is :next_frame(now) and not limit.allows(now) {
+      if log.any(entry => entry.id == id and entry.event is :began) { return proof_only(false) }
     }
   }
 
@@ -142,29 +167,10 @@ fn log_without(edit ticker: Ticker, _id: HeadlineId, calls: [Call]) -> List<LogE
       Int(_id) <= ticker.queue.last_id and not ticker.queue.has(_id) and never_begins(log, _id)
     }
 
-    log.append(log_of(edit ticker, call))
+    log.append(make(edit ticker, call))
   }
 
   log
-}
-
-fn log_of(edit ticker: Ticker, call: Call) -> List<LogEntry> {
-  spec before = (old ticker).queue
-  claim call is :next_frame(_) or ticker.only_queue_differs(old ticker)
-  claim call is :next_frame(_) or ticker.queue.is_after_follow_up == before.is_after_follow_up
-  claim ticker.queue.last_id >= before.last_id
-  claim every id, _ in ticker.queue.entries { before.has(id) or Int(id) > before.last_id }
-  claim every entry in result { entry.event is not :began or before.has(entry.id) }
-
-  match call {
-    :add(headline) => _ = ticker.add(headline) catch _ { return [] }
-    :correct(id, headline) => ticker.correct(id, headline) catch _ {}
-    :cue(id) => ticker.cue(id) catch _ {}
-    :withdraw(id) => _ = ticker.withdraw(id)
-    :next_frame(now) => return ticker.next_frame(now)
-  }
-
-  []
 }
 
 // However many frames it takes to reach a boundary after an urgent headline is added, the first
@@ -225,12 +231,9 @@ pub fn separates_follow_ups(edit ticker: Ticker, calls: [Call]) -> ProofOnly<Boo
     invariant ticker.queue.is_after_follow_up
 
     before = copy ticker.queue
-    if call is :next_frame(now) {
-      if ticker.next_frame(now).first_where(entry => entry.event is :began) is some(next) {
-        return proof_only(not before.is_follow_up(next.id) or has_only_follow_ups(before, now))
-      }
-    } else {
-      _ = log_of(edit ticker, call)
+    log = make(edit ticker, call)
+    if call is :next_frame(now) and log.first_where(entry => entry.event is :began) is some(next) {
+      return proof_only(not before.is_follow_up(next.id) or has_only_follow_ups(before, now))
     }
   }
 
@@ -247,16 +250,8 @@ pub fn until_next_cue(edit ticker: Ticker, calls: [Call]) {
     invariant ticker.queue.last_id >= (old ticker).queue.last_id
     invariant uses_cue_once(old ticker.queue, ticker.queue)
 
-    match call {
-      :add(headline) => _ = ticker.add(headline) catch _ { continue }
-      :correct(id, headline) => ticker.correct(id, headline) catch _ {}
-      :cue(id) => {
-        if ticker.queue.entries.has(id) { break }
-        ticker.cue(id) catch _ {}
-      }
-      :withdraw(id) => _ = ticker.withdraw(id)
-      :next_frame(now) => _ = ticker.next_frame(now)
-    }
+    if call is :cue(id) and ticker.queue.entries.has(id) { break }
+    _ = make(edit ticker, call)
   }
 }
 
@@ -297,24 +292,16 @@ fn begun_by(edit ticker: Ticker, call: Call, _waiting: HeadlineId) -> List<Headl
     and not calls_off(ticker.queue, _waiting, call)
   claim keeps_its_place(_waiting, result, old ticker.queue, ticker.queue)
 
-  match call {
-    :add(headline) => _ = ticker.add(headline) catch _ { return [] }
-    :correct(id, headline) => ticker.correct(id, headline) catch _ {}
-    :cue(id) => ticker.cue(id) catch _ {}
-    :withdraw(id) => _ = ticker.withdraw(id)
-    :next_frame(now) => {
-      log = ticker.next_frame(now)
-      spec entering = ticker.crawl.entering()
-      spec ended = log.size - entering.size
-      prove log[..ended].filter(entry => entry.event is :began).is_empty()
-      prove log[ended..].filter(entry => entry.event is :began) == log[ended..]
-      began = log.filter(entry => entry.event is :began).map(entry => entry.id)
-      prove began == ids_of(entering)
-      return began
-    }
-  }
+  log = make(edit ticker, call)
+  if call is not :next_frame(_) { return [] }
 
-  []
+  spec entering = ticker.crawl.entering()
+  spec ended = log.size - entering.size
+  prove log[..ended].filter(entry => entry.event is :began).is_empty()
+  prove log[ended..].filter(entry => entry.event is :began) == log[ended..]
+  began = log.filter(entry => entry.event is :began).map(entry => entry.id)
+  prove began == ids_of(entering)
+  began
 }
 
 spec fn never_begins(log: [LogEntry], id: HeadlineId) -> Bool {
