@@ -9,7 +9,7 @@ pub module
 must only panic explicitly
 
 import ./picture/font as fonts
-import ./picture/lettering { can_show, check_length, check_text, too_long_to_measure }
+import ./picture/lettering { can_show, check_length, check_text, panic_as_unmeasurable }
 import ./picture/palette
 import ./picture/pixels { Point }
 import ./picture/strip { blank_strip, is_whole, pixel_in }
@@ -153,7 +153,7 @@ pub fn Ticker.pictures(self) -> Pictures {
 // Queues a headline, which repeats until it expires or is withdrawn.
 pub fn Ticker.add(edit self, headline: Headline) -> ignorable HeadlineId
     fails TextError | ScheduleError {
-  claim never panics except [one_more, too_long_to_measure]
+  claim never panics except [one_more, panic_as_unmeasurable]
   claim @only_queue_differs(old self)
   claim succeeds == (@accepts(headline.text) and headline.has_valid_times())
   claim if fails { identical(self, old self) } else { @queue.offers_unaired(result, headline) }
@@ -173,7 +173,7 @@ pub fn Ticker.correct(edit self, id: HeadlineId, headline: Headline)
     fails TextError | ScheduleError | NotQueued {
   spec wanted = (old @queue).outcome_of(id, headline)
 
-  claim never panics except [one_more, too_long_to_measure]
+  claim never panics except [one_more, panic_as_unmeasurable]
   claim @only_queue_differs(old self)
   claim succeeds == (@accepts(headline.text) and wanted.has_valid_times() and (old @queue).has(id))
   claim if fails { identical(self, old self) } else { @queue.offers(id, wanted) }

@@ -7,8 +7,10 @@ import ./font { Font, Metrics, Sprite, level_of }
 import ./pixels { Point }
 import ./rows { Rows, no_rows }
 
-// The most bytes whose width is sure to be a Size, which is 512 GiB.
-const longest_text = 1 << 39
+// The most bytes whose width is sure to be a Size, which is 512 GiB. This isn't the limit that
+// editors meet. That's the setting `longest_headline`, which counts characters and is checked first
+// (check_length), so a text only gets this far if the setting is over 2^37.
+const most_measurable_bytes = 1 << 39
 
 // A line of text, measured from the left edge of its first picture to the right edge of its last.
 // Glyphs with no ink don't count.
@@ -19,7 +21,7 @@ pub type Lettering { first_pen: Int, pub readonly width: Size, pub readonly rows
 pub type Pen { pub readonly at: Size = 0, x: Int = 0 }
   claim -(1 << 56) <= @x <= (1 << 15) + 65_535 * @at
 
-// `too_long` holds the limit.
+// `too_long` holds the ticker's `longest_headline`.
 pub type TextError = blank | missing_glyph(Char) | too_long(Size)
 
 TextError is Shown {
@@ -41,7 +43,7 @@ pub fn check_length(text: Str, limit: Size) fails TextError {
 pub fn check_text(font: Font, text: Str) fails TextError {
   claim succeeds == can_show(font, text)
 
-  if text.size > longest_text { too_long_to_measure() }
+  if text.size > most_measurable_bytes { panic_as_unmeasurable() }
 
   var at = skip_ascii(font, text, 0)
   while text.decode_char(at) is some((char, size)) {
@@ -64,7 +66,7 @@ pub fn check_text(font: Font, text: Str) fails TextError {
 }
 
 // It's better for the edit to panic than for a frame to.
-pub fn too_long_to_measure() -> never { panic("the headline is longer than 512 GiB") }
+pub fn panic_as_unmeasurable() -> never { panic("the headline is longer than 512 GiB") }
 
 // Passes over a run of ASCII characters that the font has.
 inline fn skip_ascii(font: Font, text: Str, from: Int) -> Int {
@@ -79,7 +81,7 @@ inline fn skip_ascii(font: Font, text: Str, from: Int) -> Int {
 
 // Fails as check_text does.
 pub fn Lettering.new(font: Font, text: Str) -> Lettering fails TextError {
-  require text.size <= longest_text
+  require text.size <= most_measurable_bytes
   claim succeeds == can_show(font, text)
   claim if succeeds { result.is_of(font, text) }
 
@@ -156,7 +158,9 @@ pub fn Pen.next_letter(edit self, font: Font, text: Str, end: Int) -> (Sprite, I
 
 // Whether the text may be queued.
 pub spec fn can_show(font: Font, text: Str) -> Bool {
-  text.size <= longest_text and has_glyphs(font, text, 0) and ink_bounds(font, text, 0) is not none
+  text.size <= most_measurable_bytes
+    and has_glyphs(font, text, 0)
+    and ink_bounds(font, text, 0) is not none
 }
 
 // Whether this is the text's lettering, which just holds all of its pictures.
@@ -182,7 +186,7 @@ pub spec fn Pen.is_past(self, font: Font, text: Str, column: Int) -> Bool {
 }
 
 spec fn Pen.can_write(self, font: Font, text: Str) -> Bool {
-  @at <= text.size <= longest_text and has_glyphs(font, text, @at)
+  @at <= text.size <= most_measurable_bytes and has_glyphs(font, text, @at)
 }
 
 // Where the ink that's still to come starts, or a column past all others if there's none.
