@@ -26,7 +26,7 @@ static const wchar_t invisibles[] = {0x00ad, 0x200b, 0x2060, 0xfeff, 0};
 // A font, and where its letters go in the strip.
 typedef struct {
   FT_Face face;
-  bool needs_bitmaps;
+  bool needs_bitmaps;  // Whether any character has its ink only in a bitmap.
   int height, baseline;
 } Source;
 
@@ -97,9 +97,12 @@ static bool has_any_bitmap(FT_Face face, unsigned code, int size) {
   return found;
 }
 
-// Returns whether any character has its ink only in a bitmap. Fails if one is missing, or would be
-// packed without its ink.
-static bool needs_bitmaps(FT_Face face, const wchar_t *chars, int size) {
+// Looks over the font before anything is written. Exits if a character is missing or would be
+// packed without its ink, or if none has any.
+static Source source_or_exit(FT_Face face, const wchar_t *chars, int size, int height) {
+  // This centers the line in the strip. FreeType measures in 64ths of a pixel.
+  int baseline = (height + (face->size->metrics.ascender + face->size->metrics.descender) / 64) / 2;
+
   bool has_outlines = false, has_bitmaps = false;
   for (const wchar_t *c = chars; *c; c++) {
     unsigned code = *c;
@@ -114,7 +117,7 @@ static bool needs_bitmaps(FT_Face face, const wchar_t *chars, int size) {
   }
 
   if (!has_outlines && !has_bitmaps) FAIL("the font draws nothing at size %d", size);
-  return has_bitmaps;
+  return (Source){face, has_bitmaps, height, baseline};
 }
 
 // Writes the font's picture of `code` as the glyph for `packed_code`. An outline goes before a
@@ -160,10 +163,7 @@ int main(int argc, char **argv) {
   if (FT_Init_FreeType(&library) || FT_New_Face(library, argv[1], 0, &face)) FAIL("can't read %s", argv[1]);
   if (!face->charmap) FAIL("the font's encoding isn't Unicode (ISO 10646), ISO 8859-1 or ASCII");
   set_size(face, size);
-
-  // This centers the line in the strip. FreeType measures in 64ths of a pixel.
-  int baseline = (height + (face->size->metrics.ascender + face->size->metrics.descender) / 64) / 2;
-  Source source = {face, needs_bitmaps(face, chars, size), height, baseline};
+  Source source = source_or_exit(face, chars, size, height);
 
   fputs("TKF4", stdout);
   put_little_endian(height, 2);
