@@ -3,7 +3,7 @@
 must only panic explicitly
 
 import cursor
-import ./pixels { Point, packed_level, rows_are_apart }
+import ./pixels { Point, packed_level }
 import ./rows { Rows, no_rows }
 
 // A sprite's rows are padded to a multiple of this many bytes, so they're read as whole vectors.

@@ -4,7 +4,7 @@
 // to the left by that much, and only its right edge is wrong.
 
 import ./palette { Color }
-import ./pixels { Point, rows_are_apart }
+import ./pixels { Point }
 import ./rows { Rows }
 import ./strip {
   Strip, blank_strip, fill, has_frame, is_blank_outside, is_on, is_same_size, is_shifted,

@@ -5,7 +5,7 @@ import ../picture/lettering { Pen, nothing_is_behind }
 import ../picture/pixels { Point }
 import ../picture/tape { Tape }
 import ../schedule/crawl { Airing, Crawl }
-import ./view { are_lettered, ink_has_owner, is_next_frame, is_scrolled, level_on, levels_scroll }
+import ./view { are_lettered, is_next_frame, is_scrolled, level_on, levels_scroll }
 
 // Scrolls the tape to match the crawl, and stamps the letters that are coming on screen. The first
 // `kept` airings were on screen in the last frame, when the airings were `before`.

@@ -5,16 +5,12 @@ import ../picture/palette { background_of, color_of }
 import ../picture/pixels { Point }
 import ../picture/reel { Reel }
 import ../picture/rows { Rows, no_rows }
-import ../picture/strip {
-  Strip, can_paint, has_frame, is_on, is_same_size, is_shifted, paint, pixel_of, shift,
-}
+import ../picture/strip { Strip, can_paint, has_frame, is_on, is_same_size, paint, pixel_of, shift }
 import ../picture/tape { Tape }
 import ../schedule/crawl { Airing, are_spaced }
 import ../ticker { Settings }
 import ./feed { has_window }
-import ./view {
-  are_lettered, color_on, ink_has_owner, is_moved, is_urgent_at, level_on, palette_at,
-}
+import ./view { are_lettered, color_on, ink_has_owner, is_moved, level_on, palette_at }
 
 // What the last frame was made from.
 pub spec data Past { font: Font, airings: List<Airing> }

@@ -16,7 +16,7 @@ pub spec fn palette_at(airings: [Airing], settings: Settings, x: Int) -> Palette
   if is_urgent_at(airings, x) { settings.urgent_palette } else { settings.palette }
 }
 
-pub spec fn is_urgent_at(airings: [Airing], x: Int) -> Bool {
+spec fn is_urgent_at(airings: [Airing], x: Int) -> Bool {
   any airing in airings {
     airing.headline.priority is :urgent and airing.left <= x < airing.right()
   }
