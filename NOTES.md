@@ -22,7 +22,6 @@ README.md explains the terms.
 - `longest_headline` may be 0, and then every headline is refused.
 - Frames are progressive.
 - A headline starts at its first letter's picture and ends at its last, so spaces around it take no room.
-- The next headline is chosen in the frame that will show its first column. If the ticker is idle, that's the next frame.
 - Until the first frame, both pictures are all zeros.
 - A follow-up stops being one as it begins. So unless it's reworded again first, it can be the repeat that goes between itself and the next follow-up.
 - An edit with several faults is refused for the first of these: its length, its text, its start time, its interval, and a headline that's no longer queued. Such a headline has no times for a correction to keep.

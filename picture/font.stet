@@ -112,7 +112,7 @@ pub fn Font.new(height: u16, glyphs: [Glyph]) -> Font fails FontError {
   font
 }
 
-// Reads a font file. README.md gives the format.
+// Reads a font file. fonts/README.md gives the format.
 pub fn Font.decode(file: [u8]) -> Font fails FontError {
   var input = cursor.new(file.strip_prefix(magic) else fail :not_a_font)
   height = input.le16() catch _ { fail :truncated }

@@ -146,7 +146,7 @@ def check_no_ink_is_lost(packer):
 
 
 def check_encodings(packer):
-    """The encodings that README.md lists work, and others are refused for their encoding."""
+    """The encodings that fonts/README.md lists work, and others are refused for their encoding."""
     glyphs = make_glyphs(1)
     for charset in ["ISO10646-1", "ISO8859-1", "ISO646.1991-IRV", "-"]:
         done = pack(packer, bdf_font(glyphs, 1, *charset.split("-")))

@@ -1,31 +1,25 @@
 #!/usr/bin/env python3
-"""Releases README.md's example from a new project that has added this package.
+"""Follows README.md from an empty folder to its example's output, and then releases the example.
 
 A caller's release proves the package's claims afresh, and can refuse one that's proved here.
 """
 
+import os
 import re
-import shutil
 import subprocess
 import tempfile
 from pathlib import Path
 
 PACKAGE = Path.cwd()
 
-EXAMPLE_LOG = """\
-frame 0: began Flooding closes Route 9
-frame 105: began Polls close at 8
-frame 177: began Flooding closes Route 9
-frame 283: began Flooding closes Route 9
-frame 388: began Okafor wins
-frame 449: began Flooding closes Route 9
-frame 555: began Okafor wins
-frame 569: ended Flooding closes Route 9
-"""
+
+def readme_block(language):
+    return re.search(rf"```{language}\n(.*?)```", (PACKAGE / "README.md").read_text(), re.DOTALL)[1]
 
 
 def run(folder, *command):
-    done = subprocess.run(command, cwd=folder, capture_output=True, text=True)
+    env = os.environ | {"TICKER": str(PACKAGE)}
+    done = subprocess.run(command, cwd=folder, env=env, capture_output=True, text=True)
     assert done.returncode == 0, f"{command} failed:\n{done.stdout}{done.stderr}"
     return done.stdout
 
@@ -33,10 +27,11 @@ def run(folder, *command):
 def check_release(source, expected):
     with tempfile.TemporaryDirectory() as folder:
         app = Path(folder, "app")
-        run(folder, "stet", "new", "app", "tool", "empty")
-        run(app, "stet", "add", PACKAGE, "news/ticker")
+        app.mkdir()
+        run(app, "sh", "-ec", readme_block("sh"))
         (app / "src/main.stet").write_text(source)
-        shutil.copy(PACKAGE / "fonts/sans-48.tkf", app / "src")
+        printed = run(app, "stet", "run")
+        assert printed == expected, f"stet run printed:\n{printed}"
         for command, program in [("build", "tmp/main"), ("release", "out/main")]:
             run(app, "stet", command)
             printed = run(app, app / program)
@@ -44,8 +39,7 @@ def check_release(source, expected):
 
 
 def main():
-    example = re.search(r"```stet\n(.*?)```", (PACKAGE / "README.md").read_text(), re.DOTALL)
-    check_release(example[1], EXAMPLE_LOG)
+    check_release(readme_block("stet"), readme_block("text"))
 
 
 if __name__ == "__main__":
