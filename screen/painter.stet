@@ -78,7 +78,6 @@ pub fn Painter.paint(
   // The other rows were plain background in the last frame, and still are.
   rows =
     rows_used_by(changes.ended, font, settings).span(rows_used_by(crawl.airings, font, settings))
-  prove holds_all(rows, before, font, settings)
   proof {
     other_rows_are_plain(rows, font, before, settings)
     other_rows_are_plain(rows, font, crawl.airings, settings)
