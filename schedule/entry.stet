@@ -34,4 +34,5 @@ pub fn Entry.due_micros(self) -> Int? {
   (try @aired_at).micros() + (try @headline.interval).micros()
 }
 
+// Its place in the line that it's waiting in, which decides between headlines that rank the same.
 pub fn Entry.place_in_rank(self) -> Size { @urgent_place else @place }

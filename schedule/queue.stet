@@ -1,4 +1,5 @@
-// The headlines that may air, and which of them goes next.
+// The headlines that may air, and what edits and turns do to them. ranking.stet decides which goes
+// next.
 
 part queue_terms
 

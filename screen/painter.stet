@@ -1,5 +1,5 @@
-// Turns the headlines on screen into each frame's pictures. Only this module knows how the two
-// kinds of ticker differ.
+// Turns the headlines on screen into each frame's pictures. Only this module has to work out
+// where a ticker keeps its frame.
 //
 // Callers of a plain ticker read its frame from the field `strip`, so the ticker has to own that,
 // and lends it to each call here. A sliding ticker's frame is on a reel, and its strip stays empty.
